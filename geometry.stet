@@ -1,0 +1,29 @@
+// Points and rectangles, in the caller's pixels. x grows to the right and y grows downward.
+
+// Touch drivers and displays report 32-bit coordinates.
+const max_coordinate = 1 << 31
+
+pub type Coordinate = Int where -max_coordinate <= it <= max_coordinate
+pub type Length = Int where 1 <= it <= 2 * max_coordinate
+
+pub data Point { x: Coordinate, y: Coordinate }
+
+// Covers the pixels from x up to but not including x + width, and likewise for y.
+pub data Rect { x: Coordinate, y: Coordinate, width: Length, height: Length }
+  where x + width <= max_coordinate and y + height <= max_coordinate
+
+pub fn Rect.right(self) -> Coordinate { @x + @width }
+pub fn Rect.bottom(self) -> Coordinate { @y + @height }
+pub fn Rect.middle(self) -> Point { Point { x: @x + @width / 2, y: @y + @height / 2 } }
+
+pub fn Rect.has(self, point: Point) -> Bool {
+  @x <= point.x < @right() and @y <= point.y < @bottom()
+}
+
+pub fn Rect.encloses(self, other: Rect) -> Bool {
+  @x <= other.x and other.right() <= @right() and @y <= other.y and other.bottom() <= @bottom()
+}
+
+pub fn Rect.overlaps(self, other: Rect) -> Bool {
+  @x < other.right() and other.x < @right() and @y < other.bottom() and other.y < @bottom()
+}

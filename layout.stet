@@ -1,0 +1,78 @@
+// What the caller says about a keyboard, and the checks that it has to pass.
+
+import ./geometry { Rect }
+
+// Something for the caller to do to its text.
+pub type Edit = insert(Text) | backspace | enter | move_caret(Int) | custom(Text)
+
+pub type Action = character(Text) | space | command(Edit)
+
+pub data Key { rect: Rect, action: Action }
+
+// Makes a key for each character, going right from `first`, with `gap` pixels between them.
+pub fn Key.row(characters: Str, first: Rect, gap: Size = 0) -> List<Key> {
+  var keys = List<Key>()
+  for index, character in characters.char_list() {
+    rect = Rect { ..first, x: first.x + index * (first.width + gap) }
+    keys.push(Key { rect, action: :character("{character}") })
+  }
+
+  keys
+}
+
+pub data Layer { name: Text, keys: List<Key> }
+
+pub data Layout {
+  // The area that the keyboard may draw in.
+  screen: Rect,
+  // The keyboard starts on the first.
+  layers: List<Layer>,
+}
+
+// A key is named by its layer and its position in that layer's list.
+pub type LayoutError =
+  | no_layers
+  | duplicate_layer(Text)
+  | off_screen(Text, Size)
+  | types_nothing(Text, Size)
+  | keys_overlap(Text, Size, Size)
+
+pub LayoutError is Shown {
+  fn text(self) -> Text {
+    match self {
+      :no_layers => "the layout has no layers"
+      :duplicate_layer(name) => "two layers are named {name}"
+      :off_screen(layer, key) => "key {key} of layer {layer} isn't wholly on the screen"
+      :types_nothing(layer, key) => "key {key} of layer {layer} types an empty text"
+      :keys_overlap(layer, a, b) => "keys {a} and {b} of layer {layer} overlap"
+    }
+  }
+}
+
+pub fn check_layout(layout: Layout) fails LayoutError {
+  if layout.layers.is_empty() { fail :no_layers }
+  for index, layer in layout.layers {
+    if layout.layers[..index].any(earlier => earlier.name == layer.name) {
+      fail :duplicate_layer(layer.name)
+    }
+
+    check_keys(layout, layer)
+    check_apart(layer)
+  }
+}
+
+fn check_keys(layout: Layout, layer: Layer) fails LayoutError {
+  for index, key in layer.keys {
+    if not layout.screen.encloses(key.rect) { fail :off_screen(layer.name, index) }
+    if key.action is :character("") { fail :types_nothing(layer.name, index) }
+  }
+}
+
+// If two keys overlapped, one point could be in the central area of both.
+fn check_apart(layer: Layer) fails LayoutError {
+  for index, key in layer.keys {
+    if layer.keys[..index].find_where(other => other.rect.overlaps(key.rect)) is some(earlier) {
+      fail :keys_overlap(layer.name, earlier, index)
+    }
+  }
+}

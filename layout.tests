@@ -1,0 +1,38 @@
+const screen = Rect { x: 0, y: 0, width: 100, height: 50 }
+const first = Rect { x: 0, y: 0, width: 20, height: 30 }
+
+fn one_layer(keys: List<Key>) -> Layout {
+  Layout { screen, layers: [Layer { name: "main", keys }] }
+}
+
+test "a row has a key for each character" {
+  expect Key.row("aé", first, gap: 4) == [
+    Key { rect: first, action: :character("a") },
+    Key { rect: Rect { ..first, x: 24 }, action: :character("é") },
+  ]
+}
+
+test "keys may touch each other and the screen's edge" {
+  check_layout(one_layer(Key.row("abcde", first)))
+}
+
+test "a layout needs layers, each with its own name" {
+  expect check_layout(Layout { screen, layers: [] }) fails :no_layers
+  layer = Layer { name: "main", keys: [] }
+  expect check_layout(Layout { screen, layers: [layer, layer] }) fails :duplicate_layer("main")
+}
+
+test "a key that's partly off the screen is refused" {
+  keys = Key.row("abcde", Rect { ..first, x: 1 })
+  expect check_layout(one_layer(keys)) fails :off_screen("main", 4)
+}
+
+test "keys that share a single pixel are refused" {
+  keys = Key.row("ab", first) + Key.row("c", Rect { x: 39, y: 29, width: 5, height: 5 })
+  expect check_layout(one_layer(keys)) fails :keys_overlap("main", 1, 2)
+}
+
+test "a key has to type something" {
+  keys: List<Key> = [Key { rect: first, action: :character("") }]
+  expect check_layout(one_layer(keys)) fails :types_nothing("main", 0)
+}
