@@ -27,3 +27,12 @@ pub fn Rect.encloses(self, other: Rect) -> Bool {
 pub fn Rect.overlaps(self, other: Rect) -> Bool {
   @x < other.right() and other.x < @right() and @y < other.bottom() and other.y < @bottom()
 }
+
+pub fn Rect.shorter_side(self) -> Length { min(@width, @height) }
+
+// Counts the pixels across plus the pixels down from the rectangle to a point. It's 0 inside.
+pub fn Rect.distance_to(self, point: Point) -> Int {
+  across = max(max(@x - point.x, point.x - (@right() - 1)), 0)
+  down = max(max(@y - point.y, point.y - (@bottom() - 1)), 0)
+  across + down
+}

@@ -1,0 +1,76 @@
+// A small layout, and fingers to type on it with.
+
+import keyboard { Action, Edit, Key, Keyboard, Layer, Layout, Phase, Point, Rect, Touch }
+
+// Every key is 60 pixels high, and a column is 40 wide. There are no gaps.
+pub fn cell(column: Int, row: Int, columns: Int = 1) -> Rect {
+  Rect { x: 40 * column, y: 100 + 60 * row, width: 40 * columns, height: 60 }
+}
+
+// e  t  g  h  o  7  backspace
+// .  .  .  space    enter
+pub fn small_layout() -> Layout {
+  controls: List<Key> = [
+    Key { rect: cell(6, 0), action: :command(:backspace) },
+    Key { rect: cell(3, 1, columns: 3), action: :space },
+    Key { rect: cell(6, 1), action: :command(:enter) },
+  ]
+
+  Layout {
+    screen: Rect { x: 0, y: 0, width: 280, height: 220 },
+    layers: [Layer { name: "letters", keys: Key.row("etgho7", cell(0, 0)) + controls }],
+  }
+}
+
+pub const e = cell(0, 0).middle()
+pub const t = cell(1, 0).middle()
+pub const g = cell(2, 0).middle()
+pub const h = cell(3, 0).middle()
+pub const o = cell(4, 0).middle()
+pub const seven = cell(5, 0).middle()
+pub const backspace = cell(6, 0).middle()
+pub const space = cell(4, 1).middle()
+pub const enter = cell(6, 1).middle()
+pub const nowhere = Point { x: 140, y: 0 }
+
+pub fn beside(point: Point, across: Int, down: Int = 0) -> Point {
+  Point { x: point.x + across, y: point.y + down }
+}
+
+// `typed` has the text that came out, with every other edit in angle brackets.
+pub data Typist { keyboard: Keyboard, now: Duration = 0s, typed: Text = "" }
+
+pub fn Typist.new(layout: Layout = small_layout()) -> Typist {
+  Typist { keyboard: Keyboard(layout) }
+}
+
+// Each touch comes 10 ms after the one before.
+pub fn Typist.touch(edit self, finger: Int, phase: Phase, at: Point) {
+  @now += 10ms
+  @record(@keyboard.touch(Touch { finger, phase, at, time: @now }))
+}
+
+pub fn Typist.down(edit self, finger: Int, at: Point) { @touch(finger, :down, at) }
+pub fn Typist.move(edit self, finger: Int, at: Point) { @touch(finger, :move, at) }
+pub fn Typist.up(edit self, finger: Int, at: Point) { @touch(finger, :up, at) }
+pub fn Typist.cancel(edit self, finger: Int) { @touch(finger, :cancel, nowhere) }
+
+// Taps each point in turn, with a finger that nothing else uses.
+pub fn Typist.tap(edit self, points: [Point]) {
+  for point in points {
+    @down(99, point)
+    @up(99, point)
+  }
+}
+
+fn Typist.record(edit self, edits: [Edit]) {
+  for change in edits {
+    @typed.add(match change {
+      :insert(text) => text
+      :backspace => "<backspace>"
+      :enter => "<enter>"
+      :move_caret(count) => "<{count}>"
+      :custom(name) => "<{name}>"
+    })
+  }
+}
