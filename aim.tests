@@ -24,3 +24,38 @@ test "a small key keeps its pixels beside a large one" {
 }
 
 expect nearest_key([], Point { x: 0, y: 0 }) is none
+
+// Returns the first x that types h and not g, after a t.
+fn boundary(g_count: Size, h_count: Size) -> Int {
+  pairs = Pairs(Map.of_pairs([("tg", g_count), ("th", h_count)]))
+  var x = 0
+  while intended_key(keys, Point { x, y: 30 }, pairs, 't') == 0 { x += 1 }
+  x
+}
+
+// The central area of g ends at 29, and that of h starts at 55.
+test "the boundary moves toward the less likely letter, and stops at its central area" {
+  expect boundary(0, 0) == 43 and boundary(500, 500) == 43
+  expect boundary(99, 399) == 38 and boundary(399, 99) == 47
+  expect boundary(9, 999) == 32
+  expect boundary(0, 1 << 56) == 30 and boundary(1 << 56, 0) == 55
+}
+
+test "equally likely letters in staggered rows keep their drawn edges" {
+  rows = keys + Key.row("bn", Rect { x: 22, y: 60, width: 40, height: 60 }, gap: 5)
+  pairs = Pairs(Map.of(["tg", "th", "tj", "tb", "tn"], pair => (Text(pair), Size(7))))
+  for x in 0..130 {
+    for y in 0..120 {
+      point = Point { x, y }
+      expect intended_key(rows, point, pairs, 't') == nearest_key(rows, point)
+    }
+  }
+}
+
+test "a likely letter takes touches from the row below, but not from beyond its reach" {
+  rows = keys + Key.row("bnm", Rect { x: 0, y: 60, width: 40, height: 60 }, gap: 5)
+  pairs = Pairs(Map.of_pairs([("tg", 1 << 56)]))
+  expect intended_key(rows, Point { x: 20, y: 70 }, pairs, 't') == 0
+  expect intended_key(rows, Point { x: 20, y: 115 }, pairs, 't') == 3
+  expect intended_key(rows, Point { x: 82, y: 30 }, pairs, 't') == 1
+}

@@ -36,3 +36,22 @@ pub fn Rect.distance_to(self, point: Point) -> Int {
   down = max(max(@y - point.y, point.y - (@bottom() - 1)), 0)
   across + down
 }
+
+// The central area is the middle half of the width and of the height. A pixel is judged by its own
+// middle, so the area is symmetric and never empty.
+pub fn Rect.has_in_center(self, point: Point) -> Bool {
+  2 * doubled_offset(point.x, @x, @width) <= @width
+    and 2 * doubled_offset(point.y, @y, @height) <= @height
+}
+
+// Says how far a point is from the central area, on a scale where the rectangle's edge is 1.
+pub fn Rect.remoteness(self, point: Point) -> F64 {
+  across = F64(doubled_offset(point.x, @x, @width)) / F64(@width)
+  down = F64(doubled_offset(point.y, @y, @height)) / F64(@height)
+  max(2.0 * max(across, down) - 1.0, 0.0)
+}
+
+// Returns twice the distance between the middle of a pixel and the middle of a span.
+fn doubled_offset(pixel: Coordinate, start: Coordinate, length: Length) -> Int {
+  (2 * (pixel - start) + 1 - length).abs()
+}

@@ -6,6 +6,7 @@ pub module
 import ./aim
 import ./geometry
 import ./layout { check_layout }
+import ./pairs { Pairs }
 import ./press { Press }
 
 pub type Length = geometry.Length
@@ -35,6 +36,9 @@ pub data Touch {
 
 pub type Keyboard {
   layout: Layout,
+  pairs: Pairs,
+  // The character before the caret, if it's known. The start of a line counts as a space.
+  previous: Char? = ' ',
   // Only the newest finger has a press. An older one's was finished when the next finger landed,
   // which is what keeps overlapping taps in order.
   press: Press? = none,
@@ -42,7 +46,20 @@ pub type Keyboard {
 
 pub fn Keyboard.new(take description: Layout) -> Keyboard fails LayoutError {
   check_layout(description)
-  Keyboard { layout: description }
+  pairs = Pairs(description.pair_counts)
+  Keyboard { layout: description, pairs }
+}
+
+// Says what's before the caret, which decides the likely letters. The keyboard follows its own
+// typing, so call this when something else changes the text or moves the caret.
+pub fn Keyboard.set_context(edit self, before_caret: Str) {
+  @previous = last_character(before_caret)
+}
+
+fn last_character(text: Str) -> Char {
+  // No character takes more than 4 bytes.
+  last = text.last_bytes(4).char_list().last() else return ' '
+  if last.is_space() { ' ' } else { last }
 }
 
 // Takes the next touch, and returns the edits that it causes, in order. It ignores the moves and
@@ -68,8 +85,11 @@ fn Keyboard.keys(self) -> [Key] { @layout.layers[0].keys }
 fn Keyboard.is_pressing(self, finger: Int) -> Bool { @press?.finger == finger }
 
 fn Keyboard.land(edit self, touch: Touch, edit edits: List<Edit>) {
-  index = aim.nearest_key(@keys(), touch.at) else return
+  if aim.nearest_key(@keys(), touch.at) is none { return }
+
+  // The earlier press is typed first, since it decides which letters are likely now.
   @finish_press(edit edits)
+  index = aim.intended_key(@keys(), touch.at, @pairs, @previous) else panic("a key is in reach")
   @press = Press(touch.finger, @keys()[index])
 }
 
@@ -83,5 +103,15 @@ fn Keyboard.cancel(edit self, finger: Int) {
 
 fn Keyboard.finish_press(edit self, edit edits: List<Edit>) {
   finished = @press.take() else return
-  if finished.outcome() is some(outcome) { edits.push(outcome) }
+  if finished.outcome() is some(outcome) { @emit(outcome, edit edits) }
+}
+
+fn Keyboard.emit(edit self, take change: Edit, edit edits: List<Edit>) {
+  @previous = match change {
+    :insert(text) => last_character(text)
+    :enter => ' '
+    :backspace | :move_caret(_) | :custom(_) => none
+  }
+
+  edits.push(change)
 }

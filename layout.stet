@@ -1,5 +1,7 @@
 // What the caller says about a keyboard, and the checks that it has to pass.
 
+import unicode
+
 import ./geometry { Rect }
 
 // Something for the caller to do to its text.
@@ -20,6 +22,13 @@ pub fn Key.row(characters: Str, first: Rect, gap: Size = 0) -> List<Key> {
   keys
 }
 
+// Returns the key's letter, if it types a single one.
+pub fn Key.letter(self) -> Char? {
+  :character(text) = @action else return none
+  (first, size) = try text.bytes.decode_char(0)
+  if size == text.size and unicode.is_letter(first) { first } else { none }
+}
+
 pub data Layer { name: Text, keys: List<Key> }
 
 pub data Layout {
@@ -27,6 +36,9 @@ pub data Layout {
   screen: Rect,
   // The keyboard starts on the first.
   layers: List<Layer>,
+  // How often each pair of characters occurs in the language, as in "th". A pair that begins with a
+  // space counts the words that start with its letter.
+  pair_counts: Map<Text, Size> = Map(),
 }
 
 // A key is named by its layer and its position in that layer's list.
@@ -36,6 +48,7 @@ pub type LayoutError =
   | off_screen(Text, Size)
   | types_nothing(Text, Size)
   | keys_overlap(Text, Size, Size)
+  | not_a_pair(Text)
 
 pub LayoutError is Shown {
   fn text(self) -> Text {
@@ -45,6 +58,7 @@ pub LayoutError is Shown {
       :off_screen(layer, key) => "key {key} of layer {layer} isn't wholly on the screen"
       :types_nothing(layer, key) => "key {key} of layer {layer} types an empty text"
       :keys_overlap(layer, a, b) => "keys {a} and {b} of layer {layer} overlap"
+      :not_a_pair(text) => "the pair \"{text}\" doesn't have two characters"
     }
   }
 }

@@ -19,6 +19,12 @@ pub fn small_layout() -> Layout {
   Layout {
     screen: Rect { x: 0, y: 0, width: 280, height: 220 },
     layers: [Layer { name: "letters", keys: Key.row("etgho7", cell(0, 0)) + controls }],
+    pair_counts: Map.of_pairs([
+      ("th", 1_000_000),
+      (" t", 1_000_000),
+      ("ho", 1_000_000),
+      ("o7", 1_000_000),
+    ]),
   }
 }
 

@@ -1,0 +1,62 @@
+import keyboard { Key, Layer, Layout }
+
+import ./typist {
+  Typist, backspace, beside, cell, e, enter, g, h, o, seven, small_layout, space, t,
+}
+
+// These are drawn as part of g and e, but are outside their central areas.
+const g_near_h = beside(g, 15)
+const e_near_t = beside(e, 15)
+
+test "the edge of g is h after a t, and g after anything else" {
+  var typist = Typist()
+  typist.tap([t, g_near_h, e, g_near_h])
+  expect typist.typed == "theg"
+}
+
+test "every pixel of a central area types its own letter, however unlikely" {
+  var typist = Typist()
+  typist.tap([t, beside(g, each(-10..10), each(-15..15))])
+  expect typist.typed == "tg"
+}
+
+test "a tap that's still down is the context for the next" {
+  var typist = Typist()
+  typist.down(1, t)
+  typist.tap([g_near_h])
+  expect typist.typed == "th"
+}
+
+test "a word starts at the beginning, after a space and after enter" {
+  var typist = Typist()
+  typist.tap([e_near_t, e_near_t, space, e_near_t, enter, e_near_t])
+  expect typist.typed == "te t<enter>t"
+}
+
+test "a wrong guess isn't made again after a backspace" {
+  var typist = Typist()
+  typist.tap([t, g_near_h, backspace, g_near_h])
+  expect typist.typed == "th<backspace>g"
+}
+
+test "the caller can say what's before the caret" {
+  var typist = Typist()
+  typist.keyboard.set_context("😀 CAT")
+  typist.tap([g_near_h])
+  typist.keyboard.set_context(each("", "cat\n", "cat "))
+  typist.tap([e_near_t])
+  expect typist.typed == "ht"
+}
+
+test "only letters take touches or give them up" {
+  var typist = Typist()
+  typist.tap([h, beside(seven, -20), t, beside(h, 0, 30), o, beside(o, 19)])
+  expect typist.typed == "h7t oo"
+}
+
+test "a key that types several letters isn't guessed at" {
+  keys = Key.row("tg", cell(1, 0)) + [Key { rect: cell(3, 0), action: :character("http") }]
+  var typist = Typist(Layout { ..small_layout(), layers: [Layer { name: "web", keys }] })
+  typist.tap([t, g_near_h, h])
+  expect typist.typed == "tghttp"
+}
