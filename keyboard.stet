@@ -8,6 +8,8 @@ import ./geometry
 import ./layout { check_layout }
 import ./pairs { Pairs }
 import ./press { Press }
+import ./settings
+import ./shift { Shifter }
 
 pub type Length = geometry.Length
 
@@ -21,6 +23,9 @@ pub type Key = layout.Key
 pub type Layer = layout.Layer
 pub type Layout = layout.Layout
 pub type LayoutError = layout.LayoutError
+pub type Delay = settings.Delay
+pub type Settings = settings.Settings
+pub type Shift = shift.Shift
 
 // `cancel` is for a touch that the system takes back, as it does when it detects a palm.
 pub type Phase = down | move | up | cancel
@@ -36,7 +41,9 @@ pub data Touch {
 
 pub type Keyboard {
   layout: Layout,
+  settings: Settings,
   pairs: Pairs,
+  shifter: Shifter = Shifter(:off),
   // The character before the caret, if it's known. The start of a line counts as a space.
   previous: Char? = ' ',
   // Only the newest finger has a press. An older one's was finished when the next finger landed,
@@ -44,10 +51,11 @@ pub type Keyboard {
   press: Press? = none,
 }
 
-pub fn Keyboard.new(take description: Layout) -> Keyboard fails LayoutError {
+pub fn Keyboard.new(take description: Layout, timings: Settings = Settings {}) -> Keyboard
+    fails LayoutError {
   check_layout(description)
   pairs = Pairs(description.pair_counts)
-  Keyboard { layout: description, pairs }
+  Keyboard { layout: description, settings: timings, pairs }
 }
 
 // Says what's before the caret, which decides the likely letters. The keyboard follows its own
@@ -82,28 +90,44 @@ pub fn Keyboard.touch(edit self, touch: Touch) -> List<Edit> {
 
 fn Keyboard.keys(self) -> [Key] { @layout.layers[0].keys }
 
+// Shift does nothing on a layer with no shift key, where nobody could see it or turn it off.
+fn Keyboard.is_shifted(self) -> Bool {
+  @shifter.state is not :off and @layout.layers[0].has_shift_key()
+}
+
 fn Keyboard.is_pressing(self, finger: Int) -> Bool { @press?.finger == finger }
 
 fn Keyboard.land(edit self, touch: Touch, edit edits: List<Edit>) {
   if aim.nearest_key(@keys(), touch.at) is none { return }
 
-  // The earlier press is typed first, since it decides which letters are likely now.
+  // The earlier press is typed first, since it decides shift and the likely letters.
   @finish_press(edit edits)
   index = aim.intended_key(@keys(), touch.at, @pairs, @previous) else panic("a key is in reach")
-  @press = Press(touch.finger, @keys()[index])
+  key = @keys()[index]
+  if key.action is :shift {
+    @shifter.press(touch.finger, touch.time, @settings.double_tap)
+    return
+  }
+
+  @shifter.interrupt()
+  @press = Press(touch.finger, key, @is_shifted())
 }
 
 fn Keyboard.lift(edit self, finger: Int, edit edits: List<Edit>) {
   if @is_pressing(finger) { @finish_press(edit edits) }
+  @shifter.lift(finger)
 }
 
 fn Keyboard.cancel(edit self, finger: Int) {
   if @is_pressing(finger) { @press = none }
+  @shifter.cancel(finger)
 }
 
 fn Keyboard.finish_press(edit self, edit edits: List<Edit>) {
   finished = @press.take() else return
-  if finished.outcome() is some(outcome) { @emit(outcome, edit edits) }
+  outcome = finished.outcome() else return
+  if finished.is_shifted and outcome is :insert(_) { @shifter.use_up() }
+  @emit(outcome, edit edits)
 }
 
 fn Keyboard.emit(edit self, take change: Edit, edit edits: List<Edit>) {

@@ -7,9 +7,14 @@ import ./geometry { Rect }
 // Something for the caller to do to its text.
 pub type Edit = insert(Text) | backspace | enter | move_caret(Int) | custom(Text)
 
-pub type Action = character(Text) | space | command(Edit)
+pub type Action = character(Text) | space | command(Edit) | shift
 
-pub data Key { rect: Rect, action: Action }
+pub data Key {
+  rect: Rect,
+  action: Action,
+  // What a character key types with shift, if that isn't its usual capital.
+  shifted: Text? = none,
+}
 
 // Makes a key for each character, going right from `first`, with `gap` pixels between them.
 pub fn Key.row(characters: Str, first: Rect, gap: Size = 0) -> List<Key> {
@@ -22,6 +27,16 @@ pub fn Key.row(characters: Str, first: Rect, gap: Size = 0) -> List<Key> {
   keys
 }
 
+// Returns what the key types, if it's a character key or the space bar.
+pub fn Key.text(self, is_shifted: Bool) -> Text? {
+  match @action {
+    :character(text) if is_shifted => @shifted else unicode.upper(text)
+    :character(text) => text
+    :space => " "
+    :command(_) | :shift => none
+  }
+}
+
 // Returns the key's letter, if it types a single one.
 pub fn Key.letter(self) -> Char? {
   :character(text) = @action else return none
@@ -30,6 +45,8 @@ pub fn Key.letter(self) -> Char? {
 }
 
 pub data Layer { name: Text, keys: List<Key> }
+
+pub fn Layer.has_shift_key(self) -> Bool { @keys.any(key => key.action is :shift) }
 
 pub data Layout {
   // The area that the keyboard may draw in.
@@ -78,7 +95,7 @@ pub fn check_layout(layout: Layout) fails LayoutError {
 fn check_keys(layout: Layout, layer: Layer) fails LayoutError {
   for index, key in layer.keys {
     if not layout.screen.encloses(key.rect) { fail :off_screen(layer.name, index) }
-    if key.action is :character("") { fail :types_nothing(layer.name, index) }
+    if key.action is :character("") or key.shifted == "" { fail :types_nothing(layer.name, index) }
   }
 }
 

@@ -33,6 +33,8 @@ test "keys that share a single pixel are refused" {
 }
 
 test "a key has to type something" {
-  keys: List<Key> = [Key { rect: first, action: :character("") }]
+  empty = Key { rect: first, action: :character("") }
+  empty_when_shifted = Key { rect: first, action: :character("a"), shifted: "" }
+  keys: List<Key> = [each(empty, empty_when_shifted)]
   expect check_layout(one_layer(keys)) fails :types_nothing("main", 0)
 }

@@ -7,11 +7,12 @@ pub fn cell(column: Int, row: Int, columns: Int = 1) -> Rect {
   Rect { x: 40 * column, y: 100 + 60 * row, width: 40 * columns, height: 60 }
 }
 
-// e  t  g  h  o  7  backspace
-// .  .  .  space    enter
+// e      t  g  h  o  7  backspace
+// shift  .  .  space    enter
 pub fn small_layout() -> Layout {
   controls: List<Key> = [
     Key { rect: cell(6, 0), action: :command(:backspace) },
+    Key { rect: cell(0, 1), action: :shift },
     Key { rect: cell(3, 1, columns: 3), action: :space },
     Key { rect: cell(6, 1), action: :command(:enter) },
   ]
@@ -35,6 +36,7 @@ pub const h = cell(3, 0).middle()
 pub const o = cell(4, 0).middle()
 pub const seven = cell(5, 0).middle()
 pub const backspace = cell(6, 0).middle()
+pub const shift = cell(0, 1).middle()
 pub const space = cell(4, 1).middle()
 pub const enter = cell(6, 1).middle()
 pub const nowhere = Point { x: 140, y: 0 }
