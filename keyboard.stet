@@ -5,6 +5,7 @@ pub module
 
 import ./aim
 import ./geometry
+import ./layers { Switcher }
 import ./layout { check_layout }
 import ./pairs { Pairs }
 import ./press { Press }
@@ -43,6 +44,7 @@ pub type Keyboard {
   layout: Layout,
   settings: Settings,
   pairs: Pairs,
+  switcher: Switcher = Switcher(0),
   shifter: Shifter = Shifter(:off),
   // The character before the caret, if it's known. The start of a line counts as a space.
   previous: Char? = ' ',
@@ -80,20 +82,22 @@ pub fn Keyboard.touch(edit self, touch: Touch) -> List<Edit> {
       @lift(touch.finger, edit edits)
       @land(touch, edit edits)
     }
-    :move => {}
-    :up => @lift(touch.finger, edit edits)
+    :move => @move(touch)
+    :up => {
+      @move(touch)
+      @lift(touch.finger, edit edits)
+    }
     :cancel => @cancel(touch.finger)
   }
 
   edits
 }
 
-fn Keyboard.keys(self) -> [Key] { @layout.layers[0].keys }
+fn Keyboard.layer(self) -> read Layer { @layout.layers[@switcher.current] }
+fn Keyboard.keys(self) -> [Key] { @layer().keys }
 
 // Shift does nothing on a layer with no shift key, where nobody could see it or turn it off.
-fn Keyboard.is_shifted(self) -> Bool {
-  @shifter.state is not :off and @layout.layers[0].has_shift_key()
-}
+fn Keyboard.is_shifted(self) -> Bool { @shifter.state is not :off and @layer().has_shift_key() }
 
 fn Keyboard.is_pressing(self, finger: Int) -> Bool { @press?.finger == finger }
 
@@ -110,17 +114,31 @@ fn Keyboard.land(edit self, touch: Touch, edit edits: List<Edit>) {
   }
 
   @shifter.interrupt()
-  @press = Press(touch.finger, key, @is_shifted())
+  if key.action is :layer(name) {
+    layer = @layout.find_layer(name) else panic("the layout's layer keys were checked")
+    @switcher.press(touch.finger, layer)
+  }
+
+  @press = Press(touch.finger, key, touch.at, @is_shifted())
+}
+
+fn Keyboard.move(edit self, touch: Touch) {
+  edit pressed = @press else return
+  if pressed.finger != touch.finger { return }
+  pressed.move(touch.at, @layout.layers[@switcher.current].keys)
+  if pressed.gesture is :layer_slide(_) { @switcher.make_temporary() }
 }
 
 fn Keyboard.lift(edit self, finger: Int, edit edits: List<Edit>) {
   if @is_pressing(finger) { @finish_press(edit edits) }
   @shifter.lift(finger)
+  @switcher.lift(finger)
 }
 
 fn Keyboard.cancel(edit self, finger: Int) {
   if @is_pressing(finger) { @press = none }
   @shifter.cancel(finger)
+  @switcher.cancel(finger)
 }
 
 fn Keyboard.finish_press(edit self, edit edits: List<Edit>) {
@@ -137,5 +155,6 @@ fn Keyboard.emit(edit self, take change: Edit, edit edits: List<Edit>) {
     :backspace | :move_caret(_) | :custom(_) => none
   }
 
+  @switcher.make_temporary()
   edits.push(change)
 }

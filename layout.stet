@@ -7,7 +7,7 @@ import ./geometry { Rect }
 // Something for the caller to do to its text.
 pub type Edit = insert(Text) | backspace | enter | move_caret(Int) | custom(Text)
 
-pub type Action = character(Text) | space | command(Edit) | shift
+pub type Action = character(Text) | space | command(Edit) | shift | layer(Text)
 
 pub data Key {
   rect: Rect,
@@ -33,7 +33,7 @@ pub fn Key.text(self, is_shifted: Bool) -> Text? {
     :character(text) if is_shifted => @shifted else unicode.upper(text)
     :character(text) => text
     :space => " "
-    :command(_) | :shift => none
+    :command(_) | :shift | :layer(_) => none
   }
 }
 
@@ -58,10 +58,15 @@ pub data Layout {
   pair_counts: Map<Text, Size> = Map(),
 }
 
+pub fn Layout.find_layer(self, name: Str) -> Size? {
+  @layers.find_where(layer => layer.name == name)
+}
+
 // A key is named by its layer and its position in that layer's list.
 pub type LayoutError =
   | no_layers
   | duplicate_layer(Text)
+  | unknown_layer(Text)
   | off_screen(Text, Size)
   | types_nothing(Text, Size)
   | keys_overlap(Text, Size, Size)
@@ -72,6 +77,7 @@ pub LayoutError is Shown {
     match self {
       :no_layers => "the layout has no layers"
       :duplicate_layer(name) => "two layers are named {name}"
+      :unknown_layer(name) => "no layer is named {name}"
       :off_screen(layer, key) => "key {key} of layer {layer} isn't wholly on the screen"
       :types_nothing(layer, key) => "key {key} of layer {layer} types an empty text"
       :keys_overlap(layer, a, b) => "keys {a} and {b} of layer {layer} overlap"
@@ -96,6 +102,7 @@ fn check_keys(layout: Layout, layer: Layer) fails LayoutError {
   for index, key in layer.keys {
     if not layout.screen.encloses(key.rect) { fail :off_screen(layer.name, index) }
     if key.action is :character("") or key.shifted == "" { fail :types_nothing(layer.name, index) }
+    if key.action is :layer(name) and layout.find_layer(name) is none { fail :unknown_layer(name) }
   }
 }
 

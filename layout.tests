@@ -38,3 +38,8 @@ test "a key has to type something" {
   keys: List<Key> = [each(empty, empty_when_shifted)]
   expect check_layout(one_layer(keys)) fails :types_nothing("main", 0)
 }
+
+test "a layer key has to name a layer" {
+  keys: List<Key> = [Key { rect: first, action: :layer("emoji") }]
+  expect check_layout(one_layer(keys)) fails :unknown_layer("emoji")
+}

@@ -7,19 +7,33 @@ pub fn cell(column: Int, row: Int, columns: Int = 1) -> Rect {
   Rect { x: 40 * column, y: 100 + 60 * row, width: 40 * columns, height: 60 }
 }
 
-// e      t  g  h  o  7  backspace
-// shift  .  .  space    enter
+// letters                                symbols                              more
+// e      t    g  h  o  7  backspace      1     2    3  4  5  π  backspace     +  -
+// shift  123  ,  space    enter          more  abc  ?  space    enter            abc
 pub fn small_layout() -> Layout {
   controls: List<Key> = [
     Key { rect: cell(6, 0), action: :command(:backspace) },
-    Key { rect: cell(0, 1), action: :shift },
     Key { rect: cell(3, 1, columns: 3), action: :space },
     Key { rect: cell(6, 1), action: :command(:enter) },
   ]
 
+  to_letters = Key { rect: cell(1, 1), action: :layer("letters") }
+  letters = Key.row("etgho7", cell(0, 0)) + Key.row(",", cell(2, 1)) + [
+    Key { rect: cell(0, 1), action: :shift },
+    Key { rect: cell(1, 1), action: :layer("symbols") },
+  ]
+
+  symbols = Key.row("12345π", cell(0, 0))
+    + Key.row("?", cell(2, 1))
+    + [Key { rect: cell(0, 1), action: :layer("more") }, to_letters]
+
   Layout {
     screen: Rect { x: 0, y: 0, width: 280, height: 220 },
-    layers: [Layer { name: "letters", keys: Key.row("etgho7", cell(0, 0)) + controls }],
+    layers: [
+      Layer { name: "letters", keys: letters + controls },
+      Layer { name: "symbols", keys: symbols + controls },
+      Layer { name: "more", keys: Key.row("+-", cell(0, 0)) + [to_letters] },
+    ],
     pair_counts: Map.of_pairs([
       ("th", 1_000_000),
       (" t", 1_000_000),
@@ -29,6 +43,7 @@ pub fn small_layout() -> Layout {
   }
 }
 
+// Each point is named for its key on the first layer.
 pub const e = cell(0, 0).middle()
 pub const t = cell(1, 0).middle()
 pub const g = cell(2, 0).middle()
@@ -37,6 +52,8 @@ pub const o = cell(4, 0).middle()
 pub const seven = cell(5, 0).middle()
 pub const backspace = cell(6, 0).middle()
 pub const shift = cell(0, 1).middle()
+pub const layer_key = cell(1, 1).middle()
+pub const comma = cell(2, 1).middle()
 pub const space = cell(4, 1).middle()
 pub const enter = cell(6, 1).middle()
 pub const nowhere = Point { x: 140, y: 0 }

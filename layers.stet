@@ -1,0 +1,34 @@
+// Which layer is showing, and which to go back to.
+
+// A finger on a layer key. If the switch is temporary, its lift brings back the `earlier` layer.
+type Hold { finger: Int, earlier: Size, is_temporary: Bool = false }
+
+// A layer is known by its position in the layout.
+pub type Switcher { pub readonly current: Size, hold: Hold? = none }
+
+pub fn Switcher.new(current: Size) -> Switcher { Switcher { current } }
+
+// The layer changes as the finger lands, so that the finger can slide to one of its keys. It takes
+// over from any finger that's on another layer key, along with the layer that was to come back.
+pub fn Switcher.press(edit self, finger: Int, layer: Size) {
+  earlier = if @hold is some(hold) and hold.is_temporary { hold.earlier } else { @current }
+  @hold = Hold { finger, earlier }
+  @current = layer
+}
+
+// Records that the finger on a layer key, if there is one, is doing more than tapping it.
+pub fn Switcher.make_temporary(edit self) {
+  if edit @hold is some(hold) { hold.is_temporary = true }
+}
+
+pub fn Switcher.lift(edit self, finger: Int) {
+  hold = @hold else return
+  if hold.finger != finger { return }
+  if hold.is_temporary { @current = hold.earlier }
+  @hold = none
+}
+
+pub fn Switcher.cancel(edit self, finger: Int) {
+  if @hold?.finger == finger { @make_temporary() }
+  @lift(finger)
+}
