@@ -93,6 +93,14 @@ pub fn Keyboard.touch(edit self, touch: Touch) -> List<Edit> {
   edits
 }
 
+// Lets time pass with no touch. Call it at `next_deadline`, or on every frame.
+pub fn Keyboard.tick(edit self, now: Duration) {
+  if edit @press is some(pressed) { pressed.open_strip_if_due(now, @layout) }
+}
+
+// Returns the next time at which `tick` will have something to do, unless a touch comes first.
+pub fn Keyboard.next_deadline(self) -> Duration? { (try @press).deadline }
+
 fn Keyboard.layer(self) -> read Layer { @layout.layers[@switcher.current] }
 fn Keyboard.keys(self) -> [Key] { @layer().keys }
 
@@ -119,12 +127,17 @@ fn Keyboard.land(edit self, touch: Touch, edit edits: List<Edit>) {
     @switcher.press(touch.finger, layer)
   }
 
-  @press = Press(touch.finger, key, touch.at, @is_shifted())
+  var pressed = Press(touch.finger, key, touch.at, @is_shifted())
+  pressed.start_timer(touch.time + @settings.long_press, @layout)
+  @press = pressed
 }
 
 fn Keyboard.move(edit self, touch: Touch) {
   edit pressed = @press else return
   if pressed.finger != touch.finger { return }
+
+  // What's typed mustn't depend on whether the caller's tick was on time.
+  pressed.open_strip_if_due(touch.time, @layout)
   pressed.move(touch.at, @layout.layers[@switcher.current].keys)
   if pressed.gesture is :layer_slide(_) { @switcher.make_temporary() }
 }

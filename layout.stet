@@ -53,6 +53,9 @@ pub data Layout {
   screen: Rect,
   // The keyboard starts on the first.
   layers: List<Layer>,
+  // What a long press offers for each text, as in "e": ["é", "è"]. A shifted key offers the entry
+  // for its shifted text if there is one, and otherwise the capitals of its usual accents.
+  accents: Map<Text, List<Text>> = Map(),
   // How often each pair of characters occurs in the language, as in "th". A pair that begins with a
   // space counts the words that start with its letter.
   pair_counts: Map<Text, Size> = Map(),
@@ -60,6 +63,20 @@ pub data Layout {
 
 pub fn Layout.find_layer(self, name: Str) -> Size? {
   @layers.find_where(layer => layer.name == name)
+}
+
+// Returns the key's own text followed by its accents, or nothing if it isn't a character key.
+pub fn Layout.choices(self, key: Key, is_shifted: Bool) -> List<Text> {
+  :character(usual) = key.action else return []
+  own = key.text(is_shifted) else return []
+  var choices: List<Text> = [own]
+  if @accents.get(own) is some(accents) {
+    for accent in accents { choices.push_unique(accent) }
+  } else if @accents.get(usual) is some(accents) {
+    for accent in accents { choices.push_unique(unicode.upper(accent)) }
+  }
+
+  choices
 }
 
 // A key is named by its layer and its position in that layer's list.
@@ -70,6 +87,8 @@ pub type LayoutError =
   | off_screen(Text, Size)
   | types_nothing(Text, Size)
   | keys_overlap(Text, Size, Size)
+  | empty_accent(Text)
+  | too_many_accents(Text)
   | not_a_pair(Text)
 
 pub LayoutError is Shown {
@@ -81,6 +100,8 @@ pub LayoutError is Shown {
       :off_screen(layer, key) => "key {key} of layer {layer} isn't wholly on the screen"
       :types_nothing(layer, key) => "key {key} of layer {layer} types an empty text"
       :keys_overlap(layer, a, b) => "keys {a} and {b} of layer {layer} overlap"
+      :empty_accent(text) => "an accent of {text} is an empty text"
+      :too_many_accents(text) => "the screen has less than a pixel for each accent of {text}"
       :not_a_pair(text) => "the pair \"{text}\" doesn't have two characters"
     }
   }
@@ -95,6 +116,11 @@ pub fn check_layout(layout: Layout) fails LayoutError {
 
     check_keys(layout, layer)
     check_apart(layer)
+  }
+
+  for text, accents in layout.accents {
+    if accents.any(accent => accent.is_empty()) { fail :empty_accent(text) }
+    if accents.size + 1 > layout.screen.width { fail :too_many_accents(text) }
   }
 }
 

@@ -43,3 +43,22 @@ test "a layer key has to name a layer" {
   keys: List<Key> = [Key { rect: first, action: :layer("emoji") }]
   expect check_layout(one_layer(keys)) fails :unknown_layer("emoji")
 }
+
+fn with_accents(accents: List<Text>) -> Layout {
+  Layout { ..one_layer([]), accents: Map.of_pairs([("e", accents)]) }
+}
+
+test "each accent has to type something, and fit on the screen" {
+  expect check_layout(with_accents(["é", ""])) fails :empty_accent("e")
+  check_layout(with_accents(List.filled(99, "é")))
+  expect check_layout(with_accents(List.filled(100, "é"))) fails :too_many_accents("e")
+}
+
+test "shifted accents are capitals without repeats, unless they have their own entry" {
+  var layout = with_accents(["é", "É", "è"])
+  key = Key { rect: first, action: :character("e") }
+  expect layout.choices(key, false) == ["e", "é", "É", "è"]
+  expect layout.choices(key, true) == ["E", "É", "È"]
+  layout.accents["E"] = ["€"]
+  expect layout.choices(key, true) == ["E", "€"]
+}

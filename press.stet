@@ -2,29 +2,62 @@
 
 import ./aim
 import ./geometry { Point }
-import ./layout { Edit, Key }
+import ./layout { Edit, Key, Layout }
+import ./popups { Strip }
 
 // What a press has turned into. Each starts as a tap.
 pub type Gesture =
   | tap
   // The finger has slid from a layer key, and is over this key or over none that types.
   | layer_slide(Key?)
+  // The strip keeps the key's own character until the finger moves away from this point.
+  | strip_opened(Strip, Point)
+  | choosing(Strip)
 
 pub type Press {
   pub readonly finger: Int,
   pub readonly key: Key,
   pub readonly is_shifted: Bool,
   pub readonly gesture: Gesture = :tap,
+  // When the press becomes a long one, if that's still to come and would do anything.
+  pub readonly deadline: Duration? = none,
   landed: Point,
+  latest: Point,
 }
 
 pub fn Press.new(finger: Int, take key: Key, landed: Point, is_shifted: Bool) -> Press {
-  Press { finger, key, is_shifted, landed }
+  Press { finger, key, is_shifted, landed, latest: landed }
 }
+
+pub fn Press.start_timer(edit self, deadline: Duration, layout: Layout) {
+  if layout.choices(@key, @is_shifted).size > 1 { @deadline = deadline }
+}
+
+pub fn Press.open_strip_if_due(edit self, now: Duration, layout: Layout) {
+  if not @is_due(now) { return }
+  cells = popups.place(layout.choices(@key, @is_shifted), @key.rect, layout.screen)
+  @gesture = :strip_opened(Strip(cells), @latest)
+  @deadline = none
+}
+
+fn Press.is_due(self, now: Duration) -> Bool { @deadline is some(deadline) and now >= deadline }
 
 // `keys` are those of the layer that's showing.
 pub fn Press.move(edit self, to: Point, keys: [Key]) {
-  if @key.action is :layer(_) { @slide_from_layer_key(to, keys) }
+  @latest = to
+  match @key.action {
+    :character(_) => @choose_accent(to)
+    :layer(_) => @slide_from_layer_key(to, keys)
+    :space | :command(_) | :shift => {}
+  }
+}
+
+fn Press.choose_accent(edit self, to: Point) {
+  if @gesture is :strip_opened(strip, from) and @is_deliberate(from, to) {
+    @gesture = :choosing(strip)
+  }
+
+  if edit @gesture is :choosing(strip) { strip.select(to.x) }
 }
 
 fn Press.slide_from_layer_key(edit self, to: Point, keys: [Key]) {
@@ -54,5 +87,6 @@ pub fn Press.outcome(self) -> Edit? {
       :insert(try @key.text(@is_shifted))
     }
     :layer_slide(target) => :insert(try (try target).text(@is_shifted))
+    :strip_opened(strip, _) | :choosing(strip) => :insert(strip.choice())
   }
 }

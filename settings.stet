@@ -3,6 +3,8 @@
 pub type Delay = Duration where it > 0s
 
 pub data Settings {
+  // How long a finger has to stay down to open a key's accents.
+  long_press: Delay = 400ms,
   // Two taps on shift lock it if they land within this time.
   double_tap: Delay = 350ms,
 }

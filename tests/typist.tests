@@ -34,6 +34,7 @@ pub fn small_layout() -> Layout {
       Layer { name: "symbols", keys: symbols + controls },
       Layer { name: "more", keys: Key.row("+-", cell(0, 0)) + [to_letters] },
     ],
+    accents: Map.of_pairs<Text, List<Text>>([("e", ["é", "è"]), ("o", ["ö", "ó", "ò", "ô"])]),
     pair_counts: Map.of_pairs([
       ("th", 1_000_000),
       (" t", 1_000_000),
@@ -79,6 +80,11 @@ pub fn Typist.down(edit self, finger: Int, at: Point) { @touch(finger, :down, at
 pub fn Typist.move(edit self, finger: Int, at: Point) { @touch(finger, :move, at) }
 pub fn Typist.up(edit self, finger: Int, at: Point) { @touch(finger, :up, at) }
 pub fn Typist.cancel(edit self, finger: Int) { @touch(finger, :cancel, nowhere) }
+
+pub fn Typist.wait(edit self, time: Duration) {
+  @now += time
+  @keyboard.tick(@now)
+}
 
 // Taps each point in turn, with a finger that nothing else uses.
 pub fn Typist.tap(edit self, points: [Point]) {

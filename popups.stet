@@ -1,0 +1,47 @@
+// Places what pops up above a key.
+
+import ./geometry { Coordinate, Length, Point, Rect }
+
+pub data Cell { rect: Rect, text: Text }
+
+// Puts the choices in one row on the screen, and returns their cells in the same order. The first
+// is above the key. The rest go to its right, and then to its left when that side is full. Cells
+// are as wide as the key, or narrower if the row wouldn't fit.
+pub fn place(choices: [Text], key: Rect, screen: Rect) -> List<Cell> {
+  require 1 <= choices.size <= screen.width and screen.encloses(key)
+
+  width = min(key.width, screen.width / choices.size)
+  above_key = key.x + (key.width - width) / 2
+  on_right = min((screen.right() - above_key) / width, choices.size)
+  on_left = choices.size - on_right
+
+  // The room on both sides may only add up to enough if the row moves by part of a cell.
+  left = max(above_key - on_left * width, screen.x)
+  y = max(key.y - key.height, screen.y)
+  List.filled_by(choices.size, index => {
+    column = if index < on_right { on_left + index } else { choices.size - 1 - index }
+    Cell {
+      rect: Rect { x: left + column * width, y, width, height: key.height },
+      text: choices[index],
+    }
+  })
+}
+
+// An open accent strip. Its first cell is the key's own character.
+pub type Strip { pub readonly cells: List<Cell>, pub readonly selected: Size }
+  where selected < cells.size
+
+pub fn Strip.new(take cells: List<Cell>) -> Strip {
+  require not cells.is_empty()
+
+  Strip { cells, selected: 0 }
+}
+
+// Selects the cell that's closest to a finger. Height doesn't matter, so the finger needn't cover
+// the strip.
+pub fn Strip.select(edit self, x: Coordinate) {
+  @selected = @cells.find_min_by(cell => cell.rect.distance_to(Point { x, y: cell.rect.y }))
+    else panic("a strip has cells")
+}
+
+pub fn Strip.choice(self) -> Str { @cells[@selected].text }

@@ -1,0 +1,81 @@
+import ./typist { Typist, backspace, beside, e, g, h, o, seven, shift, t }
+
+test "a long press and a move choose an accent" {
+  var typist = Typist()
+  (end, expected) = each((t, "é"), (g, "è"), (backspace, "è"), (e, "e"))
+  typist.down(1, e)
+  typist.wait(400ms)
+  typist.move(1, g)
+  typist.up(1, end)
+  expect typist.typed == expected
+}
+
+test "the strip opens at 400 ms, with or without a tick" {
+  var typist = Typist()
+  (wait, expected) = each((389ms, "e"), (390ms, "é"))
+  typist.down(1, e)
+  if each(true, false) { typist.wait(wait) } else { typist.now += wait }
+  typist.up(1, t)
+  expect typist.typed == expected
+}
+
+test "a long press that stays still types the key itself, with or without accents" {
+  var typist = Typist()
+  for point in [e, t] {
+    typist.down(1, point)
+    typist.wait(1s)
+    typist.up(1, point)
+  }
+
+  expect typist.typed == "et"
+}
+
+test "a finger that drifted before the strip opened hasn't chosen an accent" {
+  var typist = Typist()
+  typist.down(1, e)
+  typist.move(1, t)
+  typist.wait(1s)
+  typist.up(1, beside(t, each(-10, 0, 10)))
+  expect typist.typed == "e"
+}
+
+test "accents that don't fit on the right are on the left" {
+  var typist = Typist()
+  for end in [seven, backspace, h, g] {
+    typist.down(1, o)
+    typist.wait(400ms)
+    typist.up(1, end)
+  }
+
+  expect typist.typed == "öóòô"
+}
+
+test "a shifted accent is a capital, and uses up one-time shift" {
+  var typist = Typist()
+  typist.tap([shift])
+  typist.down(1, e)
+  typist.wait(400ms)
+  typist.up(1, t)
+  typist.tap([t])
+  expect typist.typed == "Ét"
+}
+
+test "another finger closes the strip, and the chosen accent comes first" {
+  var typist = Typist()
+  typist.down(1, e)
+  typist.wait(400ms)
+  typist.move(1, t)
+  typist.tap([h])
+  typist.up(1, g)
+  expect typist.typed == "éh"
+}
+
+test "there's a deadline only while a strip is waiting to open" {
+  var typist = Typist()
+  typist.down(1, t)
+  expect typist.keyboard.next_deadline() is none
+  typist.down(2, e)
+  expect typist.keyboard.next_deadline() == 420ms
+  typist.wait(400ms)
+  expect typist.keyboard.next_deadline() is none
+}
