@@ -82,9 +82,9 @@ pub fn Keyboard.touch(edit self, touch: Touch) -> List<Edit> {
       @lift(touch.finger, edit edits)
       @land(touch, edit edits)
     }
-    :move => @move(touch)
+    :move => @move(touch, edit edits)
     :up => {
-      @move(touch)
+      @move(touch, edit edits)
       @lift(touch.finger, edit edits)
     }
     :cancel => @cancel(touch.finger)
@@ -132,14 +132,15 @@ fn Keyboard.land(edit self, touch: Touch, edit edits: List<Edit>) {
   @press = pressed
 }
 
-fn Keyboard.move(edit self, touch: Touch) {
+fn Keyboard.move(edit self, touch: Touch, edit edits: List<Edit>) {
   edit pressed = @press else return
   if pressed.finger != touch.finger { return }
 
   // What's typed mustn't depend on whether the caller's tick was on time.
   pressed.open_strip_if_due(touch.time, @layout)
-  pressed.move(touch.at, @layout.layers[@switcher.current].keys)
+  count = pressed.move(touch.at, @layout.layers[@switcher.current].keys)
   if pressed.gesture is :layer_slide(_) { @switcher.make_temporary() }
+  if count != 0 { @emit(:move_caret(count), edit edits) }
 }
 
 fn Keyboard.lift(edit self, finger: Int, edit edits: List<Edit>) {

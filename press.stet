@@ -1,7 +1,7 @@
 // Follows one finger, from when it lands on a key until it lifts.
 
 import ./aim
-import ./geometry { Point }
+import ./geometry { Coordinate, Point }
 import ./layout { Edit, Key, Layout }
 import ./popups { Strip }
 
@@ -13,6 +13,8 @@ pub type Gesture =
   // The strip keeps the key's own character until the finger moves away from this point.
   | strip_opened(Strip, Point)
   | choosing(Strip)
+  // The finger is sliding along the space bar. The caret last moved at this x.
+  | caret_slide(Coordinate)
 
 pub type Press {
   pub readonly finger: Int,
@@ -42,14 +44,37 @@ pub fn Press.open_strip_if_due(edit self, now: Duration, layout: Layout) {
 
 fn Press.is_due(self, now: Duration) -> Bool { @deadline is some(deadline) and now >= deadline }
 
-// `keys` are those of the layer that's showing.
-pub fn Press.move(edit self, to: Point, keys: [Key]) {
+// Returns how many characters the caret moves. `keys` are those of the layer that's showing.
+pub fn Press.move(edit self, to: Point, keys: [Key]) -> Int {
   @latest = to
   match @key.action {
     :character(_) => @choose_accent(to)
     :layer(_) => @slide_from_layer_key(to, keys)
-    :space | :command(_) | :shift => {}
+    :space => return @slide_caret(to.x)
+    :command(_) | :shift => {}
   }
+
+  0
+}
+
+// The first character takes half of the bar's shorter side, so that a skidding tap is still a
+// space, and each one after that takes a quarter. Turning back takes a whole step, so that a finger
+// that trembles doesn't shake the caret.
+fn Press.slide_caret(edit self, x: Coordinate) -> Int {
+  side = @key.rect.shorter_side()
+  var anchor = @landed.x, count = 0
+  if @gesture is :caret_slide(last) {
+    anchor = last
+  } else {
+    start = side.ceil_div(2)
+    if (x - anchor).abs() < start { return 0 }
+    count = (x - anchor).sign()
+    anchor += count * start
+  }
+
+  step = side.ceil_div(4)
+  @gesture = :caret_slide(x - (x - anchor) % step)
+  count + (x - anchor) / step
 }
 
 fn Press.choose_accent(edit self, to: Point) {
@@ -88,5 +113,6 @@ pub fn Press.outcome(self) -> Edit? {
     }
     :layer_slide(target) => :insert(try (try target).text(@is_shifted))
     :strip_opened(strip, _) | :choosing(strip) => :insert(strip.choice())
+    :caret_slide(_) => none
   }
 }
