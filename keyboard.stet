@@ -93,9 +93,14 @@ pub fn Keyboard.touch(edit self, touch: Touch) -> List<Edit> {
   edits
 }
 
-// Lets time pass with no touch. Call it at `next_deadline`, or on every frame.
-pub fn Keyboard.tick(edit self, now: Duration) {
-  if edit @press is some(pressed) { pressed.open_strip_if_due(now, @layout) }
+// Lets time pass with no touch, and returns the edits of a key that's repeating. Call it at
+// `next_deadline`, or on every frame.
+pub fn Keyboard.tick(edit self, now: Duration) -> List<Edit> {
+  var edits = List<Edit>()
+  edit pressed = @press else return edits
+  pressed.open_strip_if_due(now, @layout)
+  if pressed.repeat_if_due(now, @settings.repeat) is some(command) { @emit(command, edit edits) }
+  edits
 }
 
 // Returns the next time at which `tick` will have something to do, unless a touch comes first.
@@ -136,7 +141,7 @@ fn Keyboard.move(edit self, touch: Touch, edit edits: List<Edit>) {
   edit pressed = @press else return
   if pressed.finger != touch.finger { return }
 
-  // What's typed mustn't depend on whether the caller's tick was on time.
+  // The accent mustn't depend on whether the caller's tick was on time.
   pressed.open_strip_if_due(touch.time, @layout)
   count = pressed.move(touch.at, @layout.layers[@switcher.current].keys)
   if pressed.gesture is :layer_slide(_) { @switcher.make_temporary() }

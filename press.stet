@@ -15,13 +15,14 @@ pub type Gesture =
   | choosing(Strip)
   // The finger is sliding along the space bar. The caret last moved at this x.
   | caret_slide(Coordinate)
+  | repeating
 
 pub type Press {
   pub readonly finger: Int,
   pub readonly key: Key,
   pub readonly is_shifted: Bool,
   pub readonly gesture: Gesture = :tap,
-  // When the press becomes a long one, if that's still to come and would do anything.
+  // When the key's strip opens or its command next repeats.
   pub readonly deadline: Duration? = none,
   landed: Point,
   latest: Point,
@@ -32,11 +33,26 @@ pub fn Press.new(finger: Int, take key: Key, landed: Point, is_shifted: Bool) ->
 }
 
 pub fn Press.start_timer(edit self, deadline: Duration, layout: Layout) {
-  if layout.choices(@key, @is_shifted).size > 1 { @deadline = deadline }
+  has_accents = layout.choices(@key, @is_shifted).size > 1
+  if has_accents or @repeated_command() is not none { @deadline = deadline }
+}
+
+fn Press.repeated_command(self) -> Edit? {
+  :command(command) = @key.action else return none
+  if command is :backspace | :move_caret(_) { command } else { none }
+}
+
+// A late call repeats only once, so that a stalled program doesn't then delete a whole line.
+pub fn Press.repeat_if_due(edit self, now: Duration, interval: Duration) -> Edit? {
+  if not @is_due(now) { return none }
+  command = try @repeated_command()
+  @gesture = :repeating
+  @deadline = now + interval
+  command
 }
 
 pub fn Press.open_strip_if_due(edit self, now: Duration, layout: Layout) {
-  if not @is_due(now) { return }
+  if not @is_due(now) or @key.action is not :character(_) { return }
   cells = popups.place(layout.choices(@key, @is_shifted), @key.rect, layout.screen)
   @gesture = :strip_opened(Strip(cells), @latest)
   @deadline = none
@@ -113,6 +129,6 @@ pub fn Press.outcome(self) -> Edit? {
     }
     :layer_slide(target) => :insert(try (try target).text(@is_shifted))
     :strip_opened(strip, _) | :choosing(strip) => :insert(strip.choice())
-    :caret_slide(_) => none
+    :caret_slide(_) | :repeating => none
   }
 }

@@ -83,7 +83,7 @@ pub fn Typist.cancel(edit self, finger: Int) { @touch(finger, :cancel, nowhere) 
 
 pub fn Typist.wait(edit self, time: Duration) {
   @now += time
-  @keyboard.tick(@now)
+  @record(@keyboard.tick(@now))
 }
 
 // Taps each point in turn, with a finger that nothing else uses.
