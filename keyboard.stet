@@ -11,6 +11,7 @@ import ./pairs { Pairs }
 import ./press { Press }
 import ./settings
 import ./shift { Shifter }
+import ./view
 
 pub type Length = geometry.Length
 
@@ -27,6 +28,9 @@ pub type LayoutError = layout.LayoutError
 pub type Delay = settings.Delay
 pub type Settings = settings.Settings
 pub type Shift = shift.Shift
+pub type KeyView = view.KeyView
+pub type Popup = view.Popup
+pub type View = view.View
 
 // `cancel` is for a touch that the system takes back, as it does when it detects a palm.
 pub type Phase = down | move | up | cancel
@@ -106,6 +110,26 @@ pub fn Keyboard.tick(edit self, now: Duration) -> List<Edit> {
 // Returns the next time at which `tick` will have something to do, unless a touch comes first.
 pub fn Keyboard.next_deadline(self) -> Duration? { (try @press).deadline }
 
+// Returns what to draw now. It can change after each `touch` or `tick`.
+pub fn Keyboard.view(self) -> View {
+  is_shifted = @is_shifted()
+  View {
+    layer: @layer().name,
+    shift: @shifter.state,
+    keys: @keys().map(key => view.show_key(key, is_shifted, @is_pressed(key))),
+    popups: if @press is some(pressed) { view.show_popups(pressed, @layout.screen) } else { [] },
+  }
+}
+
+fn Keyboard.is_pressed(self, key: Key) -> Bool {
+  match key.action {
+    :shift => @shifter.is_holding(key.rect)
+    // The key that was pressed has gone with its layer, so this is the one that took its place.
+    :layer(_) => @switcher.is_holding(key.rect)
+    :character(_) | :space | :command(_) => @press is some(pressed) and pressed.current_key() == key
+  }
+}
+
 fn Keyboard.layer(self) -> read Layer { @layout.layers[@switcher.current] }
 fn Keyboard.keys(self) -> [Key] { @layer().keys }
 
@@ -122,14 +146,14 @@ fn Keyboard.land(edit self, touch: Touch, edit edits: List<Edit>) {
   index = aim.intended_key(@keys(), touch.at, @pairs, @previous) else panic("a key is in reach")
   key = @keys()[index]
   if key.action is :shift {
-    @shifter.press(touch.finger, touch.time, @settings.double_tap)
+    @shifter.press(touch.finger, key.rect, touch.time, @settings.double_tap)
     return
   }
 
   @shifter.interrupt()
   if key.action is :layer(name) {
     layer = @layout.find_layer(name) else panic("the layout's layer keys were checked")
-    @switcher.press(touch.finger, layer)
+    @switcher.press(touch.finger, key.rect, layer)
   }
 
   var pressed = Press(touch.finger, key, touch.at, @is_shifted())

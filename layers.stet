@@ -1,18 +1,22 @@
 // Which layer is showing, and which to go back to.
 
+import ./geometry { Rect }
+
 // A finger on a layer key. If the switch is temporary, its lift brings back the `earlier` layer.
-type Hold { finger: Int, earlier: Size, is_temporary: Bool = false }
+type Hold { finger: Int, key: Rect, earlier: Size, is_temporary: Bool = false }
 
 // A layer is known by its position in the layout.
 pub type Switcher { pub readonly current: Size, hold: Hold? = none }
 
 pub fn Switcher.new(current: Size) -> Switcher { Switcher { current } }
 
+pub fn Switcher.is_holding(self, key: Rect) -> Bool { @hold?.key == key }
+
 // The layer changes as the finger lands, so that the finger can slide to one of its keys. It takes
 // over from any finger that's on another layer key, along with the layer that was to come back.
-pub fn Switcher.press(edit self, finger: Int, layer: Size) {
+pub fn Switcher.press(edit self, finger: Int, key: Rect, layer: Size) {
   earlier = if @hold is some(hold) and hold.is_temporary { hold.earlier } else { @current }
-  @hold = Hold { finger, earlier }
+  @hold = Hold { finger, key, earlier }
   @current = layer
 }
 

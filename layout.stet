@@ -14,6 +14,8 @@ pub data Key {
   action: Action,
   // What a character key types with shift, if that isn't its usual capital.
   shifted: Text? = none,
+  // What to draw on the key, in place of its text, its layer's name or its command's usual sign.
+  label: Text? = none,
 }
 
 // Makes a key for each character, going right from `first`, with `gap` pixels between them.

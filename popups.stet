@@ -4,6 +4,13 @@ import ./geometry { Coordinate, Length, Point, Rect }
 
 pub data Cell { rect: Rect, text: Text }
 
+// Returns a rectangle of the key's size that's just above it, or as high as the screen allows.
+pub fn above(key: Rect, screen: Rect) -> Rect {
+  require screen.encloses(key)
+
+  Rect { ..key, y: max(key.y - key.height, screen.y) }
+}
+
 // Puts the choices in one row on the screen, and returns their cells in the same order. The first
 // is above the key. The rest go to its right, and then to its left when that side is full. Cells
 // are as wide as the key, or narrower if the row wouldn't fit.
@@ -17,7 +24,7 @@ pub fn place(choices: [Text], key: Rect, screen: Rect) -> List<Cell> {
 
   // The room on both sides may only add up to enough if the row moves by part of a cell.
   left = max(above_key - on_left * width, screen.x)
-  y = max(key.y - key.height, screen.y)
+  y = above(key, screen).y
   List.filled_by(choices.size, index => {
     column = if index < on_right { on_left + index } else { choices.size - 1 - index }
     Cell {

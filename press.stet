@@ -120,6 +120,11 @@ fn Press.is_deliberate(self, from: Point, to: Point) -> Bool {
   4 * max((to.x - from.x).abs(), (to.y - from.y).abs()) > @key.rect.shorter_side()
 }
 
+// Returns the key that the finger is pressing, which during a slide is the one that it has reached.
+pub fn Press.current_key(self) -> Key? {
+  if @gesture is :layer_slide(target) { target } else { @key }
+}
+
 // Returns what the finger would type if it lifted now.
 pub fn Press.outcome(self) -> Edit? {
   match @gesture {

@@ -1,9 +1,11 @@
 // One-time, held and locked shift.
 
+import ./geometry { Rect }
+
 pub type Shift = off | once | locked
 
 // A finger on a shift key. `before` is the state to go back to if its touch is canceled.
-type Hold { finger: Int, before: Shift, has_typed: Bool = false }
+type Hold { finger: Int, key: Rect, before: Shift, has_typed: Bool = false }
 
 pub type Shifter {
   pub readonly state: Shift,
@@ -14,6 +16,8 @@ pub type Shifter {
 
 pub fn Shifter.new(state: Shift) -> Shifter { Shifter { state } }
 
+pub fn Shifter.is_holding(self, key: Rect) -> Bool { @hold?.key == key }
+
 table after_tap(state: Shift, is_double_tap: Bool) -> Shift {
   :locked | _     => :off
   _       | true  => :locked
@@ -22,12 +26,12 @@ table after_tap(state: Shift, is_double_tap: Bool) -> Shift {
 }
 
 // Shift changes as the finger lands, so that it applies to a letter whose tap overlaps this one.
-pub fn Shifter.press(edit self, finger: Int, time: Duration, double_tap: Duration) {
+pub fn Shifter.press(edit self, finger: Int, key: Rect, time: Duration, double_tap: Duration) {
   @end_hold()
   before = @state
   is_double_tap = @first_tap is some(first) and 0s <= time - first <= double_tap
   @state = after_tap(before, is_double_tap)
-  @hold = Hold { finger, before }
+  @hold = Hold { finger, key, before }
   @first_tap = if before is :locked or is_double_tap { none } else { time }
 }
 

@@ -1,0 +1,51 @@
+// What the caller draws.
+
+import ./geometry { Rect }
+import ./layout { Action, Key }
+import ./popups
+import ./press { Press }
+import ./shift { Shift }
+
+pub data View {
+  layer: Text,
+  shift: Shift,
+  keys: List<KeyView>,
+  // Draw these over the keys.
+  popups: List<Popup>,
+}
+
+pub data KeyView { rect: Rect, action: Action, label: Text, is_pressed: Bool }
+
+// The preview above a pressed key, or one cell of an accent strip. The selected one is what a lift
+// would type.
+pub data Popup { rect: Rect, text: Text, is_selected: Bool }
+
+pub fn show_key(key: Key, is_shifted: Bool, is_pressed: Bool) -> KeyView {
+  label = key.label else key.text(is_shifted) else default_label(key.action)
+  KeyView { rect: key.rect, action: key.action, label, is_pressed }
+}
+
+fn default_label(action: Action) -> Text {
+  match action {
+    :character(text) | :layer(text) | :command(:insert(text)) | :command(:custom(text)) => text
+    :space => " "
+    :shift => "⇧"
+    :command(:backspace) => "⌫"
+    :command(:enter) => "↵"
+    :command(:move_caret(count)) => if count < 0 { "←" } else { "→" }
+  }
+}
+
+pub fn show_popups(pressed: Press, screen: Rect) -> List<Popup> {
+  if pressed.gesture is :strip_opened(strip, _) | :choosing(strip) {
+    return List.filled_by(strip.cells.size, index => {
+      cell = strip.cells[index]
+      Popup { rect: cell.rect, text: cell.text, is_selected: index == strip.selected }
+    })
+  }
+
+  key = pressed.current_key() else return []
+  if key.action is not :character(_) { return [] }
+  text = key.text(pressed.is_shifted) else return []
+  [Popup { rect: popups.above(key.rect, screen), text, is_selected: true }]
+}
