@@ -44,6 +44,15 @@ pub data Touch {
   time: Duration,
 }
 
+// How the keyboard starts in a text field.
+pub data Field {
+  // none is the layout's first layer.
+  layer: Text? = none,
+  shift: Shift = :off,
+  // Turn this off for passwords and booking codes, whose letters follow no language.
+  favors_likely_letters: Bool = true,
+}
+
 pub type Keyboard {
   layout: Layout,
   settings: Settings,
@@ -52,6 +61,7 @@ pub type Keyboard {
   shifter: Shifter = Shifter(:off),
   // The character before the caret, if it's known. The start of a line counts as a space.
   previous: Char? = ' ',
+  favors_likely_letters: Bool = true,
   // Only the newest finger has a press. An older one's was finished when the next finger landed,
   // which is what keeps overlapping taps in order.
   press: Press? = none,
@@ -62,6 +72,16 @@ pub fn Keyboard.new(take description: Layout, timings: Settings = Settings {}) -
   check_layout(description)
   pairs = Pairs(description.pair_counts)
   Keyboard { layout: description, settings: timings, pairs }
+}
+
+// Starts afresh in an empty field. Fingers that are still down type nothing.
+pub fn Keyboard.reset(edit self, field: Field = Field {}) fails LayoutError {
+  name = field.layer else @layout.layers[0].name
+  @switcher = Switcher(@layout.find_layer(name) else fail :unknown_layer(name))
+  @shifter = Shifter(field.shift)
+  @favors_likely_letters = field.favors_likely_letters
+  @previous = ' '
+  @press = none
 }
 
 // Says what's before the caret, which decides the likely letters. The keyboard follows its own
@@ -110,7 +130,7 @@ pub fn Keyboard.tick(edit self, now: Duration) -> List<Edit> {
 // Returns the next time at which `tick` will have something to do, unless a touch comes first.
 pub fn Keyboard.next_deadline(self) -> Duration? { (try @press).deadline }
 
-// Returns what to draw now. It can change after each `touch` or `tick`.
+// Returns what to draw now. It can change after each `touch`, `tick` or `reset`.
 pub fn Keyboard.view(self) -> View {
   is_shifted = @is_shifted()
   View {
@@ -143,7 +163,8 @@ fn Keyboard.land(edit self, touch: Touch, edit edits: List<Edit>) {
 
   // The earlier press is typed first, since it decides shift and the likely letters.
   @finish_press(edit edits)
-  index = aim.intended_key(@keys(), touch.at, @pairs, @previous) else panic("a key is in reach")
+  context = if @favors_likely_letters { @previous } else { none }
+  index = aim.intended_key(@keys(), touch.at, @pairs, context) else panic("a key is in reach")
   key = @keys()[index]
   if key.action is :shift {
     @shifter.press(touch.finger, key.rect, touch.time, @settings.double_tap)
