@@ -1,0 +1,152 @@
+// Generated sessions, in which several fingers act at once.
+
+import keyboard { Phase, Point, Rect, Shift }
+
+import ./typist { Typist, beside, cell, layer_key, shift, small_layout }
+
+type Finger = Int where 0 <= it <= 3
+type Column = Int where 0 <= it <= 6
+type Across = Int where -20 <= it < 20
+type Down = Int where -30 <= it < 30
+
+// A pixel of a key in the top row.
+data Spot { column: Column, across: Across, down: Down }
+
+fn Spot.point(self) -> Point { beside(cell(@column, 0).middle(), @across, @down) }
+
+fn Spot.central_point(self) -> Point {
+  beside(cell(@column, 0).middle(), @across.floor_div(2), @down.floor_div(2))
+}
+
+// A tap on shift lifts at once, since one that stays down is a hold.
+type TapStep = land(Finger, Spot) | lift(Finger) | tap_shift | pause
+
+// What README.md says that taps on central areas type. It knows nothing of lifts.
+data Model { typed: Text = "", shift: Shift = :off, first_shift_tap: Duration? = none }
+
+fn Model.tap(edit self, column: Column) {
+  @first_shift_tap = none
+  if column == 6 {
+    @typed.add("<backspace>")
+    return
+  }
+
+  row = if @shift is :off { "etgho7" } else { "ETGHO7" }
+  @typed.add(row[column..column + 1])
+  if @shift is :once { @shift = :off }
+}
+
+fn Model.tap_shift(edit self, now: Duration) {
+  first = @first_shift_tap.take()
+  if @shift is :locked {
+    @shift = :off
+  } else if first is some(time) and now - time <= 350ms {
+    @shift = :locked
+  } else {
+    @shift = if @shift is :off { :once } else { :off }
+    @first_shift_tap = now
+  }
+}
+
+test "central taps type what a model does, however they overlap" (steps: List<TapStep>) {
+  var typist = Typist(), model = Model {}, fingers = Map<Finger, Point>()
+  for step in steps {
+    match step {
+      :land(finger, spot) => {
+        fingers[finger] = spot.central_point()
+        typist.down(finger, spot.central_point())
+        model.tap(spot.column)
+      }
+      :lift(finger) => if fingers.swap_remove(finger) is some(point) { typist.up(finger, point) }
+      :tap_shift => {
+        model.tap_shift(typist.now)
+        typist.tap([shift])
+      }
+      :pause => typist.now += 300ms
+    }
+  }
+
+  for finger, point in fingers { typist.up(finger, point) }
+  expect typist.typed == model.typed
+}
+
+test "near misses type the same whether or not they overlap" (taps: List<(Finger, Spot)>) {
+  var overlapping = Typist(), one_by_one = Typist(), fingers = Map<Finger, Point>()
+  for (finger, spot) in taps {
+    if fingers.get(finger) is some(point) { overlapping.up(finger, point) }
+    fingers[finger] = spot.point()
+    overlapping.down(finger, spot.point())
+    one_by_one.tap([spot.point()])
+  }
+
+  for finger, point in fingers { overlapping.up(finger, point) }
+  expect overlapping.typed == one_by_one.typed
+}
+
+type Row = Int where -1 <= it <= 2
+type Jump = Int where -1000 <= it <= 1000
+
+// Anything at all, including lifts with no landing and a clock that runs backward.
+type Step =
+  | near(Finger, Phase, Spot, Row)
+  | land(Finger, Spot, Bool)
+  | anywhere(Finger, Phase, Point)
+  | wait(Jump)
+
+fn Typist.act(edit self, step: Step) {
+  match step {
+    :near(finger, phase, spot, row) => @touch(finger, phase, beside(spot.point(), 0, 60 * row))
+    :land(finger, spot, is_top) =>
+      @down(finger, beside(spot.point(), 0, if is_top { 0 } else { 60 }))
+    :anywhere(finger, phase, point) => @touch(finger, phase, point)
+    :wait(jump) => @wait(jump * 1ms)
+  }
+}
+
+// Returns a typist who has taken the steps, with nothing typed yet.
+fn after(steps: [Step]) -> Typist {
+  var typist = Typist()
+  for step in steps { typist.act(step) }
+  typist.typed.clear()
+  typist
+}
+
+test "popups stay on the screen, and exactly one is selected" (steps: List<Step>) {
+  screen = small_layout().screen
+  var typist = Typist()
+  for step in steps {
+    typist.act(step)
+    popups = typist.keyboard.view().popups
+    expect popups.all(popup => screen.encloses(popup.rect))
+    expect popups.count(popup => popup.is_selected) == min(popups.size, 1)
+  }
+}
+
+test "the selected popup is what gets typed" (steps: List<Step>) {
+  var typist = after(steps)
+  selected = typist.keyboard.view().popups.first_where(popup => popup.is_selected)?.text
+  typist.down(99, layer_key)
+  if selected is some(text) { expect typist.typed == text }
+}
+
+test "nothing sticks once every finger has gone" (steps: List<Step>, is_canceled: Bool) {
+  var typist = after(steps)
+  for finger in 0..4 {
+    typist.touch(finger, if is_canceled { :cancel } else { :up }, shift)
+  }
+
+  view = typist.keyboard.view()
+  expect view.popups.is_empty() and not view.keys.any(key => key.is_pressed)
+  expect typist.keyboard.next_deadline() is none
+  if is_canceled { expect typist.typed == "" }
+}
+
+test "after anything, a slide types one symbol and restores the layer" (steps: List<Step>) {
+  var typist = after(steps)
+  for finger in 0..4 { typist.cancel(finger) }
+  earlier = typist.keyboard.view().layer
+  typist.down(1, layer_key)
+  symbol = typist.keyboard.view().keys[1]
+  typist.up(1, symbol.rect.middle())
+  expect typist.typed == symbol.label and typist.keyboard.view().layer == earlier
+}
