@@ -1,7 +1,7 @@
 // Decides which key a finger meant.
 
 import ./geometry { Point }
-import ./layout { Key }
+import ./layout { Key, are_apart }
 import ./pairs { Pairs }
 
 // A touch can miss a key by up to half of the key's shorter side.
@@ -11,8 +11,35 @@ fn is_in_reach(key: Key, point: Point) -> Bool {
 
 // Finds the key under a point, or else the closest one in reach. A tie goes to the earlier key.
 pub fn nearest_key(keys: [Key], point: Point) -> Size? {
+  claim (result is none) == every key in keys { not is_in_reach(key, point) }
+  claim if result is some(found) {
+    found < keys.size and is_in_reach(keys[found], point) and every key in keys {
+      if is_in_reach(key, point) {
+        keys[found].rect.distance_to(point) <= key.rect.distance_to(point)
+      }
+    }
+  }
+
+  claim if are_apart(keys) {
+    every index, key in keys {
+      if key.rect.has(point) { result == index }
+    }
+  }
+
   var nearest: Size? = none, shortest = 0
   for index, key in keys {
+    invariant if nearest is some(found) {
+      found < index
+        and is_in_reach(keys[found], point)
+        and shortest == keys[found].rect.distance_to(point)
+    }
+
+    invariant every earlier in keys[..index] {
+      if is_in_reach(earlier, point) {
+        nearest is not none and shortest <= earlier.rect.distance_to(point)
+      }
+    }
+
     distance = key.rect.distance_to(point)
     if is_in_reach(key, point) and (nearest is none or distance < shortest) {
       nearest = index
@@ -26,6 +53,26 @@ pub fn nearest_key(keys: [Key], point: Point) -> Size? {
 // Finds the key that a touch meant, given the character before the caret if that's known. It's the
 // nearest key, unless the touch is at the edge of a letter and a likelier letter is close enough.
 pub fn intended_key(keys: [Key], point: Point, pairs: Pairs, previous: Char?) -> Size? {
+  claim (result is none) == (nearest_key(keys, point) is none)
+  claim if result is some(found) { found < keys.size and is_in_reach(keys[found], point) }
+
+  // The counts never matter in a central area.
+  claim if are_apart(keys) {
+    every index, key in keys {
+      if key.rect.has_in_center(point) { result == index }
+    }
+  }
+
+  // A guess only swaps a letter for a likelier letter.
+  claim if result is some(found)
+      and nearest_key(keys, point) is some(closest)
+      and found != closest {
+    previous is some(last)
+      and keys[found].letter() is some(guess)
+      and keys[closest].letter() is some(drawn)
+      and pairs.count(last, guess) > pairs.count(last, drawn)
+  }
+
   nearest = try nearest_key(keys, point)
   if keys[nearest].rect.has_in_center(point) { return nearest }
   before = previous else return nearest

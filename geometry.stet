@@ -40,6 +40,11 @@ pub fn Rect.distance_to(self, point: Point) -> Int {
 // The central area is the middle half of the width and of the height. A pixel is judged by its own
 // middle, so the area is symmetric and never empty.
 pub fn Rect.has_in_center(self, point: Point) -> Bool {
+  claim result
+    == (@width <= 4 * (point.x - @x) + 2 <= 3 * @width
+      and @height <= 4 * (point.y - @y) + 2 <= 3 * @height)
+  claim if result { @has(point) }
+
   2 * doubled_offset(point.x, @x, @width) <= @width
     and 2 * doubled_offset(point.y, @y, @height) <= @height
 }

@@ -109,7 +109,18 @@ pub LayoutError is Shown {
   }
 }
 
+// No point is on two keys.
+pub spec fn are_apart(keys: [Key]) -> Bool {
+  every i in 0..keys.size {
+    every j in 0..i { not keys[j].rect.overlaps(keys[i].rect) }
+  }
+}
+
 pub fn check_layout(layout: Layout) fails LayoutError {
+  claim if succeeds {
+    layout.layers.size > 0 and every layer in layout.layers { are_apart(layer.keys) }
+  }
+
   if layout.layers.is_empty() { fail :no_layers }
   for index, layer in layout.layers {
     if layout.layers[..index].any(earlier => earlier.name == layer.name) {
@@ -136,6 +147,8 @@ fn check_keys(layout: Layout, layer: Layer) fails LayoutError {
 
 // If two keys overlapped, one point could be in the central area of both.
 fn check_apart(layer: Layer) fails LayoutError {
+  claim succeeds == are_apart(layer.keys)
+
   for index, key in layer.keys {
     if layer.keys[..index].find_where(other => other.rect.overlaps(key.rect)) is some(earlier) {
       fail :keys_overlap(layer.name, earlier, index)

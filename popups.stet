@@ -17,6 +17,12 @@ pub fn above(key: Rect, screen: Rect) -> Rect {
 pub fn place(choices: [Text], key: Rect, screen: Rect) -> List<Cell> {
   require 1 <= choices.size <= screen.width and screen.encloses(key)
 
+  claim result.size == choices.size
+  claim every index, cell in result { cell.text == choices[index] and screen.encloses(cell.rect) }
+  claim every i in 0..result.size {
+    every j in 0..i { not result[i].rect.overlaps(result[j].rect) }
+  }
+
   width = min(key.width, screen.width / choices.size)
   above_key = key.x + (key.width - width) / 2
   on_right = min((screen.right() - above_key) / width, choices.size)
