@@ -1,7 +1,7 @@
 // Points and rectangles, in the caller's pixels. x grows to the right and y grows downward.
 
 // Touch drivers and displays report 32-bit coordinates.
-const max_coordinate = 1 << 31
+pub const max_coordinate = 1 << 31
 
 pub type Coordinate = Int where -max_coordinate <= it <= max_coordinate
 pub type Length = Int where 1 <= it <= 2 * max_coordinate

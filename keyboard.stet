@@ -3,6 +3,8 @@
 
 pub module
 
+must only panic explicitly
+
 import ./aim
 import ./geometry
 import ./layers { Switcher }
@@ -66,6 +68,9 @@ pub type Keyboard {
   // which is what keeps overlapping taps in order.
   press: Press? = none,
 }
+  claim @switcher.is_within(@layout.layers.size)
+  claim @layout.is_sound()
+  claim if @press is some(pressed) { pressed.is_on(@layout.screen) }
 
 pub fn Keyboard.new(take description: Layout, timings: Settings = Settings {}) -> Keyboard
     fails LayoutError {

@@ -10,6 +10,10 @@ pub type Switcher { pub readonly current: Size, hold: Hold? = none }
 
 pub fn Switcher.new(current: Size) -> Switcher { Switcher { current } }
 
+pub spec fn Switcher.is_within(self, layer_count: Int) -> Bool {
+  @current < layer_count and if @hold is some(hold) { hold.earlier < layer_count }
+}
+
 pub fn Switcher.is_holding(self, key: Rect) -> Bool { @hold?.key == key }
 
 // The layer changes as the finger lands, so that the finger can slide to one of its keys. It takes

@@ -2,7 +2,7 @@
 
 import unicode
 
-import ./geometry { Rect }
+import ./geometry { Rect, max_coordinate }
 
 // Something for the caller to do to its text.
 pub type Edit = insert(Text) | backspace | enter | move_caret(Int) | custom(Text)
@@ -21,9 +21,10 @@ pub data Key {
 // Makes a key for each character, going right from `first`, with `gap` pixels between them.
 pub fn Key.row(characters: Str, first: Rect, gap: Size = 0) -> List<Key> {
   var keys = List<Key>()
-  for index, character in characters.char_list() {
-    rect = Rect { ..first, x: first.x + index * (first.width + gap) }
-    keys.push(Key { rect, action: :character("{character}") })
+  for character in characters.chars {
+    x = if keys.last() is some(last) { last.rect.right() + gap } else { first.x }
+    if x + first.width > max_coordinate { panic("the row runs past the largest coordinate") }
+    keys.push(Key { rect: Rect { ..first, x }, action: :character("{character}") })
   }
 
   keys
@@ -69,6 +70,9 @@ pub fn Layout.find_layer(self, name: Str) -> Size? {
 
 // Returns the key's own text followed by its accents, or nothing if it isn't a character key.
 pub fn Layout.choices(self, key: Key, is_shifted: Bool) -> List<Text> {
+  claim if key.action is :character(_) { result.size > 0 and key.text(is_shifted) == result[0] }
+  claim if @accents_fit() { result.size <= @screen.width }
+
   :character(usual) = key.action else return []
   own = key.text(is_shifted) else return []
   var choices: List<Text> = [own]
@@ -116,10 +120,18 @@ pub spec fn are_apart(keys: [Key]) -> Bool {
   }
 }
 
-pub fn check_layout(layout: Layout) fails LayoutError {
-  claim if succeeds {
-    layout.layers.size > 0 and every layer in layout.layers { are_apart(layer.keys) }
+pub spec fn Layout.is_sound(self) -> Bool {
+  @layers.size > 0 and @accents_fit() and every layer in @layers {
+    are_apart(layer.keys) and every key in layer.keys { @screen.encloses(key.rect) }
   }
+}
+
+pub spec fn Layout.accents_fit(self) -> Bool {
+  every _, accents in @accents { accents.size < @screen.width }
+}
+
+pub fn check_layout(layout: Layout) fails LayoutError {
+  claim if succeeds { layout.is_sound() }
 
   if layout.layers.is_empty() { fail :no_layers }
   for index, layer in layout.layers {

@@ -11,7 +11,8 @@ pub fn Pairs.new(pair_counts: Map<Text, Size>) -> Pairs fails LayoutError {
   var counts = Map<(Char, Char), Int>()
   for pair, count in pair_counts {
     [first, second] = pair.char_list() else fail :not_a_pair(pair)
-    counts.get_or_insert((unicode.fold_char(first), unicode.fold_char(second)), 0) += count
+    edit total = counts.get_or_insert((unicode.fold_char(first), unicode.fold_char(second)), 0)
+    total = total.checked_add(count) else panic("a pair has only a few spellings")
   }
 
   Pairs { counts }

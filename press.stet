@@ -1,7 +1,7 @@
 // Follows one finger, from when it lands on a key until it lifts.
 
 import ./aim
-import ./geometry { Coordinate, Point }
+import ./geometry { Coordinate, Point, Rect }
 import ./layout { Edit, Key, Layout }
 import ./popups { Strip }
 
@@ -32,6 +32,11 @@ pub fn Press.new(finger: Int, take key: Key, landed: Point, is_shifted: Bool) ->
   Press { finger, key, is_shifted, landed, latest: landed }
 }
 
+pub spec fn Press.is_on(self, screen: Rect) -> Bool {
+  screen.encloses(@key.rect)
+    and if @gesture is :layer_slide(some(key)) { screen.encloses(key.rect) }
+}
+
 pub fn Press.start_timer(edit self, deadline: Duration, layout: Layout) {
   has_accents = layout.choices(@key, @is_shifted).size > 1
   if has_accents or @repeated_command() is not none { @deadline = deadline }
@@ -52,6 +57,8 @@ pub fn Press.repeat_if_due(edit self, now: Duration, interval: Duration) -> Edit
 }
 
 pub fn Press.open_strip_if_due(edit self, now: Duration, layout: Layout) {
+  proved require layout.accents_fit() and @is_on(layout.screen)
+
   if not @is_due(now) or @key.action is not :character(_) { return }
   cells = popups.place(layout.choices(@key, @is_shifted), @key.rect, layout.screen)
   @gesture = :strip_opened(Strip(cells), @latest)

@@ -37,6 +37,8 @@ fn default_label(action: Action) -> Text {
 }
 
 pub fn show_popups(pressed: Press, screen: Rect) -> List<Popup> {
+  proved require pressed.is_on(screen)
+
   if pressed.gesture is :strip_opened(strip, _) | :choosing(strip) {
     return List.filled_by(strip.cells.size, index => {
       cell = strip.cells[index]
