@@ -104,6 +104,30 @@ fn last_character(text: Str) -> Char {
 // Takes the next touch, and returns the edits that it causes, in order. It ignores the moves and
 // lifts of a finger that didn't land on the keyboard.
 pub fn Keyboard.touch(edit self, touch: Touch) -> List<Edit> {
+  spec before = old self
+
+  // A landing in a key's central area types the press before it, and starts a tap on that key.
+  claim if touch.phase is :down and not before.is_holding_layer(touch.finger) {
+    every key in before.keys() {
+      if key.rect.has_in_center(touch.at) {
+        before.is_pending(result) and @has_landed(before, touch, key)
+      }
+    }
+  }
+
+  // A tap that stays still is typed when it lifts, even if its accents have opened.
+  claim if touch.phase is :up
+      and before.press is some(pressed)
+      and pressed.is_still(touch.finger, touch.at)
+      and pressed.key.action is not :layer(_) {
+    before.is_pending(result) and @press is none
+  }
+
+  // A finger that has no press types nothing more, and leaves the newer press alone.
+  claim if touch.phase is not :down and not before.is_pressing(touch.finger) {
+    result.is_empty() and identical(@press, before.press)
+  }
+
   var edits = List<Edit>()
   match touch.phase {
     :down => {
@@ -155,7 +179,38 @@ fn Keyboard.is_pressed(self, key: Key) -> Bool {
   }
 }
 
-fn Keyboard.layer(self) -> read Layer { @layout.layers[@switcher.current] }
+// These are the edits that finishing the press would make.
+spec fn Keyboard.is_pending(self, edits: [Edit]) -> Bool {
+  if @press is some(pressed) and pressed.outcome() is some(outcome) {
+    edits.size == 1 and edits[0] == outcome
+  } else {
+    edits.is_empty()
+  }
+}
+
+// This is the keyboard just after a touch has landed on a key.
+spec fn Keyboard.has_landed(self, before: Keyboard, touch: Touch, key: Key) -> Bool {
+  if key.action is :shift | :layer(_) { return true }
+  pressed = @press else return false
+  pressed.key == key
+    and pressed.is_still(touch.finger, touch.at)
+    and identical(@layer(), before.layer())
+    and @switcher.is_released() == before.switcher.is_released()
+    and if before.shift_state() is :off { @shift_state() is :off and not pressed.is_shifted }
+}
+
+// No finger is on a key.
+internal spec fn Keyboard.is_idle(self) -> Bool {
+  @press is none and @shifter.is_released() and @switcher.is_released()
+}
+
+internal spec fn Keyboard.is_holding_layer(self, finger: Int) -> Bool {
+  @switcher.is_held_by(finger)
+}
+
+internal spec fn Keyboard.shift_state(self) -> Shift { @shifter.state }
+
+internal fn Keyboard.layer(self) -> read Layer { @layout.layers[@switcher.current] }
 fn Keyboard.keys(self) -> [Key] { @layer().keys }
 
 // Shift does nothing on a layer with no shift key, where nobody could see it or turn it off.

@@ -14,6 +14,8 @@ pub spec fn Switcher.is_within(self, layer_count: Int) -> Bool {
   @current < layer_count and if @hold is some(hold) { hold.earlier < layer_count }
 }
 
+pub spec fn Switcher.is_released(self) -> Bool { @hold is none }
+pub spec fn Switcher.is_held_by(self, finger: Int) -> Bool { @hold?.finger == finger }
 pub fn Switcher.is_holding(self, key: Rect) -> Bool { @hold?.key == key }
 
 // The layer changes as the finger lands, so that the finger can slide to one of its keys. It takes

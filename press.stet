@@ -37,6 +37,10 @@ pub spec fn Press.is_on(self, screen: Rect) -> Bool {
     and if @gesture is :layer_slide(some(key)) { screen.encloses(key.rect) }
 }
 
+pub spec fn Press.is_still(self, finger: Int, point: Point) -> Bool {
+  @finger == finger and @gesture is :tap and @landed == point and @latest == point
+}
+
 pub fn Press.start_timer(edit self, deadline: Duration, layout: Layout) {
   has_accents = layout.choices(@key, @is_shifted).size > 1
   if has_accents or @repeated_command() is not none { @deadline = deadline }

@@ -1,0 +1,66 @@
+// Rules about several touches. Each is a function that makes the touches, with a claim about what
+// comes out. Nothing calls them, and the package's users can't import them.
+
+import ./keyboard { Edit, Key, Keyboard, Layer, Point, Touch }
+
+// A landing in the central area of the key at this position in its layer, and the lift's time.
+pub data Tap { finger: Int, key: Size, at: Point, landed: Duration, lifted: Duration }
+
+fn Tap.down(self) -> Touch {
+  Touch { finger: @finger, phase: :down, at: @at, time: @landed }
+}
+
+fn Tap.up(self) -> Touch {
+  Touch { finger: @finger, phase: :up, at: @at, time: @lifted }
+}
+
+spec fn Tap.is_central(self, layer: Layer) -> Bool {
+  @key < layer.keys.size and layer.keys[@key].rect.has_in_center(@at)
+}
+
+spec fn Tap.types(self, layer: Layer) -> Bool {
+  @is_central(layer) and layer.keys[@key].action is :character(_) | :space | :command(_)
+}
+
+// Says whether an edit is this key's, on this keyboard.
+spec fn is_from(change: Edit, key: Key, board: Keyboard) -> Bool {
+  match key.action {
+    :character(text) => change is :insert(typed)
+      and (typed == text or (board.shift_state() is not :off and key.text(true) == typed))
+    :space => change is :insert(" ")
+    :command(command) => change == command
+    :shift | :layer(_) => false
+  }
+}
+
+// A tap in a key's central area types that key, whatever came before and however long it lasts.
+pub fn central_tap(edit board: Keyboard, tap: Tap) -> List<Edit> {
+  proved require tap.types(board.layer()) and not board.is_holding_layer(tap.finger)
+
+  claim result.size == 1 and is_from(result[0], (old board).layer().keys[tap.key], old board)
+
+  _ = board.touch(tap.down())
+  board.touch(tap.up())
+}
+
+// Two overlapping taps come out once each, in the order that they landed, whichever lifts first.
+pub fn overlapping_taps(
+  edit board: Keyboard,
+  first: Tap,
+  second: Tap,
+  is_nested: Bool,
+) -> List<Edit> {
+  proved require board.is_idle() and first.finger != second.finger
+  proved require first.types(board.layer()) and second.types(board.layer())
+
+  spec keys = (old board).layer().keys
+  claim result.size == 2
+  claim is_from(result[0], keys[first.key], old board)
+    and is_from(result[1], keys[second.key], old board)
+
+  var edits = board.touch(first.down())
+  edits += board.touch(second.down())
+  edits += board.touch(if is_nested { second.up() } else { first.up() })
+  edits += board.touch(if is_nested { first.up() } else { second.up() })
+  edits
+}
