@@ -3,6 +3,8 @@
 
 pub module
 
+part terms
+
 must only panic explicitly
 
 import ./aim
@@ -15,10 +17,8 @@ import ./settings
 import ./shift { Shifter }
 import ./view
 
-pub type Length = geometry.Length
-
 pub type Coordinate = geometry.Coordinate
-
+pub type Length = geometry.Length
 pub type Point = geometry.Point
 pub type Rect = geometry.Rect
 pub type Action = layout.Action
@@ -128,6 +128,16 @@ pub fn Keyboard.touch(edit self, touch: Touch) -> List<Edit> {
     result.is_empty() and identical(@press, before.press)
   }
 
+  // Once a finger has started to move the caret, that's all that it does.
+  claim if touch.phase is not :down and before.is_moving_caret() {
+    result.all(change => change is :move_caret(_)) and (@is_moving_caret() or @press is none)
+  }
+
+  // Only a landing or a cancel can unlock shift.
+  claim if touch.phase is :move | :up and before.shift_state() is :locked {
+    @shift_state() is :locked
+  }
+
   var edits = List<Edit>()
   match touch.phase {
     :down => {
@@ -178,37 +188,6 @@ fn Keyboard.is_pressed(self, key: Key) -> Bool {
     :character(_) | :space | :command(_) => @press is some(pressed) and pressed.current_key() == key
   }
 }
-
-// These are the edits that finishing the press would make.
-spec fn Keyboard.is_pending(self, edits: [Edit]) -> Bool {
-  if @press is some(pressed) and pressed.outcome() is some(outcome) {
-    edits.size == 1 and edits[0] == outcome
-  } else {
-    edits.is_empty()
-  }
-}
-
-// This is the keyboard just after a touch has landed on a key.
-spec fn Keyboard.has_landed(self, before: Keyboard, touch: Touch, key: Key) -> Bool {
-  if key.action is :shift | :layer(_) { return true }
-  pressed = @press else return false
-  pressed.key == key
-    and pressed.is_still(touch.finger, touch.at)
-    and identical(@layer(), before.layer())
-    and @switcher.is_released() == before.switcher.is_released()
-    and if before.shift_state() is :off { @shift_state() is :off and not pressed.is_shifted }
-}
-
-// No finger is on a key.
-internal spec fn Keyboard.is_idle(self) -> Bool {
-  @press is none and @shifter.is_released() and @switcher.is_released()
-}
-
-internal spec fn Keyboard.is_holding_layer(self, finger: Int) -> Bool {
-  @switcher.is_held_by(finger)
-}
-
-internal spec fn Keyboard.shift_state(self) -> Shift { @shifter.state }
 
 internal fn Keyboard.layer(self) -> read Layer { @layout.layers[@switcher.current] }
 fn Keyboard.keys(self) -> [Key] { @layer().keys }

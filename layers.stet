@@ -16,6 +16,11 @@ pub spec fn Switcher.is_within(self, layer_count: Int) -> Bool {
 
 pub spec fn Switcher.is_released(self) -> Bool { @hold is none }
 pub spec fn Switcher.is_held_by(self, finger: Int) -> Bool { @hold?.finger == finger }
+
+pub spec fn Switcher.would_restore(self, finger: Int, layer: Size) -> Bool {
+  @hold is some(hold) and hold.finger == finger and hold.earlier == layer
+}
+
 pub fn Switcher.is_holding(self, key: Rect) -> Bool { @hold?.key == key }
 
 // The layer changes as the finger lands, so that the finger can slide to one of its keys. It takes

@@ -24,7 +24,7 @@ pub type Press {
   pub readonly gesture: Gesture = :tap,
   // When the key's strip opens or its command next repeats.
   pub readonly deadline: Duration? = none,
-  landed: Point,
+  pub readonly landed: Point,
   latest: Point,
 }
 

@@ -64,3 +64,35 @@ pub fn overlapping_taps(
   edits += board.touch(if is_nested { first.up() } else { second.up() })
   edits
 }
+
+// A slide from a layer key to a symbol types it once and restores the layer, whatever path it
+// takes.
+pub fn slide_to_symbol(
+  edit board: Keyboard,
+  start: Tap,
+  path: [Point],
+  symbol: Key,
+  end: Point,
+) -> List<Edit> {
+  proved require board.is_idle() and start.is_central(board.layer())
+  proved require board.layer().keys[start.key].action is :layer(name)
+    and board.has_key(name, symbol)
+  proved require symbol.action is :character(_) and symbol.rect.has(end)
+  proved require not board.layer().keys[start.key].rect.has(end)
+
+  claim result.size == 1 and is_from(result[0], symbol, old board)
+  claim board.layer_index() == (old board).layer_index()
+
+  spec layer_key = board.layer().keys[start.key]
+  var edits = board.touch(start.down())
+  for point in path {
+    invariant edits.is_empty() and board.layer().keys.has(symbol)
+    invariant board.is_on_layer_key(start.finger, layer_key, start.at, (old board).layer_index())
+    invariant if (old board).shift_state() is :off { board.is_unshifted() }
+
+    edits += board.touch(Touch { ..start.up(), phase: :move, at: point })
+  }
+
+  edits += board.touch(Touch { ..start.up(), at: end })
+  edits
+}

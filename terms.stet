@@ -1,0 +1,64 @@
+// The terms that the claims about a Keyboard use, here and in proved.stet.
+
+part of keyboard
+
+// These are the edits that finishing the press would make.
+spec fn Keyboard.is_pending(self, edits: [Edit]) -> Bool {
+  if @press is some(pressed) and pressed.outcome() is some(outcome) {
+    edits.size == 1 and edits[0] == outcome
+  } else {
+    edits.is_empty()
+  }
+}
+
+// This is the keyboard just after a touch has landed on a key.
+spec fn Keyboard.has_landed(self, before: Keyboard, touch: Touch, key: Key) -> Bool {
+  if key.action is :shift | :layer(_) { return true }
+  pressed = @press else return false
+  pressed.key == key
+    and pressed.is_still(touch.finger, touch.at)
+    and identical(@layer(), before.layer())
+    and @switcher.is_released() == before.switcher.is_released()
+    and if before.shift_state() is :off { @shift_state() is :off and not pressed.is_shifted }
+}
+
+spec fn Keyboard.is_moving_caret(self) -> Bool {
+  @press is some(pressed) and pressed.key.action is :space and pressed.gesture is :caret_slide(_)
+}
+
+// This finger landed on a layer key at this point, and no other has landed since.
+internal spec fn Keyboard.is_on_layer_key(
+  self,
+  finger: Int,
+  key: Key,
+  at: Point,
+  earlier: Size,
+) -> Bool {
+  @press is some(pressed)
+    and pressed.finger == finger
+    and pressed.key == key
+    and pressed.landed == at
+    and pressed.gesture is :tap | :layer_slide(_)
+    and @switcher.would_restore(finger, earlier)
+}
+
+internal spec fn Keyboard.has_key(self, layer_name: Str, key: Key) -> Bool {
+  @layout.find_layer(layer_name) is some(index) and @layout.layers[index].keys.has(key)
+}
+
+internal spec fn Keyboard.is_unshifted(self) -> Bool {
+  @press is some(pressed) and not pressed.is_shifted
+}
+
+internal spec fn Keyboard.layer_index(self) -> Size { @switcher.current }
+
+// No finger is on a key.
+internal spec fn Keyboard.is_idle(self) -> Bool {
+  @press is none and @shifter.is_released() and @switcher.is_released()
+}
+
+internal spec fn Keyboard.is_holding_layer(self, finger: Int) -> Bool {
+  @switcher.is_held_by(finger)
+}
+
+internal spec fn Keyboard.shift_state(self) -> Shift { @shifter.state }
