@@ -14,3 +14,19 @@
 5. One tap on shift gives me one capital, and locked shift stays on until I turn it off.
 6. Sliding along the space bar moves the caret and never changes my text.
 7. I only get an accent if I move to it, and every accent is on the screen where I can reach it.
+
+## Other rules that a user would notice
+- A touch that's out of every key's reach is ignored, and doesn't end another finger's press.
+- A finger that lands while it's already down is taken to have lifted first.
+- A finger that lands on a key ends the earlier finger's gesture as a lift would: it types the selected accent or symbol, and stops a caret slide or a repeat.
+- Popups take no touches. A finger that lands on one gets the key beneath it.
+- A canceled touch types nothing, and undoes its change of layer. It undoes its change of shift too, unless shifted text was typed meanwhile.
+- No letter is favored after a backspace, a caret move or a custom command, so a wrong guess isn't made twice. An empty field, any whitespace and enter all count as a space.
+- Pair counts ignore case. Only a key that types a single letter takes part in guessing.
+- Any text uses up one-time shift, even a space. Backspace, enter, caret moves and layer keys don't.
+- Shift does nothing on a layer that has no shift key, and is still there afterward.
+- Two taps on shift don't lock it if another key comes between them, or if the first one unlocked it.
+- A slide from a layer key starts once the finger has left the key, has moved more than a quarter of its shorter side, and is over a character or the space bar. If it then lifts anywhere else, even on enter, it types nothing and the layer is restored.
+- A layer key that lifts while the next finger is still down was a tap, and its switch lasts. If the other finger has already typed, it was a hold.
+- An accent strip runs to the right of its key, and then to the left when it meets the screen's edge. Its selection follows the finger after a move of more than a quarter of the key's shorter side.
+- A late tick repeats a key only once.
