@@ -16,7 +16,7 @@ pub fn TextField.apply(edit self, change: Edit) {
     :move_caret(count) => {
       passed = Text(unicode.first_graphemes(@after, count))
       @before.add(passed)
-      @after = @after[passed.size..]
+      @after = copy @after[passed.size..]
     }
     :custom(_) => {}
   }
