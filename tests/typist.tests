@@ -64,15 +64,20 @@ pub fn beside(point: Point, across: Int, down: Int = 0) -> Point {
 }
 
 // `typed` has the text that came out, with every other edit in angle brackets.
-pub data Typist { keyboard: Keyboard, now: Duration = 0s, typed: Text = "" }
+pub data Typist {
+  keyboard: Keyboard,
+  now: Duration = 0s,
+  // The time from one touch to the next.
+  pace: Duration = 10ms,
+  typed: Text = "",
+}
 
 pub fn Typist.new(layout: Layout = small_layout()) -> Typist {
   Typist { keyboard: Keyboard(layout) }
 }
 
-// Each touch comes 10 ms after the one before.
 pub fn Typist.touch(edit self, finger: Int, phase: Phase, at: Point) {
-  @now += 10ms
+  @now += @pace
   @record(@keyboard.touch(Touch { finger, phase, at, time: @now }))
 }
 

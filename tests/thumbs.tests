@@ -1,0 +1,54 @@
+// Two thumbs on the demo's layout, one of which holds shift or a layer key.
+
+import keyboard { Field, Point, Shift }
+
+import ../demo/qwerty
+import ./typist { Typist }
+
+// Finds the middle of a key by its label, on the first layer that has it.
+fn key(label: Str) -> Point {
+  keys = qwerty.layout().layers.flat_map(layer => layer.keys)
+  found = keys.first_where(key => (key.label else key.text(false)) == label)
+    else panic("no key says {label}")
+  found.rect.middle()
+}
+
+fn start(shift: Shift = :off) -> Typist {
+  var typist = Typist { ..Typist(qwerty.layout()), pace: 40ms }
+  typist.keyboard.reset(Field { shift })
+  typist
+}
+
+fn Typist.tap_keys(edit self, labels: Str) { @tap(labels.words().map(label => key(label))) }
+
+test "held shift shifts all that's typed in a field that starts with one-time shift" {
+  var typist = start(:once)
+  (held, after, expected) = each(("j", "o", "Jo"), ("u s a", "x", "USAx"))
+  typist.down(1, key("⇧"))
+  typist.tap_keys(held)
+  typist.up(1, key("⇧"))
+  typist.tap_keys(after)
+  expect typist.typed == expected and typist.keyboard.view().shift == :off
+}
+
+test "locked shift stays on during a hold, and after it" {
+  var typist = start()
+  typist.tap_keys("⇧ ⇧")
+  typist.wait(1s)
+  typist.down(1, key("⇧"))
+  typist.tap_keys("u")
+  typist.up(1, key("⇧"))
+  typist.tap_keys("s")
+  expect typist.typed == "US" and typist.keyboard.view().shift == :locked
+}
+
+test "a tap that turns shift off and rolls into a letter gives a small one" {
+  var typist = start(:once)
+  typist.down(1, key("⇧"))
+  typist.down(2, key("j"))
+  expect typist.keyboard.view().popups.map(popup => popup.text) == ["J"]
+  typist.up(1, key("⇧"))
+  expect typist.keyboard.view().popups.map(popup => popup.text) == ["j"]
+  typist.up(2, key("j"))
+  expect typist.typed == "j" and typist.keyboard.view().shift == :off
+}
