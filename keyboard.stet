@@ -133,6 +133,11 @@ pub fn Keyboard.touch(edit self, touch: Touch) -> List<Edit> {
     result.all(change => change is :move_caret(_)) and (@is_moving_caret() or @press is none)
   }
 
+  // A finger stays on shift whatever the others do.
+  claim every holder: Int {
+    if holder != touch.finger and before.is_holding_shift(holder) { @is_holding_shift(holder) }
+  }
+
   // Only a landing or a cancel can unlock shift.
   claim if touch.phase is :move | :up and before.shift_state() is :locked {
     @shift_state() is :locked

@@ -43,6 +43,21 @@ pub fn central_tap(edit board: Keyboard, tap: Tap) -> List<Edit> {
   board.touch(tap.up())
 }
 
+// Whatever is tapped while another finger is on shift is shifted, whichever state shift is in.
+pub fn tap_under_shift(edit board: Keyboard, holder: Int, tap: Tap) -> List<Edit> {
+  proved require tap.types(board.layer()) and not board.is_holding_layer(tap.finger)
+  proved require board.is_holding_shift(holder) and holder != tap.finger
+  proved require board.layer().has_shift_key()
+
+  spec key = (old board).layer().keys[tap.key]
+  claim if key.action is :character(_) {
+    result.size == 1 and result[0] is :insert(typed) and key.text(true) == typed
+  }
+
+  _ = board.touch(tap.down())
+  board.touch(tap.up())
+}
+
 // Two overlapping taps come out once each, in the order that they landed, whichever lifts first.
 pub fn overlapping_taps(
   edit board: Keyboard,

@@ -17,6 +17,7 @@ pub type Shifter {
 pub fn Shifter.new(state: Shift) -> Shifter { Shifter { state } }
 
 pub spec fn Shifter.is_released(self) -> Bool { @hold is none }
+pub fn Shifter.is_held_by(self, finger: Int) -> Bool { @hold?.finger == finger }
 pub fn Shifter.is_holding(self, key: Rect) -> Bool { @hold?.key == key }
 
 table after_tap(state: Shift, is_double_tap: Bool) -> Shift {

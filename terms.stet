@@ -13,11 +13,17 @@ spec fn Keyboard.is_pending(self, edits: [Edit]) -> Bool {
 
 // This is the keyboard just after a touch has landed on a key.
 spec fn Keyboard.has_landed(self, before: Keyboard, touch: Touch, key: Key) -> Bool {
-  if key.action is :shift | :layer(_) { return true }
+  if key.action is :shift { return @is_holding_shift(touch.finger) }
+  if key.action is :layer(_) { return true }
   pressed = @press else return false
   pressed.key == key
     and pressed.is_still(touch.finger, touch.at)
     and identical(@layer(), before.layer())
+    and every holder: Int {
+      if holder != touch.finger and before.is_holding_shift(holder) and @layer().has_shift_key() {
+        pressed.is_shifted
+      }
+    }
     and @switcher.is_released() == before.switcher.is_released()
     and if before.shift_state() is :off { @shift_state() is :off and not pressed.is_shifted }
 }
@@ -59,6 +65,10 @@ internal spec fn Keyboard.is_idle(self) -> Bool {
 
 internal spec fn Keyboard.is_holding_layer(self, finger: Int) -> Bool {
   @switcher.is_held_by(finger)
+}
+
+internal spec fn Keyboard.is_holding_shift(self, finger: Int) -> Bool {
+  @shifter.is_held_by(finger)
 }
 
 internal spec fn Keyboard.shift_state(self) -> Shift { @shifter.state }

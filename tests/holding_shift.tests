@@ -1,0 +1,134 @@
+// Generated sessions in which shift is held, whatever state it was in.
+
+import keyboard { Field, Point, Shift }
+
+import ./typist { Typist, backspace, e, h, shift, t }
+
+type Finger = Int where 1 <= it <= 3
+
+// Of these, only e has accents.
+table Target | point: Point | small: Str    | shifted: Str {
+  letter_e   | e            | "e"           | "E"
+  letter_t   | t            | "t"           | "T"
+  erase      | backspace    | "<backspace>" | "<backspace>"
+}
+
+type Step = land(Finger, Target) | lift(Finger) | long_pause(Bool)
+
+// Follows the fingers that type, apart from the keyboard.
+data Fingers {
+  down: Map<Finger, Point> = Map(),
+  // The newest finger and its key, until that's typed.
+  pending: (Finger, Target)? = none,
+  typed: List<Target> = [],
+  has_opened_strip: Bool = false,
+}
+
+fn Fingers.act(edit self, step: Step, edit typist: Typist) {
+  match step {
+    :land(finger, target) => {
+      if @pending is some((_, earlier)) { @typed.push(earlier) }
+      @pending = (finger, target)
+      @down[finger] = target.point
+      typist.down(finger, target.point)
+    }
+    :lift(finger) => {
+      if @pending is some((newest, target)) and newest == finger {
+        @typed.push(target)
+        @pending = none
+      }
+
+      if @down.swap_remove(finger) is some(point) { typist.up(finger, point) }
+    }
+    // A tick would repeat a backspace, so one is only ever on time for a strip.
+    :long_pause(is_ticked) => {
+      is_on_e = @pending is some((_, :letter_e))
+      if is_on_e { @has_opened_strip = true }
+      if is_on_e and is_ticked { typist.wait(400ms) } else { typist.now += 400ms }
+    }
+  }
+}
+
+// A touch on shift, by the state that it meets and the one that it would leave as a tap.
+table Start   | before: Shift | after_tap: Shift {
+  from_off    | :off          | :once
+  from_once   | :once         | :off
+  from_locked | :locked       | :off
+  second_tap  | :once         | :locked
+}
+
+test "a touch on shift is a hold or a tap, by what's done under it" (
+  start: Start,
+  steps: List<Step>,
+) {
+  var typist = Typist { ..Typist(), pace: 0s }, fingers = Fingers {}
+  if start is :second_tap {
+    typist.tap([shift])
+  } else {
+    typist.keyboard.reset(Field { shift: start.before })
+  }
+
+  typist.down(0, shift)
+  for step in steps { fingers.act(step, edit typist) }
+  typist.up(0, shift)
+  var expected = fingers.typed.map(target => target.shifted).join("")
+  expect typist.typed == expected
+
+  has_typed_text = fingers.typed.any(target => target is not :erase)
+  is_hold = has_typed_text or fingers.has_opened_strip
+  state: Shift = if not is_hold {
+    start.after_tap
+  } else if start is :from_locked | :second_tap {
+    :locked
+  } else if has_typed_text {
+    :off
+  } else {
+    start.before
+  }
+
+  expect typist.keyboard.view().shift == state
+  (finger, target) = fingers.pending else return
+  expected.add(if is_hold or state is not :off { target.shifted } else { target.small })
+  typist.up(finger, target.point)
+  expect typist.typed == expected
+}
+
+type Place = on_shift | on_e | on_h
+type AnyStep = land(Finger, Place) | lift(Finger) | cancel(Finger) | pause
+
+test "nothing is typed or drawn small while any finger is on shift" (
+  start: Shift,
+  steps: List<AnyStep>,
+) {
+  var typist = Typist(), down = Map<Finger, Point>()
+  typist.keyboard.reset(Field { shift: start })
+  for step in steps {
+    holders = down.keys().filter(finger => down[finger] == shift)
+    typist.typed.clear()
+    match step {
+      :land(finger, place) => {
+        down[finger] = match place {
+          :on_shift => shift
+          :on_e => e
+          :on_h => h
+        }
+
+        typist.down(finger, down[finger])
+      }
+      :lift(finger) => if down.swap_remove(finger) is some(point) { typist.up(finger, point) }
+      :cancel(finger) => if down.swap_remove(finger) is not none { typist.cancel(finger) }
+      :pause => typist.wait(400ms)
+    }
+
+    // A finger that lands again has lifted first.
+    if holders.any(holder => not (step is :land(finger, _) and finger == holder)) {
+      expect typist.typed is "" | "E" | "H"
+    }
+
+    if down.values().has(shift) {
+      view = typist.keyboard.view()
+      expect view.keys[..5].map(key => key.label) == ["E", "T", "G", "H", "O"]
+      expect view.popups.all(popup => popup.text is "E" | "É" | "È" | "H")
+    }
+  }
+}
