@@ -5,6 +5,8 @@
 - **How large is a key's central area?** We take the middle half of its width and of its height.
 - **When does an overlapped tap come out?** We type it as the next finger lands, so a resting thumb never holds up the other. The cost is that a touch which the system cancels after that has already been typed.
 - **Which layer does a second finger meet during a slide from a layer key?** We take the one that's drawn, which is the symbols. The earlier layer comes back when the sliding finger lifts.
+- **Does text on a layer with no shift key make a touch on shift a hold?** We take it that it does, though that text isn't shifted. So the touch neither turns on one-time shift nor unlocks shift.
+- **What's left after a hold on shift that opened an accent strip and typed nothing?** We take the state from before the touch, or locked shift if it was the second of a double tap.
 
 ## Rules that must always hold
 1. If I tap the middle of a key, I get that key, however unlikely the letter.
@@ -14,17 +16,22 @@
 5. One tap on shift gives me one capital, and locked shift stays on until I turn it off.
 6. Sliding along the space bar moves the caret and never changes my text.
 7. I only get an accent if I move to it, and every accent is on the screen where I can reach it.
+8. Whatever I type while I hold shift is shifted, on any layer that has a shift key.
 
 ## Other rules that a user would notice
 - A touch that's out of every key's reach is ignored, and doesn't end another finger's press.
 - A finger that lands while it's already down is taken to have lifted first.
 - A finger that lands on a key ends the earlier finger's gesture as a lift would: it types the selected accent or symbol, and stops a caret slide or a repeat.
 - Popups take no touches. A finger that lands on one gets the key beneath it.
-- A canceled touch types nothing, and undoes its change of layer. It undoes its change of shift too, unless shifted text was typed meanwhile.
+- A canceled touch types nothing, and undoes its change of layer. It undoes its change of shift too, unless it had become a hold or another finger has landed on shift since. A key that's down when shift is canceled stays shifted.
 - No letter is favored after a backspace, a caret move or a custom command, so a wrong guess isn't made twice. An empty field, any whitespace and enter all count as a space.
 - Pair counts ignore case. Only a key that types a single letter takes part in guessing.
 - Any text uses up one-time shift, even a space. Backspace, enter, caret moves and layer keys don't.
-- Shift does nothing on a layer that has no shift key, and is still there afterward.
+- Shift does nothing on a layer that has no shift key, and is still there afterward, unless it was held while text was typed.
+- A touch on shift is a hold once text has been typed under it or an accent strip has opened, even if the tick for that strip is late. A key that's down when a hold lifts stays shifted. One that's down when a tap lifts follows the tap, and so do its popup and its accents.
+- A double tap locks shift even if the second tap is held.
+- With several fingers on shift, text is shifted until the last one lifts.
+- While a finger is on shift, the view's `shift` is what its tap would leave. Once it's a hold, that's one-time shift, or locked.
 - Two taps on shift don't lock it if another key comes between them, or if the first one unlocked it.
 - A slide from a layer key starts once the finger has left the key, has moved more than a quarter of its shorter side, and is over a character or the space bar. If it then lifts anywhere else, even on enter, it types nothing and the layer is restored.
 - A layer key that lifts while the next finger is still down was a tap, and its switch lasts. If the other finger has already typed, it was a hold.

@@ -110,7 +110,8 @@ pub fn Keyboard.touch(edit self, touch: Touch) -> List<Edit> {
   claim if touch.phase is :down and not before.is_holding_layer(touch.finger) {
     every key in before.keys() {
       if key.rect.has_in_center(touch.at) {
-        before.is_pending(result) and @has_landed(before, touch, key)
+        (before.is_pending(result) or before.is_pending_after_shift_tap(touch.finger, result))
+          and @has_landed(before, touch, key)
       }
     }
   }
@@ -123,9 +124,15 @@ pub fn Keyboard.touch(edit self, touch: Touch) -> List<Edit> {
     before.is_pending(result) and @press is none
   }
 
-  // A finger that has no press types nothing more, and leaves the newer press alone.
+  // A finger that has no press types nothing more, and leaves the newer press alone. One that's on
+  // shift can unshift that press or open its strip.
   claim if touch.phase is not :down and not before.is_pressing(touch.finger) {
-    result.is_empty() and identical(@press, before.press)
+    result.is_empty()
+      and if before.is_holding_shift(touch.finger) {
+        @press?.finger == before.press?.finger and @press?.key == before.press?.key
+      } else {
+        identical(@press, before.press)
+      }
   }
 
   // Once a finger has started to move the caret, that's all that it does.
@@ -141,6 +148,11 @@ pub fn Keyboard.touch(edit self, touch: Touch) -> List<Edit> {
   // Only a landing or a cancel can unlock shift.
   claim if touch.phase is :move | :up and before.shift_state() is :locked {
     @shift_state() is :locked
+  }
+
+  // Neither an accent nor a hold on shift may depend on whether the caller's tick was on time.
+  if @is_pressing(touch.finger) or @shifter.is_held_by(touch.finger) {
+    @open_strip_if_due(touch.time)
   }
 
   var edits = List<Edit>()
@@ -165,8 +177,8 @@ pub fn Keyboard.touch(edit self, touch: Touch) -> List<Edit> {
 // `next_deadline`, or on every frame.
 pub fn Keyboard.tick(edit self, now: Duration) -> List<Edit> {
   var edits = List<Edit>()
+  @open_strip_if_due(now)
   edit pressed = @press else return edits
-  pressed.open_strip_if_due(now, @layout)
   if pressed.repeat_if_due(now, @settings.repeat) is some(command) { @emit(command, edit edits) }
   edits
 }
@@ -179,7 +191,7 @@ pub fn Keyboard.view(self) -> View {
   is_shifted = @is_shifted()
   View {
     layer: @layer().name,
-    shift: @shifter.state,
+    shift: @shifter.shown(),
     keys: @keys().map(key => view.show_key(key, is_shifted, @is_pressed(key))),
     popups: if @press is some(pressed) { view.show_popups(pressed, @layout.screen) } else { [] },
   }
@@ -198,7 +210,7 @@ internal fn Keyboard.layer(self) -> read Layer { @layout.layers[@switcher.curren
 fn Keyboard.keys(self) -> [Key] { @layer().keys }
 
 // Shift does nothing on a layer with no shift key, where nobody could see it or turn it off.
-fn Keyboard.is_shifted(self) -> Bool { @shifter.state is not :off and @layer().has_shift_key() }
+fn Keyboard.is_shifted(self) -> Bool { @shifter.is_on() and @layer().has_shift_key() }
 
 fn Keyboard.is_pressing(self, finger: Int) -> Bool { @press?.finger == finger }
 
@@ -221,17 +233,20 @@ fn Keyboard.land(edit self, touch: Touch, edit edits: List<Edit>) {
     @switcher.press(touch.finger, key.rect, layer)
   }
 
-  var pressed = Press(touch.finger, key, touch.at, @is_shifted())
-  pressed.start_timer(touch.time + @settings.long_press, @layout)
+  var pressed = Press(touch.finger, key, touch.at, @is_shifted(), touch.time + @settings.long_press)
+  pressed.start_timer(@layout)
   @press = pressed
+}
+
+fn Keyboard.open_strip_if_due(edit self, now: Duration) {
+  edit pressed = @press else return
+  if pressed.open_strip_if_due(now, @layout) { @shifter.make_held() }
 }
 
 fn Keyboard.move(edit self, touch: Touch, edit edits: List<Edit>) {
   edit pressed = @press else return
   if pressed.finger != touch.finger { return }
 
-  // The accent mustn't depend on whether the caller's tick was on time.
-  pressed.open_strip_if_due(touch.time, @layout)
   count = pressed.move(touch.at, @layout.layers[@switcher.current].keys)
   if pressed.gesture is :layer_slide(_) { @switcher.make_temporary() }
   if count != 0 { @emit(:move_caret(count), edit edits) }
@@ -239,8 +254,11 @@ fn Keyboard.move(edit self, touch: Touch, edit edits: List<Edit>) {
 
 fn Keyboard.lift(edit self, finger: Int, edit edits: List<Edit>) {
   if @is_pressing(finger) { @finish_press(edit edits) }
-  @shifter.lift(finger)
   @switcher.lift(finger)
+
+  // A key that's still down follows a tap that turned shift off.
+  was_tap = @shifter.lift(finger)
+  if was_tap and not @shifter.is_on() and edit @press is some(pressed) { pressed.unshift(@layout) }
 }
 
 fn Keyboard.cancel(edit self, finger: Int) {
@@ -252,7 +270,7 @@ fn Keyboard.cancel(edit self, finger: Int) {
 fn Keyboard.finish_press(edit self, edit edits: List<Edit>) {
   finished = @press.take() else return
   outcome = finished.outcome() else return
-  if finished.is_shifted and outcome is :insert(_) { @shifter.use_up() }
+  if outcome is :insert(_) { @shifter.use_up(finished.is_shifted) }
   @emit(outcome, edit edits)
 }
 

@@ -26,10 +26,18 @@ pub type Press {
   pub readonly deadline: Duration? = none,
   pub readonly landed: Point,
   latest: Point,
+  // When it becomes a long press.
+  long_at: Duration,
 }
 
-pub fn Press.new(finger: Int, take key: Key, landed: Point, is_shifted: Bool) -> Press {
-  Press { finger, key, is_shifted, landed, latest: landed }
+pub fn Press.new(
+  finger: Int,
+  take key: Key,
+  landed: Point,
+  is_shifted: Bool,
+  long_at: Duration,
+) -> Press {
+  Press { finger, key, is_shifted, landed, latest: landed, long_at }
 }
 
 pub spec fn Press.is_on(self, screen: Rect) -> Bool {
@@ -41,9 +49,16 @@ pub spec fn Press.is_still(self, finger: Int, point: Point) -> Bool {
   @finger == finger and @gesture is :tap and @landed == point and @latest == point
 }
 
-pub fn Press.start_timer(edit self, deadline: Duration, layout: Layout) {
+pub fn Press.start_timer(edit self, layout: Layout) {
   has_accents = layout.choices(@key, @is_shifted).size > 1
-  if has_accents or @repeated_command() is not none { @deadline = deadline }
+  @deadline = if has_accents or @repeated_command() is not none { @long_at } else { none }
+}
+
+pub fn Press.unshift(edit self, layout: Layout) {
+  @is_shifted = false
+
+  // A key may have accents for only one of its two texts.
+  if @key.action is :character(_) { @start_timer(layout) }
 }
 
 fn Press.repeated_command(self) -> Edit? {
@@ -60,13 +75,15 @@ pub fn Press.repeat_if_due(edit self, now: Duration, interval: Duration) -> Edit
   command
 }
 
-pub fn Press.open_strip_if_due(edit self, now: Duration, layout: Layout) {
+// Returns whether the strip opened.
+pub fn Press.open_strip_if_due(edit self, now: Duration, layout: Layout) -> Bool {
   proved require layout.accents_fit() and @is_on(layout.screen)
 
-  if not @is_due(now) or @key.action is not :character(_) { return }
+  if not @is_due(now) or @key.action is not :character(_) or @gesture is not :tap { return false }
   cells = popups.place(layout.choices(@key, @is_shifted), @key.rect, layout.screen)
   @gesture = :strip_opened(Strip(cells), @latest)
   @deadline = none
+  true
 }
 
 fn Press.is_due(self, now: Duration) -> Bool { @deadline is some(deadline) and now >= deadline }

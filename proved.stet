@@ -26,7 +26,7 @@ spec fn Tap.types(self, layer: Layer) -> Bool {
 spec fn is_from(change: Edit, key: Key, board: Keyboard) -> Bool {
   match key.action {
     :character(text) => change is :insert(typed)
-      and (typed == text or (board.shift_state() is not :off and key.text(true) == typed))
+      and (typed == text or (board.is_shift_on() and key.text(true) == typed))
     :space => change is :insert(" ")
     :command(command) => change == command
     :shift | :layer(_) => false
@@ -75,6 +75,7 @@ pub fn overlapping_taps(
 
   var edits = board.touch(first.down())
   edits += board.touch(second.down())
+  prove board.is_tapping(second.finger, second.at, keys[second.key], (old board).is_shift_on())
   edits += board.touch(if is_nested { second.up() } else { first.up() })
   edits += board.touch(if is_nested { first.up() } else { second.up() })
   edits
@@ -103,7 +104,7 @@ pub fn slide_to_symbol(
   for point in path {
     invariant edits.is_empty() and board.layer().keys.has(symbol)
     invariant board.is_on_layer_key(start.finger, layer_key, start.at, (old board).layer_index())
-    invariant if (old board).shift_state() is :off { board.is_unshifted() }
+    invariant if not (old board).is_shift_on() { board.is_unshifted() }
 
     edits += board.touch(Touch { ..start.up(), phase: :move, at: point })
   }

@@ -4,21 +4,36 @@ import ./geometry { Rect }
 
 pub type Shift = off | once | locked
 
-// A finger on a shift key. `before` is the state to go back to if its touch is canceled.
-type Hold { finger: Int, key: Rect, before: Shift, has_typed: Bool = false }
+// A touch on shift that's a tap so far. `before` is the state that it met.
+type Tap { finger: Int, before: Shift }
 
 pub type Shifter {
+  // What's left if every finger lifts now.
   pub readonly state: Shift,
-  hold: Hold? = none,
+  // Each finger that's on shift, and its key.
+  fingers: Map<Int, Rect> = Map(),
+  // Those that haven't become holds, oldest first.
+  taps: List<Tap> = [],
+  // The last finger to land on shift. No other's cancel can undo a tap.
+  newest: Int? = none,
   // When the last tap landed, if it could be the first half of a double tap.
   first_tap: Duration? = none,
 }
+  claim every tap in @taps { @fingers.has(tap.finger) }
 
 pub fn Shifter.new(state: Shift) -> Shifter { Shifter { state } }
 
-pub spec fn Shifter.is_released(self) -> Bool { @hold is none }
-pub fn Shifter.is_held_by(self, finger: Int) -> Bool { @hold?.finger == finger }
-pub fn Shifter.is_holding(self, key: Rect) -> Bool { @hold?.key == key }
+pub fn Shifter.is_released(self) -> Bool { @fingers.is_empty() }
+pub fn Shifter.is_held_by(self, finger: Int) -> Bool { @fingers.has(finger) }
+pub fn Shifter.is_holding(self, key: Rect) -> Bool { @fingers.any((_, held) => held == key) }
+
+// A finger on shift turns it on, whatever its tap would do.
+pub fn Shifter.is_on(self) -> Bool { @state is not :off or not @is_released() }
+
+// A hold is drawn as one-time shift, unless shift is locked.
+pub fn Shifter.shown(self) -> Shift {
+  if @state is :off and @fingers.size > @taps.size { :once } else { @state }
+}
 
 table after_tap(state: Shift, is_double_tap: Bool) -> Shift {
   :locked | _     => :off
@@ -27,37 +42,47 @@ table after_tap(state: Shift, is_double_tap: Bool) -> Shift {
   :once   | false => :off
 }
 
-// Shift changes as the finger lands, so that it applies to a letter whose tap overlaps this one.
+// The state changes as the finger lands, and changes back if the touch turns out to be a hold.
 pub fn Shifter.press(edit self, finger: Int, key: Rect, time: Duration, double_tap: Duration) {
-  @end_hold()
   before = @state
   is_double_tap = @first_tap is some(first) and 0s <= time - first <= double_tap
   @state = after_tap(before, is_double_tap)
-  @hold = Hold { finger, key, before }
+  @fingers[finger] = key
+  @taps.push(Tap { finger, before })
+  @newest = finger
   @first_tap = if before is :locked or is_double_tap { none } else { time }
 }
 
-pub fn Shifter.lift(edit self, finger: Int) {
-  if @hold?.finger == finger { @end_hold() }
+// Returns whether this finger was tapping shift.
+pub fn Shifter.lift(edit self, finger: Int) -> Bool {
+  was_tap = @taps.any(tap => tap.finger == finger)
+  @taps.retain(tap => tap.finger != finger)
+  _ = @fingers.swap_remove(finger)
+  was_tap
 }
 
 pub fn Shifter.cancel(edit self, finger: Int) {
-  hold = @hold else return
-  if hold.finger != finger { return }
-  if not hold.has_typed { @state = hold.before }
-  @first_tap = none
-  @end_hold()
+  if @newest == finger and @is_held_by(finger) {
+    if @taps.last() is some(tap) { @state = tap.before }
+    @first_tap = none
+  }
+
+  _ = @lift(finger)
 }
 
 // Two taps on shift aren't a double tap if another key comes between them.
 pub fn Shifter.interrupt(edit self) { @first_tap = none }
 
-// Records that shifted text was typed. That ends one-time shift, once no finger is holding it.
-pub fn Shifter.use_up(edit self) {
-  if edit @hold is some(hold) { hold.has_typed = true } else if @state is :once { @state = :off }
+// Records that the fingers on shift are holding it. That undoes their taps, except one that locked.
+pub fn Shifter.make_held(edit self) {
+  oldest = @taps.first() else return
+  is_locked = @state is :locked or @taps.any(tap => tap.before is :locked)
+  @state = if is_locked { :locked } else { oldest.before }
+  @taps.clear()
 }
 
-fn Shifter.end_hold(edit self) {
-  hold = @hold.take() else return
-  if hold.has_typed and @state is :once { @state = :off }
+// Records that text was typed. That ends one-time shift if the text was shifted or under a hold.
+pub fn Shifter.use_up(edit self, was_shifted: Bool) {
+  @make_held()
+  if @state is :once and (was_shifted or not @is_released()) { @state = :off }
 }

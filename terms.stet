@@ -11,6 +11,16 @@ spec fn Keyboard.is_pending(self, edits: [Edit]) -> Bool {
   }
 }
 
+// These are the edits that it would make once this finger's tap had turned shift off.
+spec fn Keyboard.is_pending_after_shift_tap(self, finger: Int, edits: [Edit]) -> Bool {
+  @is_holding_shift(finger)
+    and @press is some(pressed)
+    and pressed.current_key() is some(key)
+    and edits.size == 1
+    and edits[0] is :insert(typed)
+    and key.text(false) == typed
+}
+
 // This is the keyboard just after a touch has landed on a key.
 spec fn Keyboard.has_landed(self, before: Keyboard, touch: Touch, key: Key) -> Bool {
   if key.action is :shift { return @is_holding_shift(touch.finger) }
@@ -25,7 +35,20 @@ spec fn Keyboard.has_landed(self, before: Keyboard, touch: Touch, key: Key) -> B
       }
     }
     and @switcher.is_released() == before.switcher.is_released()
-    and if before.shift_state() is :off { @shift_state() is :off and not pressed.is_shifted }
+    and if not before.is_shift_on() { not @is_shift_on() and not pressed.is_shifted }
+}
+
+internal spec fn Keyboard.is_tapping(
+  self,
+  finger: Int,
+  at: Point,
+  key: Key,
+  may_be_shifted: Bool,
+) -> Bool {
+  @press is some(pressed)
+    and pressed.key == key
+    and pressed.is_still(finger, at)
+    and if not may_be_shifted { not pressed.is_shifted }
 }
 
 spec fn Keyboard.is_moving_caret(self) -> Bool {
@@ -71,4 +94,5 @@ internal spec fn Keyboard.is_holding_shift(self, finger: Int) -> Bool {
   @shifter.is_held_by(finger)
 }
 
-internal spec fn Keyboard.shift_state(self) -> Shift { @shifter.state }
+internal spec fn Keyboard.is_shift_on(self) -> Bool { @shifter.is_on() }
+spec fn Keyboard.shift_state(self) -> Shift { @shifter.state }

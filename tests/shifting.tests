@@ -1,6 +1,8 @@
-import keyboard { Key, Keyboard, Layer, Layout, Settings }
+import keyboard { Field, Key, Keyboard, Layer, Layout, Point, Settings, Shift }
 
-import ./typist { Typist, backspace, beside, cell, e, g, h, shift, small_layout, space, t }
+import ./typist {
+  Typist, backspace, beside, cell, e, g, h, layer_key, seven, shift, small_layout, space, t,
+}
 
 test "one tap gives one capital" {
   var typist = Typist()
@@ -78,6 +80,91 @@ test "held shift lasts until its finger lifts" {
   typist.up(2, e)
   typist.tap([t])
   expect typist.typed == "THEt"
+}
+
+test "held shift outlasts another finger's tap on shift" {
+  var typist = Typist()
+  typist.down(1, shift)
+  typist.now += 1s
+  typist.tap([shift, t, h])
+  typist.up(1, shift)
+  typist.tap([e])
+  expect typist.typed == "THe"
+}
+
+test "locked shift outlasts a hold by two fingers" {
+  var typist = Typist()
+  typist.tap([shift, shift])
+  typist.down(1, shift)
+  typist.down(2, shift)
+  typist.tap([t])
+  for finger in each([1, 2], [2, 1]) { typist.up(finger, shift) }
+  typist.tap([h, e])
+  expect typist.typed == "THE"
+}
+
+test "a hold is drawn as one-time shift, unless shift is locked" {
+  var typist = Typist()
+  (before, shown) = each<(Shift, Shift)>((:off, :once), (:once, :once), (:locked, :locked))
+  typist.keyboard.reset(Field { shift: before })
+  typist.down(1, shift)
+  typist.tap([t])
+  expect typist.keyboard.view().shift == shown
+}
+
+test "text on a layer with no shift key isn't shifted, but does make a hold" {
+  var typist = Typist()
+  (before, expected) = each<(Shift, Str)>((:off, "πt"), (:once, "πt"), (:locked, "πT"))
+  typist.keyboard.reset(Field { shift: before })
+  typist.down(1, shift)
+  typist.tap([layer_key, seven, layer_key])
+  typist.up(1, shift)
+  typist.tap([t])
+  expect typist.typed == expected
+}
+
+test "a key that follows a tap on shift offers the accents of its small letter" {
+  accents = Map.of_pairs<Text, List<Text>>([("e", ["é"]), ("T", ["Ť"]), ("g", ["ğ"]), ("G", [])])
+  var typist = Typist(Layout { ..small_layout(), accents })
+  (point, expected) = each<(Point, Str)>((e, "e é"), (t, "t"), (g, "g ğ"))
+  typist.keyboard.reset(Field { shift: :once })
+  typist.down(1, shift)
+  typist.down(2, point)
+  typist.up(1, shift)
+  expect typist.keyboard.next_deadline() == if point == t { none } else { 420ms }
+  typist.wait(390ms)
+  expect typist.keyboard.view().popups.map(popup => popup.text).join(" ") == expected
+}
+
+test "a key follows a tap on shift whose lift was lost" {
+  var typist = Typist()
+  typist.keyboard.reset(Field { shift: :once })
+  typist.down(1, shift)
+  typist.down(2, t)
+  typist.down(1, h)
+  typist.up(1, h)
+  expect typist.typed == "th"
+}
+
+test "a key that's down when shift is canceled types what its popup showed" {
+  var typist = Typist()
+  (before, expected) = each<(Shift, Str)>((:off, "Th"), (:once, "Th"), (:locked, "TH"))
+  typist.keyboard.reset(Field { shift: before })
+  typist.down(1, shift)
+  typist.down(2, t)
+  typist.cancel(1)
+  typist.up(2, t)
+  typist.tap([h])
+  expect typist.typed == expected
+}
+
+test "a cancel doesn't undo a later tap on shift" {
+  var typist = Typist()
+  typist.down(1, shift)
+  typist.tap([shift])
+  typist.cancel(1)
+  typist.tap([t, h])
+  expect typist.typed == "TH"
 }
 
 test "a canceled touch neither changes shift nor uses it up" {
