@@ -52,3 +52,49 @@ test "a tap that turns shift off and rolls into a letter gives a small one" {
   typist.up(2, key("j"))
   expect typist.typed == "j" and typist.keyboard.view().shift == :off
 }
+
+// Finger 2 makes the slide.
+fn Typist.slide(edit self, from: Str, to: Str) {
+  @down(2, key(from))
+  @move(2, key(to))
+  @up(2, key(to))
+}
+
+test "a held layer key goes back to the letters after a tap on a second one" {
+  var typist = start()
+  typist.down(1, key("123"))
+  typist.tap_keys("1 =/< £")
+  typist.up(1, key("123"))
+  typist.tap_keys("q")
+  expect typist.typed == "1£q"
+}
+
+test "a slide from a second layer key goes back to the layer that's held" {
+  var typist = start()
+  typist.down(1, key("123"))
+  typist.tap_keys("1")
+  typist.slide("=/<", "£")
+  typist.tap_keys("2")
+  typist.up(1, key("123"))
+  typist.tap_keys("q")
+  expect typist.typed == "1£2q"
+}
+
+test "what another finger types by a slide makes a layer key a hold" {
+  var typist = start()
+  typist.down(1, key("123"))
+  typist.slide("=/<", "£")
+  typist.up(1, key("123"))
+  typist.tap_keys("q")
+  expect typist.typed == "£q"
+}
+
+test "overlapping taps on layer keys switch for good" {
+  var typist = start()
+  typist.down(1, key("123"))
+  typist.down(2, key("=/<"))
+  typist.up(1, key("123"))
+  typist.up(2, key("=/<"))
+  typist.tap_keys("£ £")
+  expect typist.typed == "££"
+}
