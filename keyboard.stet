@@ -145,6 +145,17 @@ pub fn Keyboard.touch(edit self, touch: Touch) -> List<Edit> {
     if holder != touch.finger and before.is_holding_shift(holder) { @is_holding_shift(holder) }
   }
 
+  // The first finger on a layer key keeps its way back whatever the others do, and any edit of
+  // theirs makes it a hold.
+  claim every holder: Int {
+    every layer: Size {
+      if holder != touch.finger and before.leads_back(holder, layer) {
+        @leads_back(holder, layer)
+          and if before.is_layer_temporary() or not result.is_empty() { @is_layer_temporary() }
+      }
+    }
+  }
+
   // Only a landing or a cancel can unlock shift.
   claim if touch.phase is :move | :up and before.shift_state() is :locked {
     @shift_state() is :locked

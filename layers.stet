@@ -21,6 +21,14 @@ pub spec fn Switcher.would_restore(self, finger: Int, layer: Size) -> Bool {
   @hold is some(hold) and hold.finger == finger and hold.earlier == layer
 }
 
+// This finger has been on a layer key for the longest, and its way back is to this layer.
+pub spec fn Switcher.leads_back(self, finger: Int, layer: Size) -> Bool {
+  @hold is some(hold) and hold.finger == finger and hold.earlier == layer
+}
+
+// That finger has done more than tap.
+pub spec fn Switcher.is_temporary(self) -> Bool { @hold is some(hold) and hold.is_temporary }
+
 pub fn Switcher.is_holding(self, key: Rect) -> Bool { @hold?.key == key }
 
 // The layer changes as the finger lands, so that the finger can slide to one of its keys. It takes

@@ -112,3 +112,27 @@ pub fn slide_to_symbol(
   edits += board.touch(Touch { ..start.up(), at: end })
   edits
 }
+
+// Once other fingers have typed under a layer key, its lift restores the layer, whatever else they
+// did. If one of them is still on a layer key, that has to lift too.
+pub fn hold_layer_key(edit board: Keyboard, hold: Tap, others: [Touch]) -> List<Edit> {
+  proved require board.is_idle() and hold.is_central(board.layer())
+  proved require board.layer().keys[hold.key].action is :layer(_)
+  proved require every other in others { other.finger != hold.finger }
+
+  claim if not result.is_empty() and board.is_layer_released() {
+    board.layer_index() == (old board).layer_index()
+  }
+
+  _ = board.touch(hold.down())
+  var edits = List<Edit>()
+  for other in others {
+    invariant board.leads_back(hold.finger, (old board).layer_index())
+    invariant edits.is_empty() or board.is_layer_temporary()
+
+    edits += board.touch(other)
+  }
+
+  _ = board.touch(hold.up())
+  edits
+}

@@ -90,6 +90,13 @@ internal spec fn Keyboard.is_holding_layer(self, finger: Int) -> Bool {
   @switcher.is_held_by(finger)
 }
 
+internal spec fn Keyboard.leads_back(self, finger: Int, layer: Size) -> Bool {
+  @switcher.leads_back(finger, layer)
+}
+
+internal spec fn Keyboard.is_layer_temporary(self) -> Bool { @switcher.is_temporary() }
+internal spec fn Keyboard.is_layer_released(self) -> Bool { @switcher.is_released() }
+
 internal spec fn Keyboard.is_holding_shift(self, finger: Int) -> Bool {
   @shifter.is_held_by(finger)
 }
