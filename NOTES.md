@@ -11,19 +11,20 @@
 ## Rules that must always hold
 1. If I tap the middle of a key, I get that key, however unlikely the letter.
 2. My taps come out once each, in the order that my fingers landed, whichever lifts first.
-3. If I slide from a layer key to a symbol, I get the symbol once, and I'm back on the layer that I left.
+3. If I slide from a layer key to a symbol, I get the symbol once, and I'm back on the layer that I left, as rule 9 says.
 4. Guessing only ever swaps a letter for a likelier one beside my finger. It never gives me a wrong digit, a backspace or an enter.
 5. One tap on shift gives me one capital, and locked shift stays on until I turn it off.
 6. Sliding along the space bar moves the caret and never changes my text.
 7. I only get an accent if I move to it, and every accent is on the screen where I can reach it.
 8. Whatever I type while I hold shift is shifted, on any layer that has a shift key.
+9. When I let go of a layer key that I held or slid from, and no other finger is down, I'm back on the layer that I left. If my touch overlapped an earlier hold that has lifted since, that's the layer that the earlier hold left.
 
 ## Other rules that a user would notice
 - A touch that's out of every key's reach is ignored, and doesn't end another finger's press.
 - A finger that lands while it's already down is taken to have lifted first.
 - A finger that lands on a key ends the earlier finger's gesture as a lift would: it types the selected accent or symbol, and stops a caret slide or a repeat.
 - Popups take no touches. A finger that lands on one gets the key beneath it.
-- A canceled touch types nothing, and undoes its change of layer. It undoes its change of shift too, unless it had become a hold or another finger has landed on shift since. A key that's down when shift is canceled stays shifted.
+- A canceled touch types nothing, and undoes its change of layer, unless it was only a tap and another finger has tapped a layer key since. It undoes its change of shift too, unless it had become a hold or another finger has landed on shift since. A key that's down when shift is canceled stays shifted.
 - No letter is favored after a backspace, a caret move or a custom command, so a wrong guess isn't made twice. An empty field, any whitespace and enter all count as a space.
 - Pair counts ignore case. Only a key that types a single letter takes part in guessing.
 - Any text uses up one-time shift, even a space. Backspace, enter, caret moves and layer keys don't.
@@ -34,6 +35,9 @@
 - While a finger is on shift, the view's `shift` is what its tap would leave. Once it's a hold, that's one-time shift, or locked.
 - Two taps on shift don't lock it if another key comes between them, or if the first one unlocked it.
 - A slide from a layer key starts once the finger has left the key, has moved more than a quarter of its shorter side, and is over a character or the space bar. If it then lifts anywhere else, even on enter, it types nothing and the layer is restored.
-- A layer key that lifts while the next finger is still down was a tap, and its switch lasts. If the other finger has already typed, it was a hold.
+- A layer key that lifts while the next finger is still down was a tap, and its switch lasts. If another finger has already typed, by a tap or a slide, it was a hold.
+- When a finger that held a layer key or slid from it lifts, the layer from before it landed comes back, whatever layer keys other fingers used meanwhile. So a slide from a second layer key goes back to the layer that the first finger is holding.
+- If the first finger lifts while the second is still on its layer key or sliding, the second's layer keeps showing. If the second ends as a tap, its switch lasts. Otherwise its lift brings back the layer that the first finger's lift would have left.
+- Taps on layer keys with nothing typed between them switch for good, however they overlap.
 - An accent strip runs to the right of its key, and then to the left when it meets the screen's edge. Its selection follows the finger after a move of more than a quarter of the key's shorter side.
 - A late tick repeats a key only once.

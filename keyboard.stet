@@ -156,6 +156,16 @@ pub fn Keyboard.touch(edit self, touch: Touch) -> List<Edit> {
     }
   }
 
+  // If it's a hold, and the last finger to leave a layer key, it goes back that way.
+  claim every layer: Size {
+    if touch.phase is :up | :cancel
+        and before.leads_back(touch.finger, layer)
+        and before.is_layer_temporary()
+        and @is_layer_released() {
+      @layer_index() == layer
+    }
+  }
+
   // Only a landing or a cancel can unlock shift.
   claim if touch.phase is :move | :up and before.shift_state() is :locked {
     @shift_state() is :locked
@@ -259,7 +269,7 @@ fn Keyboard.move(edit self, touch: Touch, edit edits: List<Edit>) {
   if pressed.finger != touch.finger { return }
 
   count = pressed.move(touch.at, @layout.layers[@switcher.current].keys)
-  if pressed.gesture is :layer_slide(_) { @switcher.make_temporary() }
+  if pressed.gesture is :layer_slide(_) { @switcher.make_temporary(touch.finger) }
   if count != 0 { @emit(:move_caret(count), edit edits) }
 }
 
@@ -292,6 +302,6 @@ fn Keyboard.emit(edit self, take change: Edit, edit edits: List<Edit>) {
     :backspace | :move_caret(_) | :custom(_) => none
   }
 
-  @switcher.make_temporary()
+  @switcher.make_held()
   edits.push(change)
 }

@@ -74,3 +74,13 @@ test "a slide from a layer key previews the symbol that it has reached" {
   typist.move(1, g)
   expect typist.pressed() == ["3", "letters"] and typist.keyboard.view().popups == [popup(2, "3")]
 }
+
+test "each layer key that's held is drawn as pressed" {
+  var typist = Typist()
+  typist.tap([layer_key])
+  typist.down(1, shift)
+  typist.down(2, layer_key)
+  expect typist.pressed() == ["symbols"]
+  typist.down(3, layer_key)
+  expect typist.pressed() == ["more", "letters"]
+}

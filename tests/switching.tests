@@ -100,6 +100,37 @@ test "a second slide that overlaps the first also ends on the earlier layer" {
   expect typist.typed == "?+e"
 }
 
+test "a second slide that types nothing doesn't make the first finger a hold" {
+  var typist = Typist()
+  typist.down(2, layer_key)
+  typist.slide(more_key, [t], nowhere)
+  typist.up(2, layer_key)
+  typist.tap([t])
+  expect typist.typed == "2"
+}
+
+test "a slide that outlasts a tap on a layer key goes back to that tap's layer" {
+  var typist = Typist()
+  typist.down(1, layer_key)
+  typist.down(2, more_key)
+  typist.move(2, e)
+  typist.up(1, layer_key)
+  typist.up(2, e)
+  typist.tap([t])
+  expect typist.typed == "+2"
+}
+
+test "a cancel undoes a later tap on a layer key only if the canceled finger was a hold" {
+  var typist = Typist()
+  is_hold = each(false, true)
+  typist.down(1, layer_key)
+  if is_hold { typist.tap([e]) }
+  typist.tap([more_key])
+  typist.cancel(1)
+  typist.tap([t])
+  expect typist.typed == if is_hold { "1t" } else { "-" }
+}
+
 test "shift waits out a layer that has no shift key" {
   var typist = Typist()
   typist.tap([shift])
