@@ -6,7 +6,7 @@
 - **When does an overlapped tap come out?** We type it as the next finger lands, so a resting thumb never holds up the other. The cost is that a touch which the system cancels after that has already been typed.
 - **Which layer does a second finger meet during a slide from a layer key?** We take the one that's drawn, which is the symbols. The earlier layer comes back when the sliding finger lifts.
 - **Does text on a layer with no shift key make a touch on shift a hold?** We take it that it does, though that text isn't shifted. So the touch neither turns on one-time shift nor unlocks shift.
-- **What's left after a hold on shift that opened an accent strip and typed nothing?** We take the state from before the touch, or locked shift if it was the second of a double tap.
+- **What's left after a hold on shift that opened an accent strip and typed nothing?** We take one-time shift, which the accent then uses up, unless shift is locked. If the accent is canceled, the next text gets it.
 
 ## Rules that must always hold
 1. If I tap the middle of a key, I get that key, however unlikely the letter.
@@ -24,7 +24,7 @@
 - A finger that lands while it's already down is taken to have lifted first.
 - A finger that lands on a key ends the earlier finger's gesture as a lift would: it types the selected accent or symbol, and stops a caret slide or a repeat.
 - Popups take no touches. A finger that lands on one gets the key beneath it.
-- A canceled touch types nothing, and undoes its change of layer, unless it was only a tap and another finger has tapped a layer key since. It undoes its change of shift too, unless it had become a hold or another finger has landed on shift since. A key that's down when shift is canceled stays shifted.
+- A canceled touch types nothing, and undoes its change of layer, unless it was only a tap and another finger has tapped a layer key since. It undoes its change of shift too, unless text was typed meanwhile or another finger has landed on shift since. A key that's down when shift is canceled stays shifted.
 - No letter is favored after a backspace, a caret move or a custom command, so a wrong guess isn't made twice. An empty field, any whitespace and enter all count as a space.
 - Pair counts ignore case. Only a key that types a single letter takes part in guessing.
 - Any text uses up one-time shift, even a space. Backspace, enter, caret moves and layer keys don't.

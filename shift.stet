@@ -4,22 +4,22 @@ import ./geometry { Rect }
 
 pub type Shift = off | once | locked
 
-// A touch on shift that's a tap so far. `before` is the state that it met.
-type Tap { finger: Int, before: Shift }
+// A touch on shift with no text typed under it yet. `before` is the state that it met.
+type Touch { finger: Int, before: Shift, is_tap: Bool = true }
 
 pub type Shifter {
   // What's left if every finger lifts now.
   pub readonly state: Shift,
   // Each finger that's on shift, and its key.
   fingers: Map<Int, Rect> = Map(),
-  // Those that haven't become holds, oldest first.
-  taps: List<Tap> = [],
-  // The last finger to land on shift. No other's cancel can undo a tap.
+  // Their touches, oldest first, until text is typed.
+  touches: List<Touch> = [],
+  // The last finger to land on shift. No other's cancel can change the state.
   newest: Int? = none,
   // When the last tap landed, if it could be the first half of a double tap.
   first_tap: Duration? = none,
 }
-  claim every tap in @taps { @fingers.has(tap.finger) }
+  claim every touch in @touches { @fingers.has(touch.finger) }
 
 pub fn Shifter.new(state: Shift) -> Shifter { Shifter { state } }
 
@@ -32,7 +32,7 @@ pub fn Shifter.is_on(self) -> Bool { @state is not :off or not @is_released() }
 
 // A hold is drawn as one-time shift, unless shift is locked.
 pub fn Shifter.shown(self) -> Shift {
-  if @state is :off and @fingers.size > @taps.size { :once } else { @state }
+  if @state is :off and @fingers.size > @touches.size { :once } else { @state }
 }
 
 table after_tap(state: Shift, is_double_tap: Bool) -> Shift {
@@ -42,28 +42,29 @@ table after_tap(state: Shift, is_double_tap: Bool) -> Shift {
   :once   | false => :off
 }
 
-// The state changes as the finger lands, and changes back if the touch turns out to be a hold.
+// The state changes as the finger lands, and again if the touch turns out to be a hold.
 pub fn Shifter.press(edit self, finger: Int, key: Rect, time: Duration, double_tap: Duration) {
   before = @state
   is_double_tap = @first_tap is some(first) and 0s <= time - first <= double_tap
   @state = after_tap(before, is_double_tap)
   @fingers[finger] = key
-  @taps.push(Tap { finger, before })
+  @touches.push(Touch { finger, before })
   @newest = finger
   @first_tap = if before is :locked or is_double_tap { none } else { time }
 }
 
 // Returns whether this finger was tapping shift.
 pub fn Shifter.lift(edit self, finger: Int) -> Bool {
-  was_tap = @taps.any(tap => tap.finger == finger)
-  @taps.retain(tap => tap.finger != finger)
+  if not @is_held_by(finger) { return false }
+  was_tap = @touches.any(touch => touch.finger == finger and touch.is_tap)
+  @touches.retain(touch => touch.finger != finger)
   _ = @fingers.swap_remove(finger)
   was_tap
 }
 
 pub fn Shifter.cancel(edit self, finger: Int) {
   if @newest == finger and @is_held_by(finger) {
-    if @taps.last() is some(tap) { @state = tap.before }
+    if @touches.last() is some(touch) { @state = touch.before }
     @first_tap = none
   }
 
@@ -73,16 +74,18 @@ pub fn Shifter.cancel(edit self, finger: Int) {
 // Two taps on shift aren't a double tap if another key comes between them.
 pub fn Shifter.interrupt(edit self) { @first_tap = none }
 
-// Records that the fingers on shift are holding it. That undoes their taps, except one that locked.
+// Records that the fingers on shift are holding it. Locked shift stays locked, and otherwise it's
+// left on for the next text.
 pub fn Shifter.make_held(edit self) {
-  oldest = @taps.first() else return
-  is_locked = @state is :locked or @taps.any(tap => tap.before is :locked)
-  @state = if is_locked { :locked } else { oldest.before }
-  @taps.clear()
+  if @touches.is_empty() { return }
+  is_locked = @state is :locked or @touches.any(touch => touch.before is :locked)
+  @state = if is_locked { :locked } else { :once }
+  for edit touch in @touches { touch.is_tap = false }
 }
 
 // Records that text was typed. That ends one-time shift if the text was shifted or under a hold.
 pub fn Shifter.use_up(edit self, was_shifted: Bool) {
   @make_held()
+  @touches.clear()
   if @state is :once and (was_shifted or not @is_released()) { @state = :off }
 }

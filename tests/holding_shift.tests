@@ -83,7 +83,7 @@ test "a touch on shift is a hold or a tap, by what's done under it" (
   } else if has_typed_text {
     :off
   } else {
-    start.before
+    :once
   }
 
   expect typist.keyboard.view().shift == state

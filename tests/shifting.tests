@@ -158,6 +158,30 @@ test "a key that's down when shift is canceled types what its popup showed" {
   expect typist.typed == expected
 }
 
+test "a cancel undoes a hold that only opened a strip" {
+  var typist = Typist()
+  before = each(Shift.all)
+  typist.keyboard.reset(Field { shift: before })
+  typist.down(1, shift)
+  typist.down(2, e)
+  typist.wait(400ms)
+  typist.cancel(1)
+  expect typist.keyboard.view().shift == before
+}
+
+test "a hold that opened a strip gives a capital accent after it lifts, and no more" {
+  var typist = Typist()
+  (before, expected) = each<(Shift, Str)>((:off, "Ét"), (:once, "Ét"), (:locked, "ÉT"))
+  typist.keyboard.reset(Field { shift: before })
+  typist.down(1, shift)
+  typist.down(2, e)
+  if each(true, false) { typist.wait(400ms) } else { typist.now += 400ms }
+  typist.up(1, shift)
+  typist.up(2, t)
+  typist.tap([t])
+  expect typist.typed == expected
+}
+
 test "a cancel doesn't undo a later tap on shift" {
   var typist = Typist()
   typist.down(1, shift)
