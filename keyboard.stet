@@ -166,6 +166,15 @@ pub fn Keyboard.touch(edit self, touch: Touch) -> List<Edit> {
     }
   }
 
+  // So does a lone finger on a layer key whose own lift types something.
+  claim every layer: Size {
+    if touch.phase is :up
+        and before.switcher.would_restore(touch.finger, layer)
+        and not result.is_empty() {
+      @layer_index() == layer
+    }
+  }
+
   // Only a landing or a cancel can unlock shift.
   claim if touch.phase is :move | :up and before.shift_state() is :locked {
     @shift_state() is :locked

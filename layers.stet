@@ -76,6 +76,7 @@ pub fn Switcher.make_temporary(edit self, finger: Int) {
 pub fn Switcher.lift(edit self, finger: Int) {
   claim if (old self).oldest() != finger { @keeps_oldest(old self) }
   claim if not (old self).is_held_by(finger) { identical(self, old self) }
+  claim if (old self).oldest() == finger { @holds.size == (old @holds).size - 1 }
   claim if (old self).is_temporary() and @is_released() { @current == (old @holds)[0].earlier }
 
   index = @find(finger) else return
