@@ -1,10 +1,6 @@
 # Notes
 
 ## Open questions about the spec
-- **Is "a touch" where the finger lands, or where it lifts?** We take where it lands, since a quick thumb skids as it lifts. So a finger can't slide from one letter to another.
-- **How large is a key's central area?** We take the middle half of its width and of its height.
-- **When does an overlapped tap come out?** We type it as the next finger lands, so a resting thumb never holds up the other. The cost is that a touch which the system cancels after that has already been typed.
-- **Which layer does a second finger meet during a slide from a layer key?** We take the one that's drawn, which is the symbols. The earlier layer comes back when the sliding finger lifts.
 - **Does text on a layer with no shift key make a touch on shift a hold?** We take it that it does, though that text isn't shifted. So the touch neither turns on one-time shift nor unlocks shift.
 - **What's left after a hold on shift that opened an accent strip and typed nothing?** We take one-time shift, which the accent then uses up, unless shift is locked. If the accent is canceled, the next text gets it.
 
@@ -20,6 +16,10 @@
 9. When I let go of a layer key that I held or slid from, and no other finger is down, I'm back on the layer that I left. If my touch overlapped an earlier hold that has lifted since, that's the layer that the earlier hold left.
 
 ## Other rules that a user would notice
+- A key is chosen where the finger lands, since a quick thumb skids as it lifts. So a finger can't slide from one letter to another.
+- A key's central area is the middle half of its width and of its height.
+- An overlapped tap is typed as the next finger lands, so a resting thumb never holds up the other. A touch that the system cancels after that has already been typed.
+- A second finger meets the layer that's drawn, even during a slide from a layer key.
 - A touch that's out of every key's reach is ignored, and doesn't end another finger's press.
 - A finger that lands while it's already down is taken to have lifted first.
 - A finger that lands on a key ends the earlier finger's gesture as a lift would: it types the selected accent or symbol, and stops a caret slide or a repeat.
