@@ -92,6 +92,9 @@ pub fn Keyboard.reset(edit self, field: Field = Field {}) fails LayoutError {
 // Says what's before the caret, which decides the likely letters. The keyboard follows its own
 // typing, so call this when something else changes the text or moves the caret.
 pub fn Keyboard.set_context(edit self, before_caret: Str) {
+  // It's safe to call while fingers are down.
+  claim identical(self, Keyboard { ..old self, previous: last_character(before_caret) })
+
   @previous = last_character(before_caret)
 }
 

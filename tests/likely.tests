@@ -1,7 +1,8 @@
-import keyboard { Key, Layer, Layout }
+import keyboard { Key, Layer, Layout, Point }
 
 import ./typist {
-  Typist, backspace, beside, cell, e, enter, g, h, o, seven, small_layout, space, t,
+  Typist, backspace, beside, cell, e, enter, g, h, layer_key, o, seven, shift, small_layout, space,
+  t,
 }
 
 // These are drawn as part of g and e, but are outside their central areas.
@@ -46,6 +47,24 @@ test "the caller can say what's before the caret" {
   typist.keyboard.set_context(each("", "cat\n", "cat "))
   typist.tap([e_near_t])
   expect typist.typed == "ht"
+}
+
+test "saying what's before the caret leaves a press, shift and the layer alone" {
+  var typist = Typist()
+  (first, expected) = each<(List<Point>, Str)>(
+    ([], "th"),
+    ([shift], "Th"),
+    ([shift, shift], "TH"),
+    ([layer_key], "24"),
+  )
+
+  typist.tap(first)
+  typist.keyboard.set_context("")
+  typist.down(1, t)
+  typist.keyboard.set_context("cat")
+  typist.up(1, t)
+  typist.tap([h])
+  expect typist.typed == expected
 }
 
 test "only letters take touches or give them up" {

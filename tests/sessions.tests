@@ -1,6 +1,6 @@
 // Generated sessions, in which several fingers act at once.
 
-import keyboard { Phase, Point, Rect, Shift }
+import keyboard { Field, Phase, Point, Rect, Shift }
 
 import ./typist { Typist, beside, cell, layer_key, shift, small_layout }
 
@@ -149,4 +149,16 @@ test "after anything, a slide types one symbol and restores the layer" (steps: L
   symbol = typist.keyboard.view().keys[1]
   typist.up(1, symbol.rect.middle())
   expect typist.typed == symbol.label and typist.keyboard.view().layer == earlier
+}
+
+test "without guessing, the context never matters, whenever it's set" (steps: List<(Step, Text)>) {
+  var plain = Typist()
+  plain.keyboard.reset(Field { favors_likely_letters: false })
+  var told = copy plain
+  for (step, context) in steps {
+    plain.act(step)
+    told.act(step)
+    told.keyboard.set_context(context)
+    expect told.typed == plain.typed and told.keyboard.view() == plain.keyboard.view()
+  }
 }
