@@ -12,7 +12,7 @@ import ./geometry
 import ./layers { Switcher }
 import ./layout { check_layout }
 import ./pairs { Pairs }
-import ./press { Press }
+import ./press { Press, can_repeat }
 import ./settings
 import ./shift { Shifter }
 import ./view
@@ -71,6 +71,8 @@ pub type Keyboard {
   claim @switcher.is_within(@layout.layers.size)
   claim @layout.is_sound()
   claim if @press is some(pressed) { pressed.is_on(@layout.screen) }
+  // No tap on shift can change the text of a strip that's open.
+  claim if @press is some(pressed) and pressed.has_strip() { not @shifter.is_tapped() }
 
 pub fn Keyboard.new(take description: Layout, timings: Settings = Settings {}) -> Keyboard
     fails LayoutError {
@@ -209,6 +211,31 @@ pub fn Keyboard.touch(edit self, touch: Touch) -> List<Edit> {
 // Lets time pass with no touch, and returns the edits of a key that's repeating. Call it at
 // `next_deadline`, or on every frame.
 pub fn Keyboard.tick(edit self, now: Duration) -> List<Edit> {
+  spec before = old self
+
+  // A key that's due to repeat does so once. Any other press is kept, and nothing is typed.
+  claim if before.is_repeat_due(now) {
+    before.press?.key.action is :command(command)
+      and result == [command]
+      and @press?.finger == before.press?.finger
+      and @press?.key == before.press?.key
+      and @press?.gesture is :repeating
+  } else {
+    result.is_empty()
+      and @keeps_press(before, now)
+      and @press?.is_shifted == before.press?.is_shifted
+      and identical(@switcher, before.switcher)
+      and @previous == before.previous
+  }
+
+  // Time never changes the layer, or the way back.
+  claim @layer_index() == before.layer_index() and @switcher.keeps_oldest(before.switcher)
+
+  // It only changes shift by making a hold of a finger that's on it.
+  claim if before.shifter.is_released() { identical(@shifter, before.shifter) }
+  claim every holder: Int { @is_holding_shift(holder) == before.is_holding_shift(holder) }
+  claim if before.shift_state() is :locked { @shift_state() is :locked }
+
   var edits = List<Edit>()
   @open_strip_if_due(now)
   edit pressed = @press else return edits

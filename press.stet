@@ -27,8 +27,25 @@ pub type Press {
   pub readonly landed: Point,
   latest: Point,
   // When it becomes a long press.
-  long_at: Duration,
+  pub readonly long_at: Duration,
 }
+  claim suits(@gesture, @key, @is_shifted)
+  claim if @deadline is some(deadline) and @gesture is not :repeating { deadline == @long_at }
+
+// Each gesture belongs to one kind of key, and a strip opens on the key's own character.
+spec fn suits(gesture: Gesture, key: Key, is_shifted: Bool) -> Bool {
+  match gesture {
+    :tap => true
+    :layer_slide(_) => key.action is :layer(_)
+    :strip_opened(strip, _) =>
+      key.action is :character(_) and key.text(is_shifted) == strip.cells[strip.selected].text
+    :choosing(_) => key.action is :character(_)
+    :caret_slide(_) => key.action is :space
+    :repeating => can_repeat(key)
+  }
+}
+
+pub spec fn can_repeat(key: Key) -> Bool { key.action is :command(:backspace | :move_caret(_)) }
 
 pub fn Press.new(
   finger: Int,
@@ -49,12 +66,30 @@ pub spec fn Press.is_still(self, finger: Int, point: Point) -> Bool {
   @finger == finger and @gesture is :tap and @landed == point and @latest == point
 }
 
+pub spec fn Press.has_strip(self) -> Bool { @gesture is :strip_opened(_, _) | :choosing(_) }
+
+// This is the same press as before, apart from its shift, and a strip that has come due by now.
+pub spec fn Press.continues(self, before: Press, now: Duration) -> Bool {
+  @finger == before.finger
+    and @key == before.key
+    and @landed == before.landed
+    and @latest == before.latest
+    and @long_at == before.long_at
+    and (identical(@gesture, before.gesture)
+      or (before.gesture is :tap
+        and now >= @long_at
+        and @gesture is :strip_opened(_, from)
+        and from == @latest))
+}
+
 pub fn Press.start_timer(edit self, layout: Layout) {
   has_accents = layout.choices(@key, @is_shifted).size > 1
   @deadline = if has_accents or @repeated_command() is not none { @long_at } else { none }
 }
 
 pub fn Press.unshift(edit self, layout: Layout) {
+  proved require not @has_strip()
+
   @is_shifted = false
 
   // A key may have accents for only one of its two texts.
@@ -105,6 +140,8 @@ pub fn Press.move(edit self, to: Point, keys: [Key]) -> Int {
 // space, and each one after that takes a quarter. Turning back takes a whole step, so that a finger
 // that trembles doesn't shake the caret.
 fn Press.slide_caret(edit self, x: Coordinate) -> Int {
+  proved require @key.action is :space
+
   side = @key.rect.shorter_side()
   var anchor = @landed.x, count = 0
   if @gesture is :caret_slide(last) {
@@ -130,6 +167,8 @@ fn Press.choose_accent(edit self, to: Point) {
 }
 
 fn Press.slide_from_layer_key(edit self, to: Point, keys: [Key]) {
+  proved require @key.action is :layer(_)
+
   target = typing_key_at(keys, to)
   has_left = not @key.rect.has(to) and @is_deliberate(@landed, to)
   if @gesture is :layer_slide(_) or (has_left and target is not none) {

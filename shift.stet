@@ -27,6 +27,11 @@ pub fn Shifter.is_released(self) -> Bool { @fingers.is_empty() }
 pub fn Shifter.is_held_by(self, finger: Int) -> Bool { @fingers.has(finger) }
 pub fn Shifter.is_holding(self, key: Rect) -> Bool { @fingers.any((_, held) => held == key) }
 
+// Some finger on shift may still turn out to be a tap.
+pub spec fn Shifter.is_tapped(self) -> Bool {
+  any touch in @touches { touch.is_tap }
+}
+
 // A finger on shift turns it on, whatever its tap would do.
 pub fn Shifter.is_on(self) -> Bool { @state is not :off or not @is_released() }
 

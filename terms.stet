@@ -21,6 +21,19 @@ spec fn Keyboard.is_pending_after_shift_tap(self, finger: Int, edits: [Edit]) ->
     and key.text(false) == typed
 }
 
+// No press has started or ended, and any that there is has only had time pass or its shift change.
+spec fn Keyboard.keeps_press(self, before: Keyboard, now: Duration) -> Bool {
+  earlier = before.press else return @press is none
+  @press is some(pressed) and pressed.continues(earlier, now)
+}
+
+spec fn Keyboard.is_repeat_due(self, now: Duration) -> Bool {
+  @press is some(pressed)
+    and can_repeat(pressed.key)
+    and pressed.deadline is some(deadline)
+    and now >= deadline
+}
+
 // This is the keyboard just after a touch has landed on a key.
 spec fn Keyboard.has_landed(self, before: Keyboard, touch: Touch, key: Key) -> Bool {
   if key.action is :shift { return @is_holding_shift(touch.finger) }

@@ -103,6 +103,13 @@ fn Typist.act(edit self, step: Step) {
   }
 }
 
+// A count of milliseconds outgrows 32 bits within 50 days.
+table Uptime | time: Duration {
+  minutes    | 2m
+  weeks      | 50 * 24h
+  years      | 3650 * 24h
+}
+
 // Returns a typist who has taken the steps, with nothing typed yet.
 fn after(steps: [Step]) -> Typist {
   var typist = Typist()
@@ -160,5 +167,18 @@ test "without guessing, the context never matters, whenever it's set" (steps: Li
     told.act(step)
     told.keyboard.set_context(context)
     expect told.typed == plain.typed and told.keyboard.view() == plain.keyboard.view()
+  }
+}
+
+test "a session goes the same way however long the clock has run" (
+  uptime: Uptime,
+  steps: List<Step>,
+) {
+  var fresh = Typist(), running = Typist()
+  running.wait(uptime.time)
+  for step in steps {
+    fresh.act(step)
+    running.act(step)
+    expect running.typed == fresh.typed and running.keyboard.view() == fresh.keyboard.view()
   }
 }

@@ -1,4 +1,8 @@
-import ./typist { Typist, backspace, beside, e, enter, h, nowhere, seven, space, t }
+import keyboard { Point }
+
+import ./typist {
+  Typist, backspace, beside, e, enter, h, layer_key, nowhere, seven, shift, space, t,
+}
 
 test "taps type characters and commands" {
   var typist = Typist()
@@ -70,4 +74,21 @@ test "a finger that lands again has lifted, even if its lift was lost" {
   typist.down(1, t)
   typist.down(1, each(h, nowhere))
   expect typist.typed == "t"
+}
+
+test "a still finger types its key once, however long it stays" {
+  var typist = Typist()
+  (point, expected) = each<(Point, Str)>((t, "t"), (e, "e"), (space, " "), (enter, "<enter>"))
+  typist.down(1, point)
+  for wait in [16ms, 10s, 24h] { typist.wait(wait) }
+  typist.up(1, point)
+  expect typist.typed == expected
+}
+
+test "shift and the layer are still there after a long wait" {
+  var typist = Typist()
+  typist.tap([shift, layer_key])
+  typist.wait(30 * 24h)
+  typist.tap([e, layer_key, e])
+  expect typist.typed == "1E"
 }
