@@ -130,11 +130,13 @@ pub fn Keyboard.touch(edit self, touch: Touch) -> List<Edit> {
   }
 
   // A finger that has no press types nothing more, and leaves the newer press alone. One that's on
-  // shift can unshift that press or open its strip.
+  // shift can open that press's strip, or unshift it by a lift that leaves shift off.
   claim if touch.phase is not :down and not before.is_pressing(touch.finger) {
     result.is_empty()
       and if before.is_holding_shift(touch.finger) {
-        @press?.finger == before.press?.finger and @press?.key == before.press?.key
+        @keeps_press(before, touch.time)
+          and (@press?.is_shifted == before.press?.is_shifted
+            or (touch.phase is :up and not @is_shift_on() and @is_unshifted()))
       } else {
         identical(@press, before.press)
       }

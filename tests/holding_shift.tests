@@ -1,8 +1,10 @@
 // Generated sessions in which shift is held, whatever state it was in.
 
-import keyboard { Field, Point, Shift }
+import unicode
 
-import ./typist { Typist, backspace, e, h, shift, t }
+import keyboard { Field, Phase, Point, Shift }
+
+import ./typist { Typist, backspace, beside, e, g, h, layer_key, shift, space, t }
 
 type Finger = Int where 1 <= it <= 3
 
@@ -131,4 +133,30 @@ test "nothing is typed or drawn small while any finger is on shift" (
       expect view.popups.all(popup => popup.text is "E" | "É" | "È" | "H")
     }
   }
+}
+
+// Finger 1 lands on a key, stays long enough to repeat or open a strip, moves, and lifts.
+table Gesture | from: Point | to: Point         | typed: Str {
+  skid        | t           | g                 | "t"
+  accent      | e           | t                 | "é"
+  caret_slide | space       | beside(space, 30) | "<1>"
+  repeat      | backspace   | backspace         | "<backspace>"
+  layer_slide | layer_key   | g                 | "3"
+}
+
+test "a finger on shift doesn't end or restart another's gesture, whenever it acts" {
+  var typist = Typist()
+  gesture = each(Gesture.all)
+  phase = each<Phase>(:move, :up, :cancel)
+  moment = each(0..3)
+  typist.keyboard.reset(Field { shift: each(Shift.all) })
+  typist.down(0, shift)
+  typist.down(1, gesture.from)
+  if moment == 0 { typist.touch(0, phase, shift) }
+  typist.wait(400ms)
+  if moment == 1 { typist.touch(0, phase, shift) }
+  typist.move(1, gesture.to)
+  if moment == 2 { typist.touch(0, phase, shift) }
+  typist.up(1, gesture.to)
+  expect unicode.lower(typist.typed) == gesture.typed
 }
