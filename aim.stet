@@ -52,7 +52,13 @@ pub fn nearest_key(keys: [Key], point: Point) -> Size? {
 
 // Finds the key that a touch meant, given the character before the caret if that's known. It's the
 // nearest key, unless the touch is at the edge of a letter and a likelier letter is close enough.
-pub fn intended_key(keys: [Key], point: Point, pairs: Pairs, previous: Char?) -> Size? {
+pub fn intended_key(
+  keys: [Key],
+  point: Point,
+  pairs: Pairs,
+  previous: Char?,
+  is_shifted: Bool,
+) -> Size? {
   claim (result is none) == (nearest_key(keys, point) is none)
   claim if result is some(found) { found < keys.size and is_in_reach(keys[found], point) }
 
@@ -68,20 +74,20 @@ pub fn intended_key(keys: [Key], point: Point, pairs: Pairs, previous: Char?) ->
       and nearest_key(keys, point) is some(closest)
       and found != closest {
     previous is some(last)
-      and keys[found].letter() is some(guess)
-      and keys[closest].letter() is some(drawn)
+      and keys[found].letter(is_shifted) is some(guess)
+      and keys[closest].letter(is_shifted) is some(drawn)
       and pairs.count(last, guess) > pairs.count(last, drawn)
   }
 
   nearest = try nearest_key(keys, point)
   if keys[nearest].rect.has_in_center(point) { return nearest }
   before = previous else return nearest
-  nearest_count = likelihood(keys[nearest], pairs, before) else return nearest
+  nearest_count = likelihood(keys[nearest], pairs, before, is_shifted) else return nearest
 
   var best = nearest, lowest = cost(keys[nearest], point, nearest_count)
   for index, key in keys {
     if not is_in_reach(key, point) { continue }
-    count = likelihood(key, pairs, before) else continue
+    count = likelihood(key, pairs, before, is_shifted) else continue
     key_cost = cost(key, point, count)
     if count > nearest_count and key_cost < lowest {
       best = index
@@ -93,8 +99,8 @@ pub fn intended_key(keys: [Key], point: Point, pairs: Pairs, previous: Char?) ->
 }
 
 // Returns none for a key that isn't a letter, which neither takes touches nor gives them up.
-fn likelihood(key: Key, pairs: Pairs, before: Char) -> Int? {
-  pairs.count(before, try key.letter())
+fn likelihood(key: Key, pairs: Pairs, before: Char, is_shifted: Bool) -> Int? {
+  pairs.count(before, try key.letter(is_shifted))
 }
 
 // Two letters share the strip between their central areas in proportion to the square roots of

@@ -282,7 +282,8 @@ fn Keyboard.land(edit self, touch: Touch, edit edits: List<Edit>) {
   // The earlier press is typed first, since it decides shift and the likely letters.
   @finish_press(edit edits)
   context = if @favors_likely_letters { @previous } else { none }
-  index = aim.intended_key(@keys(), touch.at, @pairs, context) else panic("a key is in reach")
+  index = aim.intended_key(@keys(), touch.at, @pairs, context, @is_shifted())
+    else panic("a key is in reach")
   key = @keys()[index]
   if key.action is :shift {
     @shifter.press(touch.finger, key.rect, touch.time, @settings.double_tap)

@@ -40,9 +40,31 @@ pub fn Key.text(self, is_shifted: Bool) -> Text? {
   }
 }
 
-// Returns the key's letter, if it types a single one.
-pub fn Key.letter(self) -> Char? {
+// Returns the key's letter, if it types a single one. A shifted press can still lose its shift, so
+// then any shifted text of the key's own has to be a single letter too.
+pub fn Key.letter(self, is_shifted: Bool = false) -> Char? {
+  claim (result is not none)
+    == (@action is :character(text)
+      and is_one_letter(text)
+      and if is_shifted and @shifted is some(own) { is_one_letter(own) })
+  claim if result is some(letter) {
+    @action is :character(text)
+      and text.bytes.decode_char(0) is some((first, _))
+      and letter == first
+  }
+
   :character(text) = @action else return none
+  if is_shifted and @shifted is some(own) and single_letter(own) is none { return none }
+  single_letter(text)
+}
+
+spec fn is_one_letter(text: Str) -> Bool {
+  text.bytes.decode_char(0) is some((first, size))
+    and size == text.size
+    and unicode.is_letter(first)
+}
+
+fn single_letter(text: Str) -> Char? {
   (first, size) = try text.bytes.decode_char(0)
   if size == text.size and unicode.is_letter(first) { first } else { none }
 }

@@ -1,4 +1,4 @@
-import keyboard { Key, Layer, Layout, Point }
+import keyboard { Field, Key, Layer, Layout, Point, Shift }
 
 import ./typist {
   Typist, backspace, beside, cell, e, enter, g, h, layer_key, o, seven, shift, small_layout, space,
@@ -78,4 +78,45 @@ test "a key that types several letters isn't guessed at" {
   var typist = Typist(Layout { ..small_layout(), layers: [Layer { name: "web", keys }] })
   typist.tap([t, g_near_h, h])
   expect typist.typed == "tghttp"
+}
+
+// On a French keyboard, the key for é types 2 with shift.
+fn french_typist(state: Shift) -> Typist {
+  keys: List<Key> = [
+    Key { rect: cell(1, 0), action: :character("i"), shifted: "İ" },
+    Key { rect: cell(2, 0), action: :character("z") },
+    Key { rect: cell(3, 0), action: :character("é"), shifted: "2" },
+    Key { rect: cell(0, 1), action: :shift },
+  ]
+
+  var typist = Typist(Layout {
+    ..small_layout(),
+    layers: [Layer { name: "french", keys }],
+    pair_counts: Map.of_pairs([(" é", 1_000_000), ("tz", 1_000_000), ("zi", 1_000_000)]),
+  })
+
+  typist.keyboard.reset(Field { shift: state })
+  typist
+}
+
+test "a letter that shift turns into a digit takes no touches while it's one" {
+  (state, expected) = each<(Shift, Str)>((:off, "é"), (:once, "Z"), (:locked, "Z"))
+  var typist = french_typist(state)
+  typist.tap([beside(g, 15)])
+  expect typist.typed == expected
+}
+
+test "a letter that shift turns into a digit gives up no touches while it's one" {
+  (state, expected) = each<(Shift, Str)>((:off, "z"), (:once, "2"), (:locked, "2"))
+  var typist = french_typist(state)
+  typist.keyboard.set_context("t")
+  typist.tap([beside(h, -15)])
+  expect typist.typed == expected
+}
+
+test "a letter whose own shifted text is a letter is still guessed at" {
+  var typist = french_typist(:locked)
+  typist.keyboard.set_context("z")
+  typist.tap([beside(g, -15)])
+  expect typist.typed == "İ"
 }
