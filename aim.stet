@@ -5,7 +5,7 @@ import ./layout { Key, are_apart }
 import ./pairs { Pairs }
 
 // A touch can miss a key by up to half of the key's shorter side.
-fn is_in_reach(key: Key, point: Point) -> Bool {
+pub fn is_in_reach(key: Key, point: Point) -> Bool {
   key.rect.distance_to(point) <= key.rect.shorter_side() / 2
 }
 
@@ -73,10 +73,7 @@ pub fn intended_key(
   claim if result is some(found)
       and nearest_key(keys, point) is some(closest)
       and found != closest {
-    previous is some(last)
-      and keys[found].letter(is_shifted) is some(guess)
-      and keys[closest].letter(is_shifted) is some(drawn)
-      and pairs.count(last, guess) > pairs.count(last, drawn)
+    is_likelier(keys[found], keys[closest], pairs, previous, is_shifted)
   }
 
   nearest = try nearest_key(keys, point)
@@ -96,6 +93,20 @@ pub fn intended_key(
   }
 
   best
+}
+
+// Both keys are letters, and the guess follows the previous character more often.
+pub spec fn is_likelier(
+  guess: Key,
+  drawn: Key,
+  pairs: Pairs,
+  previous: Char?,
+  is_shifted: Bool,
+) -> Bool {
+  previous is some(last)
+    and guess.letter(is_shifted) is some(guessed_letter)
+    and drawn.letter(is_shifted) is some(drawn_letter)
+    and pairs.count(last, guessed_letter) > pairs.count(last, drawn_letter)
 }
 
 // Returns none for a key that isn't a letter, which neither takes touches nor gives them up.

@@ -121,6 +121,20 @@ pub fn Keyboard.touch(edit self, touch: Touch) -> List<Edit> {
     }
   }
 
+  // So does a near miss, on the closest key or a likelier letter. A far one starts nothing.
+  claim if touch.phase is :down and not before.is_holding_layer(touch.finger) {
+    if aim.nearest_key(before.keys(), touch.at) is some(index) {
+      closest = before.keys()[index]
+      (before.is_pending(result) or before.is_pending_after_shift_tap(touch.finger, result))
+        and (@has_landed(before, touch, closest) or @has_guessed(before, touch, closest))
+    } else {
+      not @is_pressing(touch.finger) and not @is_holding_shift(touch.finger)
+    }
+  }
+
+  // Guesses go by the last edit.
+  claim if result.last() is some(change) { @knows_of(change) } else { @previous == before.previous }
+
   // A tap that stays still is typed when it lifts, even if its accents have opened.
   claim if touch.phase is :up
       and before.press is some(pressed)
@@ -222,6 +236,7 @@ pub fn Keyboard.tick(edit self, now: Duration) -> List<Edit> {
       and @press?.finger == before.press?.finger
       and @press?.key == before.press?.key
       and @press?.gesture is :repeating
+      and @previous is none
   } else {
     result.is_empty()
       and @keeps_press(before, now)
@@ -277,6 +292,13 @@ fn Keyboard.is_shifted(self) -> Bool { @shifter.is_on() and @layer().has_shift_k
 fn Keyboard.is_pressing(self, finger: Int) -> Bool { @press?.finger == finger }
 
 fn Keyboard.land(edit self, touch: Touch, edit edits: List<Edit>) {
+  spec before = old self
+  claim if aim.nearest_key(before.keys(), touch.at) is some(index) {
+    closest = before.keys()[index]
+    @has_landed(before, touch, closest)
+      or (not closest.rect.has_in_center(touch.at) and @has_guessed(before, touch, closest))
+  }
+
   if aim.nearest_key(@keys(), touch.at) is none { return }
 
   // The earlier press is typed first, since it decides shift and the likely letters.

@@ -36,12 +36,11 @@ spec fn Keyboard.is_repeat_due(self, now: Duration) -> Bool {
 
 // This is the keyboard just after a touch has landed on a key.
 spec fn Keyboard.has_landed(self, before: Keyboard, touch: Touch, key: Key) -> Bool {
-  if key.action is :shift { return @is_holding_shift(touch.finger) }
-  if key.action is :layer(_) { return true }
+  if key.action is :shift { return @is_holding_shift(touch.finger) and @press is none }
   pressed = @press else return false
-  pressed.key == key
-    and pressed.is_still(touch.finger, touch.at)
-    and identical(@layer(), before.layer())
+  if pressed.key != key or not pressed.is_still(touch.finger, touch.at) { return false }
+  if key.action is :layer(name) { return @layout.find_layer(name) == @layer_index() }
+  identical(@layer(), before.layer())
     and every holder: Int {
       if holder != touch.finger and before.is_holding_shift(holder) and @layer().has_shift_key() {
         pressed.is_shifted
@@ -49,6 +48,25 @@ spec fn Keyboard.has_landed(self, before: Keyboard, touch: Touch, key: Key) -> B
     }
     and @switcher.is_released() == before.switcher.is_released()
     and if not before.is_shift_on() { not @is_shift_on() and not pressed.is_shifted }
+}
+
+// A touch has landed on a letter in its reach, which is likelier than the closest one.
+spec fn Keyboard.has_guessed(self, before: Keyboard, touch: Touch, closest: Key) -> Bool {
+  pressed = @press else return false
+  @favors_likely_letters
+    and @has_landed(before, touch, pressed.key)
+    and before.keys().has(pressed.key)
+    and aim.is_in_reach(pressed.key, touch.at)
+    and aim.is_likelier(pressed.key, closest, @pairs, @previous, pressed.is_shifted)
+}
+
+// The character before the caret is the one that this edit leaves there, if it tells.
+spec fn Keyboard.knows_of(self, change: Edit) -> Bool {
+  match change {
+    :insert(text) => @previous == last_character(text)
+    :enter => @previous == ' '
+    :backspace | :move_caret(_) | :custom(_) => @previous is none
+  }
 }
 
 internal spec fn Keyboard.is_tapping(

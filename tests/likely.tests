@@ -120,3 +120,30 @@ test "a letter whose own shifted text is a letter is still guessed at" {
   typist.tap([beside(g, -15)])
   expect typist.typed == "İ"
 }
+
+// Taps a point in a fresh field, after this text.
+fn Typist.try_tap(edit self, field: Field, context: Str, point: Point) -> Text {
+  @keyboard.reset(field)
+  @keyboard.set_context(context)
+  @tap([point])
+  replace(edit @typed, "")
+}
+
+test "anywhere on the keyboard, a guess only swaps a letter for the likely one beside it" {
+  var typist = Typist()
+  state = each<Shift>(:off, :locked)
+  (context, swaps) =
+    each<(Str, List<Text>)>(("", ["e>t", "g>t"]), ("t", ["g>h", "o>h"]), ("h", ["h>o"]), ("o", []))
+
+  var seen = Set<Text>()
+  for x in 0..280 by 3 {
+    for y in 70..220 by 7 {
+      point = Point { x, y }
+      guessed = typist.try_tap(Field { shift: state }, context, point)
+      drawn = typist.try_tap(Field { shift: state, favors_likely_letters: false }, context, point)
+      if guessed != drawn { seen.add("{drawn}>{guessed}".lower_ascii()) }
+    }
+  }
+
+  expect seen.keys().sorted() == swaps
+}
