@@ -143,6 +143,22 @@ pub fn Keyboard.touch(edit self, touch: Touch) -> List<Edit> {
     before.is_pending(result) and @press is none
   }
 
+  // One that wobbles is still a tap, and types the same.
+  claim every contact: Contact {
+    if before.is_in_tap(contact)
+        and touch.finger == contact.finger
+        and contact.may_reach(touch.at)
+        and contact.may_last(touch.time) {
+      if touch.phase is :move {
+        result.is_empty()
+          and @is_in_tap(contact)
+          and @is_press_shifted() == before.is_press_shifted()
+      } else if touch.phase is :up {
+        before.is_pending(result) and @press is none
+      }
+    }
+  }
+
   // A finger that has no press types nothing more, and leaves the newer press alone. One that's on
   // shift can open that press's strip, or unshift it by a lift that leaves shift off.
   claim if touch.phase is not :down and not before.is_pressing(touch.finger) {
@@ -211,6 +227,12 @@ pub fn Keyboard.touch(edit self, touch: Touch) -> List<Edit> {
     :down => {
       // If this finger is already down, the driver lost its lift.
       @lift(touch.finger, edit edits)
+      prove if not before.is_holding_layer(touch.finger) {
+        identical(@layer(), before.layer())
+          and @switcher.is_released() == before.switcher.is_released()
+      }
+
+      prove if not before.is_shift_on() { not @is_shift_on() }
       @land(touch, edit edits)
     }
     :move => @move(touch, edit edits)
@@ -295,8 +317,11 @@ fn Keyboard.land(edit self, touch: Touch, edit edits: List<Edit>) {
   spec before = old self
   claim if aim.nearest_key(before.keys(), touch.at) is some(index) {
     closest = before.keys()[index]
-    @has_landed(before, touch, closest)
-      or (not closest.rect.has_in_center(touch.at) and @has_guessed(before, touch, closest))
+    @has_landed(before, touch, closest) or @has_guessed(before, touch, closest)
+  }
+
+  claim every key in before.keys() {
+    if key.rect.has_in_center(touch.at) { @has_landed(before, touch, key) }
   }
 
   if aim.nearest_key(@keys(), touch.at) is none { return }

@@ -25,7 +25,7 @@ pub type Press {
   // When the key's strip opens or its command next repeats.
   pub readonly deadline: Duration? = none,
   pub readonly landed: Point,
-  latest: Point,
+  pub readonly latest: Point,
   // When it becomes a long press.
   pub readonly long_at: Duration,
 }

@@ -1,7 +1,40 @@
 // Rules about several touches. Each is a function that makes the touches, with a claim about what
 // comes out. Nothing calls them, and the package's users can't import them.
 
-import ./keyboard { Edit, Key, Keyboard, Layer, Point, Touch }
+import ./keyboard { Contact, Edit, Key, Keyboard, Layer, Point, Touch }
+
+// A call that can come between any two touches.
+pub type Event = touch(Touch) | tick(Duration) | context(Text)
+
+fn send(edit board: Keyboard, event: Event) -> List<Edit> {
+  match event {
+    :touch(touch) => board.touch(touch)
+    :tick(now) => board.tick(now)
+    :context(text) => {
+      board.set_context(text)
+      []
+    }
+  }
+}
+
+spec fn Event.is_landing(self) -> Bool { self is :touch(touch) and touch.phase is :down }
+
+// This finger lifts, is canceled, or lands again.
+spec fn Event.ends(self, finger: Int) -> Bool {
+  self is :touch(touch) and touch.finger == finger and touch.phase is not :move
+}
+
+// Says whether a touch is still a tap after this event, or ends as one.
+fn Event.suits(self, contact: Contact) -> Bool {
+  match self {
+    :touch(touch) if touch.phase is :down => true
+    :touch(touch) if touch.finger == contact.finger =>
+      touch.phase is not :cancel and contact.may_reach(touch.at) and contact.may_last(touch.time)
+    :touch(touch) => contact.may_last(touch.time)
+    :tick(now) => contact.may_wait(now)
+    :context(_) => true
+  }
+}
 
 // A landing in the central area of the key at this position in its layer, and the lift's time.
 pub data Tap { finger: Int, key: Size, at: Point, landed: Duration, lifted: Duration }
@@ -33,29 +66,71 @@ spec fn is_from(change: Edit, key: Key, board: Keyboard) -> Bool {
   }
 }
 
-// A tap in a key's central area types that key, whatever came before and however long it lasts.
-pub fn central_tap(edit board: Keyboard, tap: Tap) -> List<Edit> {
-  proved require tap.types(board.layer()) and not board.is_holding_layer(tap.finger)
+// What happens while a finger is down, and where it lifts.
+pub data Course { events: List<Event>, end: Point, is_quick: Bool }
 
-  claim result.size == 1 and is_from(result[0], (old board).layer().keys[tap.key], old board)
+// The finger only wobbles until it lifts, and no other one lands.
+spec fn Tap.is_steady(self, course: Course, board: Keyboard) -> Bool {
+  if not @types(board.layer()) or board.is_holding_layer(@finger) { return false }
+  contact = Contact {
+    finger: @finger,
+    key: board.layer().keys[@key],
+    at: @at,
+    long_at: board.long_at(@landed),
+    is_quick: course.is_quick,
+  }
 
-  _ = board.touch(tap.down())
-  board.touch(tap.up())
+  contact.may_reach(course.end) and contact.may_last(@lifted) and every event in course.events {
+    event.suits(contact) and not event.is_landing() and not event.ends(@finger)
+  }
 }
 
-// Whatever is tapped while another finger is on shift is shifted, whichever state shift is in.
-pub fn tap_under_shift(edit board: Keyboard, holder: Int, tap: Tap) -> List<Edit> {
-  proved require tap.types(board.layer()) and not board.is_holding_layer(tap.finger)
-  proved require board.is_holding_shift(holder) and holder != tap.finger
-  proved require board.layer().has_shift_key()
+// A tap in a key's central area types that key, whatever came before and whatever happens
+// meanwhile.
+pub fn central_tap(edit board: Keyboard, tap: Tap, course: Course) -> List<Edit> {
+  proved require tap.is_steady(course, board)
 
-  spec key = (old board).layer().keys[tap.key]
-  claim if key.action is :character(_) {
-    result.size == 1 and result[0] is :insert(typed) and key.text(true) == typed
+  spec before = old board
+  spec key = before.layer().keys[tap.key]
+  claim result.size == 1 and is_from(result[0], key, before)
+
+  // It's shifted if another finger stays on shift, whichever state shift is in.
+  claim every holder: Int {
+    if holder != tap.finger
+        and before.is_holding_shift(holder)
+        and before.layer().has_shift_key()
+        and key.action is :character(_)
+        and every event in course.events { not event.ends(holder) } {
+      result[0] is :insert(typed) and key.text(true) == typed
+    }
+  }
+
+  spec contact = Contact {
+    finger: tap.finger,
+    key,
+    at: tap.at,
+    long_at: board.long_at(tap.landed),
+    is_quick: course.is_quick,
   }
 
   _ = board.touch(tap.down())
-  board.touch(tap.up())
+  var edits = List<Edit>()
+  for done, event in course.events {
+    invariant edits.is_empty() and board.is_in_tap(contact)
+    invariant if not before.is_shift_on() { not board.is_press_shifted() }
+    invariant every holder: Int {
+      if holder != tap.finger
+          and before.is_holding_shift(holder)
+          and before.layer().has_shift_key()
+          and every earlier in course.events[..done] { not earlier.ends(holder) } {
+        board.is_holding_shift(holder) and board.is_press_shifted()
+      }
+    }
+
+    edits += send(edit board, event)
+  }
+
+  edits + board.touch(Touch { ..tap.up(), at: course.end })
 }
 
 // Two overlapping taps come out once each, in the order that they landed, whichever lifts first.

@@ -2,8 +2,49 @@
 
 part of keyboard
 
+// A finger that has landed on a key. A quick one lifts before it's a long press.
+internal data Contact { finger: Int, key: Key, at: Point, long_at: Duration, is_quick: Bool }
+
+// Says whether the touch is still a tap if its finger goes to this point.
+internal fn Contact.may_reach(self, point: Point) -> Bool {
+  side = @key.rect.shorter_side()
+  across = (point.x - @at.x).abs()
+  distance = max(across, (point.y - @at.y).abs())
+  match @key.action {
+    :character(_) => @is_quick or 8 * distance <= side
+    :space => 2 * across < side
+    :layer(_) => @key.rect.has(point) or 4 * distance <= side
+    :command(_) | :shift => true
+  }
+}
+
+// Says whether it's still a tap after a touch at this time.
+internal fn Contact.may_last(self, now: Duration) -> Bool { now < @long_at or not @is_quick }
+
+// Says whether it is after a tick, which can also repeat its key.
+internal fn Contact.may_wait(self, now: Duration) -> Bool {
+  now < @long_at or not (@is_quick or @key.action is :command(:backspace | :move_caret(_)))
+}
+
+// The press is this finger's, and so far it's a tap.
+internal spec fn Keyboard.is_in_tap(self, contact: Contact) -> Bool {
+  pressed = @press else return false
+  pressed.finger == contact.finger
+    and pressed.key == contact.key
+    and pressed.landed == contact.at
+    and pressed.long_at == contact.long_at
+    and contact.may_reach(pressed.latest)
+    and (pressed.gesture is :tap
+      or (pressed.gesture is :strip_opened(_, from)
+        and contact.may_reach(from)
+        and not contact.is_quick))
+}
+
+// When a touch that lands at this time becomes a long press.
+internal fn Keyboard.long_at(self, landed: Duration) -> Duration { landed + @settings.long_press }
+
 // These are the edits that finishing the press would make.
-spec fn Keyboard.is_pending(self, edits: [Edit]) -> Bool {
+internal spec fn Keyboard.is_pending(self, edits: [Edit]) -> Bool {
   if @press is some(pressed) and pressed.outcome() is some(outcome) {
     edits.size == 1 and edits[0] == outcome
   } else {
@@ -39,6 +80,7 @@ spec fn Keyboard.has_landed(self, before: Keyboard, touch: Touch, key: Key) -> B
   if key.action is :shift { return @is_holding_shift(touch.finger) and @press is none }
   pressed = @press else return false
   if pressed.key != key or not pressed.is_still(touch.finger, touch.at) { return false }
+  if pressed.long_at != @long_at(touch.time) { return false }
   if key.action is :layer(name) { return @layout.find_layer(name) == @layer_index() }
   identical(@layer(), before.layer())
     and every holder: Int {
@@ -109,6 +151,9 @@ internal spec fn Keyboard.has_key(self, layer_name: Str, key: Key) -> Bool {
 internal spec fn Keyboard.is_unshifted(self) -> Bool {
   @press is some(pressed) and not pressed.is_shifted
 }
+
+internal spec fn Keyboard.is_press_shifted(self) -> Bool { @press?.is_shifted == true }
+internal spec fn Keyboard.has_press(self) -> Bool { @press is not none }
 
 internal spec fn Keyboard.layer_index(self) -> Size { @switcher.current }
 
