@@ -111,6 +111,16 @@ fn last_character(text: Str) -> Char {
 pub fn Keyboard.touch(edit self, touch: Touch) -> List<Edit> {
   spec before = old self
 
+  // Any landing either types the press before it, or misses and leaves that press for later.
+  claim if touch.phase is :down {
+    if @is_pressing(touch.finger) or @press is none {
+      (before.is_pending(result) or before.is_pending_after_shift_tap(touch.finger, result))
+        and (@press is none or @has_fresh_press(touch))
+    } else {
+      result.is_empty() and @keeps_press(before, touch.time)
+    }
+  }
+
   // A landing in a key's central area types the press before it, and starts a tap on that key.
   claim if touch.phase is :down and not before.is_holding_layer(touch.finger) {
     every key in before.keys() {

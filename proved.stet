@@ -7,6 +7,28 @@ import ./keyboard { Contact, Edit, Key, Keyboard, Layer, Point, Touch }
 pub type Event = touch(Touch) | tick(Duration) | context(Text)
 
 fn send(edit board: Keyboard, event: Event) -> List<Edit> {
+  spec before = old board
+
+  // A tap is typed when it ends, and not before.
+  claim every contact: Contact {
+    if before.is_in_tap(contact) and event.suits(contact) {
+      if board.has_press() and not event.has_started(board) {
+        result.is_empty() and board.is_in_tap(contact)
+      } else if types_something(contact.key) {
+        result.size == 1 and is_from(result[0], contact.key, before.is_press_shifted())
+      } else {
+        result.is_empty()
+      }
+    }
+  }
+
+  // Nothing is typed between presses.
+  claim if not before.has_press() {
+    result.is_empty() and (event.has_started(board) or not board.has_press())
+  }
+
+  claim if event.has_started(board) and event is :touch(landing) { board.has_fresh_press(landing) }
+
   match event {
     :touch(touch) => board.touch(touch)
     :tick(now) => board.tick(now)
@@ -19,6 +41,11 @@ fn send(edit board: Keyboard, event: Event) -> List<Edit> {
 
 spec fn Event.is_landing(self) -> Bool { self is :touch(touch) and touch.phase is :down }
 
+// This event has just started a press on the keyboard.
+spec fn Event.has_started(self, board: Keyboard) -> Bool {
+  self is :touch(touch) and touch.phase is :down and board.key_under(touch.finger) is not none
+}
+
 // This finger lifts, is canceled, or lands again.
 spec fn Event.ends(self, finger: Int) -> Bool {
   self is :touch(touch) and touch.finger == finger and touch.phase is not :move
@@ -27,8 +54,7 @@ spec fn Event.ends(self, finger: Int) -> Bool {
 // Says whether a touch is still a tap after this event, or ends as one.
 fn Event.suits(self, contact: Contact) -> Bool {
   match self {
-    :touch(touch) if touch.phase is :down => true
-    :touch(touch) if touch.finger == contact.finger =>
+    :touch(touch) if touch.finger == contact.finger and touch.phase is not :down =>
       touch.phase is not :cancel and contact.may_reach(touch.at) and contact.may_last(touch.time)
     :touch(touch) => contact.may_last(touch.time)
     :tick(now) => contact.may_wait(now)
@@ -52,14 +78,16 @@ spec fn Tap.is_central(self, layer: Layer) -> Bool {
 }
 
 spec fn Tap.types(self, layer: Layer) -> Bool {
-  @is_central(layer) and layer.keys[@key].action is :character(_) | :space | :command(_)
+  @is_central(layer) and types_something(layer.keys[@key])
 }
 
-// Says whether an edit is this key's, on this keyboard.
-spec fn is_from(change: Edit, key: Key, board: Keyboard) -> Bool {
+fn types_something(key: Key) -> Bool { key.action is :character(_) | :space | :command(_) }
+
+// Says whether an edit is this key's.
+spec fn is_from(change: Edit, key: Key, may_be_shifted: Bool) -> Bool {
   match key.action {
-    :character(text) => change is :insert(typed)
-      and (typed == text or (board.is_shift_on() and key.text(true) == typed))
+    :character(text) =>
+      change is :insert(typed) and (typed == text or (may_be_shifted and key.text(true) == typed))
     :space => change is :insert(" ")
     :command(command) => change == command
     :shift | :layer(_) => false
@@ -92,7 +120,7 @@ pub fn central_tap(edit board: Keyboard, tap: Tap, course: Course) -> List<Edit>
 
   spec before = old board
   spec key = before.layer().keys[tap.key]
-  claim result.size == 1 and is_from(result[0], key, before)
+  claim result.size == 1 and is_from(result[0], key, before.is_shift_on())
 
   // It's shifted if another finger stays on shift, whichever state shift is in.
   claim every holder: Int {
@@ -133,6 +161,53 @@ pub fn central_tap(edit board: Keyboard, tap: Tap, course: Course) -> List<Edit>
   edits + board.touch(Touch { ..tap.up(), at: course.end })
 }
 
+// The keys that fingers landed on, apart from shift and layer keys, and the edits that came out.
+pub data Run { keys: List<Key> = [], edits: List<Edit> = [] }
+
+// Any number of taps come out once each, in the order that they landed, however they overlap and
+// whatever is held. `quick` has the positions of the landings that start quick taps. It returns
+// none if some touch isn't a tap, or the last one is still down.
+pub fn taps_in_order(edit board: Keyboard, events: [Event], quick: Set<Size>) -> Run? {
+  proved require not board.has_press()
+
+  claim if result is some(run) {
+    run.edits.size == run.keys.size
+      and every i, change in run.edits { is_from(change, run.keys[i], true) }
+  }
+
+  var run = Run {}, newest: Contact? = none
+  for position, event in events {
+    invariant if newest is some(contact) { board.is_in_tap(contact) } else { not board.has_press() }
+    invariant if newest is some(contact) and types_something(contact.key) {
+      run.keys.size == run.edits.size + 1 and run.keys[run.edits.size] == contact.key
+    } else {
+      run.keys.size == run.edits.size
+    }
+
+    invariant every i, change in run.edits { is_from(change, run.keys[i], true) }
+
+    if newest is some(contact) and not event.suits(contact) { return none }
+    run.edits += send(edit board, event)
+    if event is :touch(touch)
+        and touch.phase is :down
+        and board.key_under(touch.finger) is some(key) {
+      newest = Contact {
+        finger: touch.finger,
+        key,
+        at: touch.at,
+        long_at: board.long_at(touch.time),
+        is_quick: quick.has(position),
+      }
+
+      if types_something(key) { run.keys.push(key) }
+    } else if not board.has_press() {
+      newest = none
+    }
+  }
+
+  if newest is none { run } else { none }
+}
+
 // Two overlapping taps come out once each, in the order that they landed, whichever lifts first.
 pub fn overlapping_taps(
   edit board: Keyboard,
@@ -145,14 +220,24 @@ pub fn overlapping_taps(
 
   spec keys = (old board).layer().keys
   claim result.size == 2
-  claim is_from(result[0], keys[first.key], old board)
-    and is_from(result[1], keys[second.key], old board)
+  claim is_from(result[0], keys[first.key], (old board).is_shift_on())
+    and is_from(result[1], keys[second.key], (old board).is_shift_on())
 
   var edits = board.touch(first.down())
+  prove edits.is_empty() and board.is_layer_released() and identical(board.layer().keys, keys)
+  prove board.is_tapping(first.finger, first.at, keys[first.key], (old board).is_shift_on())
+  prove if not (old board).is_shift_on() { not board.is_shift_on() }
+  prove not board.is_holding_shift(first.finger)
   edits += board.touch(second.down())
+  prove not board.is_holding_shift(first.finger)
+  prove edits.size == 1 and is_from(edits[0], keys[first.key], (old board).is_shift_on())
   prove board.is_tapping(second.finger, second.at, keys[second.key], (old board).is_shift_on())
-  edits += board.touch(if is_nested { second.up() } else { first.up() })
-  edits += board.touch(if is_nested { first.up() } else { second.up() })
+  if not is_nested { edits += board.touch(first.up()) }
+  prove edits.size == 1 and is_from(edits[0], keys[first.key], (old board).is_shift_on())
+  prove board.is_tapping(second.finger, second.at, keys[second.key], (old board).is_shift_on())
+  edits += board.touch(second.up())
+  prove edits.size == 2 and not board.has_press()
+  if is_nested { edits += board.touch(first.up()) }
   edits
 }
 
@@ -171,7 +256,7 @@ pub fn slide_to_symbol(
   proved require symbol.action is :character(_) and symbol.rect.has(end)
   proved require not board.layer().keys[start.key].rect.has(end)
 
-  claim result.size == 1 and is_from(result[0], symbol, old board)
+  claim result.size == 1 and is_from(result[0], symbol, (old board).is_shift_on())
   claim board.layer_index() == (old board).layer_index()
 
   spec layer_key = board.layer().keys[start.key]

@@ -75,12 +75,19 @@ spec fn Keyboard.is_repeat_due(self, now: Duration) -> Bool {
     and now >= deadline
 }
 
+// The press is one that this touch has just started.
+internal spec fn Keyboard.has_fresh_press(self, touch: Touch) -> Bool {
+  @press is some(pressed)
+    and pressed.is_still(touch.finger, touch.at)
+    and pressed.long_at == @long_at(touch.time)
+    and pressed.key.action is not :shift
+}
+
 // This is the keyboard just after a touch has landed on a key.
 spec fn Keyboard.has_landed(self, before: Keyboard, touch: Touch, key: Key) -> Bool {
   if key.action is :shift { return @is_holding_shift(touch.finger) and @press is none }
   pressed = @press else return false
-  if pressed.key != key or not pressed.is_still(touch.finger, touch.at) { return false }
-  if pressed.long_at != @long_at(touch.time) { return false }
+  if pressed.key != key or not @has_fresh_press(touch) { return false }
   if key.action is :layer(name) { return @layout.find_layer(name) == @layer_index() }
   identical(@layer(), before.layer())
     and every holder: Int {
@@ -153,7 +160,12 @@ internal spec fn Keyboard.is_unshifted(self) -> Bool {
 }
 
 internal spec fn Keyboard.is_press_shifted(self) -> Bool { @press?.is_shifted == true }
-internal spec fn Keyboard.has_press(self) -> Bool { @press is not none }
+internal fn Keyboard.has_press(self) -> Bool { @press is not none }
+
+// Returns the key that this finger has a press on.
+internal fn Keyboard.key_under(self, finger: Int) -> Key? {
+  if @is_pressing(finger) { @press?.key } else { none }
+}
 
 internal spec fn Keyboard.layer_index(self) -> Size { @switcher.current }
 
