@@ -196,20 +196,19 @@ pub fn Keyboard.touch(edit self, touch: Touch) -> List<Edit> {
   // theirs makes it a hold.
   claim every holder: Int {
     every layer: Size {
-      if holder != touch.finger and before.leads_back(holder, layer) {
+      if (holder != touch.finger or touch.phase is :move) and before.leads_back(holder, layer) {
         @leads_back(holder, layer)
           and if before.is_layer_temporary() or not result.is_empty() { @is_layer_temporary() }
       }
     }
   }
 
-  // If it's a hold, and the last finger to leave a layer key, it goes back that way.
+  // If it's a hold, it goes back that way, or hands the way to the next finger on a layer key.
   claim every layer: Size {
     if touch.phase is :up | :cancel
         and before.leads_back(touch.finger, layer)
-        and before.is_layer_temporary()
-        and @is_layer_released() {
-      @layer_index() == layer
+        and before.is_layer_temporary() {
+      @switcher.final_layer() == layer
     }
   }
 
@@ -219,6 +218,43 @@ pub fn Keyboard.touch(edit self, touch: Touch) -> List<Edit> {
         and before.switcher.would_restore(touch.finger, layer)
         and not result.is_empty() {
       @layer_index() == layer
+    }
+  }
+
+  // A slide from a layer key types nothing and keeps its layer until it ends.
+  claim every finger: Int {
+    if before.is_sliding(finger)
+        and (touch.phase is :move or (touch.phase is not :down and touch.finger != finger)) {
+      result.is_empty() and @keeps_sliding(before, finger)
+    }
+  }
+
+  // If it lifts on a character, away from where it landed, it types that and goes back.
+  claim if touch.phase is :up
+      and before.press is some(pressed)
+      and before.is_sliding(touch.finger)
+      and pressed.key.rect.has_in_center(pressed.landed)
+      and not pressed.key.rect.has(touch.at) {
+    every symbol in before.keys() {
+      if symbol.action is :character(_) and symbol.rect.has(touch.at) {
+        result.size == 1
+          and result[0] is :insert(typed)
+          and symbol.text(pressed.is_shifted) == typed
+          and @layer_index() == before.way_back()
+      }
+    }
+  }
+
+  // Only a landing puts a finger on a layer key, and otherwise only one that leaves such a key can
+  // change the layer or a way back.
+  claim if touch.phase is :move
+      or (touch.phase is not :down and not before.is_holding_layer(touch.finger)) {
+    @switcher.keeps_holds(before.switcher)
+  }
+
+  claim every holder: Int {
+    if (holder != touch.finger or touch.phase is not :down) and @is_holding_layer(holder) {
+      before.is_holding_layer(holder)
     }
   }
 
@@ -269,6 +305,7 @@ pub fn Keyboard.tick(edit self, now: Duration) -> List<Edit> {
       and @press?.key == before.press?.key
       and @press?.gesture is :repeating
       and @previous is none
+      and (@is_layer_released() or @is_layer_temporary())
   } else {
     result.is_empty()
       and @keeps_press(before, now)
@@ -278,7 +315,7 @@ pub fn Keyboard.tick(edit self, now: Duration) -> List<Edit> {
   }
 
   // Time never changes the layer, or the way back.
-  claim @layer_index() == before.layer_index() and @switcher.keeps_oldest(before.switcher)
+  claim @switcher.keeps_holds(before.switcher) and @switcher.keeps_oldest(before.switcher)
 
   // It only changes shift by making a hold of a finger that's on it.
   claim if before.shifter.is_released() { identical(@shifter, before.shifter) }
@@ -334,6 +371,10 @@ fn Keyboard.land(edit self, touch: Touch, edit edits: List<Edit>) {
     if key.rect.has_in_center(touch.at) { @has_landed(before, touch, key) }
   }
 
+  claim every holder: Int {
+    if holder != touch.finger and @is_holding_layer(holder) { before.is_holding_layer(holder) }
+  }
+
   if aim.nearest_key(@keys(), touch.at) is none { return }
 
   // The earlier press is typed first, since it decides shift and the likely letters.
@@ -364,6 +405,8 @@ fn Keyboard.open_strip_if_due(edit self, now: Duration) {
 }
 
 fn Keyboard.move(edit self, touch: Touch, edit edits: List<Edit>) {
+  claim @switcher.keeps_holds(old @switcher)
+
   edit pressed = @press else return
   if pressed.finger != touch.finger { return }
 
@@ -388,6 +431,8 @@ fn Keyboard.cancel(edit self, finger: Int) {
 }
 
 fn Keyboard.finish_press(edit self, edit edits: List<Edit>) {
+  claim @switcher.keeps_holds(old @switcher)
+
   finished = @press.take() else return
   outcome = finished.outcome() else return
   if outcome is :insert(_) { @shifter.use_up(finished.is_shifted) }

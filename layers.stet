@@ -32,6 +32,9 @@ pub spec fn Switcher.leads_back(self, finger: Int, layer: Size) -> Bool {
   @holds.size > 0 and @holds[0].finger == finger and @holds[0].earlier == layer
 }
 
+// The layer that's left once every finger has lifted, if none of them is a tap.
+pub spec fn Switcher.final_layer(self) -> Size { @holds.first()?.earlier else @current }
+
 // That finger has done more than tap.
 pub spec fn Switcher.is_temporary(self) -> Bool { @holds.size > 0 and @holds[0].is_temporary }
 
@@ -47,12 +50,45 @@ pub spec fn Switcher.keeps_oldest(self, before: Switcher) -> Bool {
   }
 }
 
+// This finger was the last to land on a layer key, of those that are still on one.
+pub spec fn Switcher.is_newest(self, finger: Int) -> Bool {
+  @holds.size > 0
+    and every index, hold in @holds { (hold.finger == finger) == (index == @holds.size - 1) }
+}
+
+// The layer that the newest finger would bring back.
+pub spec fn Switcher.way_back(self) -> Size? { @holds.last()?.earlier }
+
+pub spec fn Switcher.is_newest_temporary(self) -> Bool { @holds.last()?.is_temporary == true }
+
+// The same fingers are on layer keys, with the same ways back.
+pub spec fn Switcher.keeps_holds(self, before: Switcher) -> Bool {
+  @current == before.current and @holds.size == before.holds.size and every index, hold in @holds {
+    hold.finger == before.holds[index].finger and hold.earlier == before.holds[index].earlier
+  }
+}
+
+// This finger has left any layer key, which takes nothing from a newer one.
+pub spec fn Switcher.has_dropped(self, before: Switcher, finger: Int) -> Bool {
+  (before.is_held_by(finger) or identical(self, before)) and every other: Int {
+    (before.is_held_by(other) or not @is_held_by(other))
+      and if other != finger and before.is_newest(other) {
+        @is_newest(other) and @current == before.current
+      }
+  }
+}
+
 pub spec fn Switcher.oldest(self) -> Int? { @holds.first()?.finger }
 
 pub fn Switcher.is_holding(self, key: Rect) -> Bool { @holds.any(hold => hold.key == key) }
 
 // The layer changes as the finger lands, so that the finger can slide to one of its keys.
 pub fn Switcher.press(edit self, finger: Int, key: Rect, layer: Size) {
+  claim (old self).is_held_by(finger) or @is_newest(finger)
+  claim every other: Int {
+    if other != finger and @is_held_by(other) { (old self).is_held_by(other) }
+  }
+
   @holds.push(Hold { finger, key, earlier: @current })
   @current = layer
 }
@@ -60,14 +96,16 @@ pub fn Switcher.press(edit self, finger: Int, key: Rect, layer: Size) {
 // Records an edit, which makes a hold of every finger that's on a layer key.
 pub fn Switcher.make_held(edit self) {
   claim @keeps_oldest(old self) and (@is_released() or @is_temporary())
-  claim @holds.size == (old @holds).size
+  claim @keeps_holds(old self)
+  claim @is_released() or @is_newest_temporary()
 
   for edit hold in @holds { hold.is_temporary = true }
 }
 
 // Records that this finger has slid from its layer key.
 pub fn Switcher.make_temporary(edit self, finger: Int) {
-  claim @keeps_oldest(old self) and @holds.size == (old @holds).size
+  claim @keeps_oldest(old self) and @keeps_holds(old self)
+  claim if (old self).is_newest(finger) { @is_newest_temporary() }
   claim if (old self).oldest() == finger { @is_temporary() }
 
   if @find(finger) is some(index) { @holds[index].is_temporary = true }
@@ -75,9 +113,12 @@ pub fn Switcher.make_temporary(edit self, finger: Int) {
 
 pub fn Switcher.lift(edit self, finger: Int) {
   claim if (old self).oldest() != finger { @keeps_oldest(old self) }
-  claim if not (old self).is_held_by(finger) { identical(self, old self) }
+  claim @has_dropped(old self, finger)
   claim if (old self).oldest() == finger { @holds.size == (old @holds).size - 1 }
-  claim if (old self).is_temporary() and @is_released() { @current == (old @holds)[0].earlier }
+  claim if (old self).is_temporary() { @final_layer() == (old self).final_layer() }
+  claim if (old self).is_newest(finger) and (old self).is_newest_temporary() {
+    @current == (old self).way_back()
+  }
 
   index = @find(finger) else return
   lifted = @holds.remove(index)
@@ -93,6 +134,9 @@ pub fn Switcher.lift(edit self, finger: Int) {
 
 // A canceled tap is undone, unless that would undo a later tap too.
 pub fn Switcher.cancel(edit self, finger: Int) {
+  claim @has_dropped(old self, finger)
+  claim if (old self).is_temporary() { @final_layer() == (old self).final_layer() }
+
   index = @find(finger) else return
   if not @holds[index].is_overtaken { @make_temporary(finger) }
   @lift(finger)

@@ -2,7 +2,7 @@
 
 import ./aim
 import ./geometry { Coordinate, Point, Rect }
-import ./layout { Edit, Key, Layout }
+import ./layout { Edit, Key, Layout, are_apart }
 import ./popups { Strip }
 
 // What a press has turned into. Each starts as a tap.
@@ -168,6 +168,14 @@ fn Press.choose_accent(edit self, to: Point) {
 
 fn Press.slide_from_layer_key(edit self, to: Point, keys: [Key]) {
   proved require @key.action is :layer(_)
+
+  claim if are_apart(keys) and @key.rect.has_in_center(@landed) and not @key.rect.has(to) {
+    every symbol in keys {
+      if symbol.action is :character(_) and symbol.rect.has(to) {
+        @gesture is :layer_slide(some(target)) and target == symbol
+      }
+    }
+  }
 
   target = typing_key_at(keys, to)
   has_left = not @key.rect.has(to) and @is_deliberate(@landed, to)

@@ -29,6 +29,20 @@ fn send(edit board: Keyboard, event: Event) -> List<Edit> {
 
   claim if event.has_started(board) and event is :touch(landing) { board.has_fresh_press(landing) }
 
+  // A slide from a layer key goes on until its finger leaves or another lands.
+  claim every finger: Int {
+    if before.is_sliding(finger) and not event.is_landing() and not event.ends(finger) {
+      result.is_empty() and board.keeps_sliding(before, finger)
+    }
+  }
+
+  claim event.is_landing()
+    or event.leaves_layer_key(before)
+    or board.way_back() == before.way_back()
+  claim every holder: Int {
+    if not event.is_landing() and board.is_holding_layer(holder) { before.is_holding_layer(holder) }
+  }
+
   match event {
     :touch(touch) => board.touch(touch)
     :tick(now) => board.tick(now)
@@ -49,6 +63,11 @@ spec fn Event.has_started(self, board: Keyboard) -> Bool {
 // This finger lifts, is canceled, or lands again.
 spec fn Event.ends(self, finger: Int) -> Bool {
   self is :touch(touch) and touch.finger == finger and touch.phase is not :move
+}
+
+// It ends the touch of a finger that's on one of this keyboard's layer keys.
+spec fn Event.leaves_layer_key(self, board: Keyboard) -> Bool {
+  self is :touch(touch) and touch.phase is not :move and board.is_holding_layer(touch.finger)
 }
 
 // Says whether a touch is still a tap after this event, or ends as one.
@@ -241,44 +260,57 @@ pub fn overlapping_taps(
   edits
 }
 
-// A slide from a layer key to a symbol types it once and restores the layer, whatever path it
-// takes.
+// A slide from a layer key to a symbol types it once, whatever path it takes and whatever the
+// fingers that were already down do. It restores the layer unless one of those leaves a layer key.
 pub fn slide_to_symbol(
   edit board: Keyboard,
   start: Tap,
-  path: [Point],
+  events: [Event],
   symbol: Key,
   end: Point,
 ) -> List<Edit> {
-  proved require board.is_idle() and start.is_central(board.layer())
+  proved require start.is_central(board.layer()) and not board.is_holding_layer(start.finger)
   proved require board.layer().keys[start.key].action is :layer(name)
     and board.has_key(name, symbol)
   proved require symbol.action is :character(_) and symbol.rect.has(end)
   proved require not board.layer().keys[start.key].rect.has(end)
+  proved require every event in events { not event.is_landing() and not event.ends(start.finger) }
 
-  claim result.size == 1 and is_from(result[0], symbol, (old board).is_shift_on())
-  claim board.layer_index() == (old board).layer_index()
-
-  spec layer_key = board.layer().keys[start.key]
-  var edits = board.touch(start.down())
-  for point in path {
-    invariant edits.is_empty() and board.layer().keys.has(symbol)
-    invariant board.is_on_layer_key(start.finger, layer_key, start.at, (old board).layer_index())
-    invariant if not (old board).is_shift_on() { board.is_unshifted() }
-
-    edits += board.touch(Touch { ..start.up(), phase: :move, at: point })
+  spec before = old board
+  claim result.size == 1 and is_from(result[0], symbol, before.is_shift_on())
+  claim if every event in events { not event.leaves_layer_key(before) } {
+    board.layer_index() == before.layer_index()
   }
 
-  edits += board.touch(Touch { ..start.up(), at: end })
-  edits
+  spec layer_key = board.layer().keys[start.key]
+  _ = board.touch(start.down())
+  var edits = List<Edit>()
+  for done, event in events {
+    invariant edits.is_empty() and board.layer().keys.has(symbol)
+    invariant board.is_sliding(start.finger) and board.has_landed_at(layer_key, start.at)
+    invariant if not before.is_shift_on() { board.is_unshifted() }
+    invariant every holder: Int {
+      if holder != start.finger and board.is_holding_layer(holder) {
+        before.is_holding_layer(holder)
+      }
+    }
+
+    invariant if every earlier in events[..done] { not earlier.leaves_layer_key(before) } {
+      board.way_back() == before.layer_index()
+    }
+
+    edits += send(edit board, event)
+  }
+
+  edits + board.touch(Touch { ..start.up(), at: end })
 }
 
-// Once other fingers have typed under a layer key, its lift restores the layer, whatever else they
-// did. If one of them is still on a layer key, that has to lift too.
-pub fn hold_layer_key(edit board: Keyboard, hold: Tap, others: [Touch]) -> List<Edit> {
-  proved require board.is_idle() and hold.is_central(board.layer())
+// Once anything has been typed under a layer key, its lift restores the layer, wherever its finger
+// went and whatever the others did. If one of them is still on a layer key, that has to lift too.
+pub fn hold_layer_key(edit board: Keyboard, hold: Tap, events: [Event], end: Point) -> List<Edit> {
+  proved require board.is_layer_released() and hold.is_central(board.layer())
   proved require board.layer().keys[hold.key].action is :layer(_)
-  proved require every other in others { other.finger != hold.finger }
+  proved require every event in events { not event.ends(hold.finger) }
 
   claim if not result.is_empty() and board.is_layer_released() {
     board.layer_index() == (old board).layer_index()
@@ -286,13 +318,13 @@ pub fn hold_layer_key(edit board: Keyboard, hold: Tap, others: [Touch]) -> List<
 
   _ = board.touch(hold.down())
   var edits = List<Edit>()
-  for other in others {
+  for event in events {
     invariant board.leads_back(hold.finger, (old board).layer_index())
     invariant edits.is_empty() or board.is_layer_temporary()
 
-    edits += board.touch(other)
+    edits += send(edit board, event)
   }
 
-  _ = board.touch(hold.up())
+  _ = board.touch(Touch { ..hold.up(), at: end })
   edits
 }

@@ -88,7 +88,13 @@ spec fn Keyboard.has_landed(self, before: Keyboard, touch: Touch, key: Key) -> B
   if key.action is :shift { return @is_holding_shift(touch.finger) and @press is none }
   pressed = @press else return false
   if pressed.key != key or not @has_fresh_press(touch) { return false }
-  if key.action is :layer(name) { return @layout.find_layer(name) == @layer_index() }
+  if not before.is_shift_on() and (@is_shift_on() or pressed.is_shifted) { return false }
+  if key.action is :layer(name) {
+    return @layout.find_layer(name) == @layer_index()
+      and @way_back() == before.layer_index()
+      and (before.is_holding_layer(touch.finger) or @switcher.is_newest(touch.finger))
+  }
+
   identical(@layer(), before.layer())
     and every holder: Int {
       if holder != touch.finger and before.is_holding_shift(holder) and @layer().has_shift_key() {
@@ -96,7 +102,6 @@ spec fn Keyboard.has_landed(self, before: Keyboard, touch: Touch, key: Key) -> B
       }
     }
     and @switcher.is_released() == before.switcher.is_released()
-    and if not before.is_shift_on() { not @is_shift_on() and not pressed.is_shifted }
 }
 
 // A touch has landed on a letter in its reach, which is likelier than the closest one.
@@ -135,21 +140,28 @@ spec fn Keyboard.is_moving_caret(self) -> Bool {
   @press is some(pressed) and pressed.key.action is :space and pressed.gesture is :caret_slide(_)
 }
 
-// This finger landed on a layer key at this point, and no other has landed since.
-internal spec fn Keyboard.is_on_layer_key(
-  self,
-  finger: Int,
-  key: Key,
-  at: Point,
-  earlier: Size,
-) -> Bool {
+// This finger landed on a layer key, and no other has landed since.
+internal spec fn Keyboard.is_sliding(self, finger: Int) -> Bool {
   @press is some(pressed)
     and pressed.finger == finger
-    and pressed.key == key
-    and pressed.landed == at
-    and pressed.gesture is :tap | :layer_slide(_)
-    and @switcher.would_restore(finger, earlier)
+    and pressed.key.action is :layer(_)
+    and @switcher.is_newest(finger)
 }
+
+// It's still doing so, on the same layer.
+internal spec fn Keyboard.keeps_sliding(self, before: Keyboard, finger: Int) -> Bool {
+  @is_sliding(finger)
+    and before.press is some(earlier)
+    and @has_landed_at(earlier.key, earlier.landed)
+    and @layer_index() == before.layer_index()
+    and (earlier.is_shifted or @is_unshifted())
+}
+
+internal spec fn Keyboard.has_landed_at(self, key: Key, at: Point) -> Bool {
+  @press is some(pressed) and pressed.key == key and pressed.landed == at
+}
+
+internal spec fn Keyboard.way_back(self) -> Size? { @switcher.way_back() }
 
 internal spec fn Keyboard.has_key(self, layer_name: Str, key: Key) -> Bool {
   @layout.find_layer(layer_name) is some(index) and @layout.layers[index].keys.has(key)
