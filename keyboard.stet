@@ -76,6 +76,8 @@ pub type Keyboard {
 
 pub fn Keyboard.new(take description: Layout, timings: Settings = Settings {}) -> Keyboard
     fails LayoutError {
+  claim if succeeds { result.starts_with(:off) and result.layer_index() == 0 }
+
   check_layout(description)
   pairs = Pairs(description.pair_counts)
   Keyboard { layout: description, settings: timings, pairs }
@@ -83,6 +85,12 @@ pub fn Keyboard.new(take description: Layout, timings: Settings = Settings {}) -
 
 // Starts afresh in an empty field. Fingers that are still down type nothing.
 pub fn Keyboard.reset(edit self, field: Field = Field {}) fails LayoutError {
+  claim if succeeds {
+    @starts_with(field.shift) and @favors_likely_letters == field.favors_likely_letters
+  } else {
+    identical(self, old self)
+  }
+
   name = field.layer else @layout.layers[0].name
   @switcher = Switcher(@layout.find_layer(name) else fail :unknown_layer(name))
   @shifter = Shifter(field.shift)
@@ -189,7 +197,9 @@ pub fn Keyboard.touch(edit self, touch: Touch) -> List<Edit> {
 
   // A finger stays on shift whatever the others do.
   claim every holder: Int {
-    if holder != touch.finger and before.is_holding_shift(holder) { @is_holding_shift(holder) }
+    if (holder != touch.finger or touch.phase is :move) and before.is_holding_shift(holder) {
+      @is_holding_shift(holder)
+    }
   }
 
   // The first finger on a layer key keeps its way back whatever the others do, and any edit of
@@ -258,6 +268,30 @@ pub fn Keyboard.touch(edit self, touch: Touch) -> List<Edit> {
     }
   }
 
+  // With no finger on shift, it only changes when text uses it up.
+  claim if before.is_shift_released() and not @is_holding_shift(touch.finger) {
+    @is_shift_released() and @keeps_shift(before, result)
+  }
+
+  // Only a landing puts a finger on shift, and a lift or a cancel takes it off.
+  claim every holder: Int {
+    if @is_holding_shift(holder) {
+      (before.is_holding_shift(holder) and (holder != touch.finger or touch.phase is :move))
+        or (holder == touch.finger and touch.phase is :down)
+    }
+  }
+
+  // A tap on shift takes effect as it lands, and stays that way if no other key is pressed.
+  claim if not before.has_press() {
+    if touch.phase is :down {
+      if before.is_shift_released() and @is_holding_shift(touch.finger) {
+        @has_tapped_shift(before, touch.time)
+      }
+    } else if touch.phase is not :cancel or not before.is_holding_shift(touch.finger) {
+      @shift_state() == before.shift_state() and @first_shift_tap() == before.first_shift_tap()
+    }
+  }
+
   // Only a landing or a cancel can unlock shift.
   claim if touch.phase is :move | :up and before.shift_state() is :locked {
     @shift_state() is :locked
@@ -318,7 +352,10 @@ pub fn Keyboard.tick(edit self, now: Duration) -> List<Edit> {
   claim @switcher.keeps_holds(before.switcher) and @switcher.keeps_oldest(before.switcher)
 
   // It only changes shift by making a hold of a finger that's on it.
-  claim if before.shifter.is_released() { identical(@shifter, before.shifter) }
+  claim if before.is_shift_released() or not before.has_press() {
+    identical(@shifter, before.shifter)
+  }
+
   claim every holder: Int { @is_holding_shift(holder) == before.is_holding_shift(holder) }
   claim if before.shift_state() is :locked { @shift_state() is :locked }
 
@@ -373,6 +410,10 @@ fn Keyboard.land(edit self, touch: Touch, edit edits: List<Edit>) {
 
   claim every holder: Int {
     if holder != touch.finger and @is_holding_layer(holder) { before.is_holding_layer(holder) }
+  }
+
+  claim every holder: Int {
+    if holder != touch.finger { @is_holding_shift(holder) == before.is_holding_shift(holder) }
   }
 
   if aim.nearest_key(@keys(), touch.at) is none { return }

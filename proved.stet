@@ -22,6 +22,18 @@ fn send(edit board: Keyboard, event: Event) -> List<Edit> {
     }
   }
 
+  // Only its own finger or a landing can end it.
+  claim every contact: Contact {
+    if before.is_in_tap(contact) and event.prolongs(contact) {
+      board.has_press() and board.keeps_press_shift(before)
+    }
+  }
+
+  // A finger stays on shift until it leaves.
+  claim every holder: Int {
+    if before.is_holding_shift(holder) and not event.ends(holder) { board.is_holding_shift(holder) }
+  }
+
   // Nothing is typed between presses.
   claim if not before.has_press() {
     result.is_empty() and (event.has_started(board) or not board.has_press())
@@ -39,8 +51,17 @@ fn send(edit board: Keyboard, event: Event) -> List<Edit> {
   claim event.is_landing()
     or event.leaves_layer_key(before)
     or board.way_back() == before.way_back()
+  claim if not event.is_landing() and before.is_layer_released() {
+    board.is_layer_released() and board.layer_index() == before.layer_index()
+  }
+
   claim every holder: Int {
     if not event.is_landing() and board.is_holding_layer(holder) { before.is_holding_layer(holder) }
+  }
+
+  // While no finger lands on shift, only text can change it, and only if it's one-time shift.
+  claim if before.is_shift_released() and (board.is_shift_released() or not event.is_landing()) {
+    board.is_shift_released() and board.keeps_shift(before, result)
   }
 
   match event {
@@ -81,6 +102,11 @@ fn Event.suits(self, contact: Contact) -> Bool {
   }
 }
 
+// It's still a tap, and still down.
+spec fn Event.prolongs(self, contact: Contact) -> Bool {
+  @suits(contact) and not @is_landing() and not @ends(contact.finger)
+}
+
 // A landing in the central area of the key at this position in its layer, and the lift's time.
 pub data Tap { finger: Int, key: Size, at: Point, landed: Duration, lifted: Duration }
 
@@ -102,15 +128,19 @@ spec fn Tap.types(self, layer: Layer) -> Bool {
 
 fn types_something(key: Key) -> Bool { key.action is :character(_) | :space | :command(_) }
 
-// Says whether an edit is this key's.
-spec fn is_from(change: Edit, key: Key, may_be_shifted: Bool) -> Bool {
+// Says whether an edit is this key's, with or without shift.
+spec fn is_exactly(change: Edit, key: Key, is_shifted: Bool) -> Bool {
   match key.action {
-    :character(text) =>
-      change is :insert(typed) and (typed == text or (may_be_shifted and key.text(true) == typed))
+    :character(text) => change is :insert(typed)
+      and if is_shifted { key.text(true) == typed } else { typed == text }
     :space => change is :insert(" ")
     :command(command) => change == command
     :shift | :layer(_) => false
   }
+}
+
+spec fn is_from(change: Edit, key: Key, may_be_shifted: Bool) -> Bool {
+  is_exactly(change, key, false) or (may_be_shifted and is_exactly(change, key, true))
 }
 
 // What happens while a finger is down, and where it lifts.
@@ -127,9 +157,9 @@ spec fn Tap.is_steady(self, course: Course, board: Keyboard) -> Bool {
     is_quick: course.is_quick,
   }
 
-  contact.may_reach(course.end) and contact.may_last(@lifted) and every event in course.events {
-    event.suits(contact) and not event.is_landing() and not event.ends(@finger)
-  }
+  contact.may_reach(course.end)
+    and contact.may_last(@lifted)
+    and every event in course.events { event.prolongs(contact) }
 }
 
 // A tap in a key's central area types that key, whatever came before and whatever happens
@@ -146,38 +176,175 @@ pub fn central_tap(edit board: Keyboard, tap: Tap, course: Course) -> List<Edit>
     if holder != tap.finger
         and before.is_holding_shift(holder)
         and before.layer().has_shift_key()
-        and key.action is :character(_)
         and every event in course.events { not event.ends(holder) } {
-      result[0] is :insert(typed) and key.text(true) == typed
+      is_exactly(result[0], key, true)
     }
   }
 
-  spec contact = Contact {
+  // With no other finger down, shift decides its text, and text uses up one-time shift.
+  claim if before.is_idle() {
+    board.is_idle()
+      and board.layer_index() == before.layer_index()
+      and if key.action is :character(_) and before.layer().has_shift_key() {
+        is_exactly(result[0], key, before.shift_state() is not :off)
+          and board.shift_state() == if before.shift_state() is :locked { :locked } else { :off }
+      }
+  }
+
+  contact = Contact {
     finger: tap.finger,
-    key,
+    key: board.layer().keys[tap.key],
     at: tap.at,
     long_at: board.long_at(tap.landed),
     is_quick: course.is_quick,
   }
 
   _ = board.touch(tap.down())
+  prove board.has_landed(before, tap.down(), key)
+  prove board.is_in_tap(contact)
+  prove every holder: Int {
+    if holder != tap.finger and before.is_holding_shift(holder) { board.is_holding_shift(holder) }
+  }
+
+  prove if before.is_idle() {
+    board.is_shift_released()
+      and board.is_layer_released()
+      and board.layer_index() == before.layer_index()
+      and board.shift_state() == before.shift_state()
+      and board.is_press_shifted()
+        == (before.shift_state() is not :off and before.layer().has_shift_key())
+  }
+
+  edits = stay_down(edit board, contact, course.events)
+  edits + lift(edit board, contact, Touch { ..tap.up(), at: course.end })
+}
+
+// The part of a tap between its landing and its lift.
+fn stay_down(edit board: Keyboard, contact: Contact, events: [Event]) -> List<Edit> {
+  proved require board.is_in_tap(contact) and every event in events { event.prolongs(contact) }
+
+  spec before = old board
+  claim result.is_empty() and board.is_in_tap(contact) and board.is_undisturbed(before)
+  claim every holder: Int {
+    if before.is_holding_shift(holder) and every event in events { not event.ends(holder) } {
+      board.is_press_shifted() == before.is_press_shifted()
+    }
+  }
+
   var edits = List<Edit>()
-  for done, event in course.events {
-    invariant edits.is_empty() and board.is_in_tap(contact)
-    invariant if not before.is_shift_on() { not board.is_press_shifted() }
+  for done, event in events {
+    invariant edits.is_empty() and board.is_in_tap(contact) and board.is_undisturbed(before)
     invariant every holder: Int {
-      if holder != tap.finger
-          and before.is_holding_shift(holder)
-          and before.layer().has_shift_key()
-          and every earlier in course.events[..done] { not earlier.ends(holder) } {
-        board.is_holding_shift(holder) and board.is_press_shifted()
+      if before.is_holding_shift(holder)
+          and every earlier in events[..done] { not earlier.ends(holder) } {
+        board.is_holding_shift(holder) and board.is_press_shifted() == before.is_press_shifted()
       }
     }
 
     edits += send(edit board, event)
   }
 
-  edits + board.touch(Touch { ..tap.up(), at: course.end })
+  edits
+}
+
+fn lift(edit board: Keyboard, contact: Contact, touch: Touch) -> List<Edit> {
+  proved require board.is_in_tap(contact) and types_something(contact.key)
+  proved require touch.finger == contact.finger and touch.phase is :up
+  proved require contact.may_reach(touch.at) and contact.may_last(touch.time)
+
+  spec before = old board
+  claim result.size == 1 and is_exactly(result[0], contact.key, before.is_press_shifted())
+  claim not board.has_press()
+  claim if before.is_shift_released() and before.is_layer_released() {
+    board.is_idle()
+      and board.layer_index() == before.layer_index()
+      and board.keeps_shift(before, result)
+  }
+
+  board.touch(touch)
+}
+
+// A tap on shift turns it on for one text, or off, or locks it if it's the second of a double tap.
+pub fn tap_shift(edit board: Keyboard, tap: Tap, events: [Event], end: Point) -> List<Edit> {
+  proved require board.is_idle() and tap.is_central(board.layer())
+  proved require board.layer().keys[tap.key].action is :shift
+  proved require every event in events { not event.is_landing() and not event.ends(tap.finger) }
+
+  spec before = old board
+  claim result.is_empty() and board.is_idle() and board.layer_index() == before.layer_index()
+  claim board.has_tapped_shift(before, tap.landed)
+
+  var edits = board.touch(tap.down())
+  for event in events {
+    invariant edits.is_empty() and not board.has_press() and board.is_layer_released()
+    invariant board.layer_index() == before.layer_index()
+    invariant board.has_tapped_shift(before, tap.landed)
+    invariant every holder: Int { board.is_holding_shift(holder) == (holder == tap.finger) }
+
+    edits += send(edit board, event)
+  }
+
+  edits += board.touch(Touch { ..tap.up(), at: end })
+  proof board.has_shift_holder()
+  edits
+}
+
+// A tap, and what happens before its finger lands.
+pub data Stroke { pause: List<Event>, tap: Tap, course: Course }
+
+// Of any number of taps on characters, one-time shift shifts the first, and locked shift all.
+pub fn type_characters(edit board: Keyboard, strokes: [Stroke]) -> List<Edit> {
+  proved require board.is_idle() and board.layer().has_shift_key()
+  proved require every stroke in strokes {
+    stroke.tap.is_steady(stroke.course, board)
+      and board.layer().keys[stroke.tap.key].action is :character(_)
+      and every event in stroke.pause { not event.is_landing() }
+  }
+
+  spec before = old board
+  claim result.size == strokes.size
+    and every i, change in result { is_typed_at(i, change, strokes[i].tap, before) }
+
+  var edits = List<Edit>()
+  for done, stroke in strokes {
+    invariant board.is_idle() and board.layer_index() == before.layer_index()
+    invariant board.shift_state()
+      == if before.shift_state() is :once and done > 0 { :off } else { before.shift_state() }
+    invariant edits.size == done
+      and every i, change in edits { is_typed_at(i, change, strokes[i].tap, before) }
+
+    edits += pause(edit board, stroke.pause)
+    edits += central_tap(edit board, stroke.tap, stroke.course)
+  }
+
+  edits
+}
+
+// This is the edit for a tap that has this many before it, starting from this keyboard.
+spec fn is_typed_at(earlier: Int, change: Edit, tap: Tap, start: Keyboard) -> Bool {
+  is_shifted = start.shift_state() is :locked or (start.shift_state() is :once and earlier == 0)
+  start.layer().keys.get(tap.key) is some(key) and is_exactly(change, key, is_shifted)
+}
+
+// Until a finger lands, nothing is typed, and shift and the layer stay as they are.
+pub fn pause(edit board: Keyboard, events: [Event]) -> List<Edit> {
+  proved require board.is_idle() and every event in events { not event.is_landing() }
+
+  spec before = old board
+  claim result.is_empty() and board.is_idle() and board.layer_index() == before.layer_index()
+  claim board.shift_state() == before.shift_state()
+    and board.first_shift_tap() == before.first_shift_tap()
+
+  var edits = List<Edit>()
+  for event in events {
+    invariant edits.is_empty() and board.is_idle() and board.layer_index() == before.layer_index()
+    invariant board.shift_state() == before.shift_state()
+      and board.first_shift_tap() == before.first_shift_tap()
+
+    edits += send(edit board, event)
+  }
+
+  edits
 }
 
 // The keys that fingers landed on, apart from shift and layer keys, and the edits that came out.

@@ -27,10 +27,19 @@ pub fn Shifter.is_released(self) -> Bool { @fingers.is_empty() }
 pub fn Shifter.is_held_by(self, finger: Int) -> Bool { @fingers.has(finger) }
 pub fn Shifter.is_holding(self, key: Rect) -> Bool { @fingers.any((_, held) => held == key) }
 
+pub proof fn Shifter.has_holder(self) {
+  claim @is_released() or any finger: Int { @is_held_by(finger) }
+
+  prove if not @fingers.is_empty() { @is_held_by(@fingers.entry_list()[0].key) }
+}
+
 // Some finger on shift may still turn out to be a tap.
 pub spec fn Shifter.is_tapped(self) -> Bool {
   any touch in @touches { touch.is_tap }
 }
+
+// When the last tap landed, if a second one could lock shift.
+pub spec fn Shifter.first_tap_time(self) -> Duration? { @first_tap }
 
 // A finger on shift turns it on, whatever its tap would do.
 pub fn Shifter.is_on(self) -> Bool { @state is not :off or not @is_released() }
@@ -60,6 +69,9 @@ pub fn Shifter.press(edit self, finger: Int, key: Rect, time: Duration, double_t
 
 // Returns whether this finger was tapping shift.
 pub fn Shifter.lift(edit self, finger: Int) -> Bool {
+  claim @state == old @state and @first_tap == old @first_tap
+  claim if not (old self).is_held_by(finger) { identical(self, old self) and not result }
+
   if not @is_held_by(finger) { return false }
   was_tap = @touches.any(touch => touch.finger == finger and touch.is_tap)
   @touches.retain(touch => touch.finger != finger)
@@ -68,6 +80,8 @@ pub fn Shifter.lift(edit self, finger: Int) -> Bool {
 }
 
 pub fn Shifter.cancel(edit self, finger: Int) {
+  claim if not (old self).is_held_by(finger) { identical(self, old self) }
+
   if @newest == finger and @is_held_by(finger) {
     if @touches.last() is some(touch) { @state = touch.before }
     @first_tap = none
@@ -82,6 +96,9 @@ pub fn Shifter.interrupt(edit self) { @first_tap = none }
 // Records that the fingers on shift are holding it. Locked shift stays locked, and otherwise it's
 // left on for the next text.
 pub fn Shifter.make_held(edit self) {
+  claim identical(@fingers, old @fingers) and not @is_tapped()
+  claim if @is_released() { identical(self, old self) }
+
   if @touches.is_empty() { return }
   is_locked = @state is :locked or @touches.any(touch => touch.before is :locked)
   @state = if is_locked { :locked } else { :once }
@@ -90,6 +107,11 @@ pub fn Shifter.make_held(edit self) {
 
 // Records that text was typed. That ends one-time shift if the text was shifted or under a hold.
 pub fn Shifter.use_up(edit self, was_shifted: Bool) {
+  claim identical(@fingers, old @fingers)
+  claim if @is_released() {
+    @state == if old @state is :once and was_shifted { :off } else { old @state }
+  }
+
   @make_held()
   @touches.clear()
   if @state is :once and (was_shifted or not @is_released()) { @state = :off }

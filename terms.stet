@@ -75,16 +75,36 @@ spec fn Keyboard.is_repeat_due(self, now: Duration) -> Bool {
     and now >= deadline
 }
 
+// The press has the shift that it had, unless the last finger on shift has taken it away.
+internal spec fn Keyboard.keeps_press_shift(self, before: Keyboard) -> Bool {
+  @is_press_shifted() == before.is_press_shifted()
+    or (not before.is_shift_released() and @is_shift_released() and not @is_press_shifted())
+}
+
+// The press hasn't gained shift. Shift and the layer are as they were, if no finger was on them.
+internal spec fn Keyboard.is_undisturbed(self, before: Keyboard) -> Bool {
+  (before.is_press_shifted() or not @is_press_shifted())
+    and if before.is_shift_released() and before.is_layer_released() {
+      @is_shift_released()
+        and @is_layer_released()
+        and @layer_index() == before.layer_index()
+        and @shift_state() == before.shift_state()
+        and @is_press_shifted() == before.is_press_shifted()
+    }
+}
+
 // The press is one that this touch has just started.
 internal spec fn Keyboard.has_fresh_press(self, touch: Touch) -> Bool {
   @press is some(pressed)
     and pressed.is_still(touch.finger, touch.at)
     and pressed.long_at == @long_at(touch.time)
     and pressed.key.action is not :shift
+    and pressed.is_shifted == @is_shifted()
+    and @shifter.first_tap_time() is none
 }
 
 // This is the keyboard just after a touch has landed on a key.
-spec fn Keyboard.has_landed(self, before: Keyboard, touch: Touch, key: Key) -> Bool {
+internal spec fn Keyboard.has_landed(self, before: Keyboard, touch: Touch, key: Key) -> Bool {
   if key.action is :shift { return @is_holding_shift(touch.finger) and @press is none }
   pressed = @press else return false
   if pressed.key != key or not @has_fresh_press(touch) { return false }
@@ -202,4 +222,42 @@ internal spec fn Keyboard.is_holding_shift(self, finger: Int) -> Bool {
 }
 
 internal spec fn Keyboard.is_shift_on(self) -> Bool { @shifter.is_on() }
-spec fn Keyboard.shift_state(self) -> Shift { @shifter.state }
+internal spec fn Keyboard.shift_state(self) -> Shift { @shifter.state }
+internal spec fn Keyboard.is_shift_released(self) -> Bool { @shifter.is_released() }
+internal spec fn Keyboard.first_shift_tap(self) -> Duration? { @shifter.first_tap_time() }
+
+// Nothing is left of any earlier touch.
+spec fn Keyboard.starts_with(self, state: Shift) -> Bool {
+  @is_idle() and @shift_state() == state and @first_shift_tap() is none and @previous == ' '
+}
+
+// Shift is as it was, except that shifted text has used up one-time shift.
+internal spec fn Keyboard.keeps_shift(self, before: Keyboard, edits: [Edit]) -> Bool {
+  if before.shift_state() is :once
+      and before.is_press_shifted()
+      and edits.first() is some(:insert(_)) {
+    @shift_state() is :off
+  } else {
+    @shift_state() == before.shift_state()
+  }
+}
+
+// Shift is as a tap that landed at this time should leave it.
+internal spec fn Keyboard.has_tapped_shift(self, before: Keyboard, landed: Duration) -> Bool {
+  if before.shift_state() is :locked {
+    return @shift_state() is :off and @first_shift_tap() is none
+  }
+
+  if before.first_shift_tap() is some(first) and 0s <= landed - first <= @settings.double_tap {
+    return @shift_state() is :locked
+  }
+
+  @first_shift_tap() == landed
+    and @shift_state() == if before.shift_state() is :off { :once } else { :off }
+}
+
+internal proof fn Keyboard.has_shift_holder(self) {
+  claim @is_shift_released() or any finger: Int { @is_holding_shift(finger) }
+
+  @shifter.has_holder()
+}
