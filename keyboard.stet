@@ -73,6 +73,7 @@ pub type Keyboard {
   claim if @press is some(pressed) { pressed.is_on(@layout.screen) }
   // No tap on shift can change the text of a strip that's open.
   claim if @press is some(pressed) and pressed.has_strip() { not @shifter.is_tapped() }
+  claim if @press is some(pressed) { pressed.is_timed(@layout) }
 
 pub fn Keyboard.new(take description: Layout, timings: Settings = Settings {}) -> Keyboard
     fails LayoutError {
@@ -188,6 +189,34 @@ pub fn Keyboard.touch(edit self, touch: Touch) -> List<Edit> {
       } else {
         identical(@press, before.press)
       }
+  }
+
+  // A character key only types an accent if its finger has moved since the long press began.
+  claim if before.press is some(pressed) and pressed.key.action is :character(_) {
+    is_moved = touch.finger == pressed.finger and touch.phase is :move | :up
+    if pressed.gesture is not :choosing(_)
+        and not (is_moved and pressed.would_choose(touch.at, touch.time)) {
+      @press?.gesture is not :choosing(_) and every change in result {
+        change is :insert(typed)
+          and (pressed.key.text(false) == typed or pressed.key.text(true) == typed)
+      }
+    }
+  }
+
+  // After such a move, it's the cell that's closest to the finger.
+  claim if touch.phase is :move | :up
+      and before.press is some(pressed)
+      and pressed.finger == touch.finger
+      and pressed.strip() is some(strip)
+      and pressed.would_choose(touch.at, touch.time) {
+    if touch.phase is :up {
+      result.size == 1 and result[0] is :insert(typed) and strip.is_closest(typed, touch.at.x)
+    } else {
+      result.is_empty()
+        and @press?.gesture is :choosing(moved)
+        and identical(moved.cells, strip.cells)
+        and moved.follows(touch.at.x)
+    }
   }
 
   // Once a finger has started to move the caret, that's all that it does.
@@ -348,6 +377,19 @@ pub fn Keyboard.tick(edit self, now: Duration) -> List<Edit> {
       and @previous == before.previous
   }
 
+  // A strip that's due opens, with the key's own character and all of its accents.
+  claim if before.press is some(pressed)
+      and pressed.key.action is :character(_)
+      and pressed.gesture is :tap
+      and now >= pressed.long_at {
+    choices = @layout.choices(pressed.key, pressed.is_shifted)
+    if pressed.deadline is not none {
+      @press?.strip() is some(strip)
+        and strip.cells.size == choices.size
+        and every index, cell in strip.cells { cell.text == choices[index] }
+    }
+  }
+
   // Time never changes the layer, or the way back.
   claim @switcher.keeps_holds(before.switcher) and @switcher.keeps_oldest(before.switcher)
 
@@ -371,6 +413,16 @@ pub fn Keyboard.next_deadline(self) -> Duration? { (try @press).deadline }
 
 // Returns what to draw now. It can change after each `touch`, `tick` or `reset`.
 pub fn Keyboard.view(self) -> View {
+  // Every popup is on the screen, and the selected one is what a lift would type.
+  claim every popup in result.popups {
+    @layout.screen.encloses(popup.rect)
+      and if popup.is_selected {
+        @press?.outcome() is some(:insert(text)) and text == popup.text
+      }
+  }
+
+  claim if @press?.strip() is some(strip) { view.shows(result.popups, strip) }
+
   is_shifted = @is_shifted()
   View {
     layer: @layer().name,

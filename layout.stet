@@ -90,10 +90,21 @@ pub fn Layout.find_layer(self, name: Str) -> Size? {
   @layers.find_where(layer => layer.name == name)
 }
 
+// The layout lists an accent for the key's plain text.
+pub spec fn Layout.has_accents(self, key: Key) -> Bool {
+  key.action is :character(own)
+    and @accents.get(own) is some(accents)
+    and any accent in accents { accent != own }
+}
+
 // Returns the key's own text followed by its accents, or nothing if it isn't a character key.
 pub fn Layout.choices(self, key: Key, is_shifted: Bool) -> List<Text> {
   claim if key.action is :character(_) { result.size > 0 and key.text(is_shifted) == result[0] }
   claim if @accents_fit() { result.size <= @screen.width }
+  claim if @has_accents(key) and not is_shifted { result.size > 1 }
+  claim if key.action is :character(_) and @accents.get(result[0]) is some(accents) {
+    every accent in accents { result.has(accent) }
+  }
 
   :character(usual) = key.action else return []
   own = key.text(is_shifted) else return []

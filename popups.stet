@@ -4,6 +4,11 @@ import ./geometry { Coordinate, Length, Point, Rect }
 
 pub data Cell { rect: Rect, text: Text }
 
+// Counts the pixels across from the cell to a finger. It's 0 above or below the cell.
+pub spec fn Cell.distance_to(self, x: Coordinate) -> Int {
+  max(max(@rect.x - x, x - (@rect.right() - 1)), 0)
+}
+
 // Returns a rectangle of the key's size that's just above it, or as high as the screen allows.
 pub fn above(key: Rect, screen: Rect) -> Rect {
   require screen.encloses(key)
@@ -22,6 +27,8 @@ pub fn place(choices: [Text], key: Rect, screen: Rect) -> List<Cell> {
   claim every i in 0..result.size {
     every j in 0..i { not result[i].rect.overlaps(result[j].rect) }
   }
+
+  claim every cell in result { cell.rect.y == result[0].rect.y }
 
   width = min(key.width, screen.width / choices.size)
   above_key = key.x + (key.width - width) / 2
@@ -44,6 +51,27 @@ pub fn place(choices: [Text], key: Rect, screen: Rect) -> List<Cell> {
 pub type Strip { pub readonly cells: List<Cell>, pub readonly selected: Size }
   where selected < cells.size
 
+// Every cell is on the screen, and has its columns of pixels to itself.
+pub spec fn Strip.is_on(self, screen: Rect) -> Bool {
+  every i, cell in @cells {
+    screen.encloses(cell.rect) and every j in 0..i {
+      @cells[j].rect.right() <= cell.rect.x or cell.rect.right() <= @cells[j].rect.x
+    }
+  }
+}
+
+// No cell is closer to a finger than the selected one.
+pub spec fn Strip.follows(self, x: Coordinate) -> Bool {
+  every cell in @cells { @cells[@selected].distance_to(x) <= cell.distance_to(x) }
+}
+
+// This is the text of a cell that's as close to a finger as any.
+pub spec fn Strip.is_closest(self, text: Str, x: Coordinate) -> Bool {
+  any closest in @cells {
+    closest.text == text and every cell in @cells { closest.distance_to(x) <= cell.distance_to(x) }
+  }
+}
+
 pub fn Strip.new(take cells: List<Cell>) -> Strip {
   require not cells.is_empty()
 
@@ -53,6 +81,8 @@ pub fn Strip.new(take cells: List<Cell>) -> Strip {
 // Selects the cell that's closest to a finger. Height doesn't matter, so the finger needn't cover
 // the strip.
 pub fn Strip.select(edit self, x: Coordinate) {
+  claim @follows(x)
+
   @selected = @cells.find_min_by(cell => cell.rect.distance_to(Point { x, y: cell.rect.y }))
     else panic("a strip has cells")
 }

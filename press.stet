@@ -60,13 +60,31 @@ pub fn Press.new(
 pub spec fn Press.is_on(self, screen: Rect) -> Bool {
   screen.encloses(@key.rect)
     and if @gesture is :layer_slide(some(key)) { screen.encloses(key.rect) }
+    and if @strip() is some(strip) { strip.is_on(screen) }
 }
 
 pub spec fn Press.is_still(self, finger: Int, point: Point) -> Bool {
   @finger == finger and @gesture is :tap and @landed == point and @latest == point
 }
 
+// An unshifted tap on a key with accents is waiting to open them.
+pub spec fn Press.is_timed(self, layout: Layout) -> Bool {
+  if @gesture is :tap and layout.has_accents(@key) and not @is_shifted { @deadline is not none }
+}
+
+pub spec fn Press.strip(self) -> Strip? {
+  if @gesture is :strip_opened(strip, _) | :choosing(strip) { strip } else { none }
+}
+
 pub spec fn Press.has_strip(self) -> Bool { @gesture is :strip_opened(_, _) | :choosing(_) }
+
+// Once the finger gets to this point, it will have moved since its long press began.
+pub spec fn Press.would_choose(self, to: Point, now: Duration) -> Bool {
+  if @gesture is :choosing(_) { return true }
+  from = if @gesture is :strip_opened(_, opened_at) { opened_at } else { @latest }
+  (@has_strip() or now >= @long_at)
+    and 4 * max((to.x - from.x).abs(), (to.y - from.y).abs()) > @key.rect.shorter_side()
+}
 
 // This is the same press as before, apart from its shift, and a strip that has come due by now.
 pub spec fn Press.continues(self, before: Press, now: Duration) -> Bool {
@@ -113,6 +131,14 @@ pub fn Press.repeat_if_due(edit self, now: Duration, interval: Duration) -> Edit
 // Returns whether the strip opened.
 pub fn Press.open_strip_if_due(edit self, now: Duration, layout: Layout) -> Bool {
   proved require layout.accents_fit() and @is_on(layout.screen)
+
+  claim @is_on(layout.screen)
+  claim if result {
+    choices = layout.choices(@key, @is_shifted)
+    @strip() is some(strip)
+      and strip.cells.size == choices.size
+      and every index, cell in strip.cells { cell.text == choices[index] }
+  }
 
   if not @is_due(now) or @key.action is not :character(_) or @gesture is not :tap { return false }
   cells = popups.place(layout.choices(@key, @is_shifted), @key.rect, layout.screen)

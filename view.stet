@@ -36,8 +36,23 @@ fn default_label(action: Action) -> Text {
   }
 }
 
+pub spec fn shows(shown: [Popup], strip: popups.Strip) -> Bool {
+  shown.size == strip.cells.size and every index, cell in strip.cells {
+    shown[index].rect == cell.rect and shown[index].text == cell.text
+  }
+}
+
 pub fn show_popups(pressed: Press, screen: Rect) -> List<Popup> {
   proved require pressed.is_on(screen)
+
+  claim every popup in result { screen.encloses(popup.rect) }
+  claim every popup in result {
+    if popup.is_selected {
+      pressed.outcome() is some(:insert(text)) and text == popup.text
+    }
+  }
+
+  claim if pressed.strip() is some(strip) { shows(result, strip) }
 
   if pressed.gesture is :strip_opened(strip, _) | :choosing(strip) {
     return List.filled_by(strip.cells.size, index => {

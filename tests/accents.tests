@@ -1,3 +1,5 @@
+import keyboard { Field }
+
 import ./typist { Typist, backspace, beside, e, g, h, o, seven, shift, t }
 
 test "a long press and a move choose an accent" {
@@ -78,4 +80,16 @@ test "there's a deadline only while a strip is waiting to open" {
   expect typist.keyboard.next_deadline() == 420ms
   typist.wait(400ms)
   expect typist.keyboard.next_deadline() is none
+}
+
+test "a wobble in any direction chooses no accent, even over one's column" {
+  var typist = Typist()
+  edge = beside(e, 19)
+  typist.keyboard.reset(Field { favors_likely_letters: false })
+  typist.down(1, edge)
+  typist.wait(400ms)
+  typist.move(1, beside(edge, each(-10, 1, 10), each(-10, 0, 10)))
+  (across, expected) = each((10, "e"), (11, "é"))
+  typist.up(1, beside(edge, across))
+  expect typist.typed == expected
 }
