@@ -219,6 +219,19 @@ pub fn Keyboard.touch(edit self, touch: Touch) -> List<Edit> {
     }
   }
 
+  // A finger on the space bar starts to move the caret its way after half of the shorter side.
+  claim if touch.phase is :move | :up
+      and before.press is some(pressed)
+      and pressed.finger == touch.finger
+      and pressed.key.action is :space
+      and pressed.gesture is :tap
+      and 2 * (touch.at.x - pressed.landed.x).abs() >= pressed.key.rect.shorter_side() {
+    result.size == 1
+      and result[0] is :move_caret(count)
+      and count.sign() == (touch.at.x - pressed.landed.x).sign()
+      and (@is_moving_caret() or @press is none)
+  }
+
   // Once a finger has started to move the caret, that's all that it does.
   claim if touch.phase is not :down and before.is_moving_caret() {
     result.all(change => change is :move_caret(_)) and (@is_moving_caret() or @press is none)

@@ -41,6 +41,12 @@ fn send(edit board: Keyboard, event: Event) -> List<Edit> {
 
   claim if event.has_started(board) and event is :touch(landing) { board.has_fresh_press(landing) }
 
+  // A slide along the space bar only moves the caret, however it ends.
+  claim if before.is_moving_caret() {
+    result.all(change => change is :move_caret(_))
+      and (board.is_moving_caret() or not board.has_press() or event.has_started(board))
+  }
+
   // A slide from a layer key goes on until its finger leaves or another lands.
   claim every finger: Int {
     if before.is_sliding(finger) and not event.is_landing() and not event.ends(finger) {

@@ -156,7 +156,7 @@ internal spec fn Keyboard.is_tapping(
     and if not may_be_shifted { not pressed.is_shifted }
 }
 
-spec fn Keyboard.is_moving_caret(self) -> Bool {
+internal spec fn Keyboard.is_moving_caret(self) -> Bool {
   @press is some(pressed) and pressed.key.action is :space and pressed.gesture is :caret_slide(_)
 }
 

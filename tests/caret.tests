@@ -62,3 +62,13 @@ test "a thumb that has typed its space can't move the caret" {
   typist.up(2, t)
   expect typist.typed == " t"
 }
+
+test "a slide that stops for a long time, or is canceled, types no space" {
+  var typist = Typist()
+  typist.down(1, space)
+  typist.move(1, beside(space, 30))
+  typist.wait(24h)
+  typist.keyboard.set_context("cat")
+  typist.touch(1, each(:up, :cancel), beside(space, 30))
+  expect typist.typed == "<1>"
+}
