@@ -237,13 +237,6 @@ pub fn Keyboard.touch(edit self, touch: Touch) -> List<Edit> {
     result.all(change => change is :move_caret(_)) and (@is_moving_caret() or @press is none)
   }
 
-  // A finger stays on shift whatever the others do.
-  claim every holder: Int {
-    if (holder != touch.finger or touch.phase is :move) and before.is_holding_shift(holder) {
-      @is_holding_shift(holder)
-    }
-  }
-
   // The first finger on a layer key keeps its way back whatever the others do, and any edit of
   // theirs makes it a hold.
   claim every holder: Int {
@@ -313,6 +306,13 @@ pub fn Keyboard.touch(edit self, touch: Touch) -> List<Edit> {
   // With no finger on shift, it only changes when text uses it up.
   claim if before.is_shift_released() and not @is_holding_shift(touch.finger) {
     @is_shift_released() and @keeps_shift(before, result)
+  }
+
+  // A finger stays on shift wherever it goes, and whatever the others do.
+  claim every holder: Int {
+    if (holder != touch.finger or touch.phase is :move) and before.is_holding_shift(holder) {
+      @is_holding_shift(holder)
+    }
   }
 
   // Only a landing puts a finger on shift, and a lift or a cancel takes it off.
@@ -406,11 +406,11 @@ pub fn Keyboard.tick(edit self, now: Duration) -> List<Edit> {
   // Time never changes the layer, or the way back.
   claim @switcher.keeps_holds(before.switcher) and @switcher.keeps_oldest(before.switcher)
 
-  // It only changes shift by making a hold of a finger that's on it.
-  claim if before.is_shift_released() or not before.has_press() {
-    identical(@shifter, before.shifter)
-  }
-
+  // It only changes shift when a strip opens, by making a hold of a finger that's on it.
+  claim identical(@shifter, before.shifter)
+    or (not before.is_shift_released()
+      and before.press?.gesture is :tap
+      and @press?.has_strip() == true)
   claim every holder: Int { @is_holding_shift(holder) == before.is_holding_shift(holder) }
   claim if before.shift_state() is :locked { @shift_state() is :locked }
 
