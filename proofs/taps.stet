@@ -1,0 +1,124 @@
+// A tap in a key's central area types that key.
+
+part of proved
+
+// What happens while a finger is down, and where it lifts.
+pub data Course { events: List<Event>, end: Point, is_quick: Bool }
+
+// The finger only wobbles until it lifts, and no other one lands.
+spec fn Tap.is_steady(self, course: Course, board: Keyboard) -> Bool {
+  if not @types(board.layer()) or board.is_holding_layer(@finger) { return false }
+  contact = Contact {
+    finger: @finger,
+    key: board.layer().keys[@key],
+    at: @at,
+    long_at: board.long_at(@landed),
+    is_quick: course.is_quick,
+  }
+
+  contact.may_reach(course.end)
+    and contact.may_last(@lifted)
+    and every event in course.events { event.prolongs(contact) }
+}
+
+// A tap in a key's central area types that key, whatever came before and whatever happens
+// meanwhile.
+pub fn central_tap(edit board: Keyboard, tap: Tap, course: Course) -> List<Edit> {
+  proved require tap.is_steady(course, board)
+
+  spec before = old board
+  spec key = before.layer().keys[tap.key]
+  claim result.size == 1 and is_from(result[0], key, before.is_shift_on())
+
+  // It's shifted if another finger stays on shift, whichever state shift is in.
+  claim every holder: Int {
+    if holder != tap.finger
+        and before.is_holding_shift(holder)
+        and before.layer().has_shift_key()
+        and every event in course.events { not event.ends(holder) } {
+      is_exactly(result[0], key, true)
+    }
+  }
+
+  // With no other finger down, shift decides its text, and text uses up one-time shift.
+  claim if before.is_idle() {
+    board.is_idle()
+      and board.layer_index() == before.layer_index()
+      and if key.action is :character(_) and before.layer().has_shift_key() {
+        is_exactly(result[0], key, before.shift_state() is not :off)
+          and board.shift_state() == if before.shift_state() is :locked { :locked } else { :off }
+      }
+  }
+
+  contact = Contact {
+    finger: tap.finger,
+    key: board.layer().keys[tap.key],
+    at: tap.at,
+    long_at: board.long_at(tap.landed),
+    is_quick: course.is_quick,
+  }
+
+  _ = board.touch(tap.down())
+  prove board.has_landed(before, tap.down(), key)
+  prove board.is_in_tap(contact)
+  prove every holder: Int {
+    if holder != tap.finger and before.is_holding_shift(holder) { board.is_holding_shift(holder) }
+  }
+
+  prove if before.is_idle() {
+    board.is_shift_released()
+      and board.is_layer_released()
+      and board.layer_index() == before.layer_index()
+      and board.shift_state() == before.shift_state()
+      and board.is_press_shifted()
+        == (before.shift_state() is not :off and before.layer().has_shift_key())
+  }
+
+  edits = stay_down(edit board, contact, course.events)
+  edits + lift(edit board, contact, Touch { ..tap.up(), at: course.end })
+}
+
+// The part of a tap between its landing and its lift.
+fn stay_down(edit board: Keyboard, contact: Contact, events: [Event]) -> List<Edit> {
+  proved require board.is_in_tap(contact) and every event in events { event.prolongs(contact) }
+
+  spec before = old board
+  claim result.is_empty() and board.is_in_tap(contact) and board.is_undisturbed(before)
+  claim every holder: Int {
+    if before.is_holding_shift(holder) and every event in events { not event.ends(holder) } {
+      board.is_press_shifted() == before.is_press_shifted()
+    }
+  }
+
+  var edits = List<Edit>()
+  for done, event in events {
+    invariant edits.is_empty() and board.is_in_tap(contact) and board.is_undisturbed(before)
+    invariant every holder: Int {
+      if before.is_holding_shift(holder)
+          and every earlier in events[..done] { not earlier.ends(holder) } {
+        board.is_holding_shift(holder) and board.is_press_shifted() == before.is_press_shifted()
+      }
+    }
+
+    edits += send(edit board, event)
+  }
+
+  edits
+}
+
+fn lift(edit board: Keyboard, contact: Contact, touch: Touch) -> List<Edit> {
+  proved require board.is_in_tap(contact) and types_something(contact.key)
+  proved require touch.finger == contact.finger and touch.phase is :up
+  proved require contact.may_reach(touch.at) and contact.may_last(touch.time)
+
+  spec before = old board
+  claim result.size == 1 and is_exactly(result[0], contact.key, before.is_press_shifted())
+  claim not board.has_press()
+  claim if before.is_shift_released() and before.is_layer_released() {
+    board.is_idle()
+      and board.layer_index() == before.layer_index()
+      and board.keeps_shift(before, result)
+  }
+
+  board.touch(touch)
+}
