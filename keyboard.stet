@@ -522,6 +522,8 @@ fn Keyboard.move(edit self, touch: Touch, edit edits: List<Edit>) {
 }
 
 fn Keyboard.lift(edit self, finger: Int, edit edits: List<Edit>) {
+  claim if (old self).shift_state() is :locked { @shift_state() is :locked }
+
   if @is_pressing(finger) { @finish_press(edit edits) }
   @switcher.lift(finger)
 

@@ -97,6 +97,7 @@ pub fn Shifter.interrupt(edit self) { @first_tap = none }
 // left on for the next text.
 pub fn Shifter.make_held(edit self) {
   claim identical(@fingers, old @fingers) and not @is_tapped()
+  claim if old @state is :locked { @state is :locked }
   claim if @is_released() { identical(self, old self) }
 
   if @touches.is_empty() { return }
@@ -108,6 +109,7 @@ pub fn Shifter.make_held(edit self) {
 // Records that text was typed. That ends one-time shift if the text was shifted or under a hold.
 pub fn Shifter.use_up(edit self, was_shifted: Bool) {
   claim identical(@fingers, old @fingers)
+  claim if old @state is :locked { @state is :locked }
   claim if @is_released() {
     @state == if old @state is :once and was_shifted { :off } else { old @state }
   }

@@ -25,6 +25,7 @@ pub fn taps_in_order(edit board: Keyboard, events: [Event], quick: Set<Size>) ->
       run.keys.size == run.edits.size
     }
 
+    // So only the newest key can be waiting, and the ones before it have come out in order.
     invariant every i, change in run.edits { is_from(change, run.keys[i], true) }
 
     if newest is some(contact) and not event.suits(contact) { return none }
