@@ -59,3 +59,9 @@ test "a likely letter takes touches from the row below, but not from beyond its 
   expect intended_key(rows, Point { x: 20, y: 115 }, pairs, 't', false) == 3
   expect intended_key(rows, Point { x: 82, y: 30 }, pairs, 't', false) == 1
 }
+
+test "a wide key reaches half of its height" {
+  bar = Key { rect: Rect { x: 0, y: 0, width: 400, height: 60 }, action: :space }
+  expect nearest_key([bar], Point { x: 200, y: -30 }) == 0
+  expect nearest_key([bar], Point { x: 200, y: -31 }) is none
+}

@@ -147,3 +147,19 @@ test "anywhere on the keyboard, a guess only swaps a letter for the likely one b
 
   expect seen.keys().sorted() == swaps
 }
+
+test "no letter is favored after a custom command" {
+  keys = Key.row("et", cell(0, 0)) + [Key { rect: cell(2, 0), action: :command(:custom("paste")) }]
+  var typist = Typist(Layout { ..small_layout(), layers: [Layer { name: "editing", keys }] })
+  typist.tap([g, e_near_t])
+  expect typist.typed == "<paste>e"
+}
+
+test "the character before the caret can take any number of bytes" {
+  last = each("a", "é", "ệ", "𐐨")
+  pair_counts = Map.of_pairs<Text, Size>([("{last}h", 1_000_000)])
+  var typist = Typist(Layout { ..small_layout(), pair_counts })
+  typist.keyboard.set_context("é{last}")
+  typist.tap([g_near_h])
+  expect typist.typed == "h"
+}

@@ -1,4 +1,4 @@
-import keyboard { Key, Layer, Layout }
+import keyboard { Key, Keyboard, Layer, Layout, Settings }
 
 import ./typist { Typist, backspace, cell, e, enter, small_layout, t }
 
@@ -48,4 +48,14 @@ test "arrow keys repeat, and enter and the caller's own commands don't" {
   }
 
   expect typist.typed == "<-1><-1><hide><enter>"
+}
+
+test "the times for a long press and a repeat can be changed" {
+  settings = Settings { long_press: 1s, repeat: 200ms }
+  var typist = Typist { keyboard: Keyboard(small_layout(), settings) }
+  typist.down(1, backspace)
+  for (wait, count) in [(999ms, 0), (1ms, 1), (199ms, 1), (1ms, 2)] {
+    typist.wait(wait)
+    expect typist.typed == "<backspace>".repeat(count)
+  }
 }

@@ -219,3 +219,19 @@ test "a key can have its own shifted text" {
   typist.tap([shift, shift, e, t])
   expect typist.typed == "İŞ"
 }
+
+test "a canceled touch on shift isn't half of a double tap" {
+  var typist = Typist()
+  typist.down(1, shift)
+  typist.cancel(1)
+  typist.tap([shift, t, h])
+  expect typist.typed == "Th"
+}
+
+test "a clock that's set back doesn't make a double tap" {
+  var typist = Typist()
+  typist.tap([shift])
+  typist.now -= 1h
+  typist.tap([shift, t, h])
+  expect typist.typed == "th"
+}

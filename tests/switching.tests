@@ -1,6 +1,9 @@
-import keyboard { Point }
+import keyboard { Key, Layer, Layout, Point }
 
-import ./typist { Typist, beside, comma, e, enter, g, layer_key, nowhere, seven, shift, t }
+import ./typist {
+  Typist, beside, cell, comma, e, enter, g, layer_key, nowhere, seven, shift, small_layout, space,
+  t,
+}
 
 const more_key = shift
 
@@ -137,4 +140,24 @@ test "shift waits out a layer that has no shift key" {
   typist.slide(layer_key, [], seven)
   typist.tap([t, t])
   expect typist.typed == "πTt"
+}
+
+test "a slide can end on the space bar" {
+  var typist = Typist()
+  typist.slide(layer_key, [], space)
+  typist.tap([t])
+  expect typist.typed == " t"
+}
+
+test "a finger that stays on its layer key is a tap, even if a symbol has come up under it" {
+  wide = Key { rect: cell(0, 0, columns: 3), action: :layer("digits") }
+  layers: List<Layer> = [
+    Layer { name: "start", keys: [wide] },
+    Layer { name: "digits", keys: Key.row("123", cell(0, 0)) },
+  ]
+
+  var typist = Typist(Layout { ..small_layout(), layers })
+  typist.slide(t, [e], g)
+  typist.tap([t])
+  expect typist.typed == "2"
 }
