@@ -5,7 +5,13 @@ import ./geometry { Rect }
 pub type Shift = off | once | locked
 
 // A touch on shift with no text typed under it yet. `before` is the state that it met.
-type Touch { finger: Int, before: Shift, is_tap: Bool = true }
+type Touch {
+  finger: Int,
+  before: Shift,
+  is_tap: Bool = true,
+  // A later finger has landed on shift and lifted.
+  is_overtaken: Bool = false,
+}
 
 pub type Shifter {
   // What's left if every finger lifts now.
@@ -14,8 +20,6 @@ pub type Shifter {
   fingers: Map<Int, Rect> = Map(),
   // Their touches, oldest first, until text is typed.
   touches: List<Touch> = [],
-  // The last finger to land on shift. No other's cancel can change the state.
-  newest: Int? = none,
   // When the last tap landed, if it could be the first half of a double tap.
   first_tap: Duration? = none,
 }
@@ -63,7 +67,6 @@ pub fn Shifter.press(edit self, finger: Int, key: Rect, time: Duration, double_t
   @state = after_tap(before, is_double_tap)
   @fingers[finger] = key
   @touches.push(Touch { finger, before })
-  @newest = finger
   @first_tap = if before is :locked or is_double_tap { none } else { time }
 }
 
@@ -71,23 +74,40 @@ pub fn Shifter.press(edit self, finger: Int, key: Rect, time: Duration, double_t
 pub fn Shifter.lift(edit self, finger: Int) -> Bool {
   claim @state == old @state and @first_tap == old @first_tap
   claim if not (old self).is_held_by(finger) { identical(self, old self) and not result }
+  claim if not (old self).is_tapped() { not @is_tapped() and not result }
 
   if not @is_held_by(finger) { return false }
   was_tap = @touches.any(touch => touch.finger == finger and touch.is_tap)
-  @touches.retain(touch => touch.finger != finger)
-  _ = @fingers.swap_remove(finger)
+  for older in 0..(@find(finger) else 0) { @touches[older].is_overtaken = true }
+  @forget(finger)
   was_tap
 }
 
+// A canceled touch is undone, unless that would undo a later one too.
 pub fn Shifter.cancel(edit self, finger: Int) {
   claim if not (old self).is_held_by(finger) { identical(self, old self) }
+  claim if not (old self).is_tapped() { not @is_tapped() }
 
-  if @newest == finger and @is_held_by(finger) {
-    if @touches.last() is some(touch) { @state = touch.before }
-    @first_tap = none
+  if not @is_held_by(finger) { return }
+  if @find(finger) is some(index) and not @touches[index].is_overtaken {
+    before = @touches[index].before
+    if index + 1 < @touches.size {
+      // The next finger takes over the state to go back to.
+      @touches[index + 1].before = before
+    } else {
+      @state = before
+      @first_tap = none
+    }
   }
 
-  _ = @lift(finger)
+  @forget(finger)
+}
+
+fn Shifter.find(self, finger: Int) -> Size? { @touches.find_where(touch => touch.finger == finger) }
+
+fn Shifter.forget(edit self, finger: Int) {
+  @touches.retain(touch => touch.finger != finger)
+  _ = @fingers.swap_remove(finger)
 }
 
 // Two taps on shift aren't a double tap if another key comes between them.

@@ -160,3 +160,34 @@ test "a finger on shift doesn't end or restart another's gesture, whenever it ac
   typist.up(1, gesture.to)
   expect unicode.lower(typist.typed) == gesture.typed
 }
+
+test "touches on shift that are all canceled leave it as it was, in whatever order" {
+  var typist = Typist { ..Typist(), pace: each(10ms, 1s) }
+  before = each(Shift.all)
+  typist.keyboard.reset(Field { shift: before })
+  order = each<List<Int>>(
+    [0, 1],
+    [1, 0],
+    [0, 1, 2],
+    [0, 2, 1],
+    [1, 0, 2],
+    [1, 2, 0],
+    [2, 0, 1],
+    [2, 1, 0],
+  )
+  for finger in 0..order.size { typist.down(finger, shift) }
+  for finger in order { typist.cancel(finger) }
+  expect typist.keyboard.view().shift == before
+}
+
+test "locked shift outlasts a hold that overlapped a canceled touch" {
+  var typist = Typist()
+  typist.keyboard.reset(Field { shift: :locked })
+  typist.down(1, shift)
+  typist.down(2, shift)
+  typist.cancel(1)
+  typist.tap([t])
+  typist.up(2, shift)
+  typist.tap([h])
+  expect typist.typed == "TH"
+}
