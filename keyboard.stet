@@ -74,6 +74,7 @@ pub type Keyboard {
   // No tap on shift can change the text of a strip that's open.
   claim if @press is some(pressed) and pressed.has_strip() { not @shifter.is_tapped() }
   claim if @press is some(pressed) { pressed.is_timed(@layout) }
+  claim every pub method except [reset] { @favors_likely_letters == old @favors_likely_letters }
 
 pub fn Keyboard.new(take description: Layout, timings: Settings = Settings {}) -> Keyboard
     fails LayoutError {
