@@ -1,4 +1,4 @@
-// The terms that the claims about a Keyboard use, here and in proved.stet.
+// The terms that the claims about a Keyboard use, here and in proved.stet and its parts.
 
 part of keyboard
 
