@@ -121,6 +121,37 @@ test "a letter whose own shifted text is a letter is still guessed at" {
   expect typist.typed == "İ"
 }
 
+// On a Georgian keyboard, shift gives other letters, since there are no capitals.
+test "a guess under shift doesn't swap a common letter for a rare one" {
+  keys: List<Key> = [
+    Key { rect: cell(2, 0), action: :character("რ"), shifted: "ღ" },
+    Key { rect: cell(3, 0), action: :character("ტ"), shifted: "თ" },
+    Key { rect: cell(0, 1), action: :shift },
+  ]
+
+  var typist = Typist(Layout {
+    ..small_layout(),
+    layers: [Layer { name: "georgian", keys }],
+    pair_counts: Map.of_pairs([("არ", 900), ("ათ", 400), ("ატ", 50), ("აღ", 30)]),
+  })
+
+  typist.keyboard.set_context("ა")
+  typist.tap([shift, beside(h, -17)])
+  expect typist.typed == "თ"
+}
+
+test "a guess under shift doesn't type two letters" {
+  keys = Key.row("oß", cell(2, 0)) + [Key { rect: cell(0, 1), action: :shift }]
+  var typist = Typist(Layout {
+    ..small_layout(),
+    layers: [Layer { name: "german", keys }],
+    pair_counts: Map.of_pairs([("oß", 900)]),
+  })
+
+  typist.tap([shift, shift, g, g_near_h])
+  expect typist.typed == "OO"
+}
+
 // Taps a point in a fresh field, after this text.
 fn Typist.try_tap(edit self, field: Field, context: Str, point: Point) -> Text {
   @keyboard.reset(field)
