@@ -53,6 +53,14 @@ pub fn Key.letter(self, is_shifted: Bool = false) -> Char? {
       and letter == first
   }
 
+  // So a guess that goes by this letter's counts can't type some other letter.
+  claim if result is some(letter) {
+    @text(is_shifted) is some(typed)
+      and typed.bytes.decode_char(0) is some((first, size))
+      and size == typed.size
+      and is_case_of(first, letter)
+  }
+
   :character(text) = @action else return none
   if is_shifted and @shifted is some(own) and single_letter(own) is none { return none }
   single_letter(text)
@@ -62,6 +70,11 @@ spec fn is_one_letter(text: Str) -> Bool {
   text.bytes.decode_char(0) is some((first, size))
     and size == text.size
     and unicode.is_letter(first)
+}
+
+// Turkish has I for ı and İ for i, which Unicode only maps one way each.
+spec fn is_case_of(typed: Char, letter: Char) -> Bool {
+  typed == letter or typed == unicode.upper_char(letter) or unicode.lower_char(typed) == letter
 }
 
 fn single_letter(text: Str) -> Char? {
