@@ -26,7 +26,7 @@
 - Popups take no touches. A finger that lands on one gets the key beneath it.
 - A canceled touch types nothing, and undoes its change of layer, unless it was only a tap and another finger has tapped a layer key since. It undoes its change of shift too, unless text was typed meanwhile or another finger has landed on shift since and lifted. If such a finger is still down, its own cancel undoes both, and its hold keeps a lock that the first one met. A key that's down when shift is canceled stays shifted.
 - No letter is favored after a backspace, a caret move or a custom command, so a wrong guess isn't made twice. An empty field, any whitespace and enter all count as a space.
-- Pair counts ignore case. Only a key that types a single letter takes part in guessing. While shift is on, a key whose own shifted text is anything else, as when é gives 2, keeps its drawn edges.
+- Pair counts ignore case. Only a key that types a single letter takes part in guessing. While shift is on, a key keeps its drawn edges if it gives anything but that letter or its capital, as when é gives 2, ß gives SS or ტ gives თ.
 - Any text uses up one-time shift, even a space. Backspace, enter, caret moves and layer keys don't.
 - Shift does nothing on a layer that has no shift key, and is still there afterward, unless it was held while text was typed.
 - A touch on shift is a hold once text has been typed under it or an accent strip has opened, even if the tick for that strip is late. A key that's down when a hold lifts stays shifted. One that's down when a tap lifts follows the tap, and so do its popup and its accents.

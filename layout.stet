@@ -41,40 +41,38 @@ pub fn Key.text(self, is_shifted: Bool) -> Text? {
 }
 
 // Returns the key's letter, if it types a single one. A shifted press can still lose its shift, so
-// then any shifted text of the key's own has to be a single letter too.
+// then it has to type that same letter either way, apart from its case.
 pub fn Key.letter(self, is_shifted: Bool = false) -> Char? {
   claim (result is not none)
     == (@action is :character(text)
-      and is_one_letter(text)
-      and if is_shifted and @shifted is some(own) { is_one_letter(own) })
-  claim if result is some(letter) {
-    @action is :character(text)
-      and text.bytes.decode_char(0) is some((first, _))
-      and letter == first
-  }
+      and only_letter(text) is some(letter)
+      and if is_shifted { @text(true) is some(typed) and spells(typed, letter) })
+  claim if result is some(letter) { @action is :character(text) and only_letter(text) == letter }
 
   // So a guess that goes by this letter's counts can't type some other letter.
-  claim if result is some(letter) {
-    @text(is_shifted) is some(typed)
-      and typed.bytes.decode_char(0) is some((first, size))
-      and size == typed.size
-      and is_case_of(first, letter)
-  }
+  claim if result is some(letter) { @text(is_shifted) is some(typed) and spells(typed, letter) }
 
   :character(text) = @action else return none
-  if is_shifted and @shifted is some(own) and single_letter(own) is none { return none }
-  single_letter(text)
+  letter = try single_letter(text)
+  if not is_shifted { return letter }
+
+  // Turkish has I for ı and İ for i, which Unicode only maps one way each.
+  capital = try single_letter(try @text(true))
+  is_capital = capital == unicode.upper_char(letter) or unicode.lower_char(capital) == letter
+  if is_capital or capital == letter { letter } else { none }
 }
 
-spec fn is_one_letter(text: Str) -> Bool {
-  text.bytes.decode_char(0) is some((first, size))
-    and size == text.size
-    and unicode.is_letter(first)
+spec fn only_letter(text: Str) -> Char? {
+  (first, size) = text.bytes.decode_char(0) else return none
+  if size == text.size and unicode.is_letter(first) { first } else { none }
 }
 
-// Turkish has I for ı and İ for i, which Unicode only maps one way each.
-spec fn is_case_of(typed: Char, letter: Char) -> Bool {
-  typed == letter or typed == unicode.upper_char(letter) or unicode.lower_char(typed) == letter
+// The text is just this letter, in either case.
+spec fn spells(text: Str, letter: Char) -> Bool {
+  only_letter(text) is some(typed)
+    and (typed == letter
+      or typed == unicode.upper_char(letter)
+      or unicode.lower_char(typed) == letter)
 }
 
 fn single_letter(text: Str) -> Char? {

@@ -62,3 +62,17 @@ test "shifted accents are capitals without repeats, unless they have their own e
   layout.accents["E"] = ["€"]
   expect layout.choices(key, true) == ["E", "€"]
 }
+
+test "under shift, a key is a letter if it gives that letter or its capital" {
+  (plain, shifted, expected) = each<(Str, Text?, Char?)>(
+    ("ı", none, 'ı'),
+    ("ı", "I", 'ı'),
+    ("i", "İ", 'i'),
+    ("ß", "ẞ", 'ß'),
+    ("ก", none, 'ก'),
+    ("ß", none, none),
+    ("ü", "è", none),
+  )
+
+  expect Key { rect: first, action: :character(plain), shifted }.letter(true) == expected
+}

@@ -114,7 +114,7 @@ test "a letter that shift turns into a digit gives up no touches while it's one"
   expect typist.typed == expected
 }
 
-test "a letter whose own shifted text is a letter is still guessed at" {
+test "a letter whose own shifted text is its capital is still guessed at" {
   var typist = french_typist(:locked)
   typist.keyboard.set_context("z")
   typist.tap([beside(g, -15)])
