@@ -191,3 +191,33 @@ test "locked shift outlasts a hold that overlapped a canceled touch" {
   typist.tap([h])
   expect typist.typed == "TH"
 }
+
+// Finger 1 is a palm, which the system takes back.
+test "one tap on shift does what it should, though a canceled touch overlapped it" {
+  var typist = Typist { ..Typist(), pace: each(10ms, 1s) }
+  (before, expected) = each<(Shift, Str)>((:off, "Th"), (:once, "th"), (:locked, "th"))
+  typist.keyboard.reset(Field { shift: before })
+  typist.down(1, shift)
+  typist.down(2, shift)
+  if each(true, false) {
+    typist.cancel(1)
+    typist.up(2, shift)
+  } else {
+    typist.up(2, shift)
+    typist.cancel(1)
+  }
+
+  typist.tap([t, h])
+  expect typist.typed == expected
+}
+
+test "a hold on shift doesn't lock it because a canceled touch came just before" {
+  var typist = Typist()
+  typist.down(1, shift)
+  typist.down(2, shift)
+  typist.cancel(1)
+  typist.tap([t])
+  typist.up(2, shift)
+  typist.tap([h, e])
+  expect typist.typed == "The"
+}
