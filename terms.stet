@@ -222,7 +222,7 @@ internal spec fn Keyboard.is_holding_shift(self, finger: Int) -> Bool {
 }
 
 internal spec fn Keyboard.is_shift_on(self) -> Bool { @shifter.is_on() }
-internal spec fn Keyboard.shift_state(self) -> Shift { @shifter.state }
+internal spec fn Keyboard.shift_state(self) -> Shift { @shifter.state() }
 internal spec fn Keyboard.is_shift_released(self) -> Bool { @shifter.is_released() }
 internal spec fn Keyboard.first_shift_tap(self) -> Duration? { @shifter.first_tap_time() }
 

@@ -188,7 +188,7 @@ test "a cancel doesn't undo a later tap on shift" {
   typist.tap([shift])
   typist.cancel(1)
   typist.tap([t, h])
-  expect typist.typed == "TH"
+  expect typist.typed == "Th"
 }
 
 test "a canceled touch neither changes shift nor uses it up" {
