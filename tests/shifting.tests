@@ -112,6 +112,16 @@ test "a hold is drawn as one-time shift, unless shift is locked" {
   expect typist.keyboard.view().shift == shown
 }
 
+test "a hold that opened a strip is still drawn after another finger's tap on shift" {
+  var typist = Typist()
+  typist.down(1, shift)
+  typist.down(2, e)
+  typist.wait(400ms)
+  typist.cancel(2)
+  typist.tap([shift])
+  expect typist.keyboard.view().shift == :once
+}
+
 test "text on a layer with no shift key isn't shifted, but does make a hold" {
   var typist = Typist()
   (before, expected) = each<(Shift, Str)>((:off, "πt"), (:once, "πt"), (:locked, "πT"))
