@@ -95,7 +95,12 @@ test "a touch on shift is a hold or a tap, by what's done under it" (
   expect typist.typed == expected
 }
 
-type Place = on_shift | on_e | on_h
+table Place | point: Point {
+  on_shift  | shift
+  on_e      | e
+  on_h      | h
+}
+
 type AnyStep = land(Finger, Place) | lift(Finger) | cancel(Finger) | pause
 
 test "nothing is typed or drawn small while any finger is on shift" (
@@ -109,13 +114,8 @@ test "nothing is typed or drawn small while any finger is on shift" (
     typist.typed.clear()
     match step {
       :land(finger, place) => {
-        down[finger] = match place {
-          :on_shift => shift
-          :on_e => e
-          :on_h => h
-        }
-
-        typist.down(finger, down[finger])
+        down[finger] = place.point
+        typist.down(finger, place.point)
       }
       :lift(finger) => if down.swap_remove(finger) is some(point) { typist.up(finger, point) }
       :cancel(finger) => if down.swap_remove(finger) is not none { typist.cancel(finger) }
@@ -132,6 +132,29 @@ test "nothing is typed or drawn small while any finger is on shift" (
       expect view.keys[..5].map(key => key.label) == ["E", "T", "G", "H", "O"]
       expect view.popups.all(popup => popup.text is "E" | "É" | "È" | "H")
     }
+  }
+}
+
+test "shift is never drawn as off during a hold, whatever other fingers do" (
+  start: Shift,
+  has_typed: Bool,
+  steps: List<AnyStep>,
+) {
+  var typist = Typist()
+  typist.keyboard.reset(Field { shift: start })
+  typist.down(0, shift)
+  typist.down(1, e)
+  typist.wait(400ms)
+  typist.touch(1, if has_typed { :up } else { :cancel }, e)
+  for step in steps {
+    match step {
+      :land(finger, place) => typist.down(finger, place.point)
+      :lift(finger) => typist.up(finger, shift)
+      :cancel(finger) => typist.cancel(finger)
+      :pause => typist.wait(400ms)
+    }
+
+    expect typist.keyboard.view().shift != :off
   }
 }
 
