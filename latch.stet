@@ -55,8 +55,6 @@ pub fn Latch.new(state: Shift) -> Latch {
   Latch { now: Position { state }, start: Position { state } }
 }
 
-pub fn Latch.touch_count(self) -> Size { @now.touches.size }
-
 pub fn Latch.apply(edit self, step: Step) {
   @now.apply(step)
   if @now.touches.is_empty() { @settle(@now.state) } else { @steps.push(step) }

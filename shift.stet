@@ -40,7 +40,7 @@ pub fn Shifter.is_on(self) -> Bool { @state() is not :off or not @is_released() 
 
 // A hold is drawn as one-time shift, unless shift is locked.
 pub fn Shifter.shown(self) -> Shift {
-  if @state() is :off and @fingers.size > @latch.touch_count() { :once } else { @state() }
+  if @state() is :off and @fingers.size > @taps.size { :once } else { @state() }
 }
 
 pub fn Shifter.press(edit self, finger: Int, key: Rect, time: Duration, double_tap: Duration) {
