@@ -1,6 +1,6 @@
-import keyboard { Field }
+import keyboard { Field, Layout }
 
-import ./typist { Typist, backspace, beside, e, g, h, o, seven, shift, t }
+import ./typist { Typist, backspace, beside, e, g, h, o, seven, shift, small_layout, t }
 
 test "a long press and a move choose an accent" {
   var typist = Typist()
@@ -92,4 +92,26 @@ test "a wobble in any direction chooses no accent, even over one's column" {
   (across, expected) = each((10, "e"), (11, "é"))
   typist.up(1, beside(edge, across))
   expect typist.typed == expected
+}
+
+// These only fit in cells that are narrower than the key, so one of them is above its middle.
+test "a finger that stays in the central area gets its key, under a crowded strip" {
+  accents =
+    Map.of_pairs<Text, List<Text>>([("e", "éèêëēėęě".char_list().map(accent => "{accent}"))])
+  var typist = Typist(Layout { ..small_layout(), accents })
+  (from, to) = each((beside(e, 0, -6), beside(e, 0, 6)), (beside(e, -6), beside(e, 6)))
+  typist.down(1, from)
+  typist.wait(400ms)
+  typist.up(1, to)
+  expect typist.typed == "e"
+}
+
+// The edge of h is taken for o, so the finger starts below one of o's accents.
+test "a finger that rolls down, away from the strip, hasn't chosen an accent" {
+  var typist = Typist()
+  typist.keyboard.set_context("h")
+  typist.down(1, beside(h, 17))
+  typist.wait(400ms)
+  typist.up(1, beside(h, 17, 20))
+  expect typist.typed == "o"
 }
