@@ -192,7 +192,7 @@ pub fn Keyboard.touch(edit self, touch: Touch) -> List<Edit> {
       }
   }
 
-  // A character key only types an accent if its finger has moved since the long press began.
+  // A character key only types an accent if its finger has gone for one since the long press began.
   claim if before.press is some(pressed) and pressed.key.action is :character(_) {
     is_moved = touch.finger == pressed.finger and touch.phase is :move | :up
     if pressed.gesture is not :choosing(_)

@@ -78,12 +78,14 @@ pub spec fn Press.strip(self) -> Strip? {
 
 pub spec fn Press.has_strip(self) -> Bool { @gesture is :strip_opened(_, _) | :choosing(_) }
 
-// Once the finger gets to this point, it will have moved since its long press began.
+// Once the finger gets to this point, it will have gone for an accent since its long press began.
+// The strip is never below the key, and the central area is always the key's own.
 pub spec fn Press.would_choose(self, to: Point, now: Duration) -> Bool {
   if @gesture is :choosing(_) { return true }
   from = if @gesture is :strip_opened(_, opened_at) { opened_at } else { @latest }
   (@has_strip() or now >= @long_at)
-    and 4 * max((to.x - from.x).abs(), (to.y - from.y).abs()) > @key.rect.shorter_side()
+    and 4 * max((to.x - from.x).abs(), from.y - to.y) > @key.rect.shorter_side()
+    and not @key.rect.has_in_center(to)
 }
 
 // This is the same press as before, apart from its shift, and a strip that has come due by now.
