@@ -39,5 +39,5 @@
 - When a finger that held a layer key or slid from it lifts, the layer from before it landed comes back, whatever layer keys other fingers used meanwhile. So a slide from a second layer key goes back to the layer that the first finger is holding.
 - If the first finger lifts while the second is still on its layer key or sliding, the second's layer keeps showing. If the second ends as a tap, its switch lasts. Otherwise its lift brings back the layer that the first finger's lift would have left.
 - Taps on layer keys with nothing typed between them switch for good, however they overlap.
-- An accent strip runs to the right of its key, and then to the left when it meets the screen's edge. Its selection follows the finger after a move of more than a quarter of the key's shorter side.
+- An accent strip runs to the right of its key, and then to the left when it meets the screen's edge. Its selection follows the finger once that's outside the key's central area, and has moved sideways or up by more than a quarter of the key's shorter side.
 - A late tick repeats a key only once.

@@ -187,11 +187,17 @@ fn Press.slide_caret(edit self, x: Coordinate) -> Int {
 }
 
 fn Press.choose_accent(edit self, to: Point) {
-  if @gesture is :strip_opened(strip, from) and @is_deliberate(from, to) {
+  if @gesture is :strip_opened(strip, from) and @is_going_for_accent(from, to) {
     @gesture = :choosing(strip)
   }
 
   if edit @gesture is :choosing(strip) { strip.select(to.x) }
+}
+
+// A finger can start below an accent, after a near miss or under a crowded strip. So it doesn't
+// count if it only rolls down, or is still in the central area.
+fn Press.is_going_for_accent(self, from: Point, to: Point) -> Bool {
+  @is_deliberate(from, Point { ..to, y: min(to.y, from.y) }) and not @key.rect.has_in_center(to)
 }
 
 fn Press.slide_from_layer_key(edit self, to: Point, keys: [Key]) {
