@@ -40,6 +40,14 @@ test "a wrong guess isn't made again after a backspace" {
   expect typist.typed == "th<backspace>g"
 }
 
+test "a wrong guess isn't made again when the caller reports each edit" {
+  var typist = Typist()
+  typist.tap([t, g_near_h, backspace])
+  typist.keyboard.set_context("t")
+  typist.tap([g_near_h])
+  expect typist.typed == "th<backspace>g"
+}
+
 test "the caller can say what's before the caret" {
   var typist = Typist()
   typist.keyboard.set_context("😀 CAT")
