@@ -170,6 +170,27 @@ test "without guessing, the context never matters, whenever it's set" (steps: Li
   }
 }
 
+test "reporting the text after each touch changes nothing that's typed" (
+  taps: List<(Finger, Spot, Bool)>,
+) {
+  var plain = Typist(), told = Typist(), field = ""
+  for (finger, spot, is_lifted) in taps {
+    for phase in if is_lifted { [Phase.down, :up] } else { [Phase.down, :move] } {
+      plain.touch(finger, phase, spot.point())
+      seen = told.typed.size
+      told.touch(finger, phase, spot.point())
+      if told.typed[seen..] == "<backspace>" {
+        _ = field.pop()
+      } else {
+        field.add(told.typed[seen..])
+      }
+
+      told.keyboard.set_context(field)
+      expect told.typed == plain.typed
+    }
+  }
+}
+
 test "a session goes the same way however long the clock has run" (
   uptime: Uptime,
   steps: List<Step>,
