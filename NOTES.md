@@ -25,7 +25,7 @@
 - A finger that lands on a key ends the earlier finger's gesture as a lift would: it types the selected accent or symbol, and stops a caret slide or a repeat.
 - Popups take no touches. A finger that lands on one gets the key beneath it.
 - A canceled touch types nothing, and undoes its change of layer, unless it was only a tap and another finger has tapped a layer key since. A canceled touch on shift leaves shift as if it had never landed, whatever other fingers did, unless text was typed meanwhile. A key that's down when shift is canceled stays shifted.
-- No letter is favored after a backspace, a caret move or a custom command, so a wrong guess isn't made twice. An empty field, any whitespace and enter all count as a space.
+- No letter is favored just after a backspace, whatever `set_context` says, so a wrong guess isn't made twice. None is after a caret move or a custom command either, until `set_context` is called. An empty field, any whitespace and enter all count as a space.
 - Pair counts ignore case. Only a key that types a single letter takes part in guessing. While shift is on, a key keeps its drawn edges if it gives anything but that letter or its capital, as when é gives 2, ß gives SS or ტ gives თ.
 - Any text uses up one-time shift, even a space. Backspace, enter, caret moves and layer keys don't.
 - Shift does nothing on a layer that has no shift key, and is still there afterward, unless it was held while text was typed.

@@ -55,14 +55,21 @@ pub data Field {
   favors_likely_letters: Bool = true,
 }
 
+// What the next guess goes by.
+type Context =
+  // This character is before the caret. The start of a line counts as a space.
+  | after(Char)
+  | unknown
+  // The last edit was a backspace, which may have deleted a wrong guess.
+  | correcting
+
 pub type Keyboard {
   layout: Layout,
   settings: Settings,
   pairs: Pairs,
   switcher: Switcher = Switcher(0),
   shifter: Shifter = Shifter(:off),
-  // The character before the caret, if it's known. The start of a line counts as a space.
-  previous: Char? = ' ',
+  context: Context = :after(' '),
   favors_likely_letters: Bool = true,
   // Only the newest finger has a press. An older one's was finished when the next finger landed,
   // which is what keeps overlapping taps in order.
@@ -97,17 +104,20 @@ pub fn Keyboard.reset(edit self, field: Field = Field {}) fails LayoutError {
   @switcher = Switcher(@layout.find_layer(name) else fail :unknown_layer(name))
   @shifter = Shifter(field.shift)
   @favors_likely_letters = field.favors_likely_letters
-  @previous = ' '
+  @context = :after(' ')
   @press = none
 }
 
 // Says what's before the caret, which decides the likely letters. The keyboard follows its own
-// typing, so call this when something else changes the text or moves the caret.
+// typing, so call this when something else changes the text or moves the caret. It has no
+// effect just after a backspace, so that a wrong guess isn't made twice.
 pub fn Keyboard.set_context(edit self, before_caret: Str) {
   // It's safe to call while fingers are down.
-  claim identical(self, Keyboard { ..old self, previous: last_character(before_caret) })
+  claim identical(self, Keyboard { ..old self, context: @context })
+  claim @context
+    == if old @context is :correcting { :correcting } else { :after(last_character(before_caret)) }
 
-  @previous = last_character(before_caret)
+  if @context is not :correcting { @context = :after(last_character(before_caret)) }
 }
 
 fn last_character(text: Str) -> Char {
@@ -153,7 +163,7 @@ pub fn Keyboard.touch(edit self, touch: Touch) -> List<Edit> {
   }
 
   // Guesses go by the last edit.
-  claim if result.last() is some(change) { @knows_of(change) } else { @previous == before.previous }
+  claim if result.last() is some(change) { @knows_of(change) } else { @context == before.context }
 
   // A tap that stays still is typed when it lifts, even if its accents have opened.
   claim if touch.phase is :up
@@ -381,14 +391,14 @@ pub fn Keyboard.tick(edit self, now: Duration) -> List<Edit> {
       and @press?.finger == before.press?.finger
       and @press?.key == before.press?.key
       and @press?.gesture is :repeating
-      and @previous is none
+      and @knows_of(command)
       and (@is_layer_released() or @is_layer_temporary())
   } else {
     result.is_empty()
       and @keeps_press(before, now)
       and @press?.is_shifted == before.press?.is_shifted
       and identical(@switcher, before.switcher)
-      and @previous == before.previous
+      and @context == before.context
   }
 
   // A strip that's due opens, with the key's own character and all of its accents.
@@ -486,8 +496,8 @@ fn Keyboard.land(edit self, touch: Touch, edit edits: List<Edit>) {
 
   // The earlier press is typed first, since it decides shift and the likely letters.
   @finish_press(edit edits)
-  context = if @favors_likely_letters { @previous } else { none }
-  index = aim.intended_key(@keys(), touch.at, @pairs, context, @is_shifted())
+  previous = if @favors_likely_letters and @context is :after(last) { last } else { none }
+  index = aim.intended_key(@keys(), touch.at, @pairs, previous, @is_shifted())
     else panic("a key is in reach")
   key = @keys()[index]
   if key.action is :shift {
@@ -549,10 +559,11 @@ fn Keyboard.finish_press(edit self, edit edits: List<Edit>) {
 }
 
 fn Keyboard.emit(edit self, take change: Edit, edit edits: List<Edit>) {
-  @previous = match change {
-    :insert(text) => last_character(text)
-    :enter => ' '
-    :backspace | :move_caret(_) | :custom(_) => none
+  @context = match change {
+    :insert(text) => :after(last_character(text))
+    :enter => :after(' ')
+    :backspace => :correcting
+    :move_caret(_) | :custom(_) => :unknown
   }
 
   @switcher.make_held()

@@ -131,15 +131,17 @@ spec fn Keyboard.has_guessed(self, before: Keyboard, touch: Touch, closest: Key)
     and @has_landed(before, touch, pressed.key)
     and before.keys().has(pressed.key)
     and aim.is_in_reach(pressed.key, touch.at)
-    and aim.is_likelier(pressed.key, closest, @pairs, @previous, pressed.is_shifted)
+    and @context is :after(previous)
+    and aim.is_likelier(pressed.key, closest, @pairs, previous, pressed.is_shifted)
 }
 
 // The character before the caret is the one that this edit leaves there, if it tells.
 spec fn Keyboard.knows_of(self, change: Edit) -> Bool {
   match change {
-    :insert(text) => @previous == last_character(text)
-    :enter => @previous == ' '
-    :backspace | :move_caret(_) | :custom(_) => @previous is none
+    :insert(text) => @context == :after(last_character(text))
+    :enter => @context is :after(' ')
+    :backspace => @context is :correcting
+    :move_caret(_) | :custom(_) => @context is :unknown
   }
 }
 
@@ -228,7 +230,7 @@ internal spec fn Keyboard.first_shift_tap(self) -> Duration? { @shifter.first_ta
 
 // Nothing is left of any earlier touch.
 spec fn Keyboard.starts_with(self, state: Shift) -> Bool {
-  @is_idle() and @shift_state() == state and @first_shift_tap() is none and @previous == ' '
+  @is_idle() and @shift_state() == state and @first_shift_tap() is none and @context is :after(' ')
 }
 
 // Shift is as it was, except that shifted text has used up one-time shift.

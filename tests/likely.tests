@@ -57,6 +57,18 @@ test "the caller can say what's before the caret" {
   expect typist.typed == "ht"
 }
 
+test "the caller's word counts after a caret move, and again once a correction is typed" {
+  var typist = Typist()
+  typist.tap([backspace, e])
+  typist.keyboard.set_context("t")
+  typist.tap([g_near_h, backspace])
+  typist.down(1, space)
+  typist.up(1, beside(space, -30))
+  typist.keyboard.set_context("t")
+  typist.tap([g_near_h])
+  expect typist.typed == "<backspace>eh<backspace><-1>h"
+}
+
 test "saying what's before the caret leaves a press, shift and the layer alone" {
   var typist = Typist()
   (first, expected) = each<(List<Point>, Str)>(
