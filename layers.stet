@@ -21,6 +21,12 @@ pub spec fn Switcher.is_within(self, layer_count: Int) -> Bool {
   @current < layer_count and every hold in @holds { hold.earlier < layer_count }
 }
 
+spec fn Switcher.stays_within(self, before: Switcher) -> Bool {
+  every layer_count: Int {
+    if before.is_within(layer_count) { @is_within(layer_count) }
+  }
+}
+
 pub spec fn Switcher.is_released(self) -> Bool { @holds.is_empty() }
 
 pub spec fn Switcher.is_held_by(self, finger: Int) -> Bool {
@@ -112,6 +118,7 @@ pub fn Switcher.make_temporary(edit self, finger: Int) {
 }
 
 pub fn Switcher.lift(edit self, finger: Int) {
+  claim @stays_within(old self)
   claim if (old self).oldest() != finger { @keeps_oldest(old self) }
   claim @has_dropped(old self, finger)
   claim if (old self).oldest() == finger { @holds.size == (old @holds).size - 1 }
@@ -134,6 +141,7 @@ pub fn Switcher.lift(edit self, finger: Int) {
 
 // A canceled tap is undone, unless that would undo a later tap too.
 pub fn Switcher.cancel(edit self, finger: Int) {
+  claim @stays_within(old self)
   claim @has_dropped(old self, finger)
   claim if (old self).is_temporary() { @final_layer() == (old self).final_layer() }
 
