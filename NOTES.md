@@ -3,6 +3,10 @@
 ## Open questions about the spec
 - **Does text on a layer with no shift key make a touch on shift a hold?** We take it that it does, though that text isn't shifted. So the touch neither turns on one-time shift nor unlocks shift.
 - **What's left after a hold on shift that opened an accent strip and typed nothing?** We take one-time shift, which the accent then uses up, unless shift is locked. If the accent is canceled, the next text gets it.
+- **Should a slide from a layer key outlast another finger's landing, even a palm's that's then canceled?** We end it there, which keeps the order of rule 2 but falls short of rule 3. The slide types the symbol that it was passing over. If it hadn't reached one, it types nothing, and the switch lasts unless the other finger types. It could instead go on, and type after the other finger.
+- **Which layer does a finger meet when the driver lost its lift from a layer key?** We take the one that the lift would have left. So after a slide, a tap in the middle of the 1 that's still drawn types q, against rule 1. It could instead type what's drawn.
+- **Should letters that only shift gives, as in Georgian or Thai, be guessed at?** We keep their drawn edges, since a key can still lose its shift after it lands. They could instead go by their own counts whenever that can't happen.
+- **Should pair counts follow a language's own capitals?** We use Unicode's, so in Turkish a guess after I goes by the counts for i and not ı, and İ has only its own counts. The layout could instead say which letter each capital belongs to.
 
 ## Rules that must always hold
 1. If I tap the middle of a key, I get that key, however unlikely the letter.
@@ -40,4 +44,7 @@
 - If the first finger lifts while the second is still on its layer key or sliding, the second's layer keeps showing. If the second ends as a tap, its switch lasts. Otherwise its lift brings back the layer that the first finger's lift would have left.
 - Taps on layer keys with nothing typed between them switch for good, however they overlap.
 - An accent strip runs to the right of its key, and then to the left when it meets the screen's edge. Its selection follows the finger once that's outside the key's central area, and has moved sideways or up by more than a quarter of the key's shorter side.
-- A late tick repeats a key only once.
+- Turning back on the space bar takes a whole step, and the first step is twice as long as the rest. So a slide that returns to where it began leaves the caret one character the other way.
+- A late tick repeats a key only once, and the next repeat counts from that tick. So ticks every 50 ms give a repeat every 100 ms, where ticks at `next_deadline` keep time.
+- A key whose command is `:insert` types its text unshifted, and uses up one-time shift.
+- `Key.row` makes a key for each code point, so an emoji of several, such as 👍🏽, needs a `Key` of its own.
