@@ -1,12 +1,7 @@
 # Notes
 
 ## Open questions about the spec
-- **Does text on a layer with no shift key make a touch on shift a hold?** We take it that it does, though that text isn't shifted. So the touch neither turns on one-time shift nor unlocks shift.
-- **What's left after a hold on shift that opened an accent strip and typed nothing?** We take one-time shift, which the accent then uses up, unless shift is locked. If the accent is canceled, the next text gets it.
 - **Should a slide from a layer key outlast another finger's landing, even a palm's that's then canceled?** We end it there, which keeps the order of rule 2 but falls short of rule 3. The slide types the symbol that it was passing over. If it hadn't reached one, it types nothing, and the switch lasts unless the other finger types. It could instead go on, and type after the other finger.
-- **Which layer does a finger meet when the driver lost its lift from a layer key?** We take the one that the lift would have left. So after a slide, a tap in the middle of the 1 that's still drawn types q, against rule 1. It could instead type what's drawn.
-- **Should letters that only shift gives, as in Georgian or Thai, be guessed at?** We keep their drawn edges, since a key can still lose its shift after it lands. They could instead go by their own counts whenever that can't happen.
-- **Should pair counts follow a language's own capitals?** We use Unicode's, so in Turkish a guess after I goes by the counts for i and not ı, and İ has only its own counts. The layout could instead say which letter each capital belongs to.
 
 ## Rules that must always hold
 1. If I tap the middle of a key, I get that key, however unlikely the letter.
@@ -25,15 +20,16 @@
 - An overlapped tap is typed as the next finger lands, so a resting thumb never holds up the other. A touch that the system cancels after that has already been typed.
 - A second finger meets the layer that's drawn, even during a slide from a layer key.
 - A touch that's out of every key's reach is ignored, and doesn't end another finger's press.
-- A finger that lands while it's already down is taken to have lifted first.
+- A finger that lands while it's already down is taken to have lifted first, and meets the layer that its lift would have left. So if a slide's lift was lost, that finger's tap on the 1 that's still drawn types q.
 - A finger that lands on a key ends the earlier finger's gesture as a lift would: it types the selected accent or symbol, and stops a caret slide or a repeat.
 - Popups take no touches. A finger that lands on one gets the key beneath it.
 - A canceled touch types nothing, and undoes its change of layer, unless it was only a tap and another finger has tapped a layer key since. A canceled touch on shift leaves shift as if it had never landed, whatever other fingers did, unless text was typed meanwhile. A key that's down when shift is canceled stays shifted.
 - No letter is favored just after a backspace, whatever `set_context` says, so a wrong guess isn't made twice. None is after a caret move or a custom command either, until `set_context` is called. An empty field, any whitespace and enter all count as a space.
-- Pair counts ignore case. Only a key that types a single letter takes part in guessing. While shift is on, a key keeps its drawn edges if it gives anything but that letter or its capital, as when é gives 2, ß gives SS or ტ gives თ.
+- Pair counts ignore case. Only a key that types a single letter takes part in guessing. While shift is on, a key keeps its drawn edges if it gives anything but that letter or its capital, as when é gives 2, ß gives SS or ტ gives თ. So letters that only shift gives are never guessed at.
 - Any text uses up one-time shift, even a space. Backspace, enter, caret moves and layer keys don't.
-- Shift does nothing on a layer that has no shift key, and is still there afterward, unless it was held while text was typed.
+- Shift does nothing on a layer that has no shift key, and is still there afterward. But text on such a layer still makes a touch on shift a hold, so that touch neither turns on one-time shift nor unlocks shift.
 - A touch on shift is a hold once text has been typed under it or an accent strip has opened, even if the tick for that strip is late. A key that's down when a hold lifts stays shifted. One that's down when a tap lifts follows the tap, and so do its popup and its accents.
+- A hold on shift that only opened a strip leaves one-time shift, unless shift is locked. The accent uses it up, or the next text does if the accent is canceled.
 - A double tap locks shift even if the second tap is held.
 - With several fingers on shift, text is shifted until the last one lifts.
 - While a finger is on shift, the view's `shift` is what its tap would leave. Once it's a hold, that's one-time shift, or locked.

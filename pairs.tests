@@ -5,6 +5,11 @@ test "pairs that differ only in case are counted together" {
   expect pairs.count('h', 't') == 0
 }
 
+test "capitals are Unicode's, even in Turkish" {
+  pairs = Pairs(Map.of_pairs([("in", 5), ("ın", 3), ("İn", 1)]))
+  expect pairs.count('I', 'n') == 5 and pairs.count('ı', 'n') == 3 and pairs.count('İ', 'n') == 1
+}
+
 test "a pair has exactly two characters" {
   expect Pairs(Map.of_pairs([(each("", "é", "the"), 1)])) fails :not_a_pair(_)
 }

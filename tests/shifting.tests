@@ -192,6 +192,19 @@ test "a hold that opened a strip gives a capital accent after it lifts, and no m
   expect typist.typed == expected
 }
 
+test "a hold whose accent is canceled leaves one-time shift, unless shift is locked" {
+  var typist = Typist()
+  (before, expected) = each<(Shift, Str)>((:off, "Th"), (:once, "Th"), (:locked, "TH"))
+  typist.keyboard.reset(Field { shift: before })
+  typist.down(1, shift)
+  typist.down(2, e)
+  typist.wait(400ms)
+  typist.up(1, shift)
+  typist.cancel(2)
+  typist.tap([t, h])
+  expect typist.typed == expected
+}
+
 test "a cancel doesn't undo a later tap on shift" {
   var typist = Typist()
   typist.down(1, shift)

@@ -64,6 +64,16 @@ test "a canceled touch restores the layer" {
   expect typist.typed == "t"
 }
 
+test "a slide whose lift was lost keeps its layer until that finger lands on the earlier one" {
+  var typist = Typist()
+  typist.down(1, layer_key)
+  typist.move(1, g)
+  typist.tap([t, t])
+  typist.down(1, e)
+  typist.up(1, e)
+  expect typist.typed == "322e"
+}
+
 test "a layer that's held for other taps goes away with its finger" {
   var typist = Typist()
   typist.down(1, layer_key)
