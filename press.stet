@@ -170,6 +170,23 @@ pub fn Press.move(edit self, to: Point, keys: [Key]) -> Int {
 fn Press.slide_caret(edit self, x: Coordinate) -> Int {
   proved require @key.action is :space
 
+  spec shorter = (old @key).rect.shorter_side()
+  spec half = (shorter + 1) / 2
+  spec quarter = (shorter + 3) / 4
+
+  // The caret's place keeps up with the finger in whole steps, and never passes it.
+  claim if @gesture is :caret_slide(reached) {
+    from = if old @gesture is :caret_slide(last) { last } else { @landed.x }
+    first = if old @gesture is :caret_slide(_) { quarter } else { half }
+    result.sign() == (reached - from).sign()
+      and (reached - from).abs()
+        == if result == 0 { 0 } else { first + (result.abs() - 1) * quarter }
+      and min(from, x) <= reached <= max(from, x)
+      and (x - reached).abs() < quarter
+  } else {
+    result == 0 and (x - @landed.x).abs() < half
+  }
+
   side = @key.rect.shorter_side()
   var anchor = @landed.x, count = 0
   if @gesture is :caret_slide(last) {

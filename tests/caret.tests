@@ -1,3 +1,5 @@
+import keyboard { Key, Layer, Layout, Rect }
+
 import ./typist { Typist, beside, e, shift, space, t }
 
 // Slides through these distances from the middle of the space bar, and lifts at the last.
@@ -24,6 +26,41 @@ test "a slide moves the caret as it goes, and types no space" {
 test "a quick slide goes as far as a slow one, even past the end of the bar" {
   expect slid([150]) == "<9>"
   expect slid(List.filled_by(151, offset => offset)) == "<1>".repeat(9)
+}
+
+// Slides from the middle of a space bar of this size, and lifts.
+fn slid_on_bar(width: Side, height: Side, offset: Offset) -> Text {
+  bar = Rect { x: 0, y: 0, width, height }
+  layers: List<Layer> = [Layer { name: "bar", keys: [Key { rect: bar, action: :space }] }]
+  var typist = Typist(Layout { screen: bar, layers })
+  typist.down(1, bar.middle())
+  typist.move(1, beside(bar.middle(), offset))
+  typist.up(1, beside(bar.middle(), offset))
+  typist.typed
+}
+
+type Side = Int where 1 <= it <= 300
+type Offset = Int where -1000 <= it <= 1000
+
+test "a quarter of the bar's shorter side is rounded up" {
+  expect slid_on_bar(300, 30, 127) == "<15>"
+}
+
+test "on a bar of any size, the caret goes as far as counting the pixels says" (
+  width: Side,
+  height: Side,
+  offset: Offset,
+) {
+  var count = 0, pixels = 0
+  for _ in 0..offset.abs() {
+    pixels += 1
+    if pixels * (if count == 0 { 2 } else { 4 }) >= min(width, height) {
+      count += offset.sign()
+      pixels = 0
+    }
+  }
+
+  expect slid_on_bar(width, height, offset) == if count == 0 { " " } else { "<{count}>" }
 }
 
 test "a slide that comes back to its start types no space" { expect slid([60, 0]) == "<3><-4>" }
