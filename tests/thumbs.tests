@@ -1,16 +1,22 @@
 // Two thumbs on the demo's layout, one of which holds shift or a layer key.
 
-import keyboard { Field, Point, Shift }
+import keyboard { Field, Keyboard, Point, Shift }
 
 import ../demo/qwerty
 import ./typist { Typist }
 
 // Finds the middle of a key by its label, on the first layer that has it.
 fn key(label: Str) -> Point {
-  keys = qwerty.layout().layers.flat_map(layer => layer.keys)
-  found = keys.first_where(key => (key.label else key.text(false)) == label)
-    else panic("no key says {label}")
-  found.rect.middle()
+  layout = qwerty.layout()
+  var board = Keyboard(layout)
+  for layer in layout.layers {
+    board.reset(Field { layer: layer.name })
+    if board.view().keys.first_where(key => key.label == label) is some(found) {
+      return found.rect.middle()
+    }
+  }
+
+  panic("no key says {label}")
 }
 
 fn start(shift: Shift = :off) -> Typist {
@@ -97,4 +103,36 @@ test "overlapping taps on layer keys switch for good" {
   typist.up(2, key("=/<"))
   typist.tap_keys("£ £")
   expect typist.typed == "££"
+}
+
+// A palm lands on this key, and the system cancels it.
+fn Typist.brush(edit self, label: Str) {
+  @down(2, key(label))
+  @cancel(2)
+}
+
+// Finger 1 goes on to this key, and lifts.
+fn Typist.end_slide(edit self, label: Str) {
+  @move(1, key(label))
+  @up(1, key(label))
+}
+
+test "a palm doesn't end a slide on the symbol that it's passing over" {
+  var typist = start()
+  typist.down(1, key("123"))
+  typist.move(1, key("$"))
+  typist.brush(")")
+  typist.end_slide("5")
+  typist.tap_keys("q")
+  expect typist.typed == "5q"
+}
+
+test "a slide can start after one palm and another" {
+  var typist = start()
+  typist.down(1, key("123"))
+  typist.brush(")")
+  typist.brush("↵")
+  typist.end_slide("5")
+  typist.tap_keys("q")
+  expect typist.typed == "5q"
 }
