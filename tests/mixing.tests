@@ -44,7 +44,7 @@ fn layout() -> Layout {
 
 type Finger = Int where 0 <= it <= 3
 
-// The newest finger's key, until that's typed. A repeat uses it up.
+// A finger's key, until that's typed. A repeat uses it up.
 data Pending {
   finger: Finger,
   place: Place,
@@ -64,6 +64,8 @@ data LayerTouch { finger: Finger, left: Name, is_hold: Bool = false }
 // What README.md and NOTES.md say, for one finger on shift at a time.
 data Model {
   typed: Text = "",
+  // The finger on a layer key that can still slide, and a newer one on a key that types.
+  sliding: Pending? = none,
   pending: Pending? = none,
   shift: Shift = :off,
   shift_touch: ShiftTouch? = none,
@@ -76,6 +78,7 @@ fn Model.land(edit self, finger: Finger, place: Place, now: Duration) {
   @finish()
   first = @first_shift_tap.take()
   if place is :shift and @layer is not :blue {
+    @end_slide()
     is_double = first is some(time) and now - time <= 350ms
     as_tap: Shift = match @shift {
       :locked => :off
@@ -90,16 +93,28 @@ fn Model.land(edit self, finger: Finger, place: Place, now: Duration) {
   }
 
   if target(place) is some(name) {
+    @end_slide()
     @layer_touches.push(LayerTouch { finger, left: @layer })
     @layer = name
   }
 
   is_shifted = @layer is not :blue and (@shift is not :off or @shift_touch is not none)
-  @pending = Pending { finger, place, layer: @layer, is_shifted, due: now + 400ms }
+  key = Pending { finger, place, layer: @layer, is_shifted, due: now + 400ms }
+  if target(place) is none { @pending = key } else { @sliding = key }
 }
 
 fn Model.finish(edit self) {
-  key = @pending.take() else return
+  if @pending is not none { @end_slide() }
+  if @pending.take() is some(key) { @type_key(key) }
+}
+
+fn Model.end_slide(edit self) {
+  before = @shift
+  if @sliding.take() is some(key) { @type_key(key) }
+  if before is :once and @shift is :off and edit @pending is some(key) { key.is_shifted = false }
+}
+
+fn Model.type_key(edit self, key: Pending) {
   row = if key.is_shifted { key.layer.capitals } else { key.layer.letters }
   text = match key.place {
     :first => row[..1]
@@ -126,15 +141,16 @@ fn Model.write(edit self, text: Str) {
   for edit touch in @layer_touches { touch.is_hold = true }
 }
 
-// The newest finger goes from its layer key to the second letter.
-fn Model.slide(edit self) {
-  if edit @pending is some(key) { key.place = :second }
+// The finger that can slide goes to a letter.
+fn Model.slide(edit self, place: Place) {
+  if edit @sliding is some(key) { key.place = place }
   @layer_touches[@layer_touches.size - 1].is_hold = true
 }
 
 fn Model.tick(edit self, now: Duration) {
   key = copy @pending else return
   if now < key.due { return }
+  if key.place is :erase | :first { @end_slide() }
   if key.place is :erase {
     @write("<backspace>")
     @pending = Pending { ..key, due: now + 60ms, has_repeated: true }
@@ -144,6 +160,7 @@ fn Model.tick(edit self, now: Duration) {
 }
 
 fn Model.lift(edit self, finger: Finger) {
+  if @sliding?.finger == finger { @end_slide() }
   if @pending?.finger == finger { @finish() }
   if @shift_touch?.finger == finger { @lift_from_shift() }
 
@@ -167,8 +184,9 @@ fn Model.lift_from_shift(edit self) {
     :text => :off
   }
 
-  if touch.under is :nothing and @shift is :off and edit @pending is some(key) {
-    key.is_shifted = false
+  if touch.under is :nothing and @shift is :off {
+    if edit @sliding is some(key) { key.is_shifted = false }
+    if edit @pending is some(key) { key.is_shifted = false }
   }
 }
 
@@ -180,7 +198,7 @@ type Step =
   | land(Finger, Place)
   | lift(Finger)
   | wobble(Finger, Wobble, Wobble)
-  | slide
+  | slide(Bool)
   | cancel_newest
   | wait(Pause)
   | idle_for_a_day
@@ -210,13 +228,13 @@ fn Session.act(edit self, step: Step) {
     :wobble(finger, across, down) => if @down.get(finger) is some(point) {
       @typist.move(finger, beside(point, across, down))
     }
-    :slide => if copy @model.pending is some(key) and target(key.place) is not none {
-      @model.slide()
-      @down[key.finger] = Place.second.point()
-      @typist.move(key.finger, Place.second.point())
+    :slide(is_to_first) => if copy @model.sliding is some(key) {
+      place: Place = if is_to_first { :first } else { :second }
+      @model.slide(place)
+      @down[key.finger] = place.point()
+      @typist.move(key.finger, place.point())
     }
-    :cancel_newest => if copy @model.pending is some(key)
-        and not @model.layer_touches.any(touch => touch.finger == key.finger) {
+    :cancel_newest => if copy @model.pending is some(key) {
       @model.pending = none
       _ = @down.swap_remove(key.finger)
       @typist.cancel(key.finger)
@@ -253,7 +271,7 @@ test "long mixed sessions type what a model does" (seed: u32) {
       0..=6 => :land(finger, Place.all[rng.below(Place.all.size)])
       7..=12 => :lift(finger)
       13 => :wobble(finger, rng.below(11) - 5, rng.below(11) - 5)
-      14 => :slide
+      14 => :slide(rng.below(2) == 0)
       15 => :cancel_newest
       16 | 17 => :wait(50 * rng.below(11))
       18 => :idle_for_a_day

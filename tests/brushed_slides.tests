@@ -1,0 +1,130 @@
+// Generated slides from a layer key, during which palms brush other keys and are canceled.
+
+import random
+
+import keyboard { Field, Point, Shift }
+
+import ./typist { Typist, beside, cell, e, layer_key, shift, t }
+
+type Column = Int where 0 <= it <= 6
+type Across = Int where -20 <= it < 20
+type Down = Int where -30 <= it < 30
+type Pause = Int where 0 <= it <= 500
+
+// A pixel of any key.
+data Spot { column: Column, is_top: Bool, across: Across, down: Down }
+
+fn Spot.point(self) -> Point {
+  beside(cell(@column, if @is_top { 0 } else { 1 }).middle(), @across, @down)
+}
+
+// The other keys are shift and layer keys.
+fn Spot.types(self) -> Bool { @is_top or @column >= 2 }
+
+// Finger 0 lands here before the slide starts. Finger 1 slides, and finger 2 is the palm.
+type Earlier = on_shift | on_layer_key | on_letter
+
+type Step = slide(Spot) | brush(Spot) | cancel_palm | lift_earlier | wait(Pause)
+
+// `clean` gets the same touches as `brushed`, apart from the palms.
+data Session { brushed: Typist, clean: Typist, at: Point = layer_key, palm_due: Duration? = none }
+
+fn Session.act(edit self, step: Step) {
+  match step {
+    :slide(spot) => {
+      @at = spot.point()
+      @brushed.move(1, @at)
+      @clean.move(1, @at)
+    }
+    :brush(spot) => if spot.types() {
+      @cancel_palm()
+      @brushed.down(2, spot.point())
+      @palm_due = @brushed.now + 400ms
+    }
+    :cancel_palm => @cancel_palm()
+    :lift_earlier => {
+      @brushed.up(0, shift)
+      @clean.up(0, shift)
+    }
+    :wait(pause) => {
+      // A palm that stayed for a long press could repeat a key or open a strip.
+      if @palm_due is some(due) and @brushed.now + pause * 1ms >= due { @cancel_palm() }
+      @brushed.wait(pause * 1ms)
+      @clean.wait(pause * 1ms)
+    }
+  }
+}
+
+fn Session.cancel_palm(edit self) {
+  if @palm_due.take() is not none { @brushed.cancel(2) }
+}
+
+fn Session.expect_same(self) {
+  expect @brushed.typed == @clean.typed
+  if @palm_due is none { expect @brushed.keyboard.view() == @clean.keyboard.view() }
+}
+
+fn compare(start: Shift, is_on_symbols: Bool, earlier: Earlier?, steps: [Step]) {
+  var typist = Typist { ..Typist(), pace: 0s }
+  typist.keyboard.reset(Field { layer: if is_on_symbols { "symbols" } else { none }, shift: start })
+  if earlier is some(place) {
+    typist.down(0, match place {
+      :on_shift => shift
+      :on_layer_key => layer_key
+      :on_letter => e
+    })
+  }
+
+  typist.down(1, layer_key)
+  var session = Session { brushed: typist, clean: typist }
+  for step in steps {
+    session.act(step)
+    session.expect_same()
+  }
+
+  // The last palm may outlast the slide.
+  session.brushed.up(1, session.at)
+  session.clean.up(1, session.at)
+  session.expect_same()
+  session.cancel_palm()
+  session.brushed.tap([t])
+  session.clean.tap([t])
+  session.expect_same()
+}
+
+test "a slide goes as if the palms that were canceled had never landed" (
+  start: Shift,
+  is_on_symbols: Bool,
+  earlier: Earlier?,
+  steps: List<Step>,
+) {
+  compare(start, is_on_symbols, earlier, steps)
+}
+
+// Generated lists are short, and seldom have one palm after another.
+test "many palms leave no mark on a long slide" (
+  start: Shift,
+  is_on_symbols: Bool,
+  earlier: Earlier?,
+  seed: u32,
+) {
+  var rng = random.new(seed), steps = List<Step>()
+  for _ in 0..40 {
+    spot = Spot {
+      column: rng.below(7),
+      is_top: rng.below(2) == 0,
+      across: rng.below(40) - 20,
+      down: rng.below(60) - 30,
+    }
+
+    steps.push(match rng.below(20) {
+      0..=5 => :slide(spot)
+      6..=11 => :brush(spot)
+      12..=15 => :cancel_palm
+      16 => :lift_earlier
+      else => :wait(50 * rng.below(11))
+    })
+  }
+
+  compare(start, is_on_symbols, earlier, steps)
+}
