@@ -1,12 +1,12 @@
 # Notes
 
 ## Open questions about the spec
-- **Should a slide from a layer key outlast another finger's landing, even a palm's that's then canceled?** We end it there, which keeps the order of rule 2 but falls short of rule 3. The slide types the symbol that it was passing over. If it hadn't reached one, it types nothing, and the switch lasts unless the other finger types. It could instead go on, and type after the other finger.
+None.
 
 ## Rules that must always hold
 1. If I tap the middle of a key, I get that key, however unlikely the letter.
-2. My taps come out once each, in the order that my fingers landed, whichever lifts first.
-3. If I slide from a layer key to a symbol, I get the symbol once, and I'm back on the layer that I left, as rule 9 says.
+2. My taps and slides come out once each, in the order that my fingers landed, whichever lifts first.
+3. If I slide from a layer key to a symbol, I get the symbol once, and I'm back on the layer that I left, as rule 9 says. That holds even if a palm brushes a character, space or command key on the way.
 4. Guessing only ever swaps a letter for a likelier one beside my finger. It never gives me a wrong digit, a backspace or an enter.
 5. One tap on shift gives me one capital, and locked shift stays on until I turn it off.
 6. Sliding along the space bar moves the caret and never changes my text.
@@ -18,10 +18,9 @@
 - A key is chosen where the finger lands, since a quick thumb skids as it lifts. So a finger can't slide from one letter to another.
 - A key's central area is the middle half of its width and of its height.
 - An overlapped tap is typed as the next finger lands, so a resting thumb never holds up the other. A touch that the system cancels after that has already been typed.
-- A second finger meets the layer that's drawn, even during a slide from a layer key.
 - A touch that's out of every key's reach is ignored, and doesn't end another finger's press.
 - A finger that lands while it's already down is taken to have lifted first, and meets the layer that its lift would have left. So if a slide's lift was lost, that finger's tap on the 1 that's still drawn types q.
-- A finger that lands on a key ends the earlier finger's gesture as a lift would: it types the selected accent or symbol, and stops a caret slide or a repeat.
+- A finger that lands on a key ends the earlier finger's gesture as a lift would: it types the selected accent, and stops a caret slide or a repeat.
 - Popups take no touches. A finger that lands on one gets the key beneath it.
 - A canceled touch types nothing, and undoes its change of layer, unless it was only a tap and another finger has tapped a layer key since. A canceled touch on shift leaves shift as if it had never landed, whatever other fingers did, unless text was typed meanwhile. A key that's down when shift is canceled stays shifted.
 - No letter is favored just after a backspace, whatever `set_context` says, so a wrong guess isn't made twice. None is after a caret move or a custom command either, until `set_context` is called. An empty field, any whitespace and enter all count as a space.
@@ -35,7 +34,11 @@
 - While a finger is on shift, the view's `shift` is what its tap would leave. Once it's a hold, that's one-time shift, or locked.
 - Two taps on shift don't lock it if another key comes between them, or if the first one unlocked it.
 - A slide from a layer key starts once the finger has left the key, has moved more than a quarter of its shorter side, and is over a character or the space bar. If it then lifts anywhere else, even on enter, it types nothing and the layer is restored.
-- A layer key that lifts while the next finger is still down was a tap, and its switch lasts. If another finger has already typed, by a tap or a slide, it was a hold.
+- A second finger that lands during a slide from a layer key gets its key by the layer that's drawn and the text so far, without the slide's symbol. If it's canceled before it ends the slide, it's as if it had never landed.
+- Until the slide ends, both keys are drawn as pressed, each with its usual popup, the slide's first. Both popups show one-time shift. If the slide then uses that up, the second key, its popup and its accents lose it, unless a finger is still on shift.
+- A slide that another finger has ended types the symbol that it was on, if any, and from then on its finger only holds the layer.
+- A strip that's due ends a slide even if its tick is late, so the next touch returns the symbol, even a cancel. If the key then loses one-time shift, and only its capital has accents, no strip opens.
+- A layer key that lifts without sliding while the next finger is still down was a tap, and its switch lasts. If another finger has already typed, by a tap or a slide, it was a hold.
 - When a finger that held a layer key or slid from it lifts, the layer from before it landed comes back, whatever layer keys other fingers used meanwhile. So a slide from a second layer key goes back to the layer that the first finger is holding.
 - If the first finger lifts while the second is still on its layer key or sliding, the second's layer keeps showing. If the second ends as a tap, its switch lasts. Otherwise its lift brings back the layer that the first finger's lift would have left.
 - Taps on layer keys with nothing typed between them switch for good, however they overlap.

@@ -71,15 +71,23 @@ pub type Keyboard {
   shifter: Shifter = Shifter(:off),
   context: Context = :after(' '),
   favors_likely_letters: Bool = true,
-  // Only the newest finger has a press. An older one's was finished when the next finger landed,
-  // which is what keeps overlapping taps in order.
+  // A finger on a layer key that's sliding, or still can. It landed before any `press`, so it has
+  // to be finished before that makes an edit.
+  slide: Press? = none,
+  // The newest finger, if it's on a key that types. An older one's press was finished when the next
+  // finger landed, which is what keeps overlapping taps in order.
   press: Press? = none,
 }
   claim @switcher.is_within(@layout.layers.size)
   claim @layout.is_sound()
   claim if @press is some(pressed) { pressed.is_on(@layout.screen) }
-  // No tap on shift can change the text of a strip that's open.
-  claim if @press is some(pressed) and pressed.has_strip() { not @shifter.is_tapped() }
+  claim if @slide is some(sliding) {
+    sliding.is_on(@layout.screen) and sliding.key.action is :layer(_)
+  }
+  // Neither a tap on shift nor the end of a slide can change the text of a strip that's open.
+  claim if @press is some(pressed) and pressed.has_strip() {
+    not @shifter.is_tapped() and @slide is none
+  }
   claim if @press is some(pressed) { pressed.is_timed(@layout) }
   claim every pub method except [reset] { @favors_likely_letters == old @favors_likely_letters }
 
@@ -105,6 +113,7 @@ pub fn Keyboard.reset(edit self, field: Field = Field {}) fails LayoutError {
   @shifter = Shifter(field.shift)
   @favors_likely_letters = field.favors_likely_letters
   @context = :after(' ')
+  @slide = none
   @press = none
 }
 
@@ -350,12 +359,12 @@ pub fn Keyboard.touch(edit self, touch: Touch) -> List<Edit> {
     @shift_state() is :locked
   }
 
-  // Neither an accent nor a hold on shift may depend on whether the caller's tick was on time.
-  if @is_pressing(touch.finger) or @shifter.is_held_by(touch.finger) {
-    @open_strip_if_due(touch.time)
+  // No accent, hold on shift or end of a slide may depend on whether the caller's tick was on time.
+  var edits = List<Edit>()
+  if @is_pressing(touch.finger) or @shifter.is_held_by(touch.finger) or @slide is not none {
+    @open_strip_if_due(touch.time, edit edits)
   }
 
-  var edits = List<Edit>()
   match touch.phase {
     :down => {
       // If this finger is already down, the driver lost its lift.
@@ -379,8 +388,8 @@ pub fn Keyboard.touch(edit self, touch: Touch) -> List<Edit> {
   edits
 }
 
-// Lets time pass with no touch, and returns the edits of a key that's repeating. Call it at
-// `next_deadline`, or on every frame.
+// Lets time pass with no touch, and returns the edits of a key that's repeating, and of a slide
+// that another finger's long press ends. Call it at `next_deadline`, or on every frame.
 pub fn Keyboard.tick(edit self, now: Duration) -> List<Edit> {
   spec before = old self
 
@@ -426,9 +435,13 @@ pub fn Keyboard.tick(edit self, now: Duration) -> List<Edit> {
   claim if before.shift_state() is :locked { @shift_state() is :locked }
 
   var edits = List<Edit>()
-  @open_strip_if_due(now)
+  @open_strip_if_due(now, edit edits)
   edit pressed = @press else return edits
-  if pressed.repeat_if_due(now, @settings.repeat) is some(command) { @emit(command, edit edits) }
+  if pressed.repeat_if_due(now, @settings.repeat) is some(command) {
+    @finish_slide(edit edits)
+    @emit(command, edit edits)
+  }
+
   edits
 }
 
@@ -452,8 +465,12 @@ pub fn Keyboard.view(self) -> View {
     layer: @layer().name,
     shift: @shifter.shown(),
     keys: @keys().map(key => view.show_key(key, is_shifted, @is_pressed(key))),
-    popups: if @press is some(pressed) { view.show_popups(pressed, @layout.screen) } else { [] },
+    popups: @popups(@slide) + @popups(@press),
   }
+}
+
+fn Keyboard.popups(self, finger: Press?) -> List<Popup> {
+  if finger is some(pressed) { view.show_popups(pressed, @layout.screen) } else { [] }
 }
 
 fn Keyboard.is_pressed(self, key: Key) -> Bool {
@@ -461,7 +478,7 @@ fn Keyboard.is_pressed(self, key: Key) -> Bool {
     :shift => @shifter.is_holding(key.rect)
     // The key that was pressed has gone with its layer, so this is the one that took its place.
     :layer(_) => @switcher.is_holding(key.rect)
-    :character(_) | :space | :command(_) => @press is some(pressed) and pressed.current_key() == key
+    :character(_) | :space | :command(_) => @slide?.current_key() == key or @press?.key == key
   }
 }
 
@@ -500,6 +517,9 @@ fn Keyboard.land(edit self, touch: Touch, edit edits: List<Edit>) {
   index = aim.intended_key(@keys(), touch.at, @pairs, previous, @is_shifted())
     else panic("a key is in reach")
   key = @keys()[index]
+
+  // Only a key that types lets a slide go on, since the others would change what it gives.
+  if key.action is :shift | :layer(_) { @finish_slide(edit edits) }
   if key.action is :shift {
     @shifter.press(touch.finger, key.rect, touch.time, @settings.double_tap)
     return
@@ -513,10 +533,12 @@ fn Keyboard.land(edit self, touch: Touch, edit edits: List<Edit>) {
 
   var pressed = Press(touch.finger, key, touch.at, @is_shifted(), touch.time + @settings.long_press)
   pressed.start_timer(@layout)
-  @press = pressed
+  if key.action is :layer(_) { @slide = pressed } else { @press = pressed }
 }
 
-fn Keyboard.open_strip_if_due(edit self, now: Duration) {
+fn Keyboard.open_strip_if_due(edit self, now: Duration, edit edits: List<Edit>) {
+  // The slide comes first, since it can take shift from the accents.
+  if @press?.is_strip_due(now) == true { @finish_slide(edit edits) }
   edit pressed = @press else return
   if pressed.open_strip_if_due(now, @layout) { @shifter.make_held() }
 }
@@ -524,35 +546,62 @@ fn Keyboard.open_strip_if_due(edit self, now: Duration) {
 fn Keyboard.move(edit self, touch: Touch, edit edits: List<Edit>) {
   claim @switcher.keeps_holds(old @switcher)
 
-  edit pressed = @press else return
-  if pressed.finger != touch.finger { return }
-
-  count = pressed.move(touch.at, @layout.layers[@switcher.current].keys)
-  if pressed.gesture is :layer_slide(_) { @switcher.make_temporary(touch.finger) }
-  if count != 0 { @emit(:move_caret(count), edit edits) }
+  if edit @slide is some(sliding) and sliding.finger == touch.finger {
+    sliding.slide_from_layer_key(touch.at, @layout.layers[@switcher.current].keys)
+    if sliding.gesture is :layer_slide(_) { @switcher.make_temporary(touch.finger) }
+  } else if edit @press is some(pressed) and pressed.finger == touch.finger {
+    count = pressed.move(touch.at)
+    if count == 0 { return }
+    @finish_slide(edit edits)
+    @emit(:move_caret(count), edit edits)
+  }
 }
 
 fn Keyboard.lift(edit self, finger: Int, edit edits: List<Edit>) {
   claim if (old self).shift_state() is :locked { @shift_state() is :locked }
 
+  if @slide?.finger == finger { @finish_slide(edit edits) }
   if @is_pressing(finger) { @finish_press(edit edits) }
   @switcher.lift(finger)
 
   // A key that's still down follows a tap that turned shift off.
   was_tap = @shifter.lift(finger)
-  if was_tap and not @shifter.is_on() and edit @press is some(pressed) { pressed.unshift(@layout) }
+  if was_tap and not @shifter.is_on() { @unshift() }
+}
+
+fn Keyboard.unshift(edit self) {
+  proved require @press?.has_strip() != true
+
+  if edit @slide is some(sliding) { sliding.unshift(@layout) }
+  if edit @press is some(pressed) { pressed.unshift(@layout) }
 }
 
 fn Keyboard.cancel(edit self, finger: Int) {
+  if @slide?.finger == finger { @slide = none }
   if @is_pressing(finger) { @press = none }
   @shifter.cancel(finger)
   @switcher.cancel(finger)
 }
 
+fn Keyboard.finish_slide(edit self, edit edits: List<Edit>) {
+  claim @switcher.keeps_holds(old @switcher)
+
+  finished = @slide.take() else return
+  was_on = @shifter.is_on()
+  @type_outcome(finished, edit edits)
+
+  // One-time shift gives one capital, though the next key has already landed.
+  if was_on and not @shifter.is_on() { @unshift() }
+}
+
 fn Keyboard.finish_press(edit self, edit edits: List<Edit>) {
   claim @switcher.keeps_holds(old @switcher)
 
-  finished = @press.take() else return
+  if @press is not none { @finish_slide(edit edits) }
+  if @press.take() is some(finished) { @type_outcome(finished, edit edits) }
+}
+
+fn Keyboard.type_outcome(edit self, finished: Press, edit edits: List<Edit>) {
   outcome = finished.outcome() else return
   if outcome is :insert(_) { @shifter.use_up(finished.is_shifted) }
   @emit(outcome, edit edits)

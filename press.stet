@@ -142,23 +142,26 @@ pub fn Press.open_strip_if_due(edit self, now: Duration, layout: Layout) -> Bool
       and every index, cell in strip.cells { cell.text == choices[index] }
   }
 
-  if not @is_due(now) or @key.action is not :character(_) or @gesture is not :tap { return false }
+  if not @is_strip_due(now) { return false }
   cells = popups.place(layout.choices(@key, @is_shifted), @key.rect, layout.screen)
   @gesture = :strip_opened(Strip(cells), @latest)
   @deadline = none
   true
 }
 
+pub fn Press.is_strip_due(self, now: Duration) -> Bool {
+  @is_due(now) and @key.action is :character(_) and @gesture is :tap
+}
+
 fn Press.is_due(self, now: Duration) -> Bool { @deadline is some(deadline) and now >= deadline }
 
-// Returns how many characters the caret moves. `keys` are those of the layer that's showing.
-pub fn Press.move(edit self, to: Point, keys: [Key]) -> Int {
+// Returns how many characters the caret moves.
+pub fn Press.move(edit self, to: Point) -> Int {
   @latest = to
   match @key.action {
     :character(_) => @choose_accent(to)
-    :layer(_) => @slide_from_layer_key(to, keys)
     :space => return @slide_caret(to.x)
-    :command(_) | :shift => {}
+    :command(_) | :shift | :layer(_) => {}
   }
 
   0
@@ -217,7 +220,8 @@ fn Press.is_going_for_accent(self, from: Point, to: Point) -> Bool {
   @is_deliberate(from, Point { ..to, y: min(to.y, from.y) }) and not @key.rect.has_in_center(to)
 }
 
-fn Press.slide_from_layer_key(edit self, to: Point, keys: [Key]) {
+// `keys` are those of the layer that's showing.
+pub fn Press.slide_from_layer_key(edit self, to: Point, keys: [Key]) {
   proved require @key.action is :layer(_)
 
   claim if are_apart(keys) and @key.rect.has_in_center(@landed) and not @key.rect.has(to) {
@@ -228,6 +232,7 @@ fn Press.slide_from_layer_key(edit self, to: Point, keys: [Key]) {
     }
   }
 
+  @latest = to
   target = typing_key_at(keys, to)
   has_left = not @key.rect.has(to) and @is_deliberate(@landed, to)
   if @gesture is :layer_slide(_) or (has_left and target is not none) {

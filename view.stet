@@ -16,8 +16,8 @@ pub data View {
 
 pub data KeyView { rect: Rect, action: Action, label: Text, is_pressed: Bool }
 
-// The preview above a pressed key, or one cell of an accent strip. The selected one is what a lift
-// would type.
+// The preview above a pressed key, or one cell of an accent strip. A selected one is what its
+// finger has chosen. During a slide from a layer key, a second finger can have one too.
 pub data Popup { rect: Rect, text: Text, is_selected: Bool }
 
 pub fn show_key(key: Key, is_shifted: Bool, is_pressed: Bool) -> KeyView {

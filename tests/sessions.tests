@@ -1,5 +1,7 @@
 // Generated sessions, in which several fingers act at once.
 
+import unicode
+
 import keyboard { Field, Phase, Point, Rect, Shift }
 
 import ./typist { Typist, beside, cell, layer_key, shift, small_layout }
@@ -111,33 +113,62 @@ table Uptime | time: Duration {
 }
 
 // Returns a typist who has taken the steps, with nothing typed yet.
-fn after(steps: [Step]) -> Typist {
+fn after(steps: [Step], field: Field = Field {}) -> Typist {
   var typist = Typist()
+  typist.keyboard.reset(field)
   for step in steps { typist.act(step) }
   typist.typed.clear()
   typist
 }
 
-test "popups stay on the screen, and exactly one is selected" (steps: List<Step>) {
+// Says whether a finger may be on a layer key. The last layer draws none where its key was.
+fn Typist.may_slide(self) -> Bool {
+  view = @keyboard.view()
+  view.layer == "more" or view.keys.any(key => key.is_pressed and key.action is :layer(_))
+}
+
+test "popups stay on the screen, and exactly one of each finger's is selected" (steps: List<Step>) {
   screen = small_layout().screen
   var typist = Typist()
   for step in steps {
     typist.act(step)
     popups = typist.keyboard.view().popups
     expect popups.all(popup => screen.encloses(popup.rect))
-    expect popups.count(popup => popup.is_selected) == min(popups.size, 1)
+
+    // Two popups are a slide's and a newer finger's, since these strips have more cells.
+    fingers = if popups.size == 2 and typist.may_slide() { 2 } else { min(popups.size, 1) }
+    expect popups.count(popup => popup.is_selected) == fingers
   }
 }
 
-test "the selected popup is what gets typed" (steps: List<Step>) {
-  var typist = after(steps)
-  selected = typist.keyboard.view().popups.first_where(popup => popup.is_selected)?.text
+test "the selected popups are what gets typed" (
+  start: Shift,
+  is_on_symbols: Bool,
+  steps: List<Step>,
+) {
+  var typist =
+    after(steps, Field { layer: if is_on_symbols { "symbols" } else { none }, shift: start })
+  view = typist.keyboard.view()
+  selected = view.popups.filter(popup => popup.is_selected).map(popup => popup.text)
+  has_no_popup = view.keys.any(key => key.is_pressed and key.action is :space | :command(_))
   typist.down(99, layer_key)
-  if selected is some(text) { expect typist.typed == text }
+  if selected.is_empty() { return }
+  var typed = typist.typed
+  if has_no_popup {
+    typed = typed.replace("<backspace>", "").replace("<enter>", "").replace(" ", "")
+  }
+
+  // If two keys are down, the first can take one-time shift from the second.
+  if view.shift is :once and (has_no_popup or selected.size == 2) {
+    expect unicode.lower(typed) == unicode.lower(selected.join(""))
+  } else {
+    expect typed == selected.join("")
+  }
 }
 
 test "nothing sticks once every finger has gone" (steps: List<Step>, is_canceled: Bool) {
   var typist = after(steps)
+  slide_ends_at = if typist.may_slide() { typist.keyboard.next_deadline() } else { none }
   for finger in 0..4 {
     typist.touch(finger, if is_canceled { :cancel } else { :up }, shift)
   }
@@ -145,6 +176,9 @@ test "nothing sticks once every finger has gone" (steps: List<Step>, is_canceled
   view = typist.keyboard.view()
   expect view.popups.is_empty() and not view.keys.any(key => key.is_pressed)
   expect typist.keyboard.next_deadline() is none
+
+  // A strip that comes due before the cancels ends a slide, as a tick would have.
+  if slide_ends_at is some(time) and time <= typist.now { return }
   if is_canceled { expect typist.typed == "" }
 }
 

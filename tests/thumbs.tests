@@ -136,3 +136,67 @@ test "a slide can start after one palm and another" {
   typist.tap_keys("q")
   expect typist.typed == "5q"
 }
+
+fn Typist.pressed(self) -> List<Text> {
+  @keyboard.view().keys.filter(key => key.is_pressed).map(key => key.label)
+}
+
+fn Typist.popups(self) -> List<Text> { @keyboard.view().popups.map(popup => popup.text) }
+
+test "a slide goes on while another finger is down, and comes out first" {
+  var typist = start()
+  typist.down(1, key("123"))
+  typist.move(1, key("$"))
+  typist.down(2, key(")"))
+  typist.move(1, key("5"))
+  expect typist.typed == "" and typist.pressed() == ["5", ")", "ABC"]
+  expect typist.popups() == ["5", ")"] and typist.keyboard.view().popups.all(it => it.is_selected)
+  typist.up(1, key("5"))
+  typist.up(2, key(")"))
+  typist.tap_keys("q")
+  expect typist.typed == "5)q"
+}
+
+test "another finger's tap ends a slide where it is" {
+  var typist = start()
+  typist.down(1, key("123"))
+  typist.move(1, key("?"))
+  typist.tap_keys("space")
+  typist.end_slide("5")
+  typist.tap_keys("q")
+  expect typist.typed == "? q"
+}
+
+test "a tick returns a slide's symbol before another finger's first repeat" {
+  var typist = start()
+  typist.down(1, key("123"))
+  typist.move(1, key("5"))
+  typist.down(2, key("⌫"))
+  expect typist.typed == ""
+  typist.wait(400ms)
+  expect typist.typed == "5<backspace>"
+  typist.up(2, key("⌫"))
+  typist.up(1, key("5"))
+  expect typist.typed == "5<backspace>" and typist.keyboard.view().layer == "letters"
+}
+
+test "a slide takes one-time shift from the finger that landed after it" {
+  var typist = start()
+  typist.keyboard.reset(Field { layer: "symbols", shift: :once })
+  typist.down(1, key("ABC"))
+  typist.move(1, key("a"))
+  typist.tap_keys("b")
+  typist.up(1, key("a"))
+  view = typist.keyboard.view()
+  expect typist.typed == "Ab" and view.layer == "symbols" and view.shift == :off
+}
+
+test "a palm on a layer key still ends a slide" {
+  var typist = start()
+  typist.down(1, key("123"))
+  typist.move(1, key("$"))
+  typist.brush("=/<")
+  typist.end_slide("5")
+  typist.tap_keys("q")
+  expect typist.typed == "$q"
+}
