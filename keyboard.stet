@@ -80,9 +80,13 @@ pub type Keyboard {
 }
   claim @switcher.is_within(@layout.layers.size)
   claim @layout.is_sound()
-  claim if @press is some(pressed) { pressed.is_on(@layout.screen) }
+  claim if @press is some(pressed) {
+    pressed.is_on(@layout.screen) and pressed.key.action is not :shift | :layer(_)
+  }
   claim if @slide is some(sliding) {
-    sliding.is_on(@layout.screen) and sliding.key.action is :layer(_)
+    sliding.is_on(@layout.screen)
+      and sliding.key.action is :layer(_)
+      and @press?.finger != sliding.finger
   }
   // Neither a tap on shift nor the end of a slide can change the text of a strip that's open.
   claim if @press is some(pressed) and pressed.has_strip() {
@@ -143,10 +147,10 @@ pub fn Keyboard.touch(edit self, touch: Touch) -> List<Edit> {
   // Any landing either types the press before it, or misses and leaves that press for later.
   claim if touch.phase is :down {
     if @is_pressing(touch.finger) or @press is none {
-      (before.is_pending(result) or before.is_pending_after_shift_tap(touch.finger, result))
-        and (@press is none or @has_fresh_press(touch))
+      @has_made_way(before, touch.finger, result)
+        and if @has_press() or @is_slide_of(touch.finger) { @has_fresh_press(touch) }
     } else {
-      result.is_empty() and @keeps_press(before, touch.time)
+      @has_only_slid(before, result) and @keeps_press(before, touch.time)
     }
   }
 
@@ -154,8 +158,7 @@ pub fn Keyboard.touch(edit self, touch: Touch) -> List<Edit> {
   claim if touch.phase is :down and not before.is_holding_layer(touch.finger) {
     every key in before.keys() {
       if key.rect.has_in_center(touch.at) {
-        (before.is_pending(result) or before.is_pending_after_shift_tap(touch.finger, result))
-          and @has_landed(before, touch, key)
+        @has_made_way(before, touch.finger, result) and @has_landed(before, touch, key)
       }
     }
   }
@@ -164,10 +167,12 @@ pub fn Keyboard.touch(edit self, touch: Touch) -> List<Edit> {
   claim if touch.phase is :down and not before.is_holding_layer(touch.finger) {
     if aim.nearest_key(before.keys(), touch.at) is some(index) {
       closest = before.keys()[index]
-      (before.is_pending(result) or before.is_pending_after_shift_tap(touch.finger, result))
+      @has_made_way(before, touch.finger, result)
         and (@has_landed(before, touch, closest) or @has_guessed(before, touch, closest))
     } else {
-      not @is_pressing(touch.finger) and not @is_holding_shift(touch.finger)
+      not @is_pressing(touch.finger)
+        and not @is_slide_of(touch.finger)
+        and not @is_holding_shift(touch.finger)
     }
   }
 
@@ -177,9 +182,8 @@ pub fn Keyboard.touch(edit self, touch: Touch) -> List<Edit> {
   // A tap that stays still is typed when it lifts, even if its accents have opened.
   claim if touch.phase is :up
       and before.press is some(pressed)
-      and pressed.is_still(touch.finger, touch.at)
-      and pressed.key.action is not :layer(_) {
-    before.is_pending(result) and @press is none
+      and pressed.is_still(touch.finger, touch.at) {
+    before.is_pending(result) and @newest() is none
   }
 
   // One that wobbles is still a tap, and types the same.
@@ -189,23 +193,30 @@ pub fn Keyboard.touch(edit self, touch: Touch) -> List<Edit> {
         and contact.may_reach(touch.at)
         and contact.may_last(touch.time) {
       if touch.phase is :move {
-        result.is_empty()
-          and @is_in_tap(contact)
-          and @is_press_shifted() == before.is_press_shifted()
+        @has_only_slid(before, result) and @is_in_tap(contact) and @follows_slide(before)
       } else if touch.phase is :up {
-        before.is_pending(result) and @press is none
+        before.is_pending(result) and @newest() is none
       }
     }
   }
 
-  // A finger that has no press types nothing more, and leaves the newer press alone. One that's on
-  // shift can open that press's strip, or unshift it by a lift that leaves shift off.
+  // So is one on a layer key, which types nothing.
+  claim if not before.has_slid() and not before.may_start_slide(touch) {
+    not @has_slid()
+      and if touch.phase is not :down and before.is_slide_of(touch.finger) { result.is_empty() }
+  }
+
+  // A finger that has no press can only end a slide, and leaves the newer press alone. A slide or a
+  // finger on shift can open that press's strip, or unshift it by leaving shift off.
   claim if touch.phase is not :down and not before.is_pressing(touch.finger) {
-    result.is_empty()
-      and if before.is_holding_shift(touch.finger) {
+    @has_at_most_slid(before, result)
+      and if not before.is_slide_of(touch.finger) { @has_only_slid(before, result) }
+      and if before.is_holding_shift(touch.finger) or before.has_slide() {
         @keeps_press(before, touch.time)
           and (@press?.is_shifted == before.press?.is_shifted
-            or (touch.phase is :up and not @is_shift_on() and @is_unshifted()))
+            or ((touch.phase is :up or before.is_slide_over(touch.time))
+              and not @is_shift_on()
+              and @is_unshifted()))
       } else {
         identical(@press, before.press)
       }
@@ -216,10 +227,14 @@ pub fn Keyboard.touch(edit self, touch: Touch) -> List<Edit> {
     is_moved = touch.finger == pressed.finger and touch.phase is :move | :up
     if pressed.gesture is not :choosing(_)
         and not (is_moved and pressed.would_choose(touch.at, touch.time)) {
-      @press?.gesture is not :choosing(_) and every change in result {
-        change is :insert(typed)
-          and (pressed.key.text(false) == typed or pressed.key.text(true) == typed)
-      }
+      @press?.gesture is not :choosing(_)
+        and if touch.phase is :down or not before.is_slide_of(touch.finger) {
+          every index, change in result {
+            index < before.symbol_count()
+              or (change is :insert(typed)
+                and (pressed.key.text(false) == typed or pressed.key.text(true) == typed))
+          }
+        }
     }
   }
 
@@ -246,15 +261,15 @@ pub fn Keyboard.touch(edit self, touch: Touch) -> List<Edit> {
       and pressed.key.action is :space
       and pressed.gesture is :tap
       and 2 * (touch.at.x - pressed.landed.x).abs() >= pressed.key.rect.shorter_side() {
-    result.size == 1
-      and result[0] is :move_caret(count)
+    result.size == before.symbol_count() + 1
+      and result.last() is some(:move_caret(count))
       and count.sign() == (touch.at.x - pressed.landed.x).sign()
-      and (@is_moving_caret() or @press is none)
+      and (@is_moving_caret() or @newest() is none)
   }
 
   // Once a finger has started to move the caret, that's all that it does.
   claim if touch.phase is not :down and before.is_moving_caret() {
-    result.all(change => change is :move_caret(_)) and (@is_moving_caret() or @press is none)
+    result.all(change => change is :move_caret(_)) and (@is_moving_caret() or @newest() is none)
   }
 
   // The first finger on a layer key keeps its way back whatever the others do, and any edit of
@@ -286,25 +301,67 @@ pub fn Keyboard.touch(edit self, touch: Touch) -> List<Edit> {
     }
   }
 
-  // A slide from a layer key types nothing and keeps its layer until it ends.
+  // A slide from a layer key types nothing and keeps its layer until it ends. A cancel of the newer
+  // finger doesn't end it.
+  claim every finger: Int {
+    if before.is_sliding(finger) and before.spares_slide(touch) {
+      result.is_empty() and @keeps_sliding(before, finger)
+    }
+  }
+
+  // Nor does a second finger's landing, unless that's on shift or a layer key.
   claim every finger: Int {
     if before.is_sliding(finger)
-        and (touch.phase is :move or (touch.phase is not :down and touch.finger != finger)) {
-      result.is_empty() and @keeps_sliding(before, finger)
+        and touch.phase is :down
+        and touch.finger != finger
+        and not before.has_press() {
+      if aim.nearest_key(before.keys(), touch.at) is some(index)
+          and before.keys()[index].action is :shift | :layer(_) {
+        not @is_slide_of(finger)
+      } else {
+        result.is_empty()
+          and @keeps_sliding(before, finger)
+          and if not before.is_holding_layer(touch.finger) {
+            @switcher.keeps_holds(before.switcher)
+          }
+      }
+    }
+  }
+
+  // Other fingers can't move it, or type before it. If one ends it, its symbol comes first.
+  claim if before.slide is some(earlier) and earlier.finger != touch.finger {
+    if @slide is some(sliding) and sliding.finger == earlier.finger {
+      result.is_empty()
+        and sliding.continues(earlier, touch.time)
+        and if not before.is_holding_shift(touch.finger) {
+          sliding.is_shifted == earlier.is_shifted
+        }
+    } else {
+      before.has_symbol_first(result)
+        or (touch.phase is :down and before.is_pending_after_shift_tap(touch.finger, result))
+    }
+  }
+
+  // Only a landing starts one, and only its finger's moves leave it there.
+  claim if @slide is some(sliding) {
+    if touch.phase is not :down or touch.finger != sliding.finger {
+      before.is_slide_of(sliding.finger)
+        and (touch.phase is :move or touch.finger != sliding.finger)
     }
   }
 
   // If it lifts on a character, away from where it landed, it types that and goes back.
   claim if touch.phase is :up
-      and before.press is some(pressed)
+      and before.slide is some(sliding)
       and before.is_sliding(touch.finger)
-      and pressed.key.rect.has_in_center(pressed.landed)
-      and not pressed.key.rect.has(touch.at) {
+      and not before.is_slide_over(touch.time)
+      and sliding.key.rect.has_in_center(sliding.landed)
+      and not sliding.key.rect.has(touch.at) {
     every symbol in before.keys() {
       if symbol.action is :character(_) and symbol.rect.has(touch.at) {
         result.size == 1
           and result[0] is :insert(typed)
-          and symbol.text(pressed.is_shifted) == typed
+          and symbol.text(sliding.is_shifted) == typed
           and @layer_index() == before.way_back()
       }
     }
@@ -328,6 +385,11 @@ pub fn Keyboard.touch(edit self, touch: Touch) -> List<Edit> {
     @is_shift_released() and @keeps_shift(before, result)
   }
 
+  // Then no key that's still down has it, so one tap on shift gives one capital.
+  claim if before.is_shift_released() and before.is_shift_on() and not @is_shift_on() {
+    not @is_press_shifted() and not @is_slide_shifted()
+  }
+
   // A finger stays on shift wherever it goes, and whatever the others do.
   claim every holder: Int {
     if (holder != touch.finger or touch.phase is :move) and before.is_holding_shift(holder) {
@@ -344,7 +406,7 @@ pub fn Keyboard.touch(edit self, touch: Touch) -> List<Edit> {
   }
 
   // A tap on shift takes effect as it lands, and stays that way if no other key is pressed.
-  claim if not before.has_press() {
+  claim if before.newest() is none {
     if touch.phase is :down {
       if before.is_shift_released() and @is_holding_shift(touch.finger) {
         @has_tapped_shift(before, touch.time)
@@ -375,11 +437,39 @@ pub fn Keyboard.touch(edit self, touch: Touch) -> List<Edit> {
       }
 
       prove if not before.is_shift_on() { not @is_shift_on() }
+      prove if before.is_shift_released() {
+        @is_shift_released()
+          and @keeps_shift(before, edits)
+          and if edits.is_empty() {
+            (@is_press_shifted() == before.is_press_shifted() or not @has_press())
+              and (@is_slide_shifted() == before.is_slide_shifted() or not @has_slide())
+          }
+      }
+
+      spec owed = edits + listed(@symbol()) + listed(@next_edit())
+      prove before.is_pending(owed) or before.is_pending_after_shift_tap(touch.finger, owed)
+      prove @has_only_slid(before, edits) or @newest() is none
+      prove not @is_pressing(touch.finger) and not @is_slide_of(touch.finger)
+      prove if @has_slide() {
+        before.has_slide() and edits.is_empty() and @has_press() == before.has_press()
+      }
+
       @land(touch, edit edits)
+      prove if @is_pressing(touch.finger) or @press is none {
+        @has_made_way(before, touch.finger, edits)
+      }
+
+      prove if before.is_shift_released() and not @is_holding_shift(touch.finger) {
+        @keeps_shift(before, edits)
+      }
     }
     :move => @move(touch, edit edits)
     :up => {
       @move(touch, edit edits)
+      prove if before.is_moving_caret() {
+        edits.all(change => change is :move_caret(_)) and @is_moving_caret()
+      }
+
       @lift(touch.finger, edit edits)
     }
     :cancel => @cancel(touch.finger)
@@ -393,30 +483,38 @@ pub fn Keyboard.touch(edit self, touch: Touch) -> List<Edit> {
 pub fn Keyboard.tick(edit self, now: Duration) -> List<Edit> {
   spec before = old self
 
-  // A key that's due to repeat does so once. Any other press is kept, and nothing is typed.
+  // A key that's due to repeat does so once, after any slide's symbol. Any other press is kept, and
+  // only a slide that its strip ends can type.
   claim if before.is_repeat_due(now) {
     before.press?.key.action is :command(command)
-      and result == [command]
+      and before.has_symbol_first(result)
+      and result.size == before.symbol_count() + 1
+      and result.last() == command
+      and not @has_slide()
       and @press?.finger == before.press?.finger
       and @press?.key == before.press?.key
       and @press?.gesture is :repeating
-      and @knows_of(command)
-      and (@is_layer_released() or @is_layer_temporary())
   } else {
-    result.is_empty()
+    @has_only_slid(before, result)
       and @keeps_press(before, now)
-      and @press?.is_shifted == before.press?.is_shifted
-      and identical(@switcher, before.switcher)
-      and @context == before.context
+      and @follows_slide(before)
+      and if before.is_slide_over(now) { not @has_slide() } else { identical(@slide, before.slide) }
   }
 
-  // A strip that's due opens, with the key's own character and all of its accents.
+  claim if result.last() is some(change) {
+    @knows_of(change) and (@is_layer_released() or @is_layer_temporary())
+  } else {
+    identical(@switcher, before.switcher) and @context == before.context
+  }
+
+  // A strip that's due opens, with the key's own character and all of its accents. A key that loses
+  // shift to a slide may be left with none.
   claim if before.press is some(pressed)
       and pressed.key.action is :character(_)
       and pressed.gesture is :tap
       and now >= pressed.long_at {
-    choices = @layout.choices(pressed.key, pressed.is_shifted)
-    if pressed.deadline is not none {
+    choices = @layout.choices(pressed.key, @is_press_shifted())
+    if pressed.deadline is not none and (choices.size > 1 or not before.would_use_up_shift()) {
       @press?.strip() is some(strip)
         and strip.cells.size == choices.size
         and every index, cell in strip.cells { cell.text == choices[index] }
@@ -426,11 +524,13 @@ pub fn Keyboard.tick(edit self, now: Duration) -> List<Edit> {
   // Time never changes the layer, or the way back.
   claim @switcher.keeps_holds(before.switcher) and @switcher.keeps_oldest(before.switcher)
 
-  // It only changes shift when a strip opens, by making a hold of a finger that's on it.
+  // It only changes shift when a slide types, or a strip opens and makes a hold of a finger on it.
   claim identical(@shifter, before.shifter)
+    or (before.symbol_count() > 0 and not @has_slide())
     or (not before.is_shift_released()
       and before.press?.gesture is :tap
       and @press?.has_strip() == true)
+  claim if before.is_shift_released() { @is_shift_released() and @keeps_shift(before, result) }
   claim every holder: Int { @is_holding_shift(holder) == before.is_holding_shift(holder) }
   claim if before.shift_state() is :locked { @shift_state() is :locked }
 
@@ -450,11 +550,12 @@ pub fn Keyboard.next_deadline(self) -> Duration? { (try @press).deadline }
 
 // Returns what to draw now. It can change after each `touch`, `tick` or `reset`.
 pub fn Keyboard.view(self) -> View {
-  // Every popup is on the screen, and the selected one is what a lift would type.
+  // Every popup is on the screen, and a selected one is what its finger has chosen.
   claim every popup in result.popups {
     @layout.screen.encloses(popup.rect)
       and if popup.is_selected {
-        @press?.outcome() is some(:insert(text)) and text == popup.text
+        (@press?.outcome() is some(:insert(text)) and text == popup.text)
+          or (@slide?.outcome() is some(:insert(symbol)) and symbol == popup.text)
       }
   }
 
@@ -470,6 +571,8 @@ pub fn Keyboard.view(self) -> View {
 }
 
 fn Keyboard.popups(self, finger: Press?) -> List<Popup> {
+  proved require if finger is some(pressed) { pressed.is_on(@layout.screen) }
+
   if finger is some(pressed) { view.show_popups(pressed, @layout.screen) } else { [] }
 }
 
@@ -490,7 +593,11 @@ fn Keyboard.is_shifted(self) -> Bool { @shifter.is_on() and @layer().has_shift_k
 
 fn Keyboard.is_pressing(self, finger: Int) -> Bool { @press?.finger == finger }
 
+// The claims from here on sum up each step for `touch`, whose proof is too long without them.
+
 fn Keyboard.land(edit self, touch: Touch, edit edits: List<Edit>) {
+  proved require not @is_slide_of(touch.finger)
+
   spec before = old self
   claim if aim.nearest_key(before.keys(), touch.at) is some(index) {
     closest = before.keys()[index]
@@ -499,6 +606,33 @@ fn Keyboard.land(edit self, touch: Touch, edit edits: List<Edit>) {
 
   claim every key in before.keys() {
     if key.rect.has_in_center(touch.at) { @has_landed(before, touch, key) }
+  }
+
+  claim @has_added(before, edits, old edits)
+
+  // It types all that's waiting, unless that's only a slide and this key types.
+  claim if aim.nearest_key(before.keys(), touch.at) is some(index) {
+    (@has_fresh_press(touch) or (@is_holding_shift(touch.finger) and @newest() is none))
+      and if before.has_press() or before.keys()[index].action is :shift | :layer(_) {
+        edits == old edits + listed(before.symbol()) + listed(before.next_edit())
+          and (not @has_slide() or (@is_slide_of(touch.finger) and not @has_press()))
+      } else {
+        edits == old edits
+          and identical(@slide, before.slide)
+          and identical(@switcher, before.switcher)
+          and @has_press()
+      }
+  } else {
+    edits == old edits and identical(self, before)
+  }
+
+  claim @switcher.keeps_oldest(before.switcher)
+    and if edits.size > (old edits).size and not before.is_layer_released() {
+      @is_layer_temporary()
+    }
+
+  claim if before.is_shift_released() and not @is_holding_shift(touch.finger) {
+    @is_shift_released() and @keeps_shift(before, edits[(old edits).size..])
   }
 
   claim every holder: Int {
@@ -537,6 +671,29 @@ fn Keyboard.land(edit self, touch: Touch, edit edits: List<Edit>) {
 }
 
 fn Keyboard.open_strip_if_due(edit self, now: Duration, edit edits: List<Edit>) {
+  proved require edits.is_empty()
+
+  spec before = old self
+  claim @has_added(before, edits, []) and @keeps_fingers(before, not edits.is_empty())
+  claim @keeps_press(before, now)
+    and @follows_slide(before)
+    and identical(@next_edit(), before.next_edit())
+  claim if before.is_slide_over(now) {
+    edits == listed(before.symbol()) and not @has_slide()
+  } else {
+    edits.is_empty() and identical(@slide, before.slide) and identical(@switcher, before.switcher)
+  }
+
+  claim if before.press?.is_strip_due(now) != true { identical(self, before) }
+  claim if before.is_shift_released() {
+    @shift_state()
+      == if before.is_slide_over(now) and before.would_use_up_shift() {
+        :off
+      } else {
+        before.shift_state()
+      }
+  }
+
   // The slide comes first, since it can take shift from the accents.
   if @press?.is_strip_due(now) == true { @finish_slide(edit edits) }
   edit pressed = @press else return
@@ -544,7 +701,36 @@ fn Keyboard.open_strip_if_due(edit self, now: Duration, edit edits: List<Edit>) 
 }
 
 fn Keyboard.move(edit self, touch: Touch, edit edits: List<Edit>) {
-  claim @switcher.keeps_holds(old @switcher)
+  spec before = old self
+  claim @has_added(before, edits, old edits)
+    and @keeps_fingers(before, edits.size > (old edits).size)
+
+  // It only changes its own finger's state, unless it moves the caret, which ends a slide first.
+  claim if before.is_slide_of(touch.finger) {
+    edits == old edits
+      and identical(self, Keyboard { ..before, slide: @slide, switcher: @switcher })
+      and before.slide is some(earlier)
+      and @slide is some(sliding)
+      and sliding.finger == earlier.finger
+      and sliding.key == earlier.key
+      and sliding.landed == earlier.landed
+      and sliding.is_shifted == earlier.is_shifted
+  } else if not before.is_pressing(touch.finger) {
+    edits == old edits and identical(self, before)
+  } else if edits.size == (old edits).size {
+    identical(self, Keyboard { ..before, press: @press })
+      and @is_pressing(touch.finger)
+      and @is_press_shifted() == before.is_press_shifted()
+  } else {
+    edits.last() is some(:move_caret(count))
+      and edits == old edits + listed(before.symbol()) + [:move_caret(count)]
+      and @is_pressing(touch.finger)
+      and @is_moving_caret()
+      and @follows_slide(before)
+      and if before.is_shift_released() {
+        @shift_state() == if before.would_use_up_shift() { :off } else { before.shift_state() }
+      }
+  }
 
   if edit @slide is some(sliding) and sliding.finger == touch.finger {
     sliding.slide_from_layer_key(touch.at, @layout.layers[@switcher.current].keys)
@@ -558,7 +744,62 @@ fn Keyboard.move(edit self, touch: Touch, edit edits: List<Edit>) {
 }
 
 fn Keyboard.lift(edit self, finger: Int, edit edits: List<Edit>) {
-  claim if (old self).shift_state() is :locked { @shift_state() is :locked }
+  spec before = old self
+  claim if before.shift_state() is :locked { @shift_state() is :locked }
+  claim @has_added(before, edits, old edits)
+
+  // A press types after the slide, and a slide by itself. Another finger can only take shift away.
+  claim if before.is_pressing(finger) {
+    edits == old edits + listed(before.symbol()) + listed(before.next_edit()) and @newest() is none
+  } else if before.is_slide_of(finger) {
+    edits == old edits + listed(before.symbol())
+      and not @has_slide()
+      and is_same(@press, before.press)
+      and ((@follows_slide(before) and identical(@next_edit(), before.next_edit()))
+        or (@has_tapped_off(before, finger) and before.symbol() is none))
+  } else {
+    edits == old edits
+      and is_same(@slide, before.slide)
+      and is_same(@press, before.press)
+      and ((identical(@slide, before.slide)
+          and identical(@press, before.press)
+          and (before.is_holding_shift(finger) or identical(@next_edit(), before.next_edit())))
+        or @has_tapped_off(before, finger))
+  }
+
+  claim if before.is_shift_released() {
+    @is_shift_released() and @keeps_shift(before, edits[(old edits).size..])
+  }
+
+  claim every holder: Int {
+    @is_holding_shift(holder) == (holder != finger and before.is_holding_shift(holder))
+  }
+
+  // Newer and older fingers keep their layers, and a hold goes back.
+  claim if not before.is_holding_layer(finger) { @switcher.keeps_holds(before.switcher) }
+  claim every other: Int {
+    (before.is_holding_layer(other) or not @is_holding_layer(other))
+      and if before.switcher.is_newest(other) {
+        if other != finger {
+          @switcher.is_newest(other) and @layer_index() == before.layer_index()
+        } else if edits.size > (old edits).size or before.switcher.is_newest_temporary() {
+          @layer_index() == before.way_back()
+        }
+      }
+  }
+
+  claim every holder: Int {
+    every layer: Size {
+      if before.leads_back(holder, layer) {
+        is_hold = before.is_layer_temporary() or edits.size > (old edits).size
+        if holder != finger {
+          @leads_back(holder, layer) and if is_hold { @is_layer_temporary() }
+        } else if is_hold {
+          @switcher.final_layer() == layer
+        }
+      }
+    }
+  }
 
   if @slide?.finger == finger { @finish_slide(edit edits) }
   if @is_pressing(finger) { @finish_press(edit edits) }
@@ -572,6 +813,12 @@ fn Keyboard.lift(edit self, finger: Int, edit edits: List<Edit>) {
 fn Keyboard.unshift(edit self) {
   proved require @press?.has_strip() != true
 
+  spec before = old self
+  claim is_same(@slide, before.slide) and is_same(@press, before.press)
+  claim not @is_slide_shifted() and not @is_press_shifted()
+  claim identical(@symbol(), plain_outcome_of(before.slide))
+    and identical(@next_edit(), plain_outcome_of(before.press))
+
   if edit @slide is some(sliding) { sliding.unshift(@layout) }
   if edit @press is some(pressed) { pressed.unshift(@layout) }
 }
@@ -584,7 +831,22 @@ fn Keyboard.cancel(edit self, finger: Int) {
 }
 
 fn Keyboard.finish_slide(edit self, edit edits: List<Edit>) {
-  claim @switcher.keeps_holds(old @switcher)
+  spec before = old self
+  claim edits == old edits + listed(before.symbol()) and not @has_slide()
+  claim @has_added(before, edits, old edits) and @keeps_fingers(before, before.symbol() is not none)
+  claim is_same(@press, before.press)
+    and @follows_slide(before)
+    and identical(@next_edit(), before.next_edit())
+  claim if not before.would_use_up_shift() { identical(@press, before.press) }
+  claim if before.symbol() is some(symbol) {
+    symbol is :insert(_)
+      and not @shifter.is_tapped()
+      and if before.is_shift_released() {
+        @shift_state() == if before.would_use_up_shift() { :off } else { before.shift_state() }
+      }
+  } else {
+    identical(self, Keyboard { ..before, slide: none })
+  }
 
   finished = @slide.take() else return
   was_on = @shifter.is_on()
@@ -595,13 +857,41 @@ fn Keyboard.finish_slide(edit self, edit edits: List<Edit>) {
 }
 
 fn Keyboard.finish_press(edit self, edit edits: List<Edit>) {
-  claim @switcher.keeps_holds(old @switcher)
+  spec before = old self
+  claim @has_added(before, edits, old edits)
+    and @keeps_fingers(before, edits.size > (old edits).size)
+  claim if before.has_press() {
+    edits == old edits + listed(before.symbol()) + listed(before.next_edit()) and @newest() is none
+  } else {
+    edits == old edits and identical(self, before)
+  }
+
+  claim if before.is_shift_released() { @keeps_shift(before, edits[(old edits).size..]) }
 
   if @press is not none { @finish_slide(edit edits) }
   if @press.take() is some(finished) { @type_outcome(finished, edit edits) }
 }
 
 fn Keyboard.type_outcome(edit self, finished: Press, edit edits: List<Edit>) {
+  spec before = old self
+  claim edits == old edits + listed(finished.outcome())
+  claim @has_added(before, edits, old edits)
+    and @keeps_fingers(before, finished.outcome() is not none)
+  claim if finished.outcome() is some(:insert(_)) {
+    if before.is_shift_released() {
+      @shift_state()
+        == if before.shift_state() is :once and finished.is_shifted {
+          :off
+        } else {
+          before.shift_state()
+        }
+    }
+  } else {
+    identical(@shifter, before.shifter)
+  }
+
+  claim if finished.outcome() is none { identical(self, before) }
+
   outcome = finished.outcome() else return
   if outcome is :insert(_) { @shifter.use_up(finished.is_shifted) }
   @emit(outcome, edit edits)

@@ -13,15 +13,15 @@ pub type Event = touch(Touch) | tick(Duration) | context(Text)
 fn send(edit board: Keyboard, event: Event) -> List<Edit> {
   spec before = old board
 
-  // A tap is typed when it ends, and not before.
+  // A tap is typed when it ends, and not before. Only a slide's symbol can come ahead of it.
   claim every contact: Contact {
     if before.is_in_tap(contact) and event.suits(contact) {
       if board.has_press() and not event.has_started(board) {
-        result.is_empty() and board.is_in_tap(contact)
-      } else if types_something(contact.key) {
-        result.size == 1 and is_from(result[0], contact.key, before.is_press_shifted())
+        board.has_at_most_slid(before, result)
+          and board.is_in_tap(contact)
+          and if not before.has_slid() and not event.may_start_slide(before) { result.is_empty() }
       } else {
-        result.is_empty()
+        ends_with_tap(result, contact, before)
       }
     }
   }
@@ -38,10 +38,15 @@ fn send(edit board: Keyboard, event: Event) -> List<Edit> {
     if before.is_holding_shift(holder) and not event.ends(holder) { board.is_holding_shift(holder) }
   }
 
-  // Nothing is typed between presses.
+  // Nothing but a slide is typed between presses.
   claim if not before.has_press() {
-    result.is_empty() and (event.has_started(board) or not board.has_press())
+    (event.has_started(board) or not board.has_press())
+      and if not before.has_slid() and not event.may_start_slide(before) { result.is_empty() }
   }
+
+  // A finger on a layer key stays a tap until it goes too far, and only a landing puts one there.
+  claim if not before.has_slid() and not event.may_start_slide(before) { not board.has_slid() }
+  claim event.is_landing() or before.has_slide() or not board.has_slide()
 
   claim if event.has_started(board) and event is :touch(landing) { board.has_fresh_press(landing) }
 
@@ -53,8 +58,24 @@ fn send(edit board: Keyboard, event: Event) -> List<Edit> {
 
   // A slide from a layer key goes on until its finger leaves or another lands.
   claim every finger: Int {
-    if before.is_sliding(finger) and not event.is_landing() and not event.ends(finger) {
+    if before.is_sliding(finger)
+        and not before.has_press()
+        and not event.is_landing()
+        and not event.ends(finger) {
       result.is_empty() and board.keeps_sliding(before, finger)
+    }
+  }
+
+  // It also goes on while a newer finger is still a quick tap.
+  claim every finger: Int {
+    every contact: Contact {
+      if before.is_sliding(finger)
+          and before.is_in_tap(contact)
+          and contact.is_quick
+          and event.prolongs(contact)
+          and not event.ends(finger) {
+        result.is_empty() and board.keeps_sliding(before, finger)
+      }
     }
   }
 
@@ -75,7 +96,29 @@ fn send(edit board: Keyboard, event: Event) -> List<Edit> {
   }
 
   match event {
-    :touch(touch) => board.touch(touch)
+    :touch(touch) => {
+      _ = board.outcomes()
+      edits = board.touch(touch)
+      prove every contact: Contact {
+        if before.is_in_tap(contact)
+            and event.suits(contact)
+            and (not board.has_press() or event.has_started(board)) {
+          before.is_pending(edits) or before.is_pending_after_shift_tap(touch.finger, edits)
+        }
+      }
+
+      prove every contact: Contact {
+        if before.is_in_tap(contact)
+            and event.suits(contact)
+            and (not board.has_press() or event.has_started(board)) {
+          ends_with_tap(edits, contact, before)
+        }
+      } by {
+        tap_is_pending(before, contact, touch.finger, edits)
+      }
+
+      edits
+    }
     :tick(now) => board.tick(now)
     :context(text) => {
       board.set_context(text)
@@ -84,11 +127,28 @@ fn send(edit board: Keyboard, event: Event) -> List<Edit> {
   }
 }
 
+// These edits are any slide's symbol, and then this tap's key.
+spec fn ends_with_tap(edits: [Edit], contact: Contact, before: Keyboard) -> Bool {
+  count = before.symbol_count()
+  edits.size == count + 1 and is_from(edits[count], contact.key, before.is_press_shifted())
+}
+
+proof fn tap_is_pending(board: Keyboard, contact: Contact, finger: Int, edits: [Edit]) {
+  claim if board.is_in_tap(contact)
+      and (board.is_pending(edits) or board.is_pending_after_shift_tap(finger, edits)) {
+    ends_with_tap(edits, contact, board)
+  }
+}
+
 spec fn Event.is_landing(self) -> Bool { self is :touch(touch) and touch.phase is :down }
 
 // This event has just started a press on the keyboard.
 spec fn Event.has_started(self, board: Keyboard) -> Bool {
   self is :touch(touch) and touch.phase is :down and board.key_under(touch.finger) is not none
+}
+
+fn Event.may_start_slide(self, board: Keyboard) -> Bool {
+  self is :touch(touch) and board.may_start_slide(touch)
 }
 
 // This finger lifts, is canceled, or lands again.
@@ -126,6 +186,19 @@ fn Tap.down(self) -> Touch {
 
 fn Tap.up(self) -> Touch {
   Touch { finger: @finger, phase: :up, at: @at, time: @lifted }
+}
+
+// Its finger, which may stay down for any time.
+fn Tap.contact(self, board: Keyboard) -> Contact {
+  proved require @is_central(board.layer())
+
+  Contact {
+    finger: @finger,
+    key: board.layer().keys[@key],
+    at: @at,
+    long_at: board.long_at(@landed),
+    is_quick: false,
+  }
 }
 
 spec fn Tap.is_central(self, layer: Layer) -> Bool {

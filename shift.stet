@@ -92,6 +92,14 @@ pub fn Shifter.make_held(edit self) {
   @taps.clear()
 }
 
+// The same fingers are on shift, none has turned into a tap again, and locked shift is still
+// locked.
+pub spec fn Shifter.keeps_fingers(self, before: Shifter) -> Bool {
+  identical(@fingers, before.fingers)
+    and if not before.is_tapped() { not @is_tapped() }
+    and if before.state() is :locked { @state() is :locked }
+}
+
 // Records that text was typed. That ends one-time shift if the text was shifted or under a hold.
 pub fn Shifter.use_up(edit self, was_shifted: Bool) {
   spec before = (old self).state()

@@ -26,7 +26,7 @@ internal fn Contact.may_wait(self, now: Duration) -> Bool {
   now < @long_at or not (@is_quick or @key.action is :command(:backspace | :move_caret(_)))
 }
 
-// The press is this finger's, and so far it's a tap.
+// The press is this finger's, and so far it's a tap. A finger on a layer key has a slide instead.
 internal spec fn Keyboard.is_in_tap(self, contact: Contact) -> Bool {
   pressed = @press else return false
   pressed.finger == contact.finger
@@ -43,23 +43,141 @@ internal spec fn Keyboard.is_in_tap(self, contact: Contact) -> Bool {
 // When a touch that lands at this time becomes a long press.
 internal fn Keyboard.long_at(self, landed: Duration) -> Duration { landed + @settings.long_press }
 
-// These are the edits that finishing the press would make.
-internal spec fn Keyboard.is_pending(self, edits: [Edit]) -> Bool {
-  if @press is some(pressed) and pressed.outcome() is some(outcome) {
-    edits.size == 1 and edits[0] == outcome
-  } else {
-    edits.is_empty()
+spec fn listed(change: Edit?) -> [Edit] {
+  if change is some(made) { [made] } else { [] }
+}
+
+// Returns what the slide and the press would each type by themselves. A proof calls it because
+// the prover only knows the results of calls that it has seen return.
+internal fn Keyboard.outcomes(self) -> (Edit?, Edit?) { (@slide?.outcome(), @press?.outcome()) }
+
+// What a finger would type if it lifted now.
+spec fn outcome_of(finger: Press?) -> Edit? {
+  pressed = finger else return none
+  pressed.outcome()
+}
+
+// What it would type if it lost its shift first.
+spec fn plain_outcome_of(finger: Press?) -> Edit? {
+  opaque
+  pressed = finger else return none
+  key = pressed.current_key() else return none
+  match key.action {
+    _ if pressed.gesture is :caret_slide(_) | :repeating => none
+    :character(text) => :insert(text)
+    :space => :insert(" ")
+    :command(command) if pressed.gesture is :tap => command
+    else => none
   }
 }
 
-// These are the edits that it would make once this finger's tap had turned shift off.
-spec fn Keyboard.is_pending_after_shift_tap(self, finger: Int, edits: [Edit]) -> Bool {
+// The edit that finishing the slide would make.
+spec fn Keyboard.symbol(self) -> Edit? { outcome_of(@slide) }
+
+internal spec fn Keyboard.symbol_count(self) -> Int {
+  if @symbol() is none { 0 } else { 1 }
+}
+
+// The edit that finishing the press would then make.
+spec fn Keyboard.next_edit(self) -> Edit? {
+  if @would_use_up_shift() { plain_outcome_of(@press) } else { outcome_of(@press) }
+}
+
+// Finishing the slide would use up one-time shift, with no finger on shift to keep it on.
+internal spec fn Keyboard.would_use_up_shift(self) -> Bool {
+  @symbol() is not none and @is_slide_shifted() and @shift_state() is :once and @is_shift_released()
+}
+
+// These edits begin with the slide's symbol, if it's on one.
+internal spec fn Keyboard.has_symbol_first(self, edits: [Edit]) -> Bool {
+  if @symbol() is some(symbol) {
+    edits.size > 0 and edits[0] == symbol and symbol is :insert(_)
+  }
+}
+
+// These are the edits that finishing the slide and then the press would make.
+internal spec fn Keyboard.is_pending(self, edits: [Edit]) -> Bool {
+  edits == listed(@symbol()) + listed(@next_edit())
+}
+
+// These are the edits that they would make once this finger had left shift off, or left one-time
+// shift for the slide to use up.
+internal spec fn Keyboard.is_pending_after_shift_tap(self, finger: Int, edits: [Edit]) -> Bool {
   @is_holding_shift(finger)
-    and @press is some(pressed)
-    and pressed.current_key() is some(key)
-    and edits.size == 1
-    and edits[0] is :insert(typed)
-    and key.text(false) == typed
+    and (edits == listed(plain_outcome_of(@slide)) + listed(plain_outcome_of(@press))
+      or (@symbol() is some(symbol) and edits == [symbol] + listed(plain_outcome_of(@press))))
+}
+
+// This finger's landing has typed all that was waiting, or else only a slide was, which goes on.
+spec fn Keyboard.has_made_way(self, before: Keyboard, finger: Int, edits: [Edit]) -> Bool {
+  if @has_slide() and not @is_slide_of(finger) {
+    before.has_slide() and not before.has_press() and edits.is_empty()
+  } else {
+    before.is_pending(edits) or before.is_pending_after_shift_tap(finger, edits)
+  }
+}
+
+// Nothing has been typed but the symbol that a slide was on, and that only if the slide has ended.
+spec fn Keyboard.has_only_slid(self, before: Keyboard, edits: [Edit]) -> Bool {
+  if @has_slide() {
+    before.has_slide() and edits.is_empty()
+  } else {
+    edits == listed(before.symbol())
+  }
+}
+
+// The same goes, but the slide may have moved first, or been canceled.
+internal spec fn Keyboard.has_at_most_slid(self, before: Keyboard, edits: [Edit]) -> Bool {
+  (before.has_slide() or not @has_slide())
+    and (edits.is_empty()
+      or (before.has_slide() and not @has_slide() and edits.size == 1 and edits[0] is :insert(_)))
+}
+
+// This is the same finger as before, in the same place and gesture, whatever its shift.
+spec fn is_same(now: Press?, before: Press?) -> Bool {
+  earlier = before else return now is none
+  now is some(pressed)
+    and pressed.finger == earlier.finger
+    and pressed.key == earlier.key
+    and pressed.landed == earlier.landed
+    and pressed.latest == earlier.latest
+    and pressed.long_at == earlier.long_at
+    and identical(pressed.gesture, earlier.gesture)
+}
+
+// This finger's tap has turned shift off, and taken it from the keys that are down.
+spec fn Keyboard.has_tapped_off(self, before: Keyboard, finger: Int) -> Bool {
+  before.is_holding_shift(finger)
+    and not @is_shift_on()
+    and not @is_slide_shifted()
+    and not @is_press_shifted()
+    and identical(@symbol(), plain_outcome_of(before.slide))
+    and identical(@next_edit(), plain_outcome_of(before.press))
+}
+
+// The context goes by the last edit that's been added, if any has.
+spec fn Keyboard.has_added(self, before: Keyboard, edits: [Edit], earlier: [Edit]) -> Bool {
+  if edits.size > earlier.size {
+    @knows_of(edits[edits.size - 1])
+  } else {
+    edits == earlier and @context == before.context
+  }
+}
+
+// The same fingers are on shift and the layer keys, and any edit has made holds of the latter.
+spec fn Keyboard.keeps_fingers(self, before: Keyboard, has_typed: Bool) -> Bool {
+  @switcher.keeps_holds(before.switcher)
+    and @switcher.keeps_oldest(before.switcher)
+    and if has_typed {
+      @is_layer_released() or (@is_layer_temporary() and @switcher.is_newest_temporary())
+    }
+    and @shifter.keeps_fingers(before.shifter)
+}
+
+// The press has the shift that it had, unless the slide has ended and used that up.
+spec fn Keyboard.follows_slide(self, before: Keyboard) -> Bool {
+  @is_press_shifted()
+    == (before.is_press_shifted() and (@has_slide() or not before.would_use_up_shift()))
 }
 
 // No press has started or ended, and any that there is has only had time pass or its shift change.
@@ -75,16 +193,19 @@ spec fn Keyboard.is_repeat_due(self, now: Duration) -> Bool {
     and now >= deadline
 }
 
-// The press has the shift that it had, unless the last finger on shift has taken it away.
+// The press has the shift that it had, unless a slide or the last finger on shift has taken it
+// away.
 internal spec fn Keyboard.keeps_press_shift(self, before: Keyboard) -> Bool {
   @is_press_shifted() == before.is_press_shifted()
-    or (not before.is_shift_released() and @is_shift_released() and not @is_press_shifted())
+    or ((before.has_slide() or not before.is_shift_released())
+      and @is_shift_released()
+      and not @is_press_shifted())
 }
 
 // The press hasn't gained shift. Shift and the layer are as they were, if no finger was on them.
 internal spec fn Keyboard.is_undisturbed(self, before: Keyboard) -> Bool {
   (before.is_press_shifted() or not @is_press_shifted())
-    and if before.is_shift_released() and before.is_layer_released() {
+    and if before.is_shift_released() and before.is_layer_released() and not before.has_slide() {
       @is_shift_released()
         and @is_layer_released()
         and @layer_index() == before.layer_index()
@@ -93,9 +214,11 @@ internal spec fn Keyboard.is_undisturbed(self, before: Keyboard) -> Bool {
     }
 }
 
-// The press is one that this touch has just started.
+spec fn Keyboard.newest(self) -> Press? { @press else @slide }
+
+// The newest press is one that this touch has just started.
 internal spec fn Keyboard.has_fresh_press(self, touch: Touch) -> Bool {
-  @press is some(pressed)
+  @newest() is some(pressed)
     and pressed.is_still(touch.finger, touch.at)
     and pressed.long_at == @long_at(touch.time)
     and pressed.key.action is not :shift
@@ -105,8 +228,8 @@ internal spec fn Keyboard.has_fresh_press(self, touch: Touch) -> Bool {
 
 // This is the keyboard just after a touch has landed on a key.
 internal spec fn Keyboard.has_landed(self, before: Keyboard, touch: Touch, key: Key) -> Bool {
-  if key.action is :shift { return @is_holding_shift(touch.finger) and @press is none }
-  pressed = @press else return false
+  if key.action is :shift { return @is_holding_shift(touch.finger) and @newest() is none }
+  pressed = @newest() else return false
   if pressed.key != key or not @has_fresh_press(touch) { return false }
   if not before.is_shift_on() and (@is_shift_on() or pressed.is_shifted) { return false }
   if key.action is :layer(name) {
@@ -145,48 +268,78 @@ spec fn Keyboard.knows_of(self, change: Edit) -> Bool {
   }
 }
 
-internal spec fn Keyboard.is_tapping(
-  self,
-  finger: Int,
-  at: Point,
-  key: Key,
-  may_be_shifted: Bool,
-) -> Bool {
-  @press is some(pressed)
-    and pressed.key == key
-    and pressed.is_still(finger, at)
-    and if not may_be_shifted { not pressed.is_shifted }
-}
-
 internal spec fn Keyboard.is_moving_caret(self) -> Bool {
-  @press is some(pressed) and pressed.key.action is :space and pressed.gesture is :caret_slide(_)
-}
-
-// This finger landed on a layer key, and no other has landed since.
-internal spec fn Keyboard.is_sliding(self, finger: Int) -> Bool {
   @press is some(pressed)
-    and pressed.finger == finger
-    and pressed.key.action is :layer(_)
-    and @switcher.is_newest(finger)
+    and pressed.key.action is :space
+    and pressed.gesture is :caret_slide(_)
+    and not @has_slide()
 }
 
-// It's still doing so, on the same layer.
+internal spec fn Keyboard.has_slide(self) -> Bool { @slide is not none }
+internal spec fn Keyboard.is_slide_of(self, finger: Int) -> Bool { @slide?.finger == finger }
+spec fn Keyboard.is_slide_shifted(self) -> Bool { @slide?.is_shifted == true }
+
+// The finger on a layer key is past being a tap.
+internal spec fn Keyboard.has_slid(self) -> Bool { @slide?.gesture is :layer_slide(_) }
+
+// This touch takes that finger further than a tap goes.
+internal fn Keyboard.may_start_slide(self, touch: Touch) -> Bool {
+  sliding = @slide else return false
+  contact = Contact {
+    finger: sliding.finger,
+    key: sliding.key,
+    at: sliding.landed,
+    long_at: sliding.long_at,
+    is_quick: false,
+  }
+
+  touch.finger == contact.finger and touch.phase is :move | :up and not contact.may_reach(touch.at)
+}
+
+// A newer finger's strip is due, which ends the slide.
+internal spec fn Keyboard.is_slide_over(self, now: Duration) -> Bool {
+  @has_slide() and @press is some(pressed) and pressed.is_strip_due(now)
+}
+
+// This touch isn't a landing or the end of the slide's finger, and the newer finger makes no edit.
+spec fn Keyboard.spares_slide(self, touch: Touch) -> Bool {
+  not @is_slide_over(touch.time) and match touch.phase {
+    :down => false
+    :move => if @press is some(pressed)
+        and pressed.finger == touch.finger
+        and pressed.key.action is :space {
+      pressed.gesture is :tap
+        and 2 * (touch.at.x - pressed.landed.x).abs() < pressed.key.rect.shorter_side()
+    }
+    :up => not @is_slide_of(touch.finger) and not @is_pressing(touch.finger)
+    :cancel => not @is_slide_of(touch.finger)
+  }
+}
+
+// This finger was the last to land on a layer key, and can still slide.
+internal spec fn Keyboard.is_sliding(self, finger: Int) -> Bool {
+  @is_slide_of(finger) and @switcher.is_newest(finger)
+}
+
+// It still can, on the same layer.
 internal spec fn Keyboard.keeps_sliding(self, before: Keyboard, finger: Int) -> Bool {
   @is_sliding(finger)
-    and before.press is some(earlier)
-    and @has_landed_at(earlier.key, earlier.landed)
+    and before.slide is some(earlier)
+    and @is_sliding_from(earlier.key, earlier.landed)
     and @layer_index() == before.layer_index()
-    and (earlier.is_shifted or @is_unshifted())
+    and (earlier.is_shifted or @is_slide_plain())
 }
 
-internal spec fn Keyboard.has_landed_at(self, key: Key, at: Point) -> Bool {
-  @press is some(pressed) and pressed.key == key and pressed.landed == at
+internal spec fn Keyboard.is_sliding_from(self, key: Key, at: Point) -> Bool {
+  @slide is some(sliding) and sliding.key == key and sliding.landed == at
 }
+
+internal spec fn Keyboard.is_slide_plain(self) -> Bool { @slide?.is_shifted == false }
 
 internal spec fn Keyboard.way_back(self) -> Size? { @switcher.way_back() }
 
-internal spec fn Keyboard.has_key(self, layer_name: Str, key: Key) -> Bool {
-  @layout.find_layer(layer_name) is some(index) and @layout.layers[index].keys.has(key)
+internal spec fn Keyboard.layer_named(self, name: Str) -> Layer? {
+  if @layout.find_layer(name) is some(index) { @layout.layers[index] } else { none }
 }
 
 internal spec fn Keyboard.is_unshifted(self) -> Bool {
@@ -205,7 +358,7 @@ internal spec fn Keyboard.layer_index(self) -> Size { @switcher.current }
 
 // No finger is on a key.
 internal spec fn Keyboard.is_idle(self) -> Bool {
-  @press is none and @shifter.is_released() and @switcher.is_released()
+  @press is none and @slide is none and @shifter.is_released() and @switcher.is_released()
 }
 
 internal spec fn Keyboard.is_holding_layer(self, finger: Int) -> Bool {
@@ -236,9 +389,10 @@ spec fn Keyboard.starts_with(self, state: Shift) -> Bool {
 // Shift is as it was, except that shifted text has used up one-time shift.
 internal spec fn Keyboard.keeps_shift(self, before: Keyboard, edits: [Edit]) -> Bool {
   if before.shift_state() is :once
-      and before.is_press_shifted()
+      and (before.is_press_shifted() or before.is_slide_shifted())
       and edits.first() is some(:insert(_)) {
     @shift_state() is :off
+      or (@shift_state() is :once and (before.is_unshifted() or before.is_slide_plain()))
   } else {
     @shift_state() == before.shift_state()
   }

@@ -7,9 +7,9 @@ pub data Run { keys: List<Key> = [], edits: List<Edit> = [] }
 
 // Any number of taps come out once each, in the order that they landed, however they overlap and
 // whatever is held. `quick` has the positions of the landings that start quick taps. It returns
-// none if some touch isn't a tap, or the last one is still down.
+// none if some touch isn't a tap, or the last one that types is still down.
 pub fn taps_in_order(edit board: Keyboard, events: [Event], quick: Set<Size>) -> Run? {
-  proved require not board.has_press()
+  proved require not board.has_press() and not board.has_slid()
 
   claim if result is some(run) {
     run.edits.size == run.keys.size
@@ -19,7 +19,8 @@ pub fn taps_in_order(edit board: Keyboard, events: [Event], quick: Set<Size>) ->
   var run = Run {}, newest: Contact? = none
   for position, event in events {
     invariant if newest is some(contact) { board.is_in_tap(contact) } else { not board.has_press() }
-    invariant if newest is some(contact) and types_something(contact.key) {
+    invariant not board.has_slid()
+    invariant if newest is some(contact) {
       run.keys.size == run.edits.size + 1 and run.keys[run.edits.size] == contact.key
     } else {
       run.keys.size == run.edits.size
@@ -29,6 +30,7 @@ pub fn taps_in_order(edit board: Keyboard, events: [Event], quick: Set<Size>) ->
     invariant every i, change in run.edits { is_from(change, run.keys[i], true) }
 
     if newest is some(contact) and not event.suits(contact) { return none }
+    if event.may_start_slide(board) { return none }
     run.edits += send(edit board, event)
     if event is :touch(touch)
         and touch.phase is :down
@@ -41,7 +43,7 @@ pub fn taps_in_order(edit board: Keyboard, events: [Event], quick: Set<Size>) ->
         is_quick: quick.has(position),
       }
 
-      if types_something(key) { run.keys.push(key) }
+      run.keys.push(key)
     } else if not board.has_press() {
       newest = none
     }
@@ -65,20 +67,28 @@ pub fn overlapping_taps(
   claim is_from(result[0], keys[first.key], (old board).is_shift_on())
     and is_from(result[1], keys[second.key], (old board).is_shift_on())
 
+  spec earlier = first.contact(board)
+  later = second.contact(board)
   var edits = board.touch(first.down())
   prove edits.is_empty() and board.is_layer_released() and identical(board.layer().keys, keys)
-  prove board.is_tapping(first.finger, first.at, keys[first.key], (old board).is_shift_on())
-  prove if not (old board).is_shift_on() { not board.is_shift_on() }
-  prove not board.is_holding_shift(first.finger)
+  prove board.is_in_tap(earlier) and not board.has_slide()
+  prove if not (old board).is_shift_on() {
+    not board.is_shift_on() and not board.is_press_shifted()
+  }
+
+  spec waiting = board
+  _ = board.outcomes()
   edits += board.touch(second.down())
-  prove not board.is_holding_shift(first.finger)
+  proof tap_is_pending(waiting, earlier, second.finger, edits)
   prove edits.size == 1 and is_from(edits[0], keys[first.key], (old board).is_shift_on())
-  prove board.is_tapping(second.finger, second.at, keys[second.key], (old board).is_shift_on())
-  if not is_nested { edits += board.touch(first.up()) }
+  prove board.is_in_tap(later) and not board.has_slide()
+  prove if not (old board).is_shift_on() { not board.is_press_shifted() }
+  if not is_nested { edits += send(edit board, :touch(first.up())) }
   prove edits.size == 1 and is_from(edits[0], keys[first.key], (old board).is_shift_on())
-  prove board.is_tapping(second.finger, second.at, keys[second.key], (old board).is_shift_on())
-  edits += board.touch(second.up())
-  prove edits.size == 2 and not board.has_press()
-  if is_nested { edits += board.touch(first.up()) }
+  prove board.is_in_tap(later) and not board.has_slide()
+  prove if not (old board).is_shift_on() { not board.is_press_shifted() }
+  edits += lift(edit board, later, second.up())
+  prove edits.size == 2 and not board.has_press() and not board.has_slide()
+  if is_nested { edits += send(edit board, :touch(first.up())) }
   edits
 }

@@ -14,7 +14,10 @@ pub fn tap_shift(edit board: Keyboard, tap: Tap, events: [Event], end: Point) ->
 
   var edits = board.touch(tap.down())
   for event in events {
-    invariant edits.is_empty() and not board.has_press() and board.is_layer_released()
+    invariant edits.is_empty()
+      and not board.has_press()
+      and not board.has_slide()
+      and board.is_layer_released()
     invariant board.layer_index() == before.layer_index()
     invariant board.has_tapped_shift(before, tap.landed)
     invariant every holder: Int { board.is_holding_shift(holder) == (holder == tap.finger) }

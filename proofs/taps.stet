@@ -22,13 +22,14 @@ spec fn Tap.is_steady(self, course: Course, board: Keyboard) -> Bool {
 }
 
 // A tap in a key's central area types that key, whatever came before and whatever happens
-// meanwhile.
+// meanwhile. If another finger could still slide from a layer key, its symbol may come first.
 pub fn central_tap(edit board: Keyboard, tap: Tap, course: Course) -> List<Edit> {
   proved require tap.is_steady(course, board)
 
   spec before = old board
   spec key = before.layer().keys[tap.key]
-  claim result.size == 1 and is_from(result[0], key, before.is_shift_on())
+  claim result.size == 1 or (result.size == 2 and before.has_slide())
+  claim result.last() is some(change) and is_from(change, key, before.is_shift_on())
 
   // It's shifted if another finger stays on shift, whichever state shift is in.
   claim every holder: Int {
@@ -36,7 +37,7 @@ pub fn central_tap(edit board: Keyboard, tap: Tap, course: Course) -> List<Edit>
         and before.is_holding_shift(holder)
         and before.layer().has_shift_key()
         and every event in course.events { not event.ends(holder) } {
-      is_exactly(result[0], key, true)
+      result.last() is some(change) and is_exactly(change, key, true)
     }
   }
 
@@ -60,7 +61,7 @@ pub fn central_tap(edit board: Keyboard, tap: Tap, course: Course) -> List<Edit>
 
   _ = board.touch(tap.down())
   prove board.has_landed(before, tap.down(), key)
-  prove board.is_in_tap(contact)
+  prove board.is_in_tap(contact) and (before.has_slide() or not board.has_slide())
   prove every holder: Int {
     if holder != tap.finger and before.is_holding_shift(holder) { board.is_holding_shift(holder) }
   }
@@ -75,7 +76,21 @@ pub fn central_tap(edit board: Keyboard, tap: Tap, course: Course) -> List<Edit>
   }
 
   edits = stay_down(edit board, contact, course.events)
-  edits + lift(edit board, contact, Touch { ..tap.up(), at: course.end })
+  prove if before.is_idle() { edits.is_empty() and not board.has_slide() }
+  prove every holder: Int {
+    if holder != tap.finger
+        and before.is_holding_shift(holder)
+        and before.layer().has_shift_key()
+        and every event in course.events { not event.ends(holder) } {
+      board.is_press_shifted() and not board.would_use_up_shift()
+    }
+  }
+
+  spec is_shifted = board.is_press_shifted() and not board.would_use_up_shift()
+  last = lift(edit board, contact, Touch { ..tap.up(), at: course.end })
+  prove last.size > 0 and is_exactly(last[last.size - 1], key, is_shifted)
+  prove identical((edits + last).last(), last[last.size - 1])
+  edits + last
 }
 
 // The part of a tap between its landing and its lift.
@@ -83,16 +98,20 @@ fn stay_down(edit board: Keyboard, contact: Contact, events: [Event]) -> List<Ed
   proved require board.is_in_tap(contact) and every event in events { event.prolongs(contact) }
 
   spec before = old board
-  claim result.is_empty() and board.is_in_tap(contact) and board.is_undisturbed(before)
+  claim board.has_at_most_slid(before, result)
+    and board.is_in_tap(contact)
+    and board.is_undisturbed(before)
   claim every holder: Int {
     if before.is_holding_shift(holder) and every event in events { not event.ends(holder) } {
-      board.is_press_shifted() == before.is_press_shifted()
+      board.is_holding_shift(holder) and board.is_press_shifted() == before.is_press_shifted()
     }
   }
 
   var edits = List<Edit>()
   for done, event in events {
-    invariant edits.is_empty() and board.is_in_tap(contact) and board.is_undisturbed(before)
+    invariant board.has_at_most_slid(before, edits)
+      and board.is_in_tap(contact)
+      and board.is_undisturbed(before)
     invariant every holder: Int {
       if before.is_holding_shift(holder)
           and every earlier in events[..done] { not earlier.ends(holder) } {
@@ -112,8 +131,14 @@ fn lift(edit board: Keyboard, contact: Contact, touch: Touch) -> List<Edit> {
   proved require contact.may_reach(touch.at) and contact.may_last(touch.time)
 
   spec before = old board
-  claim result.size == 1 and is_exactly(result[0], contact.key, before.is_press_shifted())
-  claim not board.has_press()
+  spec count = before.symbol_count()
+  claim result.size == count + 1
+    and is_exactly(
+      result[result.size - 1],
+      contact.key,
+      before.is_press_shifted() and not before.would_use_up_shift(),
+    )
+  claim not board.has_press() and not board.has_slide()
   claim if before.is_shift_released() and before.is_layer_released() {
     board.is_idle()
       and board.layer_index() == before.layer_index()

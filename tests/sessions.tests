@@ -153,17 +153,18 @@ test "the selected popups are what gets typed" (
   has_no_popup = view.keys.any(key => key.is_pressed and key.action is :space | :command(_))
   typist.down(99, layer_key)
   if selected.is_empty() { return }
-  var typed = typist.typed
+  var typed = typist.typed, shown = selected.join("")
   if has_no_popup {
     typed = typed.replace("<backspace>", "").replace("<enter>", "").replace(" ", "")
   }
 
   // If two keys are down, the first can take one-time shift from the second.
   if view.shift is :once and (has_no_popup or selected.size == 2) {
-    expect unicode.lower(typed) == unicode.lower(selected.join(""))
-  } else {
-    expect typed == selected.join("")
+    typed = unicode.lower(typed)
+    shown = unicode.lower(shown)
   }
+
+  expect typed == shown
 }
 
 test "nothing sticks once every finger has gone" (steps: List<Step>, is_canceled: Bool) {
