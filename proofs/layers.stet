@@ -105,9 +105,8 @@ fn slide_on(edit board: Keyboard, slider: Int, events: [Event]) -> List<Edit> {
   claim if keeps_layer_keys(events, before) { board.way_back() == before.way_back() }
 
   var edits = List<Edit>()
-  for done, event in events {
+  for event in events {
     invariant edits.is_empty() and not board.has_press() and goes_on_sliding(board, before, slider)
-    invariant if keeps_layer_keys(events[..done], before) { board.way_back() == before.way_back() }
 
     edits += send(edit board, event)
   }

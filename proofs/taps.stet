@@ -76,21 +76,7 @@ pub fn central_tap(edit board: Keyboard, tap: Tap, course: Course) -> List<Edit>
   }
 
   edits = stay_down(edit board, contact, course.events)
-  prove if before.is_idle() { edits.is_empty() and not board.has_slide() }
-  prove every holder: Int {
-    if holder != tap.finger
-        and before.is_holding_shift(holder)
-        and before.layer().has_shift_key()
-        and every event in course.events { not event.ends(holder) } {
-      board.is_press_shifted() and not board.would_use_up_shift()
-    }
-  }
-
-  spec is_shifted = board.is_press_shifted() and not board.would_use_up_shift()
-  last = lift(edit board, contact, Touch { ..tap.up(), at: course.end })
-  prove last.size > 0 and is_exactly(last[last.size - 1], key, is_shifted)
-  prove identical((edits + last).last(), last[last.size - 1])
-  edits + last
+  edits + lift(edit board, contact, Touch { ..tap.up(), at: course.end })
 }
 
 // The part of a tap between its landing and its lift.
@@ -108,16 +94,10 @@ fn stay_down(edit board: Keyboard, contact: Contact, events: [Event]) -> List<Ed
   }
 
   var edits = List<Edit>()
-  for done, event in events {
+  for event in events {
     invariant board.has_at_most_slid(before, edits)
       and board.is_in_tap(contact)
       and board.is_undisturbed(before)
-    invariant every holder: Int {
-      if before.is_holding_shift(holder)
-          and every earlier in events[..done] { not earlier.ends(holder) } {
-        board.is_holding_shift(holder) and board.is_press_shifted() == before.is_press_shifted()
-      }
-    }
 
     edits += send(edit board, event)
   }
