@@ -8,11 +8,14 @@ None.
 2. My taps and slides come out once each, in the order that my fingers landed, whichever lifts first.
 3. If I slide from a layer key to a symbol, I get the symbol once, and I'm back on the layer that I left, as rule 9 says. That holds even if a palm brushes a character, space or command key on the way.
 4. Guessing only ever swaps a letter for a likelier one beside my finger. It never gives me a wrong digit, a backspace or an enter.
-5. One tap on shift gives me one capital, and locked shift stays on until I turn it off.
+5. One tap on shift gives me one capital, or turns off one that's waiting, and locked shift stays on until I turn it off.
 6. Sliding along the space bar moves the caret and never changes my text.
 7. I only get an accent if I move to it, and every accent is on the screen where I can reach it.
 8. Whatever I type while I hold shift is shifted, on any layer that has a shift key.
 9. When I let go of a layer key that I held or slid from, and no other finger is down, I'm back on the layer that I left. If my touch overlapped an earlier hold that has lifted since, that's the layer that the earlier hold left.
+10. If I tap the middle of a key, I get that key even when it's dimmed, so I can type something that isn't on the list.
+11. While I'm typing an entry, its next letter is never dimmed, and a touch anywhere on that letter's key is never given to another.
+12. An automatic capital never overrules what I did with shift.
 
 ## Other rules that a user would notice
 - A key is chosen where the finger lands, since a quick thumb skids as it lifts. So a finger can't slide from one letter to another.
@@ -34,8 +37,8 @@ None.
 - While a finger is on shift, the view's `shift` is what its tap would leave. Once it's a hold, that's one-time shift, or locked.
 - Two taps on shift don't lock it if another key comes between them, or if the first one unlocked it.
 - A slide from a layer key starts once the finger has left the key, has moved more than a quarter of its shorter side, and is over a character or the space bar. If it then lifts anywhere else, even on enter, it types nothing and the layer is restored.
-- A second finger that lands during a slide from a layer key gets its key by the layer that's drawn and the text so far, without the slide's symbol. If it's canceled before it ends the slide, it's as if it had never landed.
-- Until the slide ends, both keys are drawn as pressed, each with its usual popup, the slide's first. Both popups show one-time shift. If the slide then uses that up, the second key, its popup and its accents lose it, unless a finger is still on shift.
+- A second finger that lands during a slide from a layer key gets its key by the layer that's drawn and the text so far, without the slide's symbol. But for rule 11, a dimmed letter keeps the touch if it would go on with an entry after that symbol. If the finger is canceled before it ends the slide, it's as if it had never landed.
+- Until the slide ends, both keys are drawn as pressed, each with its usual popup, the slide's first. Both popups show one-time shift. If the slide then uses that up, the second key, its popup and its accents lose it, unless a finger is still on shift or the slide's symbol makes a capital due.
 - A slide that another finger has ended types the symbol that it was on, if any, and from then on its finger only holds the layer.
 - A strip that's due ends a slide even if its tick is late, so the next touch returns the symbol, even a cancel. If the key then loses one-time shift, and only its capital has accents, no strip opens.
 - A layer key that lifts without sliding while the next finger is still down was a tap, and its switch lasts. If another finger has already typed, by a tap or a slide, it was a hold.
@@ -47,3 +50,9 @@ None.
 - A late tick repeats a key only once, and the next repeat counts from that tick. So ticks every 50 ms give a repeat every 100 ms, where ticks at `next_deadline` keep time.
 - A key whose command is `:insert` types its text unshifted, and uses up one-time shift.
 - `Key.row` makes a key for each code point, so an emoji of several, such as 👍🏽, needs a `Key` of its own.
+- A line break is LF, CR, VT, FF, U+0085, U+2028 or U+2029. A hyphen is -, U+2010 or U+2011, and not a dash.
+- A backspace in an empty text doesn't change it, and nor does an empty insert, so neither brings back an automatic capital.
+- A tap on shift turns off an automatic capital as it lands. If the text then changes with the finger still there, as it does under a hold, a capital that's due is on when the finger lifts. A key that's down when a tap lifts still follows the tap.
+- Only entries that are exactly the same are repeats, so Bern and BERN are two. A refused entry's position counts from 0, with repeats.
+- Entries are compared a code point at a time, and a one-character accent is one code point. Accents ignore case too, so those that are listed for U count for u. Those of a key that isn't a letter don't count.
+- Dimming and matches go by the text so far, without a key that's still down. Under shift, a key is dimmed by its shifted text, so ß is judged as SS.
