@@ -8,6 +8,8 @@ part terms
 must only panic explicitly
 
 import ./aim
+import ./capitals
+import ./draft { Draft }
 import ./geometry
 import ./layers { Switcher }
 import ./layout { check_layout }
@@ -17,6 +19,7 @@ import ./settings
 import ./shift { Shifter }
 import ./view
 
+pub type Capitals = capitals.Capitals
 pub type Coordinate = geometry.Coordinate
 pub type Length = geometry.Length
 pub type Point = geometry.Point
@@ -53,6 +56,8 @@ pub data Field {
   shift: Shift = :off,
   // Turn this off for passwords and booking codes, whose letters follow no language.
   favors_likely_letters: Bool = true,
+  // Turns one-time shift on at the start of each word or sentence.
+  capitals: Capitals = :off,
 }
 
 // What the next guess goes by.
@@ -71,6 +76,8 @@ pub type Keyboard {
   shifter: Shifter = Shifter(:off),
   context: Context = :after(' '),
   favors_likely_letters: Bool = true,
+  // none in a field that has no use for its text.
+  draft: Draft? = none,
   // A finger on a layer key that's sliding, or still can. It landed before any `press`, so it has
   // to be finished before that makes an edit.
   slide: Press? = none,
@@ -117,13 +124,15 @@ pub fn Keyboard.reset(edit self, field: Field = Field {}) fails LayoutError {
   @shifter = Shifter(field.shift)
   @favors_likely_letters = field.favors_likely_letters
   @context = :after(' ')
+  @draft = if field.capitals is :off { none } else { Draft(field.capitals) }
   @slide = none
   @press = none
+  if @draft is some(started) { @shifter.offer_capital(started.is_capital_due()) }
 }
 
-// Says what's before the caret, which decides the likely letters. The keyboard follows its own
-// typing, so call this when something else changes the text or moves the caret. It has no
-// effect just after a backspace, so that a wrong guess isn't made twice.
+// Says what's before the caret, which decides the likely letters and automatic capitals. The
+// keyboard follows its own typing, so call this when the caret moves or something else changes the
+// text. No letter is favored just after a backspace, so that a wrong guess isn't made twice.
 pub fn Keyboard.set_context(edit self, before_caret: Str) {
   // It's safe to call while fingers are down.
   claim identical(self, Keyboard { ..old self, context: @context })
@@ -131,6 +140,9 @@ pub fn Keyboard.set_context(edit self, before_caret: Str) {
     == if old @context is :correcting { :correcting } else { :after(last_character(before_caret)) }
 
   if @context is not :correcting { @context = :after(last_character(before_caret)) }
+  if edit @draft is some(followed) and followed.report(before_caret) {
+    @shifter.offer_capital(followed.is_capital_due())
+  }
 }
 
 fn last_character(text: Str) -> Char {
@@ -548,7 +560,7 @@ pub fn Keyboard.tick(edit self, now: Duration) -> List<Edit> {
 // Returns the next time at which `tick` will have something to do, unless a touch comes first.
 pub fn Keyboard.next_deadline(self) -> Duration? { (try @press).deadline }
 
-// Returns what to draw now. It can change after each `touch`, `tick` or `reset`.
+// Returns what to draw now. It can change after each `touch`, `tick`, `set_context` or `reset`.
 pub fn Keyboard.view(self) -> View {
   // Every popup is on the screen, and a selected one is what its finger has chosen.
   claim every popup in result.popups {
@@ -807,7 +819,7 @@ fn Keyboard.lift(edit self, finger: Int, edit edits: List<Edit>) {
 
   // A key that's still down follows a tap that turned shift off.
   was_tap = @shifter.lift(finger)
-  if was_tap and not @shifter.is_on() { @unshift() }
+  if was_tap and not @shifter.is_on_by_choice() { @unshift() }
 }
 
 fn Keyboard.unshift(edit self) {
@@ -852,8 +864,9 @@ fn Keyboard.finish_slide(edit self, edit edits: List<Edit>) {
   was_on = @shifter.is_on()
   @type_outcome(finished, edit edits)
 
-  // One-time shift gives one capital, though the next key has already landed.
-  if was_on and not @shifter.is_on() { @unshift() }
+  // One-time shift gives one capital, though the next key has already landed. An unshifted
+  // slide uses nothing up, so the key keeps its case even if an automatic capital has gone off.
+  if finished.is_shifted and was_on and not @shifter.is_on() { @unshift() }
 }
 
 fn Keyboard.finish_press(edit self, edit edits: List<Edit>) {
@@ -903,6 +916,10 @@ fn Keyboard.emit(edit self, take change: Edit, edit edits: List<Edit>) {
     :enter => :after(' ')
     :backspace => :correcting
     :move_caret(_) | :custom(_) => :unknown
+  }
+
+  if edit @draft is some(followed) and followed.apply(change) {
+    @shifter.offer_capital(followed.is_capital_due())
   }
 
   @switcher.make_held()

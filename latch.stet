@@ -2,7 +2,7 @@
 
 pub type Shift = off | once | locked
 
-// Something that can change shift, other than text.
+// Something that can change shift, other than text that uses it up.
 pub type Step =
   // A finger lands on shift at this time, with this long allowed for a double tap.
   | landed(Int, Duration, Duration)
@@ -10,16 +10,25 @@ pub type Step =
   | other_key
   // The fingers on shift turn out to be holding it.
   | held
+  // The text has changed, and a capital is or isn't due.
+  | capital_due(Bool)
 
 // A finger that's on shift with no text typed under it yet, and the state that it met.
 type Touch { finger: Int, before: Shift }
 
 pub type Position {
-  // What's left if every finger lifts now.
-  pub readonly state: Shift,
+  // What the user or the field's start has made of shift, if every finger lifts now.
+  pub readonly chosen: Shift,
+  // A capital is due, and no finger has landed on shift since the text changed. It's kept apart
+  // from `chosen` so that it can never overrule that.
+  pub readonly offers_capital: Bool = false,
   // When the last tap landed, if it could be the first half of a double tap.
   pub readonly first_tap: Duration? = none,
   touches: List<Touch> = [],
+}
+
+pub fn Position.state(self) -> Shift {
+  if @chosen is :off and @offers_capital { :once } else { @chosen }
 }
 
 table after_tap(state: Shift, is_double_tap: Bool) -> Shift {
@@ -33,36 +42,38 @@ table after_tap(state: Shift, is_double_tap: Bool) -> Shift {
 fn Position.apply(edit self, step: Step) {
   match step {
     :landed(finger, time, double_tap) => {
-      before = @state
+      before = @state()
       is_double_tap = @first_tap is some(first) and 0s <= time - first <= double_tap
-      @state = after_tap(before, is_double_tap)
+      @chosen = after_tap(before, is_double_tap)
+      @offers_capital = false
       @touches.push(Touch { finger, before })
       @first_tap = if before is :locked or is_double_tap { none } else { time }
     }
     :lifted(finger) => @touches.retain(touch => touch.finger != finger)
     :other_key => @first_tap = none
     :held => if not @touches.is_empty() {
-      is_locked = @state is :locked or @touches.any(touch => touch.before is :locked)
-      @state = if is_locked { :locked } else { :once }
+      is_locked = @chosen is :locked or @touches.any(touch => touch.before is :locked)
+      @chosen = if is_locked { :locked } else { :once }
     }
+    :capital_due(is_due) => @offers_capital = is_due
   }
 }
 
 // `now` is where the steps lead from `start`. They're only kept while a touch could be undone.
 pub type Latch { pub readonly now: Position, start: Position, steps: List<Step> = [] }
 
-pub fn Latch.new(state: Shift) -> Latch {
-  Latch { now: Position { state }, start: Position { state } }
+pub fn Latch.new(chosen: Shift) -> Latch {
+  Latch { now: Position { chosen }, start: Position { chosen } }
 }
 
 pub fn Latch.apply(edit self, step: Step) {
   @now.apply(step)
-  if @now.touches.is_empty() { @settle(@now.state) } else { @steps.push(step) }
+  if @now.touches.is_empty() { @settle(@now.chosen) } else { @steps.push(step) }
 }
 
 // Sets the state for good, so that no cancel undoes a touch that's down now.
-pub fn Latch.settle(edit self, state: Shift) {
-  @now = Position { state, first_tap: @now.first_tap }
+pub fn Latch.settle(edit self, chosen: Shift) {
+  @now = Position { chosen, offers_capital: @now.offers_capital, first_tap: @now.first_tap }
   @start = @now
   @steps.clear()
 }

@@ -17,7 +17,10 @@ pub type Shifter {
 pub fn Shifter.new(state: Shift) -> Shifter { Shifter { latch: Latch(state) } }
 
 // Returns what's left if every finger lifts now.
-pub fn Shifter.state(self) -> Shift { @latch.now.state }
+pub fn Shifter.state(self) -> Shift { @latch.now.state() }
+
+// Returns the same, without any automatic capital.
+pub fn Shifter.chosen(self) -> Shift { @latch.now.chosen }
 
 pub fn Shifter.is_released(self) -> Bool { @fingers.is_empty() }
 pub fn Shifter.is_held_by(self, finger: Int) -> Bool { @fingers.has(finger) }
@@ -37,6 +40,7 @@ pub spec fn Shifter.first_tap_time(self) -> Duration? { @latch.now.first_tap }
 
 // A finger on shift turns it on, whatever its tap would do.
 pub fn Shifter.is_on(self) -> Bool { @state() is not :off or not @is_released() }
+pub fn Shifter.is_on_by_choice(self) -> Bool { @chosen() is not :off or not @is_released() }
 
 // A hold is drawn as one-time shift, unless shift is locked.
 pub fn Shifter.shown(self) -> Shift {
@@ -80,6 +84,9 @@ fn Shifter.forget(edit self, finger: Int) {
 // Two taps on shift aren't a double tap if another key comes between them.
 pub fn Shifter.interrupt(edit self) { @latch.apply(:other_key) }
 
+// Records that the text has changed, in a field that follows it.
+pub fn Shifter.offer_capital(edit self, is_due: Bool) { @latch.apply(:capital_due(is_due)) }
+
 // Records that the fingers on shift are holding it. Locked shift stays locked, and otherwise it's
 // left on for the next text.
 pub fn Shifter.make_held(edit self) {
@@ -111,5 +118,6 @@ pub fn Shifter.use_up(edit self, was_shifted: Bool) {
 
   @make_held()
   is_used_up = @state() is :once and (was_shifted or not @is_released())
-  @latch.settle(if is_used_up { :off } else { @state() })
+  if is_used_up { @offer_capital(false) }
+  @latch.settle(if is_used_up { :off } else { @chosen() })
 }

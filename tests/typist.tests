@@ -1,5 +1,7 @@
 // A small layout, and fingers to type on it with.
 
+import unicode
+
 import keyboard { Action, Edit, Key, Keyboard, Layer, Layout, Phase, Point, Rect, Touch }
 
 // Every key is 60 pixels high, and a column is 40 wide. There are no gaps.
@@ -97,6 +99,19 @@ pub fn Typist.tap(edit self, points: [Point]) {
     @down(99, point)
     @up(99, point)
   }
+}
+
+// Finds the middle of a key that's showing by its label, in either case.
+pub fn Typist.key(self, label: Str) -> Point {
+  view = @keyboard.view()
+  key = view.keys.first_where(drawn => unicode.equals_no_case(drawn.label, label))
+    else panic("the test only names keys that are showing")
+  key.rect.middle()
+}
+
+// Taps the middle of each key in turn. The labels have spaces between them.
+pub fn Typist.spell(edit self, take labels: Text) {
+  for label in labels.words() { @tap([@key(label)]) }
 }
 
 fn Typist.record(edit self, edits: [Edit]) {
