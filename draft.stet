@@ -3,17 +3,27 @@
 import unicode
 
 import ./capitals { Capitals }
+import ./entries { Entries }
 import ./layout { Edit }
+import ./lines { last_line }
 
 pub type Draft {
   pub readonly capitals: Capitals,
   // none while it's unknown.
   pub readonly text: Text? = "",
+  entries: Entries?,
 }
 
-pub fn Draft.new(style: Capitals) -> Draft { Draft { capitals: style } }
+pub fn Draft.new(style: Capitals, take list: Entries? = none) -> Draft {
+  Draft { capitals: style, entries: list }
+}
 
 pub fn Draft.is_capital_due(self) -> Bool { @text is some(text) and @capitals.is_due(text) }
+
+// Returns the entries, unless the text is unknown and so nothing can match.
+pub fn Draft.known_entries(self) -> read Entries? {
+  if @text is not none and @entries is some(list) { list } else { none }
+}
 
 // Returns whether the text changed.
 pub fn Draft.apply(edit self, change: Edit) -> Bool {
@@ -27,6 +37,7 @@ pub fn Draft.apply(edit self, change: Edit) -> Bool {
     :move_caret(_) | :custom(_) => @text = none
   }
 
+  @find_matches()
   true
 }
 
@@ -34,5 +45,10 @@ pub fn Draft.apply(edit self, change: Edit) -> Bool {
 pub fn Draft.report(edit self, before_caret: Str) -> Bool {
   if @text is some(text) and text == before_caret { return false }
   @text = Text(before_caret)
+  @find_matches()
   true
+}
+
+fn Draft.find_matches(edit self) {
+  if @text is some(text) and edit @entries is some(list) { list.follow(last_line(text)) }
 }

@@ -10,6 +10,7 @@ must only panic explicitly
 import ./aim
 import ./capitals
 import ./draft { Draft }
+import ./entries { Entries }
 import ./geometry
 import ./layers { Switcher }
 import ./layout { check_layout }
@@ -58,6 +59,8 @@ pub data Field {
   favors_likely_letters: Bool = true,
   // Turns one-time shift on at the start of each word or sentence.
   capitals: Capitals = :off,
+  // What a line is likely to be, such as the names of stations. Anything else can be typed too.
+  entries: List<Text> = [],
 }
 
 // What the next guess goes by.
@@ -120,17 +123,19 @@ pub fn Keyboard.reset(edit self, field: Field = Field {}) fails LayoutError {
   }
 
   name = field.layer else @layout.layers[0].name
-  @switcher = Switcher(@layout.find_layer(name) else fail :unknown_layer(name))
+  layer = @layout.find_layer(name) else fail :unknown_layer(name)
+  list: Entries? = if field.entries.is_empty() { none } else { Entries(field.entries, @layout) }
+  @switcher = Switcher(layer)
   @shifter = Shifter(field.shift)
   @favors_likely_letters = field.favors_likely_letters
   @context = :after(' ')
-  @draft = if field.capitals is :off { none } else { Draft(field.capitals) }
+  @draft = if field.capitals is :off and list is none { none } else { Draft(field.capitals, list) }
   @slide = none
   @press = none
   if @draft is some(started) { @shifter.offer_capital(started.is_capital_due()) }
 }
 
-// Says what's before the caret, which decides the likely letters and automatic capitals. The
+// Says what's before the caret, which decides the likely letters, capitals and matches. The
 // keyboard follows its own typing, so call this when the caret moves or something else changes the
 // text. No letter is favored just after a backspace, so that a wrong guess isn't made twice.
 pub fn Keyboard.set_context(edit self, before_caret: Str) {
@@ -559,6 +564,13 @@ pub fn Keyboard.tick(edit self, now: Duration) -> List<Edit> {
 
 // Returns the next time at which `tick` will have something to do, unless a touch comes first.
 pub fn Keyboard.next_deadline(self) -> Duration? { (try @press).deadline }
+
+// Returns the field's first entries that start with the line before the caret, up to `limit`.
+pub fn Keyboard.matches(self, limit: Size) -> List<Text> {
+  if @known_entries() is some(list) { list.matches(limit) } else { [] }
+}
+
+fn Keyboard.known_entries(self) -> read Entries? { (try @draft).known_entries() }
 
 // Returns what to draw now. It can change after each `touch`, `tick`, `set_context` or `reset`.
 pub fn Keyboard.view(self) -> View {

@@ -75,7 +75,7 @@ spec fn spells(text: Str, letter: Char) -> Bool {
       or unicode.lower_char(typed) == letter)
 }
 
-fn single_letter(text: Str) -> Char? {
+pub fn single_letter(text: Str) -> Char? {
   (first, size) = try text.bytes.decode_char(0)
   if size == text.size and unicode.is_letter(first) { first } else { none }
 }
@@ -129,7 +129,8 @@ pub fn Layout.choices(self, key: Key, is_shifted: Bool) -> List<Text> {
   choices
 }
 
-// A key is named by its layer and its position in that layer's list.
+// A key is named by its layer and its position in that layer's list, and an entry by its position
+// in its field's.
 pub type LayoutError =
   | no_layers
   | duplicate_layer(Text)
@@ -140,6 +141,8 @@ pub type LayoutError =
   | empty_accent(Text)
   | too_many_accents(Text)
   | not_a_pair(Text)
+  | empty_entry(Size)
+  | line_break_in_entry(Size)
 
 pub LayoutError is Shown {
   fn text(self) -> Text {
@@ -153,6 +156,8 @@ pub LayoutError is Shown {
       :empty_accent(text) => "an accent of {text} is an empty text"
       :too_many_accents(text) => "the screen has less than a pixel for each accent of {text}"
       :not_a_pair(text) => "the pair \"{text}\" doesn't have two characters"
+      :empty_entry(entry) => "entry {entry} is an empty text"
+      :line_break_in_entry(entry) => "entry {entry} has a line break"
     }
   }
 }

@@ -10,3 +10,5 @@ pub fn start(field: Field, layout: Layout = qwerty.layout()) -> Typist {
   typist.keyboard.reset(field)
   typist
 }
+
+pub const stations: List<Text> = ["Bern", "Basel", "Bad Ragaz", "Zug", "Zürich"]

@@ -1,0 +1,72 @@
+import keyboard { Field, Layout }
+
+import ../demo/qwerty
+import ./kiosk { start, stations }
+import ./typist { beside }
+
+test "a letter matches its accents, but an accent doesn't match its letter" {
+  var typist = start(Field { entries: stations })
+  typist.spell("z u")
+  expect typist.keyboard.matches(5) == ["Zug", "Zürich"]
+  expect typist.keyboard.matches(1) == ["Zug"] and typist.keyboard.matches(0).is_empty()
+  typist.keyboard.set_context("ZÜ")
+  expect typist.keyboard.matches(5) == ["Zürich"]
+}
+
+test "matches keep the list's order, and a repeat counts once" {
+  typist = start(Field { entries: ["Zug", "Bern", "Zug", "BERN", "Bern", "Aarau"] })
+  expect typist.keyboard.matches(9) == ["Zug", "Bern", "BERN", "Aarau"]
+}
+
+test "matches go by the last line, and come back with a backspace" {
+  var typist = start(Field { entries: stations })
+  typist.spell("z u g")
+  expect typist.keyboard.matches(9) == ["Zug"]
+  typist.spell("↵")
+  expect typist.keyboard.matches(9) == stations
+  typist.spell("space")
+  expect typist.keyboard.matches(9).is_empty()
+  typist.spell("⌫ ⌫ ⌫")
+  expect typist.keyboard.matches(9) == ["Zug", "Zürich"]
+}
+
+test "nothing matches while the text is unknown" {
+  var typist = start(Field { entries: stations })
+  typist.down(1, typist.key("space"))
+  typist.up(1, beside(typist.key("space"), -32))
+  expect typist.keyboard.matches(9).is_empty()
+  typist.spell("↵")
+  expect typist.keyboard.matches(9).is_empty()
+  typist.keyboard.set_context("Zug\r\nbe")
+  expect typist.keyboard.matches(9) == ["Bern"]
+}
+
+test "only a letter's own accents of one character match, in either case" {
+  accents =
+    Map.of_pairs<Text, List<Text>>([("s", ["ß", "ch"]), ("S", ["Š"]), ("ß", ["z"]), ("-", ["–"])])
+
+  entries: List<Text> = ["ẞ", "ch", "š", "z", "–", "ss", "ΟΣ"]
+  var typist = start(Field { entries }, Layout { ..qwerty.layout(), accents })
+  (text, expected) = each(("s", "ẞ š ss"), ("SS", "ss"), ("ß", "ẞ z"), ("-", ""), ("ος", "ΟΣ"))
+  typist.keyboard.set_context(text)
+  expect typist.keyboard.matches(9).join(" ") == expected
+}
+
+test "a bad entry is refused with its position, and the keyboard stays as it was" {
+  var typist = start(Field { capitals: :words, entries: stations })
+  typist.spell("b a d space r")
+  typist.down(1, typist.key("a"))
+  view = typist.keyboard.view()
+  expect typist.keyboard.reset(Field { entries: ["Bern", ""] }) fails :empty_entry(1)
+  broken = Field { layer: "more", entries: ["A", "A", "B{each("\n", "\r", "\u{2028}")}C", ""] }
+  expect typist.keyboard.reset(broken) fails :line_break_in_entry(2)
+  expect typist.keyboard.matches(9) == ["Bad Ragaz"] and typist.keyboard.view() == view
+}
+
+test "an empty list is no list" {
+  var typist = start(Field { entries: stations })
+  typist.keyboard.reset(Field { entries: [] })
+  expect typist.keyboard.matches(9).is_empty()
+  typist.tap([typist.key("t"), beside(typist.key("g"), 25)])
+  expect typist.typed == "th"
+}
