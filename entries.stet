@@ -2,8 +2,8 @@
 
 import unicode
 
-import ./layout { Layout, LayoutError, single_letter }
-import ./lines { is_line_break }
+import ./layout { Key, Layout, LayoutError, single_letter }
+import ./lines { is_line_break, last_line }
 
 type Entry { text: Text, folded: List<Char> }
 
@@ -15,7 +15,9 @@ pub type Entries {
   // What each character of the line matches.
   line: List<List<Char>> = [],
   // The positions of the entries that start with the line, in order.
-  matching: List<Size>,
+  matching: List<Size> = [],
+  // The same, by the character that comes next, so that each key needn't look at them all.
+  by_next: Map<Char, List<Size>> = Map(),
 }
 
 pub fn Entries.new(texts: [Text], layout: Layout) -> Entries fails LayoutError {
@@ -25,8 +27,9 @@ pub fn Entries.new(texts: [Text], layout: Layout) -> Entries fails LayoutError {
   }
 
   list = Set.of(texts).map(text => Entry { text, folded: text.char_list().map(unicode.fold_char) })
-  matching = List.filled_by(list.size, position => Size(position))
-  Entries { list, spellings: find_spellings(layout), matching }
+  var entries = Entries { list, spellings: find_spellings(layout) }
+  entries.follow("")
+  entries
 }
 
 fn find_spellings(layout: Layout) -> Map<Char, List<Char>> {
@@ -59,8 +62,11 @@ fn Entry.has_at(self, start: Size, typed: [List<Char>]) -> Bool {
 pub fn Entries.follow(edit self, text: Str) {
   line = @spell(text)
   @matching.clear()
+  @by_next.clear()
   for position, entry in @list {
-    if entry.has_at(0, line) { @matching.push(position) }
+    if not entry.has_at(0, line) { continue }
+    @matching.push(position)
+    if entry.folded.get(line.size) is some(next) { @by_next.get_or_insert(next, []).push(position) }
   }
 
   @line = line
@@ -68,4 +74,20 @@ pub fn Entries.follow(edit self, text: Str) {
 
 pub fn Entries.matches(self, limit: Size) -> List<Text> {
   @matching.first_items(limit).map(position => @list[position].text)
+}
+
+// Says whether anything would match after this was typed.
+pub fn Entries.allows(self, typed: Str) -> Bool {
+  added = @spell(last_line(typed))
+  if typed.chars.any(is_line_break) { return @list.any(entry => entry.has_at(0, added)) }
+  first = added.first() else return not @matching.is_empty()
+  first.any(next => {
+    @by_next.get(next) is some(positions)
+      and positions.any(position => @list[position].has_at(@line.size, added))
+  })
+}
+
+// Something matches now, and nothing would after this character key or space bar.
+pub fn Entries.dims(self, key: Key, is_shifted: Bool) -> Bool {
+  not @matching.is_empty() and key.text(is_shifted) is some(typed) and not @allows(typed)
 }

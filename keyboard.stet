@@ -589,7 +589,8 @@ pub fn Keyboard.view(self) -> View {
   View {
     layer: @layer().name,
     shift: @shifter.shown(),
-    keys: @keys().map(key => view.show_key(key, is_shifted, @is_pressed(key))),
+    keys: @keys()
+      .map(key => view.show_key(key, is_shifted, @is_pressed(key), @is_dimmed(key, is_shifted))),
     popups: @popups(@slide) + @popups(@press),
   }
 }
@@ -607,6 +608,10 @@ fn Keyboard.is_pressed(self, key: Key) -> Bool {
     :layer(_) => @switcher.is_holding(key.rect)
     :character(_) | :space | :command(_) => @slide?.current_key() == key or @press?.key == key
   }
+}
+
+fn Keyboard.is_dimmed(self, key: Key, is_shifted: Bool) -> Bool {
+  @known_entries() is some(list) and list.dims(key, is_shifted)
 }
 
 internal fn Keyboard.layer(self) -> read Layer { @layout.layers[@switcher.current] }

@@ -14,15 +14,22 @@ pub data View {
   popups: List<Popup>,
 }
 
-pub data KeyView { rect: Rect, action: Action, label: Text, is_pressed: Bool }
+pub data KeyView {
+  rect: Rect,
+  action: Action,
+  label: Text,
+  is_pressed: Bool,
+  // It would leave none of the field's entries matching. It still works.
+  is_dimmed: Bool = false,
+}
 
 // The preview above a pressed key, or one cell of an accent strip. A selected one is what its
 // finger has chosen. During a slide from a layer key, a second finger can have one too.
 pub data Popup { rect: Rect, text: Text, is_selected: Bool }
 
-pub fn show_key(key: Key, is_shifted: Bool, is_pressed: Bool) -> KeyView {
+pub fn show_key(key: Key, is_shifted: Bool, is_pressed: Bool, is_dimmed: Bool) -> KeyView {
   label = key.label else key.text(is_shifted) else default_label(key.action)
-  KeyView { rect: key.rect, action: key.action, label, is_pressed }
+  KeyView { rect: key.rect, action: key.action, label, is_pressed, is_dimmed }
 }
 
 fn default_label(action: Action) -> Text {

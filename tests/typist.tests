@@ -114,6 +114,15 @@ pub fn Typist.spell(edit self, take labels: Text) {
   for label in labels.words() { @tap([@key(label)]) }
 }
 
+// Lists the character keys and the space bar that aren't dimmed.
+pub fn Typist.bright_keys(self) -> Text {
+  view = @keyboard.view()
+  bright = view.keys.filter(key => key.action is :character(_) | :space and not key.is_dimmed)
+  bright.map(key => key.label).join(" ")
+}
+
+pub fn Typist.sees_dimming(self) -> Bool { @keyboard.view().keys.any(key => key.is_dimmed) }
+
 fn Typist.record(edit self, edits: [Edit]) {
   for change in edits {
     @typed.add(match change {
