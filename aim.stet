@@ -1,5 +1,6 @@
 // Decides which key a finger meant.
 
+import ./entries { Entries }
 import ./geometry { Point }
 import ./layout { Key, are_apart }
 import ./pairs { Pairs }
@@ -119,4 +120,43 @@ fn likelihood(key: Key, pairs: Pairs, before: Char, is_shifted: Bool) -> Int? {
 // to a pair that was never seen.
 fn cost(key: Key, point: Point, count: Int) -> F64 {
   key.rect.remoteness(point) / (F64(count) + 1.0).sqrt()
+}
+
+// Finds the key that a touch meant in a field with entries. It's the nearest key, unless the touch
+// is at the edge of a dimmed letter. `waiting` is the text that an earlier finger has yet to type.
+pub fn listed_key(
+  keys: [Key],
+  point: Point,
+  entries: Entries,
+  waiting: Str,
+  is_shifted: Bool,
+) -> Size? {
+  nearest = try nearest_key(keys, point)
+  drawn = keys[nearest]
+  if drawn.rect.has_in_center(point) or not gives_way(drawn, entries, waiting, is_shifted) {
+    return nearest
+  }
+
+  var best = nearest, shortest: Int? = none
+  for index, key in keys {
+    if not is_in_reach(key, point) or not is_bright_letter(key, entries, is_shifted) { continue }
+    distance = key.rect.distance_to(point)
+    if shortest is some(least) and least <= distance { continue }
+    best = index
+    shortest = distance
+  }
+
+  best
+}
+
+// A letter that would follow the waiting text is an entry's next one, though it's still dimmed.
+fn gives_way(key: Key, entries: Entries, waiting: Str, is_shifted: Bool) -> Bool {
+  key.letter(is_shifted) is not none
+    and entries.dims(key, is_shifted)
+    and key.text(is_shifted) is some(typed)
+    and not entries.allows(waiting + typed)
+}
+
+fn is_bright_letter(key: Key, entries: Entries, is_shifted: Bool) -> Bool {
+  key.letter(is_shifted) is not none and not entries.dims(key, is_shifted)
 }

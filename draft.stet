@@ -11,7 +11,7 @@ pub type Draft {
   pub readonly capitals: Capitals,
   // none while it's unknown.
   pub readonly text: Text? = "",
-  entries: Entries?,
+  pub readonly entries: Entries?,
 }
 
 pub fn Draft.new(style: Capitals, take list: Entries? = none) -> Draft {

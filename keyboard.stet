@@ -570,6 +570,7 @@ pub fn Keyboard.matches(self, limit: Size) -> List<Text> {
   if @known_entries() is some(list) { list.matches(limit) } else { [] }
 }
 
+fn Keyboard.has_entries(self) -> Bool { @draft is some(followed) and followed.entries is not none }
 fn Keyboard.known_entries(self) -> read Entries? { (try @draft).known_entries() }
 
 // Returns what to draw now. It can change after each `touch`, `tick`, `set_context` or `reset`.
@@ -676,9 +677,7 @@ fn Keyboard.land(edit self, touch: Touch, edit edits: List<Edit>) {
 
   // The earlier press is typed first, since it decides shift and the likely letters.
   @finish_press(edit edits)
-  previous = if @favors_likely_letters and @context is :after(last) { last } else { none }
-  index = aim.intended_key(@keys(), touch.at, @pairs, previous, @is_shifted())
-    else panic("a key is in reach")
+  index = @intended_key(touch.at) else panic("a key is in reach")
   key = @keys()[index]
 
   // Only a key that types lets a slide go on, since the others would change what it gives.
@@ -697,6 +696,20 @@ fn Keyboard.land(edit self, touch: Touch, edit edits: List<Edit>) {
   var pressed = Press(touch.finger, key, touch.at, @is_shifted(), touch.time + @settings.long_press)
   pressed.start_timer(@layout)
   if key.action is :layer(_) { @slide = pressed } else { @press = pressed }
+}
+
+fn Keyboard.intended_key(self, at: Point) -> Size? {
+  previous = if @favors_likely_letters and @context is :after(last) { last } else { none }
+  if not @has_entries() {
+    return aim.intended_key(@keys(), at, @pairs, previous, @is_shifted())
+  }
+
+  if previous is not none and @known_entries() is some(list) {
+    waiting = if @slide?.outcome() is some(:insert(symbol)) { symbol } else { "" }
+    return aim.listed_key(@keys(), at, list, waiting, @is_shifted())
+  }
+
+  aim.nearest_key(@keys(), at)
 }
 
 fn Keyboard.open_strip_if_due(edit self, now: Duration, edit edits: List<Edit>) {
