@@ -1,5 +1,6 @@
 // A field's list of entries, and which of them match the line that's being typed.
 
+import bitset { BitSet }
 import unicode
 
 import ./layout { Key, Layout, LayoutError, single_letter }
@@ -7,17 +8,22 @@ import ./lines { is_line_break, last_line }
 
 type Entry { text: Text, folded: List<Char> }
 
+// A typed character. If it's a letter with accents, `spellings` has them and the letter itself.
+// A List there made a touch take 13 ms on entries full of accents.
+type Typed { character: Char, spellings: BitSet }
+
+fn Typed.matches(self, listed: Char) -> Bool { @spellings.has(Int(listed)) or @character == listed }
+
 // Every character here is case-folded, as those of pair counts are.
 pub type Entries {
   list: List<Entry>,
   // What each letter with accents matches: itself, and those of one character.
-  spellings: Map<Char, List<Char>>,
-  // What each character of the line matches.
-  line: List<List<Char>> = [],
+  spellings: Map<Char, BitSet>,
+  line: List<Typed> = [],
   // The positions of the entries that start with the line, in order.
-  matching: List<Size> = [],
+  matching: List<Size>,
   // The same, by the character that comes next, so that each key needn't look at them all.
-  by_next: Map<Char, List<Size>> = Map(),
+  by_next: Map<Char, List<Size>>,
 }
 
 pub fn Entries.new(texts: [Text], layout: Layout) -> Entries fails LayoutError {
@@ -27,49 +33,61 @@ pub fn Entries.new(texts: [Text], layout: Layout) -> Entries fails LayoutError {
   }
 
   list = Set.of(texts).map(text => Entry { text, folded: text.char_list().map(unicode.fold_char) })
-  var entries = Entries { list, spellings: find_spellings(layout) }
-  entries.follow("")
-  entries
+  matching = all_positions(list)
+  by_next = group_by_next(list, matching, 0)
+  Entries { list, spellings: find_spellings(layout), matching, by_next }
 }
 
-fn find_spellings(layout: Layout) -> Map<Char, List<Char>> {
-  var spellings = Map<Char, List<Char>>()
+fn find_spellings(layout: Layout) -> Map<Char, BitSet> {
+  var spellings = Map<Char, BitSet>()
   for text, accents in layout.accents {
     letter = unicode.fold_char(single_letter(text) else continue)
-    edit matched = spellings.get_or_insert(letter, [letter])
+    edit matched = spellings.get_or_insert(letter, BitSet())
+    matched.add(Int(letter))
     for accent in accents {
-      if accent.char_list() is [character] { matched.push_unique(unicode.fold_char(character)) }
+      if accent.char_list() is [character] { matched.add(Int(unicode.fold_char(character))) }
     }
   }
 
   spellings
 }
 
-// Returns what each character of a typed text matches.
-fn Entries.spell(self, typed: Str) -> List<List<Char>> {
+fn Entries.spell(self, typed: Str) -> List<Typed> {
   typed.char_list().map(character => {
     folded = unicode.fold_char(character)
-    @spellings.get(folded) else [folded]
+    Typed { character: folded, spellings: @spellings.get(folded) else BitSet() }
   })
 }
 
-fn Entry.has_at(self, start: Size, typed: [List<Char>]) -> Bool {
+fn Entry.has_at(self, start: Size, typed: [Typed]) -> Bool {
   start + typed.size <= @folded.size
-    and every index, matched in typed { matched.has(@folded[start + index]) }
+    and every index, character in typed { character.matches(@folded[start + index]) }
 }
 
 // Finds the matches for a new line.
 pub fn Entries.follow(edit self, text: Str) {
   line = @spell(text)
-  @matching.clear()
-  @by_next.clear()
-  for position, entry in @list {
-    if not entry.has_at(0, line) { continue }
-    @matching.push(position)
-    if entry.folded.get(line.size) is some(next) { @by_next.get_or_insert(next, []).push(position) }
+
+  // A line that has only grown can only lose matches.
+  has_grown = @line.size <= line.size and line[..@line.size] == @line
+  if not has_grown { @matching = all_positions(@list) }
+  checked = if has_grown { @line.size } else { 0 }
+  @matching = @matching.filter(position => @list[position].has_at(checked, line[checked..]))
+  @by_next = group_by_next(@list, @matching, line.size)
+  @line = line
+}
+
+fn all_positions(list: [Entry]) -> List<Size> {
+  List.filled_by(list.size, position => Size(position))
+}
+
+fn group_by_next(list: [Entry], matching: [Size], at: Size) -> Map<Char, List<Size>> {
+  var groups = Map<Char, List<Size>>()
+  for position in matching {
+    if list[position].folded.get(at) is some(next) { groups.get_or_insert(next, []).push(position) }
   }
 
-  @line = line
+  groups
 }
 
 pub fn Entries.matches(self, limit: Size) -> List<Text> {
@@ -81,9 +99,8 @@ pub fn Entries.allows(self, typed: Str) -> Bool {
   added = @spell(last_line(typed))
   if typed.chars.any(is_line_break) { return @list.any(entry => entry.has_at(0, added)) }
   first = added.first() else return not @matching.is_empty()
-  first.any(next => {
-    @by_next.get(next) is some(positions)
-      and positions.any(position => @list[position].has_at(@line.size, added))
+  @by_next.any((next, positions) => {
+    first.matches(next) and positions.any(position => @list[position].has_at(@line.size, added))
   })
 }
 
