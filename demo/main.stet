@@ -1,7 +1,7 @@
-// Types a sentence with two thumbs, and prints the text after each gesture. With --svg, it prints a
-// picture of the keyboard with an accent strip open.
+// Types a sentence, a name and a destination, and prints the text after each gesture. With --svg,
+// it prints a picture of the last field, with dimmed keys and an accent strip open.
 
-import keyboard { Keyboard, Phase, Point, Touch }
+import keyboard { Edit, Field, Keyboard, Phase, Point, Touch }
 
 import ./picture
 import ./qwerty
@@ -9,19 +9,31 @@ import ./text_field { TextField }
 
 const left_thumb = 1
 const right_thumb = 2
+const stations: List<Text> = ["Bern", "Basel", "Bad Ragaz", "Zug", "Zürich"]
 
 data Kiosk { keyboard: Keyboard, field: TextField = TextField {}, now: Duration = 0s }
 
 // A real program would call this for each event from its touch driver.
 fn Kiosk.touch(edit self, finger: Int, phase: Phase, at: Point) {
   @wait(40ms)
-  for change in @keyboard.touch(Touch { finger, phase, at, time: @now }) { @field.apply(change) }
+  edits = @keyboard.touch(Touch { finger, phase, at, time: @now })
+  @apply(edits)
 }
 
 // It would call this on each frame, or from a timer that's set to `next_deadline`.
 fn Kiosk.wait(edit self, time: Duration) {
   @now += time
-  for change in @keyboard.tick(@now) { @field.apply(change) }
+  edits = @keyboard.tick(@now)
+  @apply(edits)
+}
+
+fn Kiosk.apply(edit self, edits: [Edit]) {
+  for change in edits { @field.apply(change) }
+
+  // The keyboard can't tell what these leave before the caret.
+  if edits.any(change => change is :move_caret(_) | :custom(_)) {
+    @keyboard.set_context(@field.before)
+  }
 }
 
 // Finds the middle of a popup or a key by what's drawn on it.
@@ -85,12 +97,47 @@ fn Kiosk.type_sentence(edit self) -> List<Text> {
   lines
 }
 
+fn Kiosk.start(edit self, field: Field) {
+  @keyboard.reset(field)
+  @field = TextField {}
+}
+
+fn Kiosk.type_name(edit self) -> List<Text> {
+  @start(Field { capitals: :words, favors_likely_letters: false })
+  @tap("J o")
+  hyphen = @hold_and_move("123", "-")
+  @touch(left_thumb, :up, hyphen)
+  @tap("A n space L i")
+  [@report("A name, with no shift")]
+}
+
+fn Kiosk.type_destination(edit self) -> List<Text> {
+  var lines = List<Text>()
+  @start(Field { capitals: :words, entries: stations })
+  @tap("B")
+  lines.push(@report_matches("A station's first key"))
+
+  s = @find("s")
+  @tap_at(Point { ..s, x: s.x - 20 })
+  lines.push(@report_matches("The edge of a dimmed s"))
+
+  @tap("⌫ ⌫ Z u")
+  lines.push(@report_matches("Backspaces, z and u"))
+  lines
+}
+
+fn Kiosk.report_matches(self, gesture: Str) -> Text {
+  "{@report(gesture)}  ({@keyboard.matches(5).join(", ")})"
+}
+
 fn Kiosk.report(self, gesture: Str) -> Text { "{gesture.pad_end(24)}{@field.with_caret()}" }
 
 fn main() -> u8 {
   layout = qwerty.layout()
   var kiosk = Kiosk { keyboard: Keyboard(layout) }
-  lines = kiosk.type_sentence()
+  var lines = kiosk.type_sentence()
+  lines += kiosk.type_name()
+  lines += kiosk.type_destination()
   match Env.args() {
     [] => for line in lines { Console.print(line) }
     ["--svg"] => {

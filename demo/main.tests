@@ -11,3 +11,17 @@ test "the picture escapes what's on the keys" {
   svg = picture.draw(kiosk.keyboard.view(), "", layout.screen).text()
   expect svg.contains(">&amp;</text>") and svg.contains(">=/&lt;</text>")
 }
+
+test "the script types a name and a destination, and the picture dims the other keys" {
+  layout = qwerty.layout()
+  var kiosk = Kiosk { keyboard: Keyboard(layout) }
+  expect kiosk.type_name() == ["A name, with no shift   Jo-An Li|"]
+  expect kiosk.type_destination() == [
+    "A station's first key   B|  (Bern, Basel, Bad Ragaz)",
+    "The edge of a dimmed s  Ba|  (Basel, Bad Ragaz)",
+    "Backspaces, z and u     Zu|  (Zug, Zürich)",
+  ]
+
+  svg = picture.draw(kiosk.keyboard.view(), "", layout.screen).text()
+  expect svg.contains(`fill="white">r<`) and svg.contains(`fill="#79818f">t<`)
+}

@@ -5,7 +5,7 @@ import markup
 import keyboard { KeyView, Rect, View }
 
 pub fn draw(view: View, text: Str, screen: Rect) -> Html {
-  var shapes = view.keys.map(key => box(key.rect, key.label, fill(key, view)))
+  var shapes = view.keys.map(key => box(key.rect, key.label, fill(key, view), key.is_dimmed))
   for popup in view.popups {
     shapes.push(box(popup.rect, popup.text, if popup.is_selected { "#2f7de1" } else { "#707a8c" }))
   }
@@ -23,6 +23,7 @@ pub fn draw(view: View, text: Str, screen: Rect) -> Html {
 fn fill(key: KeyView, view: View) -> Str {
   match key.action {
     _ if key.is_pressed => "#2f7de1"
+    _ if key.is_dimmed => "#252930"
     :shift if view.shift is :locked => "#2f7de1"
     :shift if view.shift is :once => "#707a8c"
     :character(_) | :space => "#434a57"
@@ -30,10 +31,11 @@ fn fill(key: KeyView, view: View) -> Str {
   }
 }
 
-fn box(rect: Rect, label: Str, color: Str) -> Html {
+fn box(rect: Rect, label: Str, color: Str, is_dimmed: Bool = false) -> Html {
   middle = rect.middle()
+  ink = if is_dimmed { "#79818f" } else { "white" }
   """
     <rect x="{rect.x}" y="{rect.y}" width="{rect.width}" height="{rect.height}" rx="8" fill="{color}"/>
-    <text x="{middle.x}" y="{middle.y + 8}" text-anchor="middle">{label}</text>
+    <text x="{middle.x}" y="{middle.y + 8}" text-anchor="middle" fill="{ink}">{label}</text>
     """
 }
