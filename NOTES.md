@@ -38,7 +38,7 @@ None.
 - Two taps on shift don't lock it if another key comes between them, or if the first one unlocked it.
 - A slide from a layer key starts once the finger has left the key, has moved more than a quarter of its shorter side, and is over a character or the space bar. If it then lifts anywhere else, even on enter, it types nothing and the layer is restored.
 - A second finger that lands during a slide from a layer key gets its key by the layer that's drawn and the text so far, without the slide's symbol. But for rule 11, a dimmed letter keeps the touch if it would go on with an entry after that symbol. If the finger is canceled before it ends the slide, it's as if it had never landed.
-- Until the slide ends, both keys are drawn as pressed, each with its usual popup, the slide's first. Both popups show one-time shift. If the slide then uses that up, the second key, its popup and its accents lose it, unless a finger is still on shift or the slide's symbol makes a capital due.
+- Until the slide ends, both keys are drawn as pressed, each with its usual popup, the slide's first. Both popups show one-time shift. If the slide then uses that up, the second key, its popup and its accents lose it, unless a finger is still on shift. It doesn't get it back if the slide's symbol makes a capital due.
 - A slide that another finger has ended types the symbol that it was on, if any, and from then on its finger only holds the layer.
 - A strip that's due ends a slide even if its tick is late, so the next touch returns the symbol, even a cancel. If the key then loses one-time shift, and only its capital has accents, no strip opens.
 - A layer key that lifts without sliding while the next finger is still down was a tap, and its switch lasts. If another finger has already typed, by a tap or a slide, it was a hold.

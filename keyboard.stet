@@ -891,12 +891,14 @@ fn Keyboard.finish_slide(edit self, edit edits: List<Edit>) {
   }
 
   finished = @slide.take() else return
-  was_on = @shifter.is_on()
+  uses_up_shift = finished.is_shifted
+    and @shifter.state() is :once
+    and @shifter.is_released()
+    and finished.outcome() is not none
   @type_outcome(finished, edit edits)
 
-  // One-time shift gives one capital, though the next key has already landed. An unshifted
-  // slide uses nothing up, so the key keeps its case even if an automatic capital has gone off.
-  if finished.is_shifted and was_on and not @shifter.is_on() { @unshift() }
+  // One-time shift gives one capital, though the next key has already landed.
+  if uses_up_shift { @unshift() }
 }
 
 fn Keyboard.finish_press(edit self, edit edits: List<Edit>) {

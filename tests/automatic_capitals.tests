@@ -147,7 +147,7 @@ test "a key that lands during a slide only loses a capital that the slide uses u
   var typist = start(Field { layer: "symbols", capitals: :words })
   (at_slide, at_key, symbol, expected) = each(
     ("", "", "a", "Ab"),
-    ("", "", "space", " B"),
+    ("", "", "space", " b"),
     ("x", "x", "space", " b"),
     ("x", "", "a", "aB"),
   )
