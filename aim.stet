@@ -131,6 +131,22 @@ pub fn listed_key(
   waiting: Str,
   is_shifted: Bool,
 ) -> Size? {
+  claim (result is none) == (nearest_key(keys, point) is none)
+  claim if result is some(found) { found < keys.size and is_in_reach(keys[found], point) }
+
+  // Dimming never matters in a central area, and a key that isn't dimmed keeps all of its own.
+  claim if are_apart(keys) {
+    every index, key in keys {
+      if key.rect.has_in_center(point) { result == index }
+    }
+  }
+
+  claim if result is some(found)
+      and nearest_key(keys, point) is some(closest)
+      and found != closest {
+    is_brighter(keys[found], keys[closest], entries, is_shifted)
+  }
+
   nearest = try nearest_key(keys, point)
   drawn = keys[nearest]
   if drawn.rect.has_in_center(point) or not gives_way(drawn, entries, waiting, is_shifted) {
@@ -147,6 +163,15 @@ pub fn listed_key(
   }
 
   best
+}
+
+// Both keys are letters, and only the drawn one is dimmed.
+pub spec fn is_brighter(guess: Key, drawn: Key, entries: Entries, is_shifted: Bool) -> Bool {
+  opaque
+  guess.letter(is_shifted) is not none
+    and drawn.letter(is_shifted) is not none
+    and entries.dims(drawn, is_shifted)
+    and not entries.dims(guess, is_shifted)
 }
 
 // A letter that would follow the waiting text is an entry's next one, though it's still dimmed.

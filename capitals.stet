@@ -7,6 +7,8 @@ import ./lines { is_line_break }
 pub type Capitals = off | words | sentences
 
 pub fn Capitals.is_due(self, before_caret: Str) -> Bool {
+  claim if self is :off { not result }
+
   if self is :off { return false }
   (written, spaces) = unicode.split_suffix_where(before_caret, character => character.is_space())
   if spaces.chars.any(is_line_break) { return true }

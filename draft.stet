@@ -25,8 +25,16 @@ pub fn Draft.known_entries(self) -> read Entries? {
   if @text is not none and @entries is some(list) { list } else { none }
 }
 
+pub spec fn Draft.holds(self, expected: Str) -> Bool { @text is some(text) and text == expected }
+
+pub spec fn Draft.keeps_field(self, before: Draft) -> Bool {
+  @capitals == before.capitals and (@entries is none) == (before.entries is none)
+}
+
 // Returns whether the text changed.
 pub fn Draft.apply(edit self, change: Edit) -> Bool {
+  claim @keeps_field(old self)
+
   edit text = @text else return false
   match change {
     :insert("") => return false
@@ -43,6 +51,10 @@ pub fn Draft.apply(edit self, change: Edit) -> Bool {
 
 // Takes the caller's word for the text, and returns whether it changed.
 pub fn Draft.report(edit self, before_caret: Str) -> Bool {
+  claim @keeps_field(old self) and @holds(before_caret)
+  claim result == not (old self).holds(before_caret)
+  claim result or identical(self, old self)
+
   if @text is some(text) and text == before_caret { return false }
   @text = Text(before_caret)
   @find_matches()

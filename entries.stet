@@ -25,6 +25,44 @@ pub type Entries {
   // The same, by the character that comes next, so that each key needn't look at them all.
   by_next: Map<Char, List<Size>>,
 }
+  claim are_matches(@matching, @list, @line) and are_groups(@by_next, @matching, @list, @line.size)
+
+// These are the positions of all the entries that start with the line, in order, and of no others.
+spec fn are_matches(matching: [Size], list: [Entry], line: [Typed]) -> Bool {
+  opaque
+  (every position in matching { position < list.size and list[position].spells(0, line) })
+    and (every position, entry in list {
+      if entry.spells(0, line) { matching.has(position) }
+    })
+    and every i in 0..matching.size {
+      every j in 0..i { matching[j] < matching[i] }
+    }
+}
+
+// Each match that has a character at this index is in that character's group, and nothing else is.
+spec fn are_groups(
+  groups: Map<Char, List<Size>>,
+  matching: [Size],
+  list: [Entry],
+  at: Int,
+) -> Bool {
+  opaque
+  (every next, group in groups {
+    every position in group {
+      position < list.size and matching.has(position) and list[position].folded.get(at) == next
+    }
+  })
+    and every position in matching {
+      if position < list.size and list[position].folded.get(at) is some(next) {
+        groups.get(next) is some(group) and group.has(position)
+      }
+    }
+}
+
+spec fn Entry.spells(self, start: Int, typed: [Typed]) -> Bool {
+  0 <= start <= @folded.size - typed.size
+    and every index, character in typed { character.matches(@folded[start + index]) }
+}
 
 pub fn Entries.new(texts: [Text], layout: Layout) -> Entries fails LayoutError {
   for position, text in texts {
@@ -60,6 +98,8 @@ fn Entries.spell(self, typed: Str) -> List<Typed> {
 }
 
 fn Entry.has_at(self, start: Size, typed: [Typed]) -> Bool {
+  claim result == @spells(start, typed)
+
   start + typed.size <= @folded.size
     and every index, character in typed { character.matches(@folded[start + index]) }
 }
@@ -69,21 +109,51 @@ pub fn Entries.follow(edit self, text: Str) {
   line = @spell(text)
 
   // A line that has only grown can only lose matches.
-  has_grown = @line.size <= line.size and line[..@line.size] == @line
-  if not has_grown { @matching = all_positions(@list) }
-  checked = if has_grown { @line.size } else { 0 }
-  @matching = @matching.filter(position => @list[position].has_at(checked, line[checked..]))
+  @matching = if @line.size <= line.size and line[..@line.size] == @line {
+    narrow(@matching, @list, line, @line.size)
+  } else {
+    narrow(all_positions(@list), @list, line, 0)
+  }
+
   @by_next = group_by_next(@list, @matching, line.size)
   @line = line
 }
 
 fn all_positions(list: [Entry]) -> List<Size> {
+  claim are_matches(result, list, [])
+
   List.filled_by(list.size, position => Size(position))
 }
 
+fn narrow(matching: [Size], list: [Entry], line: [Typed], checked: Size) -> List<Size> {
+  proved require checked <= line.size and are_matches(matching, list, line[..checked])
+
+  claim are_matches(result, list, line)
+
+  prove every entry in list {
+    entry.spells(0, line)
+      == (entry.spells(0, line[..checked]) and entry.spells(checked, line[checked..]))
+  } by {
+    spells_in_parts(entry, line, checked)
+  }
+
+  matching.filter(position => list[position].has_at(checked, line[checked..]))
+}
+
+proof fn spells_in_parts(entry: Entry, line: [Typed], at: Int) {
+  require 0 <= at <= line.size
+  claim entry.spells(0, line) == (entry.spells(0, line[..at]) and entry.spells(at, line[at..]))
+}
+
 fn group_by_next(list: [Entry], matching: [Size], at: Size) -> Map<Char, List<Size>> {
+  proved require every position in matching { position < list.size }
+
+  claim are_groups(result, matching, list, at)
+
   var groups = Map<Char, List<Size>>()
-  for position in matching {
+  for done, position in matching {
+    invariant are_groups(groups, matching[..done], list, at)
+
     if list[position].folded.get(at) is some(next) { groups.get_or_insert(next, []).push(position) }
   }
 
@@ -98,6 +168,12 @@ pub fn Entries.matches(self, limit: Size) -> List<Text> {
 pub fn Entries.allows(self, typed: Str) -> Bool {
   added = @spell(last_line(typed))
   if typed.chars.any(is_line_break) { return @list.any(entry => entry.has_at(0, added)) }
+  @can_add(added)
+}
+
+fn Entries.can_add(self, added: [Typed]) -> Bool {
+  claim result == any entry in @list { entry.spells(0, @line) and entry.spells(@line.size, added) }
+
   first = added.first() else return not @matching.is_empty()
   @by_next.any((next, positions) => {
     first.matches(next) and positions.any(position => @list[position].has_at(@line.size, added))

@@ -97,13 +97,17 @@ pub type Keyboard {
     sliding.is_on(@layout.screen)
       and sliding.key.action is :layer(_)
       and @press?.finger != sliding.finger
+      and not @shifter.is_held_by(sliding.finger)
   }
   // Neither a tap on shift nor the end of a slide can change the text of a strip that's open.
   claim if @press is some(pressed) and pressed.has_strip() {
     not @shifter.is_tapped() and @slide is none
   }
   claim if @press is some(pressed) { pressed.is_timed(@layout) }
+  // Without automatic capitals, shift is always what the user or the field's start chose.
+  claim @has_capitals() or @shifter.is_manual()
   claim every pub method except [reset] { @favors_likely_letters == old @favors_likely_letters }
+  claim every pub method except [reset] { @keeps_field(old self) }
 
 pub fn Keyboard.new(take description: Layout, timings: Settings = Settings {}) -> Keyboard
     fails LayoutError {
@@ -117,7 +121,9 @@ pub fn Keyboard.new(take description: Layout, timings: Settings = Settings {}) -
 // Starts afresh in an empty field. Fingers that are still down type nothing.
 pub fn Keyboard.reset(edit self, field: Field = Field {}) fails LayoutError {
   claim if succeeds {
-    @starts_with(field.shift) and @favors_likely_letters == field.favors_likely_letters
+    @starts_with(field.shift)
+      and @favors_likely_letters == field.favors_likely_letters
+      and @has_capitals() == (field.capitals is not :off)
   } else {
     identical(self, old self)
   }
@@ -140,7 +146,15 @@ pub fn Keyboard.reset(edit self, field: Field = Field {}) fails LayoutError {
 // text. No letter is favored just after a backspace, so that a wrong guess isn't made twice.
 pub fn Keyboard.set_context(edit self, before_caret: Str) {
   // It's safe to call while fingers are down.
-  claim identical(self, Keyboard { ..old self, context: @context })
+  claim identical(self, Keyboard {
+    ..old self,
+    context: @context,
+    draft: @draft,
+    shifter: @shifter,
+  })
+
+  claim @shifter.keeps_choices(old @shifter)
+  claim if old @draft is none { identical(self, Keyboard { ..old self, context: @context }) }
   claim @context
     == if old @context is :correcting { :correcting } else { :after(last_character(before_caret)) }
 
@@ -232,7 +246,7 @@ pub fn Keyboard.touch(edit self, touch: Touch) -> List<Edit> {
         @keeps_press(before, touch.time)
           and (@press?.is_shifted == before.press?.is_shifted
             or ((touch.phase is :up or before.is_slide_over(touch.time))
-              and not @is_shift_on()
+              and not @is_shift_on_by_choice()
               and @is_unshifted()))
       } else {
         identical(@press, before.press)
@@ -397,13 +411,13 @@ pub fn Keyboard.touch(edit self, touch: Touch) -> List<Edit> {
     }
   }
 
-  // With no finger on shift, it only changes when text uses it up.
+  // With no finger on shift, what was chosen only changes when text uses it up.
   claim if before.is_shift_released() and not @is_holding_shift(touch.finger) {
     @is_shift_released() and @keeps_shift(before, result)
   }
 
   // Then no key that's still down has it, so one tap on shift gives one capital.
-  claim if before.is_shift_released() and before.is_shift_on() and not @is_shift_on() {
+  claim if before.is_shift_released() and before.is_shift_on_by_choice() and not @is_shift_on() {
     not @is_press_shifted() and not @is_slide_shifted()
   }
 
@@ -426,10 +440,10 @@ pub fn Keyboard.touch(edit self, touch: Touch) -> List<Edit> {
   claim if before.newest() is none {
     if touch.phase is :down {
       if before.is_shift_released() and @is_holding_shift(touch.finger) {
-        @has_tapped_shift(before, touch.time)
+        @has_tapped_shift(before, touch.time) and @shift_state() == @chosen_shift()
       }
     } else if touch.phase is not :cancel or not before.is_holding_shift(touch.finger) {
-      @shift_state() == before.shift_state() and @first_shift_tap() == before.first_shift_tap()
+      @has_shift_of(before) and @first_shift_tap() == before.first_shift_tap()
     }
   }
 
@@ -453,7 +467,7 @@ pub fn Keyboard.touch(edit self, touch: Touch) -> List<Edit> {
           and @switcher.is_released() == before.switcher.is_released()
       }
 
-      prove if not before.is_shift_on() { not @is_shift_on() }
+      prove if not before.may_shift_next() { not @may_shift_next() }
       prove if before.is_shift_released() {
         @is_shift_released()
           and @keeps_shift(before, edits)
@@ -463,7 +477,7 @@ pub fn Keyboard.touch(edit self, touch: Touch) -> List<Edit> {
           }
       }
 
-      spec owed = edits + listed(@symbol()) + listed(@next_edit())
+      spec owed = edits + @pending()
       prove before.is_pending(owed) or before.is_pending_after_shift_tap(touch.finger, owed)
       prove @has_only_slid(before, edits) or @newest() is none
       prove not @is_pressing(touch.finger) and not @is_slide_of(touch.finger)
@@ -471,7 +485,16 @@ pub fn Keyboard.touch(edit self, touch: Touch) -> List<Edit> {
         before.has_slide() and edits.is_empty() and @has_press() == before.has_press()
       }
 
+      spec ready = self
+      spec earlier = edits
       @land(touch, edit edits)
+      prove (edits == owed and (not @has_slide() or @is_slide_of(touch.finger)))
+        or (edits == earlier
+          and @has_slide()
+          and not @is_slide_of(touch.finger)
+          and ready.has_slide()
+          and not ready.has_press())
+        or (@has_press() and not @is_pressing(touch.finger))
       prove if @is_pressing(touch.finger) or @press is none {
         @has_made_way(before, touch.finger, edits)
       }
@@ -542,7 +565,9 @@ pub fn Keyboard.tick(edit self, now: Duration) -> List<Edit> {
   claim @switcher.keeps_holds(before.switcher) and @switcher.keeps_oldest(before.switcher)
 
   // It only changes shift when a slide types, or a strip opens and makes a hold of a finger on it.
+  // A repeat can also turn an automatic capital on or off.
   claim identical(@shifter, before.shifter)
+    or (before.is_repeat_due(now) and @draft is not none and @shifter.keeps_choices(before.shifter))
     or (before.symbol_count() > 0 and not @has_slide())
     or (not before.is_shift_released()
       and before.press?.gesture is :tap
@@ -626,7 +651,7 @@ fn Keyboard.is_pressing(self, finger: Int) -> Bool { @press?.finger == finger }
 // The claims from here on sum up each step for `touch`, whose proof is too long without them.
 
 fn Keyboard.land(edit self, touch: Touch, edit edits: List<Edit>) {
-  proved require not @is_slide_of(touch.finger)
+  proved require not @is_slide_of(touch.finger) and not @is_holding_shift(touch.finger)
 
   spec before = old self
   claim if aim.nearest_key(before.keys(), touch.at) is some(index) {
@@ -644,7 +669,7 @@ fn Keyboard.land(edit self, touch: Touch, edit edits: List<Edit>) {
   claim if aim.nearest_key(before.keys(), touch.at) is some(index) {
     (@has_fresh_press(touch) or (@is_holding_shift(touch.finger) and @newest() is none))
       and if before.has_press() or before.keys()[index].action is :shift | :layer(_) {
-        edits == old edits + listed(before.symbol()) + listed(before.next_edit())
+        edits == old edits + before.pending()
           and (not @has_slide() or (@is_slide_of(touch.finger) and not @has_press()))
       } else {
         edits == old edits
@@ -673,6 +698,12 @@ fn Keyboard.land(edit self, touch: Touch, edit edits: List<Edit>) {
     if holder != touch.finger { @is_holding_shift(holder) == before.is_holding_shift(holder) }
   }
 
+  claim if before.newest() is none
+      and before.is_shift_released()
+      and @is_holding_shift(touch.finger) {
+    @has_tapped_shift(before, touch.time) and @shift_state() == @chosen_shift()
+  }
+
   if aim.nearest_key(@keys(), touch.at) is none { return }
 
   // The earlier press is typed first, since it decides shift and the likely letters.
@@ -699,6 +730,19 @@ fn Keyboard.land(edit self, touch: Touch, edit edits: List<Edit>) {
 }
 
 fn Keyboard.intended_key(self, at: Point) -> Size? {
+  spec nearest = aim.nearest_key(@keys(), at)
+  claim (result is none) == (nearest is none)
+  claim if result is some(found) { found < @keys().size and aim.is_in_reach(@keys()[found], at) }
+  claim every index, key in @keys() {
+    if key.rect.has_in_center(at) { result == index }
+  }
+
+  claim if result is some(found) and nearest is some(closest) and found != closest {
+    @favors_likely_letters
+      and @context is :after(before)
+      and prefers(@keys()[found], @keys()[closest], @draft, @pairs, before, @is_shifted())
+  }
+
   previous = if @favors_likely_letters and @context is :after(last) { last } else { none }
   if not @has_entries() {
     return aim.intended_key(@keys(), at, @pairs, previous, @is_shifted())
@@ -721,19 +765,22 @@ fn Keyboard.open_strip_if_due(edit self, now: Duration, edit edits: List<Edit>) 
     and @follows_slide(before)
     and identical(@next_edit(), before.next_edit())
   claim if before.is_slide_over(now) {
-    edits == listed(before.symbol()) and not @has_slide()
+    edits == listed(before.symbol()) and not @has_slide() and before.has_symbol_first(edits)
   } else {
     edits.is_empty() and identical(@slide, before.slide) and identical(@switcher, before.switcher)
   }
 
-  claim if before.press?.is_strip_due(now) != true { identical(self, before) }
-  claim if before.is_shift_released() {
-    @shift_state()
-      == if before.is_slide_over(now) and before.would_use_up_shift() {
-        :off
-      } else {
-        before.shift_state()
-      }
+  claim edits + @pending() == before.pending()
+  claim if before.press?.is_strip_due(now) != true {
+    identical(self, before)
+  } else {
+    not @shifter.is_tapped() and not @has_slide()
+  }
+
+  claim if before.is_slide_over(now) {
+    @has_shift_after_slide(before)
+  } else if before.is_shift_released() {
+    identical(@shifter, before.shifter)
   }
 
   // The slide comes first, since it can take shift from the accents.
@@ -743,6 +790,8 @@ fn Keyboard.open_strip_if_due(edit self, now: Duration, edit edits: List<Edit>) 
 }
 
 fn Keyboard.move(edit self, touch: Touch, edit edits: List<Edit>) {
+  proved require touch.phase is :move | :up
+
   spec before = old self
   claim @has_added(before, edits, old edits)
     and @keeps_fingers(before, edits.size > (old edits).size)
@@ -769,8 +818,45 @@ fn Keyboard.move(edit self, touch: Touch, edit edits: List<Edit>) {
       and @is_pressing(touch.finger)
       and @is_moving_caret()
       and @follows_slide(before)
-      and if before.is_shift_released() {
-        @shift_state() == if before.would_use_up_shift() { :off } else { before.shift_state() }
+      and @has_shift_after_slide(before)
+  }
+
+  // A press keeps its gesture, unless it goes for an accent or along the space bar.
+  claim if before.press is some(pressed) and pressed.finger == touch.finger {
+    across = touch.at.x - pressed.landed.x
+    @press is some(moved)
+      and moved.key == pressed.key
+      and moved.landed == pressed.landed
+      and moved.long_at == pressed.long_at
+      and moved.latest == touch.at
+      and if pressed.strip() is some(strip) and pressed.would_choose(touch.at, touch.time) {
+        edits == old edits
+          and moved.gesture is :choosing(chosen)
+          and identical(chosen.cells, strip.cells)
+          and chosen.follows(touch.at.x)
+      } else if pressed.gesture is :caret_slide(_) {
+        moved.gesture is :caret_slide(_)
+      } else if pressed.key.action is :space
+          and 2 * across.abs() >= pressed.key.rect.shorter_side() {
+            edits.size > (old edits).size
+              and edits.last() is some(:move_caret(count))
+              and count.sign() == across.sign()
+          } else {
+            edits == old edits
+              and identical(moved.gesture, pressed.gesture)
+              and identical(@next_edit(), before.next_edit())
+          }
+  }
+
+  // A slide starts once its finger has gone far enough, and is then on the character beneath it.
+  claim if before.slide is some(earlier) and earlier.finger == touch.finger {
+    (before.has_slid() or before.may_start_slide(touch) or not @has_slid())
+      and if earlier.key.rect.has_in_center(earlier.landed) and not earlier.key.rect.has(touch.at) {
+        every symbol in before.keys() {
+          if symbol.action is :character(_) and symbol.rect.has(touch.at) {
+            @slide?.gesture is :layer_slide(some(target)) and target == symbol
+          }
+        }
       }
   }
 
@@ -790,6 +876,13 @@ fn Keyboard.lift(edit self, finger: Int, edit edits: List<Edit>) {
   claim if before.shift_state() is :locked { @shift_state() is :locked }
   claim @has_added(before, edits, old edits)
 
+  // Nothing that was waiting is lost.
+  claim edits + @pending() == old edits + before.pending()
+    or ((before.shifter.is_tapped() or before.has_slide())
+      and edits == old edits
+      and before.is_pending_after_shift_tap(finger, @pending()))
+  claim if before.is_pressing(finger) { edits == old edits + before.pending() }
+
   // A press types after the slide, and a slide by itself. Another finger can only take shift away.
   claim if before.is_pressing(finger) {
     edits == old edits + listed(before.symbol()) + listed(before.next_edit()) and @newest() is none
@@ -797,10 +890,13 @@ fn Keyboard.lift(edit self, finger: Int, edit edits: List<Edit>) {
     edits == old edits + listed(before.symbol())
       and not @has_slide()
       and is_same(@press, before.press)
-      and ((@follows_slide(before) and identical(@next_edit(), before.next_edit()))
-        or (@has_tapped_off(before, finger) and before.symbol() is none))
+      and @has_shift_after_slide(before)
+      and @follows_slide(before)
+      and identical(@next_edit(), before.next_edit())
   } else {
     edits == old edits
+      and @has_shift_of(before)
+      and @first_shift_tap() == before.first_shift_tap()
       and is_same(@slide, before.slide)
       and is_same(@press, before.press)
       and ((identical(@slide, before.slide)
@@ -866,6 +962,11 @@ fn Keyboard.unshift(edit self) {
 }
 
 fn Keyboard.cancel(edit self, finger: Int) {
+  spec before = old self
+  claim if before.is_slide_of(finger) { not @has_slide() } else { identical(@slide, before.slide) }
+  claim if before.is_pressing(finger) { not @has_press() } else { identical(@press, before.press) }
+  claim before.is_holding_shift(finger) or identical(@shifter, before.shifter)
+
   if @slide?.finger == finger { @slide = none }
   if @is_pressing(finger) { @press = none }
   @shifter.cancel(finger)
@@ -881,11 +982,7 @@ fn Keyboard.finish_slide(edit self, edit edits: List<Edit>) {
     and identical(@next_edit(), before.next_edit())
   claim if not before.would_use_up_shift() { identical(@press, before.press) }
   claim if before.symbol() is some(symbol) {
-    symbol is :insert(_)
-      and not @shifter.is_tapped()
-      and if before.is_shift_released() {
-        @shift_state() == if before.would_use_up_shift() { :off } else { before.shift_state() }
-      }
+    symbol is :insert(_) and not @shifter.is_tapped() and @has_shift_after_slide(before)
   } else {
     identical(self, Keyboard { ..before, slide: none })
   }
@@ -924,15 +1021,16 @@ fn Keyboard.type_outcome(edit self, finished: Press, edit edits: List<Edit>) {
     and @keeps_fingers(before, finished.outcome() is not none)
   claim if finished.outcome() is some(:insert(_)) {
     if before.is_shift_released() {
-      @shift_state()
+      @chosen_shift()
         == if before.shift_state() is :once and finished.is_shifted {
           :off
         } else {
-          before.shift_state()
+          before.chosen_shift()
         }
     }
   } else {
-    identical(@shifter, before.shifter)
+    @shifter.keeps_choices(before.shifter)
+      and (@draft is not none or identical(@shifter, before.shifter))
   }
 
   claim if finished.outcome() is none { identical(self, before) }

@@ -66,7 +66,19 @@ pub fn Latch.new(chosen: Shift) -> Latch {
   Latch { now: Position { chosen }, start: Position { chosen } }
 }
 
+// No capital is on offer, and no cancel could bring one back.
+pub spec fn Latch.is_manual(self) -> Bool {
+  not @now.offers_capital and not @start.offers_capital and offer_nothing(@steps)
+}
+
+spec fn offer_nothing(steps: [Step]) -> Bool {
+  opaque
+  every step in steps { step is not :capital_due(true) }
+}
+
 pub fn Latch.apply(edit self, step: Step) {
+  claim if (old self).is_manual() and step is not :capital_due(true) { @is_manual() }
+
   @now.apply(step)
   if @now.touches.is_empty() { @settle(@now.chosen) } else { @steps.push(step) }
 }
@@ -80,9 +92,15 @@ pub fn Latch.settle(edit self, chosen: Shift) {
 
 // Works the state out again without the touch of a finger that's on shift, unless that's settled.
 pub fn Latch.undo(edit self, finger: Int) {
+  claim if (old self).is_manual() { @is_manual() }
+
   landing = @steps.find_last_where(step => step is :landed(own, _, _) and own == finger) else return
   var steps = replace(edit @steps, [])
   _ = steps.remove(landing)
   @now = @start
-  for step in steps { @apply(step) }
+  for step in steps {
+    invariant if (old self).is_manual() { @is_manual() }
+
+    @apply(step)
+  }
 }

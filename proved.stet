@@ -95,6 +95,8 @@ fn send(edit board: Keyboard, event: Event) -> List<Edit> {
     board.is_shift_released() and board.keeps_shift(before, result)
   }
 
+  claim board.keeps_field(before)
+
   match event {
     :touch(touch) => {
       _ = board.outcomes()

@@ -35,6 +35,9 @@ pub proof fn Shifter.has_holder(self) {
 // Some finger on shift may still turn out to be a tap.
 pub spec fn Shifter.is_tapped(self) -> Bool { not @taps.is_empty() }
 
+pub spec fn Shifter.offers_capital(self) -> Bool { @latch.now.offers_capital }
+pub spec fn Shifter.is_manual(self) -> Bool { @latch.is_manual() }
+
 // When the last tap landed, if a second one could lock shift.
 pub spec fn Shifter.first_tap_time(self) -> Duration? { @latch.now.first_tap }
 
@@ -55,6 +58,8 @@ pub fn Shifter.press(edit self, finger: Int, key: Rect, time: Duration, double_t
 
 // Returns whether this finger was tapping shift.
 pub fn Shifter.lift(edit self, finger: Int) -> Bool {
+  claim @chosen() == (old self).chosen() and @offers_capital() == (old self).offers_capital()
+  claim if (old self).is_manual() { @is_manual() }
   claim @state() == (old self).state() and @first_tap_time() == (old self).first_tap_time()
   claim if not (old self).is_held_by(finger) { identical(self, old self) and not result }
   claim if not (old self).is_tapped() { not @is_tapped() and not result }
@@ -70,6 +75,7 @@ pub fn Shifter.lift(edit self, finger: Int) -> Bool {
 pub fn Shifter.cancel(edit self, finger: Int) {
   claim if not (old self).is_held_by(finger) { identical(self, old self) }
   claim if not (old self).is_tapped() { not @is_tapped() }
+  claim if (old self).is_manual() { @is_manual() }
 
   if not @is_held_by(finger) { return }
   @latch.undo(finger)
@@ -85,7 +91,20 @@ fn Shifter.forget(edit self, finger: Int) {
 pub fn Shifter.interrupt(edit self) { @latch.apply(:other_key) }
 
 // Records that the text has changed, in a field that follows it.
-pub fn Shifter.offer_capital(edit self, is_due: Bool) { @latch.apply(:capital_due(is_due)) }
+pub fn Shifter.offer_capital(edit self, is_due: Bool) {
+  claim @keeps_choices(old self) and @offers_capital() == is_due
+  claim if (old self).is_manual() and not is_due { @is_manual() }
+
+  @latch.apply(:capital_due(is_due))
+}
+
+// All that the user has done with shift still stands.
+pub spec fn Shifter.keeps_choices(self, before: Shifter) -> Bool {
+  identical(@fingers, before.fingers)
+    and @taps == before.taps
+    and @chosen() == before.chosen()
+    and @first_tap_time() == before.first_tap_time()
+}
 
 // Records that the fingers on shift are holding it. Locked shift stays locked, and otherwise it's
 // left on for the next text.
@@ -93,6 +112,7 @@ pub fn Shifter.make_held(edit self) {
   claim identical(@fingers, old @fingers) and not @is_tapped()
   claim if (old self).state() is :locked { @state() is :locked }
   claim if @is_released() { identical(self, old self) }
+  claim if (old self).is_manual() { @is_manual() }
 
   if @is_released() { return }
   @latch.apply(:held)
@@ -114,7 +134,10 @@ pub fn Shifter.use_up(edit self, was_shifted: Bool) {
   claim if before is :locked { @state() is :locked }
   claim if @is_released() {
     @state() == if before is :once and was_shifted { :off } else { before }
+      and @chosen() == if before is :once and was_shifted { :off } else { (old self).chosen() }
   }
+
+  claim if (old self).is_manual() { @is_manual() }
 
   @make_held()
   is_used_up = @state() is :once and (was_shifted or not @is_released())

@@ -95,10 +95,10 @@ internal spec fn Keyboard.has_symbol_first(self, edits: [Edit]) -> Bool {
   }
 }
 
-// These are the edits that finishing the slide and then the press would make.
-internal spec fn Keyboard.is_pending(self, edits: [Edit]) -> Bool {
-  edits == listed(@symbol()) + listed(@next_edit())
-}
+// The edits that finishing the slide and then the press would make.
+spec fn Keyboard.pending(self) -> [Edit] { listed(@symbol()) + listed(@next_edit()) }
+
+internal spec fn Keyboard.is_pending(self, edits: [Edit]) -> Bool { edits == @pending() }
 
 // These are the edits that they would make once this finger had left shift off, or left one-time
 // shift for the slide to use up.
@@ -148,7 +148,7 @@ spec fn is_same(now: Press?, before: Press?) -> Bool {
 // This finger's tap has turned shift off, and taken it from the keys that are down.
 spec fn Keyboard.has_tapped_off(self, before: Keyboard, finger: Int) -> Bool {
   before.is_holding_shift(finger)
-    and not @is_shift_on()
+    and not @is_shift_on_by_choice()
     and not @is_slide_shifted()
     and not @is_press_shifted()
     and identical(@symbol(), plain_outcome_of(before.slide))
@@ -157,11 +157,12 @@ spec fn Keyboard.has_tapped_off(self, before: Keyboard, finger: Int) -> Bool {
 
 // The context goes by the last edit that's been added, if any has.
 spec fn Keyboard.has_added(self, before: Keyboard, edits: [Edit], earlier: [Edit]) -> Bool {
-  if edits.size > earlier.size {
-    @knows_of(edits[edits.size - 1])
-  } else {
-    edits == earlier and @context == before.context
-  }
+  @keeps_field(before)
+    and if edits.size > earlier.size {
+      @knows_of(edits[edits.size - 1])
+    } else {
+      edits == earlier and @context == before.context
+    }
 }
 
 // The same fingers are on shift and the layer keys, and any edit has made holds of the latter.
@@ -178,6 +179,13 @@ spec fn Keyboard.keeps_fingers(self, before: Keyboard, has_typed: Bool) -> Bool 
 spec fn Keyboard.follows_slide(self, before: Keyboard) -> Bool {
   @is_press_shifted()
     == (before.is_press_shifted() and (@has_slide() or not before.would_use_up_shift()))
+}
+
+// Shift is as the slide's symbol leaves it, if no finger is on shift.
+spec fn Keyboard.has_shift_after_slide(self, before: Keyboard) -> Bool {
+  if before.is_shift_released() {
+    @chosen_shift() == if before.would_use_up_shift() { :off } else { before.chosen_shift() }
+  }
 }
 
 // No press has started or ended, and any that there is has only had time pass or its shift change.
@@ -205,11 +213,12 @@ internal spec fn Keyboard.keeps_press_shift(self, before: Keyboard) -> Bool {
 // The press hasn't gained shift. Shift and the layer are as they were, if no finger was on them.
 internal spec fn Keyboard.is_undisturbed(self, before: Keyboard) -> Bool {
   (before.is_press_shifted() or not @is_press_shifted())
+    and @keeps_field(before)
     and if before.is_shift_released() and before.is_layer_released() and not before.has_slide() {
       @is_shift_released()
         and @is_layer_released()
         and @layer_index() == before.layer_index()
-        and @shift_state() == before.shift_state()
+        and @chosen_shift() == before.chosen_shift()
         and @is_press_shifted() == before.is_press_shifted()
     }
 }
@@ -231,7 +240,7 @@ internal spec fn Keyboard.has_landed(self, before: Keyboard, touch: Touch, key: 
   if key.action is :shift { return @is_holding_shift(touch.finger) and @newest() is none }
   pressed = @newest() else return false
   if pressed.key != key or not @has_fresh_press(touch) { return false }
-  if not before.is_shift_on() and (@is_shift_on() or pressed.is_shifted) { return false }
+  if not before.may_shift_next() and (@is_shift_on() or pressed.is_shifted) { return false }
   if key.action is :layer(name) {
     return @layout.find_layer(name) == @layer_index()
       and @way_back() == before.layer_index()
@@ -255,7 +264,24 @@ spec fn Keyboard.has_guessed(self, before: Keyboard, touch: Touch, closest: Key)
     and before.keys().has(pressed.key)
     and aim.is_in_reach(pressed.key, touch.at)
     and @context is :after(previous)
-    and aim.is_likelier(pressed.key, closest, @pairs, previous, pressed.is_shifted)
+    and prefers(pressed.key, closest, @draft, @pairs, previous, pressed.is_shifted)
+}
+
+// In a field with entries, it's those that say which letter is likelier.
+spec fn prefers(
+  guess: Key,
+  drawn: Key,
+  text: Draft?,
+  counts: Pairs,
+  previous: Char,
+  is_shifted: Bool,
+) -> Bool {
+  opaque
+  if text is some(followed) and followed.entries is some(list) {
+    followed.text is not none and aim.is_brighter(guess, drawn, list, is_shifted)
+  } else {
+    aim.is_likelier(guess, drawn, counts, previous, is_shifted)
+  }
 }
 
 // The character before the caret is the one that this edit leaves there, if it tells.
@@ -378,38 +404,57 @@ internal spec fn Keyboard.is_holding_shift(self, finger: Int) -> Bool {
 
 internal spec fn Keyboard.is_shift_on(self) -> Bool { @shifter.is_on() }
 internal spec fn Keyboard.shift_state(self) -> Shift { @shifter.state() }
+internal spec fn Keyboard.is_shift_on_by_choice(self) -> Bool { @shifter.is_on_by_choice() }
+internal spec fn Keyboard.chosen_shift(self) -> Shift { @shifter.chosen() }
 internal spec fn Keyboard.is_shift_released(self) -> Bool { @shifter.is_released() }
 internal spec fn Keyboard.first_shift_tap(self) -> Duration? { @shifter.first_tap_time() }
 
-// Nothing is left of any earlier touch.
-spec fn Keyboard.starts_with(self, state: Shift) -> Bool {
-  @is_idle() and @shift_state() == state and @first_shift_tap() is none and @context is :after(' ')
+internal spec fn Keyboard.has_capitals(self) -> Bool {
+  @draft is some(followed) and followed.capitals is not :off
 }
 
-// Shift is as it was, except that shifted text has used up one-time shift.
+internal spec fn Keyboard.keeps_field(self, before: Keyboard) -> Bool {
+  @has_capitals() == before.has_capitals()
+}
+
+// Shift is on, or a key that's waiting to be typed could make a capital due.
+internal spec fn Keyboard.may_shift_next(self) -> Bool {
+  @is_shift_on() or (@has_capitals() and @newest() is not none)
+}
+
+internal spec fn Keyboard.has_shift_of(self, before: Keyboard) -> Bool {
+  @chosen_shift() == before.chosen_shift() and @shift_state() == before.shift_state()
+}
+
+// Nothing is left of any earlier touch.
+spec fn Keyboard.starts_with(self, state: Shift) -> Bool {
+  @is_idle() and @chosen_shift() == state and @first_shift_tap() is none and @context is :after(' ')
+}
+
+// The chosen shift is as it was, except that shifted text has used up one-time shift.
 internal spec fn Keyboard.keeps_shift(self, before: Keyboard, edits: [Edit]) -> Bool {
-  if before.shift_state() is :once
+  if before.chosen_shift() is :once
       and (before.is_press_shifted() or before.is_slide_shifted())
       and edits.first() is some(:insert(_)) {
-    @shift_state() is :off
-      or (@shift_state() is :once and (before.is_unshifted() or before.is_slide_plain()))
+    @chosen_shift() is :off
+      or (@chosen_shift() is :once and (before.is_unshifted() or before.is_slide_plain()))
   } else {
-    @shift_state() == before.shift_state()
+    @chosen_shift() == before.chosen_shift()
   }
 }
 
-// Shift is as a tap that landed at this time should leave it.
+// The chosen shift is as a tap that landed at this time should leave it.
 internal spec fn Keyboard.has_tapped_shift(self, before: Keyboard, landed: Duration) -> Bool {
   if before.shift_state() is :locked {
-    return @shift_state() is :off and @first_shift_tap() is none
+    return @chosen_shift() is :off and @first_shift_tap() is none
   }
 
   if before.first_shift_tap() is some(first) and 0s <= landed - first <= @settings.double_tap {
-    return @shift_state() is :locked
+    return @chosen_shift() is :locked
   }
 
   @first_shift_tap() == landed
-    and @shift_state() == if before.shift_state() is :off { :once } else { :off }
+    and @chosen_shift() == if before.shift_state() is :off { :once } else { :off }
 }
 
 internal proof fn Keyboard.has_shift_holder(self) {

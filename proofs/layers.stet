@@ -60,7 +60,7 @@ pub fn slide_to_symbol(
   proved require not board.layer().keys[start.key].rect.has(end)
 
   spec before = old board
-  claim result.size == 1 and is_from(result[0], symbol, before.is_shift_on())
+  claim result.size == 1 and is_from(result[0], symbol, before.may_shift_next())
   claim if every leg in legs { leg.keeps_layer_keys(before) } {
     board.layer_index() == before.layer_index()
   }

@@ -63,9 +63,10 @@ pub fn overlapping_taps(
   proved require first.types(board.layer()) and second.types(board.layer())
 
   spec keys = (old board).layer().keys
+  spec may_shift_second = (old board).is_shift_on() or (old board).has_capitals()
   claim result.size == 2
   claim is_from(result[0], keys[first.key], (old board).is_shift_on())
-    and is_from(result[1], keys[second.key], (old board).is_shift_on())
+    and is_from(result[1], keys[second.key], may_shift_second)
 
   spec earlier = first.contact(board)
   later = second.contact(board)
@@ -82,11 +83,11 @@ pub fn overlapping_taps(
   proof tap_is_pending(waiting, earlier, second.finger, edits)
   prove edits.size == 1 and is_from(edits[0], keys[first.key], (old board).is_shift_on())
   prove board.is_in_tap(later) and not board.has_slide()
-  prove if not (old board).is_shift_on() { not board.is_press_shifted() }
+  prove if not may_shift_second { not board.is_press_shifted() }
   if not is_nested { edits += send(edit board, :touch(first.up())) }
   prove edits.size == 1 and is_from(edits[0], keys[first.key], (old board).is_shift_on())
   prove board.is_in_tap(later) and not board.has_slide()
-  prove if not (old board).is_shift_on() { not board.is_press_shifted() }
+  prove if not may_shift_second { not board.is_press_shifted() }
   edits += lift(edit board, later, second.up())
   prove edits.size == 2 and not board.has_press() and not board.has_slide()
   if is_nested { edits += send(edit board, :touch(first.up())) }

@@ -10,7 +10,7 @@ pub fn tap_shift(edit board: Keyboard, tap: Tap, events: [Event], end: Point) ->
 
   spec before = old board
   claim result.is_empty() and board.is_idle() and board.layer_index() == before.layer_index()
-  claim board.has_tapped_shift(before, tap.landed)
+  claim board.has_tapped_shift(before, tap.landed) and board.keeps_field(before)
 
   var edits = board.touch(tap.down())
   for event in events {
@@ -19,7 +19,7 @@ pub fn tap_shift(edit board: Keyboard, tap: Tap, events: [Event], end: Point) ->
       and not board.has_slide()
       and board.is_layer_released()
     invariant board.layer_index() == before.layer_index()
-    invariant board.has_tapped_shift(before, tap.landed)
+    invariant board.has_tapped_shift(before, tap.landed) and board.keeps_field(before)
     invariant every holder: Int { board.is_holding_shift(holder) == (holder == tap.finger) }
 
     edits += send(edit board, event)
@@ -36,6 +36,7 @@ pub data Stroke { pause: List<Event>, tap: Tap, course: Course }
 // Of any number of taps on characters, one-time shift shifts the first, and locked shift all.
 pub fn type_characters(edit board: Keyboard, strokes: [Stroke]) -> List<Edit> {
   proved require board.is_idle() and board.layer().has_shift_key()
+  proved require board.shift_state() is :locked or not board.has_capitals()
   proved require every stroke in strokes {
     stroke.tap.is_steady(stroke.course, board)
       and board.layer().keys[stroke.tap.key].action is :character(_)
@@ -49,6 +50,7 @@ pub fn type_characters(edit board: Keyboard, strokes: [Stroke]) -> List<Edit> {
   var edits = List<Edit>()
   for done, stroke in strokes {
     invariant board.is_idle() and board.layer_index() == before.layer_index()
+    invariant board.keeps_field(before)
     invariant board.shift_state()
       == if before.shift_state() is :once and done > 0 { :off } else { before.shift_state() }
     invariant edits.size == done
@@ -67,19 +69,21 @@ spec fn is_typed_at(earlier: Int, change: Edit, tap: Tap, start: Keyboard) -> Bo
   start.layer().keys.get(tap.key) is some(key) and is_exactly(change, key, is_shifted)
 }
 
-// Until a finger lands, nothing is typed, and shift and the layer stay as they are.
+// Until a finger lands, nothing is typed, and the chosen shift and the layer stay as they are.
 pub fn pause(edit board: Keyboard, events: [Event]) -> List<Edit> {
   proved require board.is_idle() and every event in events { not event.is_landing() }
 
   spec before = old board
   claim result.is_empty() and board.is_idle() and board.layer_index() == before.layer_index()
-  claim board.shift_state() == before.shift_state()
+  claim board.chosen_shift() == before.chosen_shift()
+    and board.keeps_field(before)
     and board.first_shift_tap() == before.first_shift_tap()
 
   var edits = List<Edit>()
   for event in events {
     invariant edits.is_empty() and board.is_idle() and board.layer_index() == before.layer_index()
-    invariant board.shift_state() == before.shift_state()
+    invariant board.chosen_shift() == before.chosen_shift()
+      and board.keeps_field(before)
       and board.first_shift_tap() == before.first_shift_tap()
 
     edits += send(edit board, event)

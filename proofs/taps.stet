@@ -28,8 +28,9 @@ pub fn central_tap(edit board: Keyboard, tap: Tap, course: Course) -> List<Edit>
 
   spec before = old board
   spec key = before.layer().keys[tap.key]
+  claim board.keeps_field(before)
   claim result.size == 1 or (result.size == 2 and before.has_slide())
-  claim result.last() is some(change) and is_from(change, key, before.is_shift_on())
+  claim result.last() is some(change) and is_from(change, key, before.may_shift_next())
 
   // It's shifted if another finger stays on shift, whichever state shift is in.
   claim every holder: Int {
@@ -47,7 +48,7 @@ pub fn central_tap(edit board: Keyboard, tap: Tap, course: Course) -> List<Edit>
       and board.layer_index() == before.layer_index()
       and if key.action is :character(_) and before.layer().has_shift_key() {
         is_exactly(result[0], key, before.shift_state() is not :off)
-          and board.shift_state() == if before.shift_state() is :locked { :locked } else { :off }
+          and board.chosen_shift() == if before.shift_state() is :locked { :locked } else { :off }
       }
   }
 
@@ -70,7 +71,7 @@ pub fn central_tap(edit board: Keyboard, tap: Tap, course: Course) -> List<Edit>
     board.is_shift_released()
       and board.is_layer_released()
       and board.layer_index() == before.layer_index()
-      and board.shift_state() == before.shift_state()
+      and board.has_shift_of(before)
       and board.is_press_shifted()
         == (before.shift_state() is not :off and before.layer().has_shift_key())
   }
@@ -118,7 +119,7 @@ fn lift(edit board: Keyboard, contact: Contact, touch: Touch) -> List<Edit> {
       contact.key,
       before.is_press_shifted() and not before.would_use_up_shift(),
     )
-  claim not board.has_press() and not board.has_slide()
+  claim not board.has_press() and not board.has_slide() and board.keeps_field(before)
   claim if before.is_shift_released() and before.is_layer_released() {
     board.is_idle()
       and board.layer_index() == before.layer_index()
