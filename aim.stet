@@ -134,13 +134,14 @@ pub fn listed_key(
   claim (result is none) == (nearest_key(keys, point) is none)
   claim if result is some(found) { found < keys.size and is_in_reach(keys[found], point) }
 
-  // Dimming never matters in a central area, and a key that isn't dimmed keeps all of its own.
+  // Dimming never matters in a central area.
   claim if are_apart(keys) {
     every index, key in keys {
       if key.rect.has_in_center(point) { result == index }
     }
   }
 
+  // A key that isn't dimmed keeps all of its touches.
   claim if result is some(found)
       and nearest_key(keys, point) is some(closest)
       and found != closest {

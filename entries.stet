@@ -166,9 +166,9 @@ pub fn Entries.matches(self, limit: Size) -> List<Text> {
 
 // Says whether anything would match after this was typed.
 pub fn Entries.allows(self, typed: Str) -> Bool {
-  added = @spell(last_line(typed))
-  if typed.chars.any(is_line_break) { return @list.any(entry => entry.has_at(0, added)) }
-  @can_add(added)
+  if not typed.char_list().any(is_line_break) { return @can_add(@spell(typed)) }
+  line = @spell(last_line(typed))
+  @list.any(entry => entry.has_at(0, line))
 }
 
 fn Entries.can_add(self, added: [Typed]) -> Bool {
@@ -182,5 +182,18 @@ fn Entries.can_add(self, added: [Typed]) -> Bool {
 
 // Something matches now, and nothing would after this character key or space bar.
 pub fn Entries.dims(self, key: Key, is_shifted: Bool) -> Bool {
+  claim if result { key.action is :character(_) | :space }
+
+  // A key that types the next character of any match isn't dimmed, in whichever case.
+  claim if key.text(is_shifted) is some(typed)
+      and typed.char_list() is [character]
+      and not is_line_break(character) {
+    every entry in @list {
+      if entry.spells(0, @line) and entry.folded.get(@line.size) == unicode.fold_char(character) {
+        not result
+      }
+    }
+  }
+
   not @matching.is_empty() and key.text(is_shifted) is some(typed) and not @allows(typed)
 }

@@ -153,10 +153,21 @@ pub fn Keyboard.set_context(edit self, before_caret: Str) {
     shifter: @shifter,
   })
 
-  claim @shifter.keeps_choices(old @shifter)
   claim if old @draft is none { identical(self, Keyboard { ..old self, context: @context }) }
   claim @context
     == if old @context is :correcting { :correcting } else { :after(last_character(before_caret)) }
+
+  // It never overrules what the user did with shift, and the same text again changes none of it.
+  claim @shifter.keeps_choices(old @shifter)
+  claim if old @draft is some(earlier) {
+    @draft is some(followed)
+      and followed.holds(before_caret)
+      and if earlier.holds(before_caret) {
+        identical(@shifter, old @shifter)
+      } else {
+        @shifter.offers_capital() == followed.is_capital_due()
+      }
+  }
 
   if @context is not :correcting { @context = :after(last_character(before_caret)) }
   if edit @draft is some(followed) and followed.report(before_caret) {
@@ -743,6 +754,11 @@ fn Keyboard.intended_key(self, at: Point) -> Size? {
       and prefers(@keys()[found], @keys()[closest], @draft, @pairs, before, @is_shifted())
   }
 
+  // With entries, a key that the view doesn't dim gets every touch on it.
+  claim every index, key in @keys() {
+    if @has_entries() and key.rect.has(at) and result != index { @is_dimmed(key, @is_shifted()) }
+  }
+
   previous = if @favors_likely_letters and @context is :after(last) { last } else { none }
   if not @has_entries() {
     return aim.intended_key(@keys(), at, @pairs, previous, @is_shifted())
@@ -1041,6 +1057,9 @@ fn Keyboard.type_outcome(edit self, finished: Press, edit edits: List<Edit>) {
 }
 
 fn Keyboard.emit(edit self, take change: Edit, edit edits: List<Edit>) {
+  // An automatic capital never overrules what the user did with shift.
+  claim @shifter.keeps_choices(old @shifter)
+
   @context = match change {
     :insert(text) => :after(last_character(text))
     :enter => :after(' ')
