@@ -1,7 +1,7 @@
 # Notes
 
 ## Open questions about the spec
-None.
+- Should rule 11 cover a letter whose shifted key types something that doesn't match it? Under shift, ß types SS and a Turkish i types İ. As the ticket's matching goes, these aren't the entry's ß or i, so the key is dimmed until shift is off, and the i can give way.
 
 ## Rules that must always hold
 1. If I tap the middle of a key, I get that key, however unlikely the letter.
