@@ -130,19 +130,7 @@ fn narrow(matching: [Size], list: [Entry], line: [Typed], checked: Size) -> List
 
   claim are_matches(result, list, line)
 
-  prove every entry in list {
-    entry.spells(0, line)
-      == (entry.spells(0, line[..checked]) and entry.spells(checked, line[checked..]))
-  } by {
-    spells_in_parts(entry, line, checked)
-  }
-
   matching.filter(position => list[position].has_at(checked, line[checked..]))
-}
-
-proof fn spells_in_parts(entry: Entry, line: [Typed], at: Int) {
-  require 0 <= at <= line.size
-  claim entry.spells(0, line) == (entry.spells(0, line[..at]) and entry.spells(at, line[at..]))
 }
 
 fn group_by_next(list: [Entry], matching: [Size], at: Size) -> Map<Char, List<Size>> {

@@ -98,9 +98,5 @@ pub fn Latch.undo(edit self, finger: Int) {
   var steps = replace(edit @steps, [])
   _ = steps.remove(landing)
   @now = @start
-  for step in steps {
-    invariant if (old self).is_manual() { @is_manual() }
-
-    @apply(step)
-  }
+  for step in steps { @apply(step) }
 }

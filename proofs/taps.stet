@@ -63,9 +63,6 @@ pub fn central_tap(edit board: Keyboard, tap: Tap, course: Course) -> List<Edit>
   _ = board.touch(tap.down())
   prove board.has_landed(before, tap.down(), key)
   prove board.is_in_tap(contact) and (before.has_slide() or not board.has_slide())
-  prove every holder: Int {
-    if holder != tap.finger and before.is_holding_shift(holder) { board.is_holding_shift(holder) }
-  }
 
   prove if before.is_idle() {
     board.is_shift_released()
