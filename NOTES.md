@@ -1,7 +1,7 @@
 # Notes
 
 ## Open questions about the spec
-- Should rule 11 cover a letter whose shifted key types something that doesn't match it? Under shift, ß types SS and a Turkish i types İ. As the ticket's matching goes, these aren't the entry's ß or i, so the key is dimmed until shift is off, and the i can give way.
+- In a field that goes back after a space, should a finger that lands while the space bar is still down get its key from the starting layer? The symbols are still drawn as it lands, so by rule 1 it gets the symbol, and a roll from the space bar into m types "12 ?ain". Giving it m would need an exception to rules 1, 10 and 11.
 
 ## Rules that must always hold
 1. If I tap the middle of a key, I get that key, however unlikely the letter.
@@ -16,6 +16,8 @@
 10. If I tap the middle of a key, I get that key even when it's dimmed, so I can type something that isn't on the list.
 11. While I'm typing an entry, its next letter is never dimmed, and a touch anywhere on that letter's key is never given to another.
 12. An automatic capital never overrules what I did with shift.
+13. In a field that asks to go back after a space, once I've tapped 123, a digit and the space bar, I have one space and I'm on the layer that the field started on.
+14. In a field that doesn't ask, only my touches on layer keys ever change the layer.
 
 ## Other rules that a user would notice
 - A key is chosen where the finger lands, since a quick thumb skids as it lifts. So a finger can't slide from one letter to another.
@@ -45,6 +47,9 @@
 - When a finger that held a layer key or slid from it lifts, the layer from before it landed comes back, whatever layer keys other fingers used meanwhile. So a slide from a second layer key goes back to the layer that the first finger is holding.
 - If the first finger lifts while the second is still on its layer key or sliding, the second's layer keeps showing. If the second ends as a tap, its switch lasts. Otherwise its lift brings back the layer that the first finger's lift would have left.
 - Taps on layer keys with nothing typed between them switch for good, however they overlap.
+- A finger whose landing types a space gets its key, and that key's shift, by the layer that was drawn, and then the field goes back. That holds for the space's own finger too, if its lift was lost.
+- A space doesn't go back if a finger is on a layer key as it's typed, even one whose landing types it. The held layer keeps showing, and that finger's tap, hold or slide ends as in any field. But if the finger whose landing typed the space is canceled while it's only a tap, the field goes back then.
+- A slide from a layer key to the space bar isn't a tap on the bar, so it ends on the layer that it left.
 - An accent strip runs to the right of its key, and then to the left when it meets the screen's edge. Its selection follows the finger once that's outside the key's central area, and has moved sideways or up by more than a quarter of the key's shorter side.
 - Turning back on the space bar takes a whole step, and the first step is twice as long as the rest. So a slide that returns to where it began leaves the caret one character the other way.
 - A late tick repeats a key only once, and the next repeat counts from that tick. So ticks every 50 ms give a repeat every 100 ms, where ticks at `next_deadline` keep time.
@@ -55,4 +60,4 @@
 - A tap on shift turns off an automatic capital as it lands. If the text then changes with the finger still there, as it does under a hold, a capital that's due is on when the finger lifts. A key that's down when a tap lifts still follows the tap.
 - Only entries that are exactly the same are repeats, so Bern and BERN are two. A refused entry's position counts from 0, with repeats.
 - Entries are compared a code point at a time, and a one-character accent is one code point. Accents ignore case too, so those that are listed for U count for u. Those of a key that isn't a letter don't count.
-- Dimming and matches go by the text so far, without a key that's still down. Under shift, a key is dimmed by its shifted text, so ß is judged as SS.
+- Dimming and matches go by the text so far, without a key that's still down.
