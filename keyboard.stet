@@ -61,6 +61,8 @@ pub data Field {
   capitals: Capitals = :off,
   // What a line is likely to be, such as the names of stations. Anything else can be typed too.
   entries: List<Text> = [],
+  // A tap on the space bar brings back the layer that the field started on, as an address needs.
+  goes_back_after_space: Bool = false,
 }
 
 // What the next guess goes by.
@@ -79,6 +81,8 @@ pub type Keyboard {
   shifter: Shifter = Shifter(:off),
   context: Context = :after(' '),
   favors_likely_letters: Bool = true,
+  // The layer that a space goes back to, in a field that asks for that.
+  home: Size? = none,
   // none in a field that has no use for its text.
   draft: Draft? = none,
   // A finger on a layer key that's sliding, or still can. It landed before any `press`, so it has
@@ -89,6 +93,7 @@ pub type Keyboard {
   press: Press? = none,
 }
   claim @switcher.is_within(@layout.layers.size)
+  claim if @home is some(layer) { layer < @layout.layers.size }
   claim @layout.is_sound()
   claim if @press is some(pressed) {
     pressed.is_on(@layout.screen) and pressed.key.action is not :shift | :layer(_)
@@ -132,6 +137,7 @@ pub fn Keyboard.reset(edit self, field: Field = Field {}) fails LayoutError {
   layer = @layout.find_layer(name) else fail :unknown_layer(name)
   list: Entries? = if field.entries.is_empty() { none } else { Entries(field.entries, @layout) }
   @switcher = Switcher(layer)
+  @home = if field.goes_back_after_space { layer } else { none }
   @shifter = Shifter(field.shift)
   @favors_likely_letters = field.favors_likely_letters
   @context = :after(' ')
@@ -463,6 +469,8 @@ pub fn Keyboard.touch(edit self, touch: Touch) -> List<Edit> {
     @shift_state() is :locked
   }
 
+  on_space = @finger_tapping_space()
+
   // No accent, hold on shift or end of a slide may depend on whether the caller's tick was on time.
   var edits = List<Edit>()
   if @is_pressing(touch.finger) or @shifter.is_held_by(touch.finger) or @slide is not none {
@@ -526,7 +534,21 @@ pub fn Keyboard.touch(edit self, touch: Touch) -> List<Edit> {
     :cancel => @cancel(touch.finger)
   }
 
+  // This comes last, so that a finger whose landing types the space gets the key that was drawn.
+  if @home is some(layer) and @has_typed_space(on_space, touch, edits) { @switcher.go_back(layer) }
   edits
+}
+
+fn Keyboard.finger_tapping_space(self) -> Int? {
+  pressed = try @press
+  if pressed.key.action is :space and pressed.gesture is :tap { pressed.finger } else { none }
+}
+
+// Says whether a touch that made these edits has typed the tap that was on the space bar. If
+// another finger's touch has left that tap down, its text is a slide's.
+fn Keyboard.has_typed_space(self, on_space: Int?, touch: Touch, edits: [Edit]) -> Bool {
+  finger = on_space else return false
+  edits.last() is some(:insert(_)) and (finger == touch.finger or not @is_pressing(finger))
 }
 
 // Lets time pass with no touch, and returns the edits of a key that's repeating, and of a slide

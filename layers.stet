@@ -99,6 +99,11 @@ pub fn Switcher.press(edit self, finger: Int, key: Rect, layer: Size) {
   @current = layer
 }
 
+// Shows the field's first layer again, unless a finger on a layer key needs its own.
+pub fn Switcher.go_back(edit self, home: Size) {
+  if @holds.is_empty() { @current = home }
+}
+
 // Records an edit, which makes a hold of every finger that's on a layer key.
 pub fn Switcher.make_held(edit self) {
   claim @keeps_oldest(old self) and (@is_released() or @is_temporary())
