@@ -10,6 +10,8 @@ type Hold {
   is_temporary: Bool = false,
   // A later finger has tapped a layer key.
   is_overtaken: Bool = false,
+  // The layer that a space would have gone back to, but for this finger.
+  missed_home: Size? = none,
 }
 
 // A layer is known by its position in the layout. The holds are in the order that they landed.
@@ -18,7 +20,9 @@ pub type Switcher { pub readonly current: Size, holds: List<Hold> = [] }
 pub fn Switcher.new(current: Size) -> Switcher { Switcher { current } }
 
 pub spec fn Switcher.is_within(self, layer_count: Int) -> Bool {
-  @current < layer_count and every hold in @holds { hold.earlier < layer_count }
+  @current < layer_count and every hold in @holds {
+    hold.earlier < layer_count and if hold.missed_home is some(home) { home < layer_count }
+  }
 }
 
 spec fn Switcher.stays_within(self, before: Switcher) -> Bool {
@@ -101,7 +105,7 @@ pub fn Switcher.press(edit self, finger: Int, key: Rect, layer: Size) {
 
 // Shows the field's first layer again, unless a finger on a layer key needs its own.
 pub fn Switcher.go_back(edit self, home: Size) {
-  if @holds.is_empty() { @current = home }
+  if @holds.is_empty() { @current = home } else { @holds[0].missed_home = home }
 }
 
 // Records an edit, which makes a hold of every finger that's on a layer key.
@@ -151,7 +155,9 @@ pub fn Switcher.cancel(edit self, finger: Int) {
   claim if (old self).is_temporary() { @final_layer() == (old self).final_layer() }
 
   index = @find(finger) else return
-  if not @holds[index].is_overtaken { @make_temporary(finger) }
+  edit canceled = @holds[index]
+  if not canceled.is_temporary and canceled.missed_home is some(home) { canceled.earlier = home }
+  if not canceled.is_overtaken { @make_temporary(finger) }
   @lift(finger)
 }
 

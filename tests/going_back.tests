@@ -1,9 +1,9 @@
 // Fields that go back to their first layer after a space.
 
-import keyboard { Action, Field, Key }
+import keyboard { Action, Field, Key, Phase }
 
 import ./kiosk { start }
-import ./typist { Typist, beside, cell, layer_key, small_layout }
+import ./typist { Typist, beside, cell, enter, layer_key, nowhere, small_layout, space }
 
 const address = Field { goes_back_after_space: true }
 
@@ -86,4 +86,91 @@ test "dimming and guesses go on when the letters come back" {
   expect typist.layer() == "letters" and typist.bright_keys() == "e a"
   typist.tap([beside(typist.key("s"), -20)])
   expect typist.typed == "5 a" and typist.keyboard.matches(5) == ["5 Ash Road"]
+}
+
+test "a finger whose landing types the space gets the key that was drawn, with that layer's shift" {
+  var typist = start(Field { ..address, shift: :once })
+  typist.spell("123 1 =/<")
+  (bar, symbol) = (typist.key("space"), typist.key("π"))
+  typist.down(1, bar)
+
+  // If it's finger 1 again, its lift was lost.
+  typist.down(each(1, 2), symbol)
+  expect typist.typed == "1 " and typist.layer() == "letters"
+  expect typist.keyboard.view().popups.map(popup => popup.text) == ["π"]
+  for finger in each([1, 2], [2, 1]) { typist.up(finger, symbol) }
+  typist.spell("a")
+  expect typist.typed == "1 πA"
+}
+
+test "that key can be where the first layer has none" {
+  var typist = start(Field { ..address, layer: "more" }, small_layout())
+  typist.tap([layer_key])
+  typist.down(1, space)
+  typist.tap([enter])
+  expect typist.typed == " <enter>" and typist.layer() == "more"
+}
+
+test "a roll from 123 through a digit to the space bar goes back" {
+  var typist = start(address)
+  switch = typist.key("123")
+  typist.down(1, switch)
+  (digit, bar) = (typist.key("5"), typist.key("space"))
+  typist.down(2, digit)
+  typist.up(1, switch)
+  typist.down(1, bar)
+  typist.up(2, digit)
+  expect typist.typed == "5" and typist.layer() == "symbols"
+  typist.up(1, bar)
+  expect typist.typed == "5 " and typist.layer() == "letters"
+}
+
+test "a held layer outlasts a space, and ends on the layer that it left" {
+  (taps, held, shown, left) =
+    each(("", "123", "symbols", "letters"), ("123", "=/<", "more", "symbols"))
+  var typist = start(address)
+  typist.spell(taps)
+  switch = typist.key(held)
+  typist.down(1, switch)
+  typist.spell("space")
+  expect typist.layer() == shown
+  typist.touch(1, each(:up, :cancel), switch)
+  expect typist.typed == " " and typist.layer() == left
+}
+
+test "a slide to the space bar ends on the layer that it left" {
+  var typist = start(address)
+  typist.spell("123")
+  typist.down(1, typist.key("=/<"))
+  typist.up(1, typist.key("space"))
+  expect typist.typed == " " and typist.layer() == "symbols"
+}
+
+test "a slide's space isn't taken for that of a finger that's still on the bar" {
+  var typist = start(address)
+  typist.spell("123")
+  bar = typist.key("space")
+  typist.down(1, typist.key("=/<"))
+  typist.move(1, bar)
+  typist.down(2, bar)
+  if each(true, false) { typist.up(1, bar) } else { typist.down(1, nowhere) }
+  expect typist.typed == " " and typist.layer() == "symbols"
+  typist.up(2, bar)
+  expect typist.typed == "  " and typist.layer() == "letters"
+}
+
+test "a layer key whose landing types the space works as ever, unless it's a palm's" {
+  (phase, end, typed, layer) = each(
+    (Phase.up, "123", "5 ", "more"),
+    (Phase.up, "€", "5 €", "symbols"),
+    (Phase.cancel, "123", "5 ", "letters"),
+  )
+
+  var typist = start(address)
+  typist.spell("123 5")
+  typist.down(1, typist.key("space"))
+  typist.down(2, typist.key("=/<"))
+  typist.up(1, typist.key("space"))
+  typist.touch(2, phase, typist.key(end))
+  expect typist.typed == typed and typist.layer() == layer
 }
