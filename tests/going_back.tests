@@ -1,6 +1,8 @@
 // Fields that go back to their first layer after a space.
 
-import keyboard { Action, Field, Key, Phase }
+import random
+
+import keyboard { Action, Capitals, Field, Key, Phase, Point, Shift }
 
 import ./kiosk { start }
 import ./typist { Typist, beside, cell, enter, layer_key, nowhere, small_layout, space }
@@ -173,4 +175,25 @@ test "a layer key whose landing types the space works as ever, unless it's a pal
   typist.up(1, typist.key("space"))
   typist.touch(2, phase, typist.key(end))
   expect typist.typed == typed and typist.layer() == layer
+}
+
+test "after a space, all goes on as if a layer key had gone back" (
+  starting: Shift,
+  capitals: Capitals,
+  has_entries: Bool,
+  seed: u32,
+) {
+  entries: List<Text> = if has_entries { ["1 the", "2 got", "to 3", " he"] } else { [] }
+  field = Field { shift: starting, capitals, entries }
+  var automatic = start(Field { ..field, goes_back_after_space: true }, small_layout())
+  var by_hand = start(field, small_layout()), rng = random.new(seed)
+  for _ in 0..100 {
+    point = Point { x: rng.below(280), y: 100 + rng.below(120) }
+    automatic.tap([point])
+    by_hand.tap([point])
+    if by_hand.typed == " " and by_hand.layer() != "letters" { by_hand.tap([layer_key]) }
+    expect automatic.typed == by_hand.typed and automatic.keyboard.view() == by_hand.keyboard.view()
+    automatic.typed.clear()
+    by_hand.typed.clear()
+  }
 }

@@ -2,7 +2,7 @@
 
 import random
 
-import keyboard { Edit, Key, Layer, Layout, Point, Shift }
+import keyboard { Edit, Field, Key, Layer, Layout, Point, Shift }
 
 import ./typist { Typist, beside, cell, small_layout }
 
@@ -72,6 +72,9 @@ data Model {
   first_shift_tap: Duration? = none,
   layer: Name = :red,
   layer_touches: List<LayerTouch> = [],
+  // The layer that the field started on, if it goes back after a space.
+  home: Name? = none,
+  has_tapped_space: Bool = false,
 }
 
 fn Model.land(edit self, finger: Finger, place: Place, now: Duration) {
@@ -105,7 +108,13 @@ fn Model.land(edit self, finger: Finger, place: Place, now: Duration) {
 
 fn Model.finish(edit self) {
   if @pending is not none { @end_slide() }
+  if @pending?.place is :space { @has_tapped_space = true }
   if @pending.take() is some(key) { @type_key(key) }
+}
+
+fn Model.end_step(edit self) {
+  if @has_tapped_space and @layer_touches.is_empty() { @layer = @home else @layer }
+  @has_tapped_space = false
 }
 
 fn Model.end_slide(edit self) {
@@ -204,9 +213,16 @@ type Step =
   | idle_for_a_day
   | set_context
 
-data Session { typist: Typist, model: Model = Model {}, down: Map<Finger, Point> = Map() }
+data Session { typist: Typist, model: Model, down: Map<Finger, Point> = Map() }
 
-fn Session.new() -> Session { Session { typist: Typist { ..Typist(layout()), pace: 0s } } }
+fn Session.new(home: Name?) -> Session {
+  var typist = Typist { ..Typist(layout()), pace: 0s }
+  if home is some(first) {
+    typist.keyboard.reset(Field { layer: first.name, goes_back_after_space: true })
+  }
+
+  Session { typist, model: Model { layer: home else :red, home } }
+}
 
 // Skips a step that the model has no rule for.
 fn Session.act(edit self, step: Step) {
@@ -243,6 +259,8 @@ fn Session.act(edit self, step: Step) {
     :idle_for_a_day => @wait(24h)
     :set_context => @typist.keyboard.set_context(@typist.typed)
   }
+
+  @model.end_step()
 }
 
 fn Session.wait(edit self, time: Duration) {
@@ -250,8 +268,8 @@ fn Session.wait(edit self, time: Duration) {
   @model.tick(@typist.now)
 }
 
-fn compare(steps: [Step]) {
-  var session = Session()
+fn compare(steps: [Step], home: Name? = none) {
+  var session = Session(home)
   for step in steps + List.filled_by(4, finger => Step.lift(finger)) {
     session.act(step)
     view = session.typist.keyboard.view()
@@ -263,7 +281,7 @@ fn compare(steps: [Step]) {
 test "mixed sessions type what a model does" (steps: List<Step>) { compare(steps) }
 
 // Generated lists are short, and seldom have several keys held at once.
-test "long mixed sessions type what a model does" (seed: u32) {
+fn long_session(seed: u32) -> List<Step> {
   var rng = random.new(seed), steps = List<Step>()
   for _ in 0..300 {
     finger = rng.below(4)
@@ -279,5 +297,15 @@ test "long mixed sessions type what a model does" (seed: u32) {
     })
   }
 
-  compare(steps)
+  steps
+}
+
+test "long mixed sessions type what a model does" (seed: u32) { compare(long_session(seed)) }
+
+test "sessions in a field that goes back after a space type what a model does" (
+  home: Name,
+  steps: List<Step>,
+  seed: u32,
+) {
+  compare(steps + long_session(seed), home)
 }
