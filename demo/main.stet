@@ -1,5 +1,5 @@
-// Types a sentence, a name and a destination, and prints the text after each gesture. With --svg,
-// it prints a picture of the last field, with dimmed keys and an accent strip open.
+// Types a sentence, a name, an address and a destination, and prints the text after each gesture.
+// With --svg, it prints a picture of the last field, with dimmed keys and an accent strip open.
 
 import keyboard { Edit, Field, Keyboard, Phase, Point, Touch }
 
@@ -111,6 +111,12 @@ fn Kiosk.type_name(edit self) -> List<Text> {
   [@report("A name, with no shift")]
 }
 
+fn Kiosk.type_address(edit self) -> List<Text> {
+  @start(Field { capitals: :words, goes_back_after_space: true })
+  @tap("123 1 2 space M a i n")
+  [@report("An address, with no ABC")]
+}
+
 fn Kiosk.type_destination(edit self) -> List<Text> {
   var lines = List<Text>()
   @start(Field { capitals: :words, entries: stations })
@@ -137,6 +143,7 @@ fn main() -> u8 {
   var kiosk = Kiosk { keyboard: Keyboard(layout) }
   var lines = kiosk.type_sentence()
   lines += kiosk.type_name()
+  lines += kiosk.type_address()
   lines += kiosk.type_destination()
   match Env.args() {
     [] => for line in lines { Console.print(line) }

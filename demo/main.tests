@@ -25,3 +25,8 @@ test "the script types a name and a destination, and the picture dims the other 
   svg = picture.draw(kiosk.keyboard.view(), "", layout.screen).text()
   expect svg.contains(`fill="white">r<`) and svg.contains(`fill="#79818f">t<`)
 }
+
+test "the script types an address without going back to the letters by hand" {
+  var kiosk = Kiosk { keyboard: Keyboard(qwerty.layout()) }
+  expect kiosk.type_address() == ["An address, with no ABC 12 Main|"]
+}
