@@ -98,6 +98,7 @@ pub type Keyboard {
   claim if @press is some(pressed) {
     pressed.is_on(@layout.screen) and pressed.key.action is not :shift | :layer(_)
   }
+  claim if @press is some(pressed) { not @switcher.is_held_by(pressed.finger) }
   claim if @slide is some(sliding) {
     sliding.is_on(@layout.screen)
       and sliding.key.action is :layer(_)
@@ -116,7 +117,9 @@ pub type Keyboard {
 
 pub fn Keyboard.new(take description: Layout, timings: Settings = Settings {}) -> Keyboard
     fails LayoutError {
-  claim if succeeds { result.starts_with(:off) and result.layer_index() == 0 }
+  claim if succeeds {
+    result.starts_with(:off) and result.layer_index() == 0 and result.home is none
+  }
 
   check_layout(description)
   pairs = Pairs(description.pair_counts)
@@ -129,6 +132,7 @@ pub fn Keyboard.reset(edit self, field: Field = Field {}) fails LayoutError {
     @starts_with(field.shift)
       and @favors_likely_letters == field.favors_likely_letters
       and @has_capitals() == (field.capitals is not :off)
+      and if field.goes_back_after_space { @home == @layer_index() } else { @home is none }
   } else {
     identical(self, old self)
   }
@@ -196,7 +200,7 @@ pub fn Keyboard.touch(edit self, touch: Touch) -> List<Edit> {
   claim if touch.phase is :down {
     if @is_pressing(touch.finger) or @press is none {
       @has_made_way(before, touch.finger, result)
-        and if @has_press() or @is_slide_of(touch.finger) { @has_fresh_press(touch) }
+        and if @has_press() or @is_slide_of(touch.finger) { @has_fresh_press(before, touch) }
     } else {
       @has_only_slid(before, result) and @keeps_press(before, touch.time)
     }
@@ -416,10 +420,23 @@ pub fn Keyboard.touch(edit self, touch: Touch) -> List<Edit> {
   }
 
   // Only a landing puts a finger on a layer key, and otherwise only one that leaves such a key can
-  // change the layer or a way back.
+  // change a way back. Nothing else changes the layer either, but a space that goes back.
   claim if touch.phase is :move
       or (touch.phase is not :down and not before.is_holding_layer(touch.finger)) {
     @switcher.keeps_holds(before.switcher)
+      or (before.ends_space_tap(touch) and before.is_layer_released() and @has_gone_back(before))
+  }
+
+  // Away from the layer keys, the layer changes just when a space is typed in a field that asks.
+  claim if not before.is_holding_layer(touch.finger)
+      and not (touch.phase is :down and before.has_layer_key_at(touch.at)) {
+    not @is_holding_layer(touch.finger)
+      and @layer_index()
+        == if before.ends_space_tap(touch) {
+          before.layer_after_space()
+        } else {
+          before.layer_index()
+        }
   }
 
   claim every holder: Int {
@@ -532,6 +549,10 @@ pub fn Keyboard.touch(edit self, touch: Touch) -> List<Edit> {
       @lift(touch.finger, edit edits)
     }
     :cancel => @cancel(touch.finger)
+  }
+
+  prove if touch.phase is not :down or not before.is_holding_layer(touch.finger) {
+    @has_typed_space(on_space, touch, edits) == before.ends_space_tap(touch)
   }
 
   // This comes last, so that a finger whose landing types the space gets the key that was drawn.
@@ -685,6 +706,7 @@ fn Keyboard.is_pressing(self, finger: Int) -> Bool { @press?.finger == finger }
 
 fn Keyboard.land(edit self, touch: Touch, edit edits: List<Edit>) {
   proved require not @is_slide_of(touch.finger) and not @is_holding_shift(touch.finger)
+  proved require not @is_holding_layer(touch.finger)
 
   spec before = old self
   claim if aim.nearest_key(before.keys(), touch.at) is some(index) {
@@ -700,7 +722,7 @@ fn Keyboard.land(edit self, touch: Touch, edit edits: List<Edit>) {
 
   // It types all that's waiting, unless that's only a slide and this key types.
   claim if aim.nearest_key(before.keys(), touch.at) is some(index) {
-    (@has_fresh_press(touch) or (@is_holding_shift(touch.finger) and @newest() is none))
+    (@has_fresh_press(before, touch) or (@is_holding_shift(touch.finger) and @newest() is none))
       and if before.has_press() or before.keys()[index].action is :shift | :layer(_) {
         edits == old edits + before.pending()
           and (not @has_slide() or (@is_slide_of(touch.finger) and not @has_press()))
@@ -714,6 +736,7 @@ fn Keyboard.land(edit self, touch: Touch, edit edits: List<Edit>) {
     edits == old edits and identical(self, before)
   }
 
+  claim before.has_layer_key_at(touch.at) or @switcher.keeps_holds(before.switcher)
   claim @switcher.keeps_oldest(before.switcher)
     and if edits.size > (old edits).size and not before.is_layer_released() {
       @is_layer_temporary()
@@ -952,6 +975,7 @@ fn Keyboard.lift(edit self, finger: Int, edit edits: List<Edit>) {
   }
 
   // Newer and older fingers keep their layers, and a hold goes back.
+  claim not @is_holding_layer(finger)
   claim if not before.is_holding_layer(finger) { @switcher.keeps_holds(before.switcher) }
   claim every other: Int {
     (before.is_holding_layer(other) or not @is_holding_layer(other))

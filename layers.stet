@@ -16,6 +16,14 @@ type Hold {
 
 // A layer is known by its position in the layout. The holds are in the order that they landed.
 pub type Switcher { pub readonly current: Size, holds: List<Hold> = [] }
+  claim have_own_fingers(@holds)
+
+spec fn have_own_fingers(holds: [Hold]) -> Bool {
+  opaque
+  every i in 0..holds.size {
+    every j in 0..i { holds[j].finger != holds[i].finger }
+  }
+}
 
 pub fn Switcher.new(current: Size) -> Switcher { Switcher { current } }
 
@@ -94,7 +102,9 @@ pub fn Switcher.is_holding(self, key: Rect) -> Bool { @holds.any(hold => hold.ke
 
 // The layer changes as the finger lands, so that the finger can slide to one of its keys.
 pub fn Switcher.press(edit self, finger: Int, key: Rect, layer: Size) {
-  claim (old self).is_held_by(finger) or @is_newest(finger)
+  proved require not @is_held_by(finger)
+
+  claim @is_newest(finger)
   claim every other: Int {
     if other != finger and @is_held_by(other) { (old self).is_held_by(other) }
   }
@@ -105,6 +115,9 @@ pub fn Switcher.press(edit self, finger: Int, key: Rect, layer: Size) {
 
 // Shows the field's first layer again, unless a finger on a layer key needs its own.
 pub fn Switcher.go_back(edit self, home: Size) {
+  claim @is_released() == (old self).is_released() and @keeps_oldest(old self)
+  claim if @is_released() { @current == home } else { @keeps_holds(old self) }
+
   if @holds.is_empty() { @current = home } else { @holds[0].missed_home = home }
 }
 
@@ -129,7 +142,7 @@ pub fn Switcher.make_temporary(edit self, finger: Int) {
 pub fn Switcher.lift(edit self, finger: Int) {
   claim @stays_within(old self)
   claim if (old self).oldest() != finger { @keeps_oldest(old self) }
-  claim @has_dropped(old self, finger)
+  claim @has_dropped(old self, finger) and not @is_held_by(finger)
   claim if (old self).oldest() == finger { @holds.size == (old @holds).size - 1 }
   claim if (old self).is_temporary() { @final_layer() == (old self).final_layer() }
   claim if (old self).is_newest(finger) and (old self).is_newest_temporary() {

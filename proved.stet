@@ -48,7 +48,9 @@ fn send(edit board: Keyboard, event: Event) -> List<Edit> {
   claim if not before.has_slid() and not event.may_start_slide(before) { not board.has_slid() }
   claim event.is_landing() or before.has_slide() or not board.has_slide()
 
-  claim if event.has_started(board) and event is :touch(landing) { board.has_fresh_press(landing) }
+  claim if event.has_started(board) and event is :touch(landing) {
+    board.has_fresh_press(before, landing)
+  }
 
   // A slide along the space bar only moves the caret, however it ends.
   claim if before.is_moving_caret() {
@@ -83,7 +85,9 @@ fn send(edit board: Keyboard, event: Event) -> List<Edit> {
     or event.leaves_layer_key(before)
     or board.way_back() == before.way_back()
   claim if not event.is_landing() and before.is_layer_released() {
-    board.is_layer_released() and board.layer_index() == before.layer_index()
+    board.is_layer_released()
+      and (board.layer_index() == before.layer_index()
+        or (board.has_gone_back(before) and not board.has_press()))
   }
 
   claim every holder: Int {

@@ -226,12 +226,12 @@ internal spec fn Keyboard.is_undisturbed(self, before: Keyboard) -> Bool {
 spec fn Keyboard.newest(self) -> Press? { @press else @slide }
 
 // The newest press is one that this touch has just started.
-internal spec fn Keyboard.has_fresh_press(self, touch: Touch) -> Bool {
+internal spec fn Keyboard.has_fresh_press(self, before: Keyboard, touch: Touch) -> Bool {
   @newest() is some(pressed)
     and pressed.is_still(touch.finger, touch.at)
     and pressed.long_at == @long_at(touch.time)
     and pressed.key.action is not :shift
-    and pressed.is_shifted == @is_shifted()
+    and (pressed.is_shifted == @is_shifted() or @has_gone_back(before))
     and @shifter.first_tap_time() is none
 }
 
@@ -239,7 +239,7 @@ internal spec fn Keyboard.has_fresh_press(self, touch: Touch) -> Bool {
 internal spec fn Keyboard.has_landed(self, before: Keyboard, touch: Touch, key: Key) -> Bool {
   if key.action is :shift { return @is_holding_shift(touch.finger) and @newest() is none }
   pressed = @newest() else return false
-  if pressed.key != key or not @has_fresh_press(touch) { return false }
+  if pressed.key != key or not @has_fresh_press(before, touch) { return false }
   if not before.may_shift_next() and (@is_shift_on() or pressed.is_shifted) { return false }
   if key.action is :layer(name) {
     return @layout.find_layer(name) == @layer_index()
@@ -247,9 +247,12 @@ internal spec fn Keyboard.has_landed(self, before: Keyboard, touch: Touch, key: 
       and (before.is_holding_layer(touch.finger) or @switcher.is_newest(touch.finger))
   }
 
-  identical(@layer(), before.layer())
+  (identical(@layer(), before.layer()) or @has_gone_back(before))
+    and pressed.is_shifted == (@is_shift_on() and before.layer().has_shift_key())
     and every holder: Int {
-      if holder != touch.finger and before.is_holding_shift(holder) and @layer().has_shift_key() {
+      if holder != touch.finger
+          and before.is_holding_shift(holder)
+          and before.layer().has_shift_key() {
         pressed.is_shifted
       }
     }
@@ -382,6 +385,35 @@ internal fn Keyboard.key_under(self, finger: Int) -> Key? {
 
 internal spec fn Keyboard.layer_index(self) -> Size { @switcher.current }
 
+// The layer that a tap on the space bar would leave.
+internal spec fn Keyboard.layer_after_space(self) -> Size {
+  if @is_layer_released() and @home is some(layer) { layer } else { @layer_index() }
+}
+
+// A tap on the space bar was waiting, in a field that goes back, and its first layer is showing.
+internal spec fn Keyboard.has_gone_back(self, before: Keyboard) -> Bool {
+  before.press is some(pressed)
+    and pressed.key.action is :space
+    and pressed.gesture is :tap
+    and before.home == @layer_index()
+    and @is_layer_released()
+}
+
+// This touch ends a tap on the space bar, by its lift or by the next landing.
+spec fn Keyboard.ends_space_tap(self, touch: Touch) -> Bool {
+  pressed = @press else return false
+  is_own = touch.finger == pressed.finger
+  pressed.key.action is :space and pressed.gesture is :tap and match touch.phase {
+    :up => is_own and 2 * (touch.at.x - pressed.landed.x).abs() < pressed.key.rect.shorter_side()
+    :down => is_own or aim.nearest_key(@keys(), touch.at) is not none
+    :move | :cancel => false
+  }
+}
+
+spec fn Keyboard.has_layer_key_at(self, at: Point) -> Bool {
+  aim.nearest_key(@keys(), at) is some(index) and @keys()[index].action is :layer(_)
+}
+
 // No finger is on a key.
 internal spec fn Keyboard.is_idle(self) -> Bool {
   @press is none and @slide is none and @shifter.is_released() and @switcher.is_released()
@@ -414,7 +446,7 @@ internal spec fn Keyboard.has_capitals(self) -> Bool {
 }
 
 internal spec fn Keyboard.keeps_field(self, before: Keyboard) -> Bool {
-  @has_capitals() == before.has_capitals()
+  @has_capitals() == before.has_capitals() and @home == before.home
 }
 
 // Shift is on, or a key that's waiting to be typed could make a capital due.

@@ -42,10 +42,11 @@ pub fn central_tap(edit board: Keyboard, tap: Tap, course: Course) -> List<Edit>
     }
   }
 
-  // With no other finger down, shift decides its text, and text uses up one-time shift.
+  // With no other finger down, shift decides its text, and text uses up one-time shift. Only the
+  // space bar can change the layer, and in a field that asks, it goes back.
   claim if before.is_idle() {
     board.is_idle()
-      and board.layer_index() == before.layer_index()
+      and board.layer_index() == layer_after(key, before)
       and if key.action is :character(_) and before.layer().has_shift_key() {
         is_exactly(result[0], key, before.shift_state() is not :off)
           and board.chosen_shift() == if before.shift_state() is :locked { :locked } else { :off }
@@ -75,6 +76,10 @@ pub fn central_tap(edit board: Keyboard, tap: Tap, course: Course) -> List<Edit>
 
   edits = stay_down(edit board, contact, course.events)
   edits + lift(edit board, contact, Touch { ..tap.up(), at: course.end })
+}
+
+spec fn layer_after(key: Key, board: Keyboard) -> Size {
+  if key.action is :space { board.layer_after_space() } else { board.layer_index() }
 }
 
 // The part of a tap between its landing and its lift.
@@ -119,7 +124,7 @@ fn lift(edit board: Keyboard, contact: Contact, touch: Touch) -> List<Edit> {
   claim not board.has_press() and not board.has_slide() and board.keeps_field(before)
   claim if before.is_shift_released() and before.is_layer_released() {
     board.is_idle()
-      and board.layer_index() == before.layer_index()
+      and board.layer_index() == layer_after(contact.key, before)
       and board.keeps_shift(before, result)
   }
 
