@@ -24,3 +24,33 @@ Each of these follows README.md, NOTES.md or a ticket, but could hurt a user. I 
 9. **Entries with combining accents stop matching.** With Zürich spelled as u and U+0308, r is dimmed after "zu", and no key continues the entry.
 
 README.md also doesn't tell callers that the keyboard takes a backspace to remove a whole visible character, such as 👍🏽. A caller that removes one code point has to report the text afterward.
+
+## 2027-01-07, at 7a518bf
+**I found one small bug.**
+
+### Two fingers that hold shift leave it locked
+- **Input.** On the demo's layout, in a plain field with shift off, touches are 40 ms apart. Finger 1 lands on shift, and then finger 2 does. Finger 3 taps a. Fingers 1 and 2 lift. Tap b and c.
+- **Right answer.** "Abc", with shift off. NOTES.md says that a touch on shift is a hold once text has been typed under it, and that with several fingers on shift, text is shifted until the last one lifts. It lets the second tap of a double tap be held, but here neither touch was a tap.
+- **What it did.** "ABC", and shift is locked. It does the same if finger 2 lifts first and then taps a, which is one hold and one tap. Both give "ABC" if the two landings are 340 ms apart, and "Abc" if they're 360 ms apart.
+
+### What I tried
+The first review mostly used the demo's layout, so I mostly used others.
+- 3,200 random layouts, with uneven keys, gaps, several shift keys, keys of several code points and other `Settings`, and 200 touches of up to three fingers on each. Matches and dimming agreed with a model of my own. Moving the layout, the clock and the fingers' numbers changed nothing else. A tick did something at `next_deadline`, and nothing before it.
+- Every pixel of three layouts, with pair counts and with entries. Each guess kept rule 4, and each dimmed letter gave way to the right one.
+- Every cell of strips of 3 to 30 accents, from four spots on each key, with and without room above the keyboard. All could be reached.
+- Backspace over flags, joined emoji, Hangul, Devanagari and Thai. A layer of 4,000 keys, and `stet release`.
+- Speed with 50,000 entries. The slowest touch took 2 ms in Vietnamese, and 3 ms with 20,000 different first characters.
+
+### For the owner to decide
+These follow README.md, NOTES.md or a ticket, or aren't covered by them, but could hurt a user. The worst is first. They're on the demo's layout unless they say otherwise.
+
+1. **A palm on backspace deletes text.** One that rests there for a second before it's canceled makes 11 backspaces. One that drifts 32 pixels along the space bar moves the caret. NOTES.md says that a canceled touch types nothing, and README.md's limits give neither case.
+2. **A list makes names that aren't on it harder to type.** With the entries Bern and Basel, tap b, then 16 pixels to the left of the middle of r, which is well on that key, and then i and g. The text is "beig", and not "brig".
+3. **Sliding off a key doesn't call it off.** Land on enter, slide off the keyboard and lift. Enter is typed.
+4. **An automatic capital doesn't suit every layout.** With capitals for words, a key for ch and then a give "CHa". Georgian ა and ს give "Ას", though Georgian doesn't start words with capitals.
+5. **Some entries dim every key.** After l, with the entry L’Isle, the ' key is dimmed, even on a layout that lists ’ as its accent. An entry that starts with a byte-order mark, as a file's first line can, is accepted, and typing its letters doesn't find it.
+6. **A tick that comes ahead of queued touches can give an accent.** A finger lands 20 pixels to the right of the middle of e, and lifts 40 ms later and 16 pixels further right. If a stalled caller ticks at 450 ms before it passes on that lift, the text is "é". README.md says to tick on each frame, and not that waiting touches have to come first.
+7. **A slide along the bar can't be taken back by returning.** Going 32 pixels to the left and back moves the caret by -1 and then 2.
+8. **A canceled palm spoils a double tap.** Tap shift, let a palm land on the space bar and be canceled, and tap shift again within 350 ms. Shift is off, and not locked.
+9. **A crowded strip can put an accent where it can't be picked directly.** With no room above the top row, and 12 accents on a q that's 58 pixels wide on a screen of 640, the middle of the last cell is in q's central area. Lifting there types q, unless the finger first goes out and comes back.
+10. **The times depend on the layout.** With 26 keys of two letters that all start with a, and 50,000 entries that start with 15 a's, a touch took 8 ms, and the limit is 5. On a line of 10,000 a's, where README.md gives 0.4 ms, a touch took 4 ms if a has Vietnamese accents, and 50 ms if it has an emoji as an accent.
