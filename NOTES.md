@@ -18,6 +18,7 @@
 12. An automatic capital never overrules what I did with shift.
 13. In a field that asks to go back after a space, once I've tapped 123, a digit and the space bar, I have one space and I'm on the layer that the field started on.
 14. In a field that doesn't ask, only my touches on layer keys ever change the layer.
+15. An automatic capital never turns my digit into a symbol.
 
 ## Other rules that a user would notice
 - A key is chosen where the finger lands, since a quick thumb skids as it lifts. So a finger can't slide from one letter to another.
@@ -29,7 +30,7 @@
 - Popups take no touches. A finger that lands on one gets the key beneath it.
 - A canceled touch types nothing, and undoes its change of layer, unless it was only a tap and another finger has tapped a layer key since. A canceled touch on shift leaves shift as if it had never landed, whatever other fingers did, unless text was typed meanwhile. A key that's down when shift is canceled stays shifted.
 - No letter is favored just after a backspace, whatever `set_context` says, so a wrong guess isn't made twice. None is after a caret move or a custom command either, until `set_context` is called. An empty field, any whitespace and enter all count as a space.
-- Pair counts ignore case. Only a key that types a single letter takes part in guessing. While shift is on, a key keeps its drawn edges if it gives anything but that letter or its capital, as when é gives 2, ß gives SS or ტ gives თ. So letters that only shift gives are never guessed at.
+- Pair counts ignore case. Only a key that types a single letter takes part in guessing. While a key is shifted, it keeps its drawn edges if it gives anything but that letter or its capital, as when é gives 2, ß gives SS or ტ gives თ. So letters that only shift gives are never guessed at.
 - Any text uses up one-time shift, even a space. Backspace, enter, caret moves and layer keys don't.
 - Shift does nothing on a layer that has no shift key, and is still there afterward. But text on such a layer still makes a touch on shift a hold, so that touch neither turns on one-time shift nor unlocks shift.
 - A touch on shift is a hold once text has been typed under it or an accent strip has opened, even if the tick for that strip is late. A key that's down when a hold lifts stays shifted. One that's down when a tap lifts follows the tap, and so do its popup and its accents.
@@ -56,6 +57,7 @@
 - A key whose command is `:insert` types its text unshifted, and uses up one-time shift.
 - `Key.row` makes a key for each code point, so an emoji of several, such as 👍🏽, needs a `Key` of its own.
 - A line break is LF, CR, VT, FF, U+0085, U+2028 or U+2029. A hyphen is -, U+2010 or U+2011, and not a dash.
+- A capital letter is one in Unicode's category Lu or Lt, so Ⅴ and Ⓐ aren't. An automatic capital does shift a digit whose shifted text is such a letter.
 - A backspace in an empty text doesn't change it, and nor does an empty insert, so neither brings back an automatic capital.
 - A tap on shift turns off an automatic capital as it lands. If the text then changes with the finger still there, as it does under a hold, a capital that's due is on when the finger lifts. A key that's down when a tap lifts still follows the tap.
 - Only entries that are exactly the same are repeats, so Bern and BERN are two. A refused entry's position counts from 0, with repeats.

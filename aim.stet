@@ -1,5 +1,6 @@
 // Decides which key a finger meant.
 
+import ./casing { Casing }
 import ./entries { Entries }
 import ./geometry { Point }
 import ./layout { Key, are_apart }
@@ -58,7 +59,7 @@ pub fn intended_key(
   point: Point,
   pairs: Pairs,
   previous: Char?,
-  is_shifted: Bool,
+  casing: Casing,
 ) -> Size? {
   claim (result is none) == (nearest_key(keys, point) is none)
   claim if result is some(found) { found < keys.size and is_in_reach(keys[found], point) }
@@ -74,18 +75,18 @@ pub fn intended_key(
   claim if result is some(found)
       and nearest_key(keys, point) is some(closest)
       and found != closest {
-    is_likelier(keys[found], keys[closest], pairs, previous, is_shifted)
+    is_likelier(keys[found], keys[closest], pairs, previous, casing)
   }
 
   nearest = try nearest_key(keys, point)
   if keys[nearest].rect.has_in_center(point) { return nearest }
   before = previous else return nearest
-  nearest_count = likelihood(keys[nearest], pairs, before, is_shifted) else return nearest
+  nearest_count = likelihood(keys[nearest], pairs, before, casing) else return nearest
 
   var best = nearest, lowest = cost(keys[nearest], point, nearest_count)
   for index, key in keys {
     if not is_in_reach(key, point) { continue }
-    count = likelihood(key, pairs, before, is_shifted) else continue
+    count = likelihood(key, pairs, before, casing) else continue
     key_cost = cost(key, point, count)
     if count > nearest_count and key_cost < lowest {
       best = index
@@ -102,17 +103,17 @@ pub spec fn is_likelier(
   drawn: Key,
   pairs: Pairs,
   previous: Char?,
-  is_shifted: Bool,
+  casing: Casing,
 ) -> Bool {
   previous is some(last)
-    and guess.letter(is_shifted) is some(guessed_letter)
-    and drawn.letter(is_shifted) is some(drawn_letter)
+    and guess.letter(casing.shifts(guess)) is some(guessed_letter)
+    and drawn.letter(casing.shifts(drawn)) is some(drawn_letter)
     and pairs.count(last, guessed_letter) > pairs.count(last, drawn_letter)
 }
 
 // Returns none for a key that isn't a letter, which neither takes touches nor gives them up.
-fn likelihood(key: Key, pairs: Pairs, before: Char, is_shifted: Bool) -> Int? {
-  pairs.count(before, try key.letter(is_shifted))
+fn likelihood(key: Key, pairs: Pairs, before: Char, casing: Casing) -> Int? {
+  pairs.count(before, try key.letter(casing.shifts(key)))
 }
 
 // Two letters share the strip between their central areas in proportion to the square roots of
@@ -129,7 +130,7 @@ pub fn listed_key(
   point: Point,
   entries: Entries,
   waiting: Str,
-  is_shifted: Bool,
+  casing: Casing,
 ) -> Size? {
   claim (result is none) == (nearest_key(keys, point) is none)
   claim if result is some(found) { found < keys.size and is_in_reach(keys[found], point) }
@@ -145,18 +146,18 @@ pub fn listed_key(
   claim if result is some(found)
       and nearest_key(keys, point) is some(closest)
       and found != closest {
-    is_brighter(keys[found], keys[closest], entries, is_shifted)
+    is_brighter(keys[found], keys[closest], entries, casing)
   }
 
   nearest = try nearest_key(keys, point)
   drawn = keys[nearest]
-  if drawn.rect.has_in_center(point) or not gives_way(drawn, entries, waiting, is_shifted) {
+  if drawn.rect.has_in_center(point) or not gives_way(drawn, entries, waiting, casing) {
     return nearest
   }
 
   var best = nearest, shortest: Int? = none
   for index, key in keys {
-    if not is_in_reach(key, point) or not is_bright_letter(key, entries, is_shifted) { continue }
+    if not is_in_reach(key, point) or not is_bright_letter(key, entries, casing) { continue }
     distance = key.rect.distance_to(point)
     if shortest is some(least) and least <= distance { continue }
     best = index
@@ -167,22 +168,22 @@ pub fn listed_key(
 }
 
 // Both keys are letters, and only the drawn one is dimmed.
-pub spec fn is_brighter(guess: Key, drawn: Key, entries: Entries, is_shifted: Bool) -> Bool {
+pub spec fn is_brighter(guess: Key, drawn: Key, entries: Entries, casing: Casing) -> Bool {
   opaque
-  guess.letter(is_shifted) is not none
-    and drawn.letter(is_shifted) is not none
-    and entries.dims(drawn, is_shifted)
-    and not entries.dims(guess, is_shifted)
+  guess.letter(casing.shifts(guess)) is not none
+    and drawn.letter(casing.shifts(drawn)) is not none
+    and entries.dims(drawn, casing.shifts(drawn))
+    and not entries.dims(guess, casing.shifts(guess))
 }
 
 // A letter that would follow the waiting text is an entry's next one, though it's still dimmed.
-fn gives_way(key: Key, entries: Entries, waiting: Str, is_shifted: Bool) -> Bool {
-  key.letter(is_shifted) is not none
-    and entries.dims(key, is_shifted)
-    and key.text(is_shifted) is some(typed)
+fn gives_way(key: Key, entries: Entries, waiting: Str, casing: Casing) -> Bool {
+  key.letter(casing.shifts(key)) is not none
+    and entries.dims(key, casing.shifts(key))
+    and key.text(casing.shifts(key)) is some(typed)
     and not entries.allows(waiting + typed)
 }
 
-fn is_bright_letter(key: Key, entries: Entries, is_shifted: Bool) -> Bool {
-  key.letter(is_shifted) is not none and not entries.dims(key, is_shifted)
+fn is_bright_letter(key: Key, entries: Entries, casing: Casing) -> Bool {
+  key.letter(casing.shifts(key)) is not none and not entries.dims(key, casing.shifts(key))
 }

@@ -9,6 +9,7 @@ must only panic explicitly
 
 import ./aim
 import ./capitals
+import ./casing { Casing }
 import ./draft { Draft }
 import ./entries { Entries }
 import ./geometry
@@ -265,7 +266,7 @@ pub fn Keyboard.touch(edit self, touch: Touch) -> List<Edit> {
       and if not before.is_slide_of(touch.finger) { @has_only_slid(before, result) }
       and if before.is_holding_shift(touch.finger) or before.has_slide() {
         @keeps_press(before, touch.time)
-          and (@press?.is_shifted == before.press?.is_shifted
+          and (@press?.casing == before.press?.casing
             or ((touch.phase is :up or before.is_slide_over(touch.time))
               and not @is_shift_on_by_choice()
               and @is_unshifted()))
@@ -385,9 +386,7 @@ pub fn Keyboard.touch(edit self, touch: Touch) -> List<Edit> {
     if @slide is some(sliding) and sliding.finger == earlier.finger {
       result.is_empty()
         and sliding.continues(earlier, touch.time)
-        and if not before.is_holding_shift(touch.finger) {
-          sliding.is_shifted == earlier.is_shifted
-        }
+        and if not before.is_holding_shift(touch.finger) { sliding.casing == earlier.casing }
     } else {
       before.has_symbol_first(result)
         or (touch.phase is :down and before.is_pending_after_shift_tap(touch.finger, result))
@@ -413,7 +412,7 @@ pub fn Keyboard.touch(edit self, touch: Touch) -> List<Edit> {
       if symbol.action is :character(_) and symbol.rect.has(touch.at) {
         result.size == 1
           and result[0] is :insert(typed)
-          and symbol.text(sliding.is_shifted) == typed
+          and symbol.text(sliding.casing.shifts(symbol)) == typed
           and @layer_index() == before.way_back()
       }
     }
@@ -607,7 +606,7 @@ pub fn Keyboard.tick(edit self, now: Duration) -> List<Edit> {
       and pressed.key.action is :character(_)
       and pressed.gesture is :tap
       and now >= pressed.long_at {
-    choices = @layout.choices(pressed.key, @is_press_shifted())
+    choices = @layout.choices(pressed.key, @press_casing().shifts(pressed.key))
     if pressed.deadline is not none and (choices.size > 1 or not before.would_use_up_shift()) {
       @press?.strip() is some(strip)
         and strip.cells.size == choices.size
@@ -665,12 +664,14 @@ pub fn Keyboard.view(self) -> View {
 
   claim if @press?.strip() is some(strip) { view.shows(result.popups, strip) }
 
-  is_shifted = @is_shifted()
+  current = @casing()
   View {
     layer: @layer().name,
     shift: @shifter.shown(),
-    keys: @keys()
-      .map(key => view.show_key(key, is_shifted, @is_pressed(key), @is_dimmed(key, is_shifted))),
+    keys: @keys().map(key => {
+      is_shifted = current.shifts(key)
+      view.show_key(key, is_shifted, @is_pressed(key), @is_dimmed(key, is_shifted))
+    }),
     popups: @popups(@slide) + @popups(@press),
   }
 }
@@ -698,7 +699,9 @@ internal fn Keyboard.layer(self) -> read Layer { @layout.layers[@switcher.curren
 fn Keyboard.keys(self) -> [Key] { @layer().keys }
 
 // Shift does nothing on a layer with no shift key, where nobody could see it or turn it off.
-fn Keyboard.is_shifted(self) -> Bool { @shifter.is_on() and @layer().has_shift_key() }
+fn Keyboard.casing(self) -> Casing {
+  if @layer().has_shift_key() { @shifter.casing() } else { :plain }
+}
 
 fn Keyboard.is_pressing(self, finger: Int) -> Bool { @press?.finger == finger }
 
@@ -780,7 +783,7 @@ fn Keyboard.land(edit self, touch: Touch, edit edits: List<Edit>) {
     @switcher.press(touch.finger, key.rect, layer)
   }
 
-  var pressed = Press(touch.finger, key, touch.at, @is_shifted(), touch.time + @settings.long_press)
+  var pressed = Press(touch.finger, key, touch.at, @casing(), touch.time + @settings.long_press)
   pressed.start_timer(@layout)
   if key.action is :layer(_) { @slide = pressed } else { @press = pressed }
 }
@@ -796,22 +799,24 @@ fn Keyboard.intended_key(self, at: Point) -> Size? {
   claim if result is some(found) and nearest is some(closest) and found != closest {
     @favors_likely_letters
       and @context is :after(before)
-      and prefers(@keys()[found], @keys()[closest], @draft, @pairs, before, @is_shifted())
+      and prefers(@keys()[found], @keys()[closest], @draft, @pairs, before, @casing())
   }
 
   // With entries, a key that the view doesn't dim gets every touch on it.
   claim every index, key in @keys() {
-    if @has_entries() and key.rect.has(at) and result != index { @is_dimmed(key, @is_shifted()) }
+    if @has_entries() and key.rect.has(at) and result != index {
+      @is_dimmed(key, @casing().shifts(key))
+    }
   }
 
   previous = if @favors_likely_letters and @context is :after(last) { last } else { none }
   if not @has_entries() {
-    return aim.intended_key(@keys(), at, @pairs, previous, @is_shifted())
+    return aim.intended_key(@keys(), at, @pairs, previous, @casing())
   }
 
   if previous is not none and @known_entries() is some(list) {
     waiting = if @slide?.outcome() is some(:insert(symbol)) { symbol } else { "" }
-    return aim.listed_key(@keys(), at, list, waiting, @is_shifted())
+    return aim.listed_key(@keys(), at, list, waiting, @casing())
   }
 
   aim.nearest_key(@keys(), at)
@@ -866,13 +871,13 @@ fn Keyboard.move(edit self, touch: Touch, edit edits: List<Edit>) {
       and sliding.finger == earlier.finger
       and sliding.key == earlier.key
       and sliding.landed == earlier.landed
-      and sliding.is_shifted == earlier.is_shifted
+      and sliding.casing == earlier.casing
   } else if not before.is_pressing(touch.finger) {
     edits == old edits and identical(self, before)
   } else if edits.size == (old edits).size {
     identical(self, Keyboard { ..before, press: @press })
       and @is_pressing(touch.finger)
-      and @is_press_shifted() == before.is_press_shifted()
+      and @press_casing() == before.press_casing()
   } else {
     edits.last() is some(:move_caret(count))
       and edits == old edits + listed(before.symbol()) + [:move_caret(count)]
@@ -1050,7 +1055,7 @@ fn Keyboard.finish_slide(edit self, edit edits: List<Edit>) {
   }
 
   finished = @slide.take() else return
-  uses_up_shift = finished.is_shifted
+  uses_up_shift = finished.has_shift()
     and @shifter.state() is :once
     and @shifter.is_released()
     and finished.outcome() is not none
@@ -1084,7 +1089,7 @@ fn Keyboard.type_outcome(edit self, finished: Press, edit edits: List<Edit>) {
   claim if finished.outcome() is some(:insert(_)) {
     if before.is_shift_released() {
       @chosen_shift()
-        == if before.shift_state() is :once and finished.is_shifted {
+        == if before.shift_state() is :once and finished.has_shift() {
           :off
         } else {
           before.chosen_shift()
@@ -1098,7 +1103,7 @@ fn Keyboard.type_outcome(edit self, finished: Press, edit edits: List<Edit>) {
   claim if finished.outcome() is none { identical(self, before) }
 
   outcome = finished.outcome() else return
-  if outcome is :insert(_) { @shifter.use_up(finished.is_shifted) }
+  if outcome is :insert(_) { @shifter.use_up(finished.has_shift()) }
   @emit(outcome, edit edits)
 }
 

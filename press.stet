@@ -1,6 +1,7 @@
 // Follows one finger, from when it lands on a key until it lifts.
 
 import ./aim
+import ./casing { Casing }
 import ./geometry { Coordinate, Point, Rect }
 import ./layout { Edit, Key, Layout, are_apart }
 import ./popups { Strip }
@@ -20,7 +21,8 @@ pub type Gesture =
 pub type Press {
   pub readonly finger: Int,
   pub readonly key: Key,
-  pub readonly is_shifted: Bool,
+  // This is fixed as the finger lands, before a slide knows which key it will type.
+  pub readonly casing: Casing,
   pub readonly gesture: Gesture = :tap,
   // When the key's strip opens or its command next repeats.
   pub readonly deadline: Duration? = none,
@@ -29,7 +31,7 @@ pub type Press {
   // When it becomes a long press.
   pub readonly long_at: Duration,
 }
-  claim suits(@gesture, @key, @is_shifted)
+  claim suits(@gesture, @key, @casing.shifts(@key))
   claim if @deadline is some(deadline) and @gesture is not :repeating { deadline == @long_at }
 
 // Each gesture belongs to one kind of key, and a strip opens on the key's own character.
@@ -51,11 +53,14 @@ pub fn Press.new(
   finger: Int,
   take key: Key,
   landed: Point,
-  is_shifted: Bool,
+  casing: Casing,
   long_at: Duration,
 ) -> Press {
-  Press { finger, key, is_shifted, landed, latest: landed, long_at }
+  Press { finger, key, casing, landed, latest: landed, long_at }
 }
+
+// Says whether the finger has shift, and so uses it up, even on a key that it doesn't change.
+pub fn Press.has_shift(self) -> Bool { @casing is not :plain }
 
 pub spec fn Press.is_on(self, screen: Rect) -> Bool {
   screen.encloses(@key.rect)
@@ -69,7 +74,7 @@ pub spec fn Press.is_still(self, finger: Int, point: Point) -> Bool {
 
 // An unshifted tap on a key with accents is waiting to open them.
 pub spec fn Press.is_timed(self, layout: Layout) -> Bool {
-  if @gesture is :tap and layout.has_accents(@key) and not @is_shifted { @deadline is not none }
+  if @gesture is :tap and layout.has_accents(@key) and not @has_shift() { @deadline is not none }
 }
 
 pub spec fn Press.strip(self) -> Strip? {
@@ -103,14 +108,14 @@ pub spec fn Press.continues(self, before: Press, now: Duration) -> Bool {
 }
 
 pub fn Press.start_timer(edit self, layout: Layout) {
-  has_accents = layout.choices(@key, @is_shifted).size > 1
+  has_accents = layout.choices(@key, @casing.shifts(@key)).size > 1
   @deadline = if has_accents or @repeated_command() is not none { @long_at } else { none }
 }
 
 pub fn Press.unshift(edit self, layout: Layout) {
   proved require not @has_strip()
 
-  @is_shifted = false
+  @casing = :plain
 
   // A key may have accents for only one of its two texts.
   if @key.action is :character(_) { @start_timer(layout) }
@@ -136,14 +141,14 @@ pub fn Press.open_strip_if_due(edit self, now: Duration, layout: Layout) -> Bool
 
   claim @is_on(layout.screen)
   claim if result {
-    choices = layout.choices(@key, @is_shifted)
+    choices = layout.choices(@key, @casing.shifts(@key))
     @strip() is some(strip)
       and strip.cells.size == choices.size
       and every index, cell in strip.cells { cell.text == choices[index] }
   }
 
   if not @is_strip_due(now) { return false }
-  cells = popups.place(layout.choices(@key, @is_shifted), @key.rect, layout.screen)
+  cells = popups.place(layout.choices(@key, @casing.shifts(@key)), @key.rect, layout.screen)
   @gesture = :strip_opened(Strip(cells), @latest)
   @deadline = none
   true
@@ -261,10 +266,10 @@ pub fn Press.outcome(self) -> Edit? {
   match @gesture {
     :tap => {
       if @key.action is :command(command) { return command }
-      :insert(try @key.text(@is_shifted))
+      :insert(try @key.text(@casing.shifts(@key)))
     }
-    :layer_slide(target) => :insert(try (try target).text(@is_shifted))
+    :layer_slide(some(target)) => :insert(try target.text(@casing.shifts(target)))
     :strip_opened(strip, _) | :choosing(strip) => :insert(strip.choice())
-    :caret_slide(_) | :repeating => none
+    :layer_slide(none) | :caret_slide(_) | :repeating => none
   }
 }

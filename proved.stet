@@ -4,6 +4,7 @@
 
 part proofs/layers, proofs/order, proofs/shift, proofs/taps
 
+import ./casing { has_capital }
 import ./keyboard { Contact, Edit, Key, Keyboard, Layer, Point, Touch }
 
 // A call that can come between any two touches.

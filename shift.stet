@@ -1,5 +1,6 @@
 // One-time, held and locked shift.
 
+import ./casing { Casing }
 import ./geometry { Rect }
 import ./latch { Latch }
 
@@ -44,6 +45,10 @@ pub spec fn Shifter.first_tap_time(self) -> Duration? { @latch.now.first_tap }
 // A finger on shift turns it on, whatever its tap would do.
 pub fn Shifter.is_on(self) -> Bool { @state() is not :off or not @is_released() }
 pub fn Shifter.is_on_by_choice(self) -> Bool { @chosen() is not :off or not @is_released() }
+
+pub fn Shifter.casing(self) -> Casing {
+  if @is_on_by_choice() { :shifted } else if @is_on() { :capitalized } else { :plain }
+}
 
 // A hold is drawn as one-time shift, unless shift is locked.
 pub fn Shifter.shown(self) -> Shift {

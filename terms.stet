@@ -177,8 +177,8 @@ spec fn Keyboard.keeps_fingers(self, before: Keyboard, has_typed: Bool) -> Bool 
 
 // The press has the shift that it had, unless the slide has ended and used that up.
 spec fn Keyboard.follows_slide(self, before: Keyboard) -> Bool {
-  @is_press_shifted()
-    == (before.is_press_shifted() and (@has_slide() or not before.would_use_up_shift()))
+  @press_casing()
+    == if @has_slide() or not before.would_use_up_shift() { before.press_casing() } else { :plain }
 }
 
 // Shift is as the slide's symbol leaves it, if no finger is on shift.
@@ -204,7 +204,7 @@ spec fn Keyboard.is_repeat_due(self, now: Duration) -> Bool {
 // The press has the shift that it had, unless a slide or the last finger on shift has taken it
 // away.
 internal spec fn Keyboard.keeps_press_shift(self, before: Keyboard) -> Bool {
-  @is_press_shifted() == before.is_press_shifted()
+  @press_casing() == before.press_casing()
     or ((before.has_slide() or not before.is_shift_released())
       and @is_shift_released()
       and not @is_press_shifted())
@@ -219,7 +219,7 @@ internal spec fn Keyboard.is_undisturbed(self, before: Keyboard) -> Bool {
         and @is_layer_released()
         and @layer_index() == before.layer_index()
         and @chosen_shift() == before.chosen_shift()
-        and @is_press_shifted() == before.is_press_shifted()
+        and @press_casing() == before.press_casing()
     }
 }
 
@@ -231,7 +231,7 @@ internal spec fn Keyboard.has_fresh_press(self, before: Keyboard, touch: Touch) 
     and pressed.is_still(touch.finger, touch.at)
     and pressed.long_at == @long_at(touch.time)
     and pressed.key.action is not :shift
-    and (pressed.is_shifted == @is_shifted() or @has_gone_back(before))
+    and (pressed.casing == @casing() or @has_gone_back(before))
     and @shifter.first_tap_time() is none
 }
 
@@ -240,7 +240,7 @@ internal spec fn Keyboard.has_landed(self, before: Keyboard, touch: Touch, key: 
   if key.action is :shift { return @is_holding_shift(touch.finger) and @newest() is none }
   pressed = @newest() else return false
   if pressed.key != key or not @has_fresh_press(before, touch) { return false }
-  if not before.may_shift_next() and (@is_shift_on() or pressed.is_shifted) { return false }
+  if not before.may_shift_next() and (@is_shift_on() or pressed.has_shift()) { return false }
   if key.action is :layer(name) {
     return @layout.find_layer(name) == @layer_index()
       and @way_back() == before.layer_index()
@@ -248,12 +248,12 @@ internal spec fn Keyboard.has_landed(self, before: Keyboard, touch: Touch, key: 
   }
 
   (identical(@layer(), before.layer()) or @has_gone_back(before))
-    and pressed.is_shifted == (@is_shift_on() and before.layer().has_shift_key())
+    and pressed.casing == (if before.layer().has_shift_key() { @shifter.casing() } else { :plain })
     and every holder: Int {
       if holder != touch.finger
           and before.is_holding_shift(holder)
           and before.layer().has_shift_key() {
-        pressed.is_shifted
+        pressed.casing is :shifted
       }
     }
     and @switcher.is_released() == before.switcher.is_released()
@@ -267,7 +267,7 @@ spec fn Keyboard.has_guessed(self, before: Keyboard, touch: Touch, closest: Key)
     and before.keys().has(pressed.key)
     and aim.is_in_reach(pressed.key, touch.at)
     and @context is :after(previous)
-    and prefers(pressed.key, closest, @draft, @pairs, previous, pressed.is_shifted)
+    and prefers(pressed.key, closest, @draft, @pairs, previous, pressed.casing)
 }
 
 // In a field with entries, it's those that say which letter is likelier.
@@ -277,13 +277,13 @@ spec fn prefers(
   text: Draft?,
   counts: Pairs,
   previous: Char,
-  is_shifted: Bool,
+  current: Casing,
 ) -> Bool {
   opaque
   if text is some(followed) and followed.entries is some(list) {
-    followed.text is not none and aim.is_brighter(guess, drawn, list, is_shifted)
+    followed.text is not none and aim.is_brighter(guess, drawn, list, current)
   } else {
-    aim.is_likelier(guess, drawn, counts, previous, is_shifted)
+    aim.is_likelier(guess, drawn, counts, previous, current)
   }
 }
 
@@ -306,7 +306,7 @@ internal spec fn Keyboard.is_moving_caret(self) -> Bool {
 
 internal spec fn Keyboard.has_slide(self) -> Bool { @slide is not none }
 internal spec fn Keyboard.is_slide_of(self, finger: Int) -> Bool { @slide?.finger == finger }
-spec fn Keyboard.is_slide_shifted(self) -> Bool { @slide?.is_shifted == true }
+spec fn Keyboard.is_slide_shifted(self) -> Bool { @slide?.has_shift() == true }
 
 // The finger on a layer key is past being a tap.
 internal spec fn Keyboard.has_slid(self) -> Bool { @slide?.gesture is :layer_slide(_) }
@@ -356,14 +356,14 @@ internal spec fn Keyboard.keeps_sliding(self, before: Keyboard, finger: Int) -> 
     and before.slide is some(earlier)
     and @is_sliding_from(earlier.key, earlier.landed)
     and @layer_index() == before.layer_index()
-    and (earlier.is_shifted or @is_slide_plain())
+    and (earlier.has_shift() or @is_slide_plain())
 }
 
 internal spec fn Keyboard.is_sliding_from(self, key: Key, at: Point) -> Bool {
   @slide is some(sliding) and sliding.key == key and sliding.landed == at
 }
 
-internal spec fn Keyboard.is_slide_plain(self) -> Bool { @slide?.is_shifted == false }
+internal spec fn Keyboard.is_slide_plain(self) -> Bool { @slide?.has_shift() == false }
 
 internal spec fn Keyboard.way_back(self) -> Size? { @switcher.way_back() }
 
@@ -372,10 +372,11 @@ internal spec fn Keyboard.layer_named(self, name: Str) -> Layer? {
 }
 
 internal spec fn Keyboard.is_unshifted(self) -> Bool {
-  @press is some(pressed) and not pressed.is_shifted
+  @press is some(pressed) and not pressed.has_shift()
 }
 
-internal spec fn Keyboard.is_press_shifted(self) -> Bool { @press?.is_shifted == true }
+internal spec fn Keyboard.press_casing(self) -> Casing { @press?.casing else :plain }
+internal spec fn Keyboard.is_press_shifted(self) -> Bool { @press_casing() is not :plain }
 internal fn Keyboard.has_press(self) -> Bool { @press is not none }
 
 // Returns the key that this finger has a press on.

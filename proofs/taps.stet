@@ -44,11 +44,13 @@ pub fn central_tap(edit board: Keyboard, tap: Tap, course: Course) -> List<Edit>
 
   // With no other finger down, shift decides its text, and text uses up one-time shift. Only the
   // space bar can change the layer, and in a field that asks, it goes back.
+  spec is_shifted =
+    before.chosen_shift() is not :off or (before.shift_state() is :once and has_capital(key))
   claim if before.is_idle() {
     board.is_idle()
       and board.layer_index() == layer_after(key, before)
       and if key.action is :character(_) and before.layer().has_shift_key() {
-        is_exactly(result[0], key, before.shift_state() is not :off)
+        is_exactly(result[0], key, is_shifted)
           and board.chosen_shift() == if before.shift_state() is :locked { :locked } else { :off }
       }
   }
@@ -72,6 +74,7 @@ pub fn central_tap(edit board: Keyboard, tap: Tap, course: Course) -> List<Edit>
       and board.has_shift_of(before)
       and board.is_press_shifted()
         == (before.shift_state() is not :off and before.layer().has_shift_key())
+      and board.press_casing().shifts(key) == (is_shifted and before.layer().has_shift_key())
   }
 
   edits = stay_down(edit board, contact, course.events)
@@ -92,7 +95,7 @@ fn stay_down(edit board: Keyboard, contact: Contact, events: [Event]) -> List<Ed
     and board.is_undisturbed(before)
   claim every holder: Int {
     if before.is_holding_shift(holder) and every event in events { not event.ends(holder) } {
-      board.is_holding_shift(holder) and board.is_press_shifted() == before.is_press_shifted()
+      board.is_holding_shift(holder) and board.press_casing() == before.press_casing()
     }
   }
 
@@ -119,7 +122,7 @@ fn lift(edit board: Keyboard, contact: Contact, touch: Touch) -> List<Edit> {
     and is_exactly(
       result[result.size - 1],
       contact.key,
-      before.is_press_shifted() and not before.would_use_up_shift(),
+      before.press_casing().shifts(contact.key) and not before.would_use_up_shift(),
     )
   claim not board.has_press() and not board.has_slide() and board.keeps_field(before)
   claim if before.is_shift_released() and before.is_layer_released() {

@@ -93,7 +93,8 @@ fn Model.record(edit self, shown: Str, take text: List<Char>?) {
 }
 
 fn Model.insert(edit self, plain: Str) {
-  typed = if @shift is :off { Text(plain) } else { unicode.upper(plain) }
+  shifted: Text = if plain == "7" and not @is_automatic { "&" } else { unicode.upper(plain) }
+  typed = if @shift is :off { Text(plain) } else { shifted }
   if @shift is :once { @shift = :off }
   @is_automatic = false
   @record(typed, @text.map(text => text + typed.char_list()))
@@ -193,11 +194,9 @@ test "a field types, shifts, dims and matches as a model does, however taps over
   // The model has no pair counts.
   favors_likely_letters = guesses and not entries.is_empty()
   field = Field { shift: starting, favors_likely_letters, capitals, entries }
-  var session = Session {
-    typist: start(field, small_layout()),
-    model: Model { field, shift: starting },
-  }
-
+  var layout = small_layout()
+  layout.layers[0].keys[5].shifted = "&"
+  var session = Session { typist: start(field, layout), model: Model { field, shift: starting } }
   session.model.set_text(List<Char>())
   for _ in 0..150 {
     session.act(edit rng)

@@ -1,0 +1,19 @@
+// Which keys give their shifted text.
+
+import unicode
+
+import ./layout { Key }
+
+// Shift that the user or the field turned on is `shifted`, and an automatic capital `capitalized`.
+pub type Casing = plain | capitalized | shifted
+
+pub fn Casing.shifts(self, key: Key) -> Bool {
+  self is :shifted or (self is :capitalized and has_capital(key))
+}
+
+// The key's shifted text starts with a capital letter. `unicode.is_upper` would take Ⅴ and Ⓐ too.
+pub fn has_capital(key: Key) -> Bool {
+  text = key.text(true) else return false
+  (first, _) = text.bytes.decode_char(0) else return false
+  unicode.category(first) is :uppercase_letter | :titlecase_letter
+}
