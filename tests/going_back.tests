@@ -177,6 +177,36 @@ test "a layer key whose landing types the space works as ever, unless it's a pal
   expect typist.typed == typed and typist.layer() == layer
 }
 
+// Taps where these letters are, whichever layer is showing.
+fn Typist.tap_places(edit self, letters: Str) {
+  @tap(letters.words().map(letter => start(Field {}).key(letter)))
+}
+
+test "a palm that was on a layer key during a space goes back when it's canceled" {
+  (phase, expected) = each((Phase.cancel, "12 Main"), (Phase.up, "12 ?@8!"))
+  var typist = start(Field { ..address, capitals: :words })
+  typist.spell("123 1 2")
+  palm = typist.key("=/<")
+  typist.down(1, palm)
+  typist.spell("space")
+  typist.touch(1, phase, palm)
+  typist.tap_places("m a i n")
+  expect typist.typed == expected
+}
+
+test "so does one whose landing typed the space, and that then drifted" {
+  var typist = start(Field { ..address, capitals: :words })
+  typist.spell("123 1 2")
+  (bar, palm) = (typist.key("space"), typist.key("ABC"))
+  typist.down(2, bar)
+  typist.down(1, palm)
+  typist.up(2, bar)
+  typist.move(1, beside(palm, 60))
+  typist.cancel(1)
+  typist.tap_places("m a i n")
+  expect typist.typed == "12 Main"
+}
+
 test "after a space, all goes on as if a layer key had gone back" (
   starting: Shift,
   capitals: Capitals,
