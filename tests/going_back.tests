@@ -207,6 +207,36 @@ test "so does one whose landing typed the space, and that then drifted" {
   expect typist.typed == "12 Main"
 }
 
+type Layer = letters | symbols | more
+data Palm { is_on_lower_key: Bool, drifts: Bool }
+
+test "if only palms kept a space from going back, their cancels go back, in any order" (
+  home: Layer,
+  taps: List<Bool>,
+  palms: List<Palm>,
+  is_last_one_late: Bool,
+  seed: u32,
+) {
+  var typist = start(Field { ..address, layer: home.name }), rng = random.new(seed)
+  (upper, lower, bar) = (start(Field {}).key("⇧"), start(Field {}).key("123"), typist.key("space"))
+  for is_lower in taps {
+    typist.tap([if is_lower { lower } else { upper }])
+  }
+
+  for finger, palm in palms {
+    if is_last_one_late and finger == palms.size - 1 { typist.down(-1, bar) }
+    at = if palm.is_on_lower_key or typist.layer() == "letters" { lower } else { upper }
+    typist.down(finger, at)
+    if palm.drifts { typist.move(finger, beside(at, 60)) }
+  }
+
+  if not is_last_one_late or palms.is_empty() { typist.down(-1, bar) }
+  typist.up(-1, bar)
+  var fingers = List.filled_by(palms.size, finger => finger)
+  while not fingers.is_empty() { typist.cancel(fingers.swap_remove(rng.below(fingers.size))) }
+  expect typist.typed.ends_with(" ") and typist.layer() == home.name
+}
+
 test "after a space, all goes on as if a layer key had gone back" (
   starting: Shift,
   capitals: Capitals,

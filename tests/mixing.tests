@@ -59,7 +59,7 @@ type Under = nothing | strip | text
 // Unlike the keyboard, the model leaves shift alone until this touch ends.
 data ShiftTouch { finger: Finger, as_tap: Shift, under: Under = :nothing }
 
-data LayerTouch { finger: Finger, left: Name, is_hold: Bool = false }
+data LayerTouch { finger: Finger, left: Name, is_hold: Bool = false, is_overtaken: Bool = false }
 
 // What README.md and NOTES.md say, for one finger on shift at a time.
 data Model {
@@ -75,6 +75,8 @@ data Model {
   // The layer that the field started on, if it goes back after a space.
   home: Name? = none,
   has_tapped_space: Bool = false,
+  // For each space that didn't go back, the fingers on layer keys that have yet to be canceled.
+  blockers: List<List<Finger>> = [],
 }
 
 fn Model.land(edit self, finger: Finger, place: Place, now: Duration) {
@@ -113,7 +115,11 @@ fn Model.finish(edit self) {
 }
 
 fn Model.end_step(edit self) {
-  if @has_tapped_space and @layer_touches.is_empty() { @layer = @home else @layer }
+  if @has_tapped_space and @home is some(home) {
+    fingers = @layer_touches.map(touch => touch.finger)
+    if fingers.is_empty() { @layer = home } else { @blockers.push(fingers) }
+  }
+
   @has_tapped_space = false
 }
 
@@ -175,12 +181,26 @@ fn Model.lift(edit self, finger: Finger) {
 
   index = @layer_touches.find_where(touch => touch.finger == finger) else return
   touch = @layer_touches.remove(index)
-  if not touch.is_hold { return }
-  if edit @layer_touches.get(index) is some(next) {
-    next.left = touch.left
+  @blockers.retain(fingers => not fingers.has(finger))
+  if touch.is_hold {
+    @bring_back(touch.left, index)
   } else {
-    @layer = touch.left
+    for older in 0..index { @layer_touches[older].is_overtaken = true }
   }
+}
+
+fn Model.cancel_layer_touch(edit self, index: Size) {
+  touch = @layer_touches.remove(index)
+  if @sliding?.finger == touch.finger { @sliding = none }
+  is_last_blocker = @blockers.any(fingers => fingers == [touch.finger])
+  for edit fingers in @blockers { fingers.retain(finger => finger != touch.finger) }
+  if touch.is_overtaken and not touch.is_hold { return }
+  @bring_back(if is_last_blocker and @home is some(home) { home } else { touch.left }, index)
+}
+
+// A touch has left this position among those on layer keys. Any later one takes over its way back.
+fn Model.bring_back(edit self, layer: Name, index: Size) {
+  if edit @layer_touches.get(index) is some(next) { next.left = layer } else { @layer = layer }
 }
 
 fn Model.lift_from_shift(edit self) {
@@ -209,6 +229,7 @@ type Step =
   | wobble(Finger, Wobble, Wobble)
   | slide(Bool)
   | cancel_newest
+  | cancel_on_layer_key(Finger)
   | wait(Pause)
   | idle_for_a_day
   | set_context
@@ -255,6 +276,12 @@ fn Session.act(edit self, step: Step) {
       _ = @down.swap_remove(key.finger)
       @typist.cancel(key.finger)
     }
+    :cancel_on_layer_key(finger) => {
+      index = @model.layer_touches.find_where(touch => touch.finger == finger) else return
+      @model.cancel_layer_touch(index)
+      _ = @down.swap_remove(finger)
+      @typist.cancel(finger)
+    }
     :wait(pause) => @wait(pause * 1ms)
     :idle_for_a_day => @wait(24h)
     :set_context => @typist.keyboard.set_context(@typist.typed)
@@ -285,7 +312,7 @@ fn long_session(seed: u32) -> List<Step> {
   var rng = random.new(seed), steps = List<Step>()
   for _ in 0..300 {
     finger = rng.below(4)
-    steps.push(match rng.below(20) {
+    steps.push(match rng.below(24) {
       0..=6 => :land(finger, Place.all[rng.below(Place.all.size)])
       7..=12 => :lift(finger)
       13 => :wobble(finger, rng.below(11) - 5, rng.below(11) - 5)
@@ -293,6 +320,7 @@ fn long_session(seed: u32) -> List<Step> {
       15 => :cancel_newest
       16 | 17 => :wait(50 * rng.below(11))
       18 => :idle_for_a_day
+      19..=22 => :cancel_on_layer_key(finger)
       else => :set_context
     })
   }
