@@ -1,7 +1,7 @@
 # Notes
 
 ## Open questions about the spec
-- In a field that goes back after a space, should a finger that lands while the space bar is still down get its key from the starting layer? The symbols are still drawn as it lands, so by rule 1 it gets the symbol, and a roll from the space bar into m types "12 ?ain". Giving it m would need an exception to rules 1, 10 and 11.
+- A palm's landing on a layer key types a space, the palm stays still, and I tap another layer key before it's canceled. Should the cancel still go back? Such a cancel has never brought back any layer, so there's none for the starting layer to replace, and my tap's layer stays. Going back would follow rule 16 to the letter, but undo my tap.
 
 ## Rules that must always hold
 1. If I tap the middle of a key, I get that key, however unlikely the letter.
@@ -19,6 +19,7 @@
 13. In a field that asks to go back after a space, once I've tapped 123, a digit and the space bar, I have one space and I'm on the layer that the field started on.
 14. In a field that doesn't ask, only my touches on layer keys ever change the layer.
 15. An automatic capital never turns my digit into a symbol.
+16. If only a palm kept my space from going back, its cancel takes me back.
 
 ## Other rules that a user would notice
 - A key is chosen where the finger lands, since a quick thumb skids as it lifts. So a finger can't slide from one letter to another.
@@ -49,7 +50,8 @@
 - If the first finger lifts while the second is still on its layer key or sliding, the second's layer keeps showing. If the second ends as a tap, its switch lasts. Otherwise its lift brings back the layer that the first finger's lift would have left.
 - Taps on layer keys with nothing typed between them switch for good, however they overlap.
 - A finger whose landing types a space gets its key, and that key's shift, by the layer that was drawn, and then the field goes back. That holds for the space's own finger too, if its lift was lost.
-- A space doesn't go back if a finger is on a layer key as it's typed, even one whose landing types it. The held layer keeps showing, and that finger's tap, hold or slide ends as in any field. But if the finger whose landing typed the space is canceled while it's only a tap, the field goes back then.
+- A space doesn't go back if a finger is on a layer key as it's typed, even one whose landing types it. The held layer keeps showing, and that finger's tap, hold or slide ends as in any field if it lifts.
+- Each space counts its own fingers on layer keys. If they're all canceled, the last one's way back is to the starting layer, even if more was typed meanwhile. If a later finger is still on a layer key, that finger's layer keeps showing, and it takes over the way back.
 - A slide from a layer key to the space bar isn't a tap on the bar, so it ends on the layer that it left.
 - An accent strip runs to the right of its key, and then to the left when it meets the screen's edge. Its selection follows the finger once that's outside the key's central area, and has moved sideways or up by more than a quarter of the key's shorter side.
 - Turning back on the space bar takes a whole step, and the first step is twice as long as the rest. So a slide that returns to where it began leaves the caret one character the other way.

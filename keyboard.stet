@@ -336,12 +336,15 @@ pub fn Keyboard.touch(edit self, touch: Touch) -> List<Edit> {
     }
   }
 
-  // If it's a hold, it goes back that way, or hands the way to the next finger on a layer key.
+  // If it's a hold, it goes back that way, or hands the way to the next finger on a layer key. A
+  // palm that alone kept a space from going back leads to the field's first layer instead.
   claim every layer: Size {
     if touch.phase is :up | :cancel
         and before.leads_back(touch.finger, layer)
         and before.is_layer_temporary() {
-      @switcher.final_layer() == layer
+      is_blocking_palm = touch.phase is :cancel and before.switcher.has_blocked_space()
+      @switcher.final_layer()
+        == if is_blocking_palm and @home is some(first) { first } else { layer }
     }
   }
 
@@ -1037,7 +1040,7 @@ fn Keyboard.cancel(edit self, finger: Int) {
   if @slide?.finger == finger { @slide = none }
   if @is_pressing(finger) { @press = none }
   @shifter.cancel(finger)
-  @switcher.cancel(finger)
+  @switcher.cancel(finger, @home)
 }
 
 fn Keyboard.finish_slide(edit self, edit edits: List<Edit>) {

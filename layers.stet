@@ -10,8 +10,8 @@ type Hold {
   is_temporary: Bool = false,
   // A later finger has tapped a layer key.
   is_overtaken: Bool = false,
-  // The layer that a space would have gone back to, but for this finger.
-  missed_home: Size? = none,
+  // A space would have gone back, but for this finger, the older ones, and any that were canceled.
+  has_blocked_space: Bool = false,
 }
 
 // A layer is known by its position in the layout. The holds are in the order that they landed.
@@ -28,9 +28,7 @@ spec fn have_own_fingers(holds: [Hold]) -> Bool {
 pub fn Switcher.new(current: Size) -> Switcher { Switcher { current } }
 
 pub spec fn Switcher.is_within(self, layer_count: Int) -> Bool {
-  @current < layer_count and every hold in @holds {
-    hold.earlier < layer_count and if hold.missed_home is some(home) { home < layer_count }
-  }
+  @current < layer_count and every hold in @holds { hold.earlier < layer_count }
 }
 
 spec fn Switcher.stays_within(self, before: Switcher) -> Bool {
@@ -55,6 +53,11 @@ pub spec fn Switcher.final_layer(self) -> Size { @holds.first()?.earlier else @c
 
 // That finger has done more than tap.
 pub spec fn Switcher.is_temporary(self) -> Bool { @holds.size > 0 and @holds[0].is_temporary }
+
+// A space would have gone back, but for that finger and any that were canceled.
+pub spec fn Switcher.has_blocked_space(self) -> Bool {
+  @holds.size > 0 and @holds[0].has_blocked_space
+}
 
 pub spec fn Switcher.would_restore(self, finger: Int, layer: Size) -> Bool {
   @holds.size == 1 and @leads_back(finger, layer)
@@ -118,7 +121,7 @@ pub fn Switcher.go_back(edit self, home: Size) {
   claim @is_released() == (old self).is_released() and @keeps_oldest(old self)
   claim if @is_released() { @current == home } else { @keeps_holds(old self) }
 
-  if @holds.is_empty() { @current = home } else { @holds[0].missed_home = home }
+  if @holds.is_empty() { @current = home } else { @holds[@holds.size - 1].has_blocked_space = true }
 }
 
 // Records an edit, which makes a hold of every finger that's on a layer key.
@@ -150,28 +153,53 @@ pub fn Switcher.lift(edit self, finger: Int) {
   }
 
   index = @find(finger) else return
-  lifted = @holds.remove(index)
-  if not lifted.is_temporary {
+
+  // This was no palm, so no space that was typed under it can still go back.
+  for later in index..@holds.size { @holds[later].has_blocked_space = false }
+  @remove(index)
+}
+
+// A canceled tap is undone, unless that would undo a later tap too. If this is the last of the
+// palms that kept a space from going back, its way back is to `home`.
+pub fn Switcher.cancel(edit self, finger: Int, home: Size?) {
+  claim every layer_count: Int {
+    if (old self).is_within(layer_count) and (home else 0) < layer_count { @is_within(layer_count) }
+  }
+
+  claim @has_dropped(old self, finger) and not @is_held_by(finger)
+  claim if (old self).is_temporary() {
+    if (old self).oldest() == finger and (old self).has_blocked_space() and home is not none {
+      @final_layer() == home
+    } else {
+      @final_layer() == (old self).final_layer()
+    }
+  }
+
+  index = @find(finger) else return
+  if @holds[index].has_blocked_space {
+    if index > 0 {
+      @holds[index - 1].has_blocked_space = true
+    } else if home is some(layer) {
+      @holds[index].earlier = layer
+    }
+  }
+
+  if not @holds[index].is_overtaken { @holds[index].is_temporary = true }
+  @remove(index)
+}
+
+fn Switcher.remove(edit self, index: Size) {
+  proved require index < @holds.size
+
+  removed = @holds.remove(index)
+  if not removed.is_temporary {
     for older in 0..index { @holds[older].is_overtaken = true }
   } else if index < @holds.size {
     // A later finger's layer keeps showing, and that finger takes over the way back.
-    @holds[index].earlier = lifted.earlier
+    @holds[index].earlier = removed.earlier
   } else {
-    @current = lifted.earlier
+    @current = removed.earlier
   }
-}
-
-// A canceled tap is undone, unless that would undo a later tap too.
-pub fn Switcher.cancel(edit self, finger: Int) {
-  claim @stays_within(old self)
-  claim @has_dropped(old self, finger)
-  claim if (old self).is_temporary() { @final_layer() == (old self).final_layer() }
-
-  index = @find(finger) else return
-  edit canceled = @holds[index]
-  if not canceled.is_temporary and canceled.missed_home is some(home) { canceled.earlier = home }
-  if not canceled.is_overtaken { @make_temporary(finger) }
-  @lift(finger)
 }
 
 fn Switcher.find(self, finger: Int) -> Size? { @holds.find_where(hold => hold.finger == finger) }

@@ -127,7 +127,7 @@ test "a roll from 123 through a digit to the space bar goes back" {
   expect typist.typed == "5 " and typist.layer() == "letters"
 }
 
-test "a held layer outlasts a space, and ends on the layer that it left" {
+test "a held layer outlasts a space, and ends on the layer that it left unless it's canceled" {
   (taps, held, shown, left) =
     each(("", "123", "symbols", "letters"), ("123", "=/<", "more", "symbols"))
   var typist = start(address)
@@ -136,8 +136,9 @@ test "a held layer outlasts a space, and ends on the layer that it left" {
   typist.down(1, switch)
   typist.spell("space")
   expect typist.layer() == shown
-  typist.touch(1, each(:up, :cancel), switch)
-  expect typist.typed == " " and typist.layer() == left
+  phase = each(Phase.up, Phase.cancel)
+  typist.touch(1, phase, switch)
+  expect typist.typed == " " and typist.layer() == if phase is :up { left } else { "letters" }
 }
 
 test "a slide to the space bar ends on the layer that it left" {
@@ -205,6 +206,31 @@ test "so does one whose landing typed the space, and that then drifted" {
   typist.cancel(1)
   typist.tap_places("m a i n")
   expect typist.typed == "12 Main"
+}
+
+test "a real hold beside a palm keeps a space from going back, whichever leaves first" {
+  var typist = start(address)
+  typist.spell("123")
+  switch = typist.key("=/<")
+  (palm, thumb) = each((1, 2), (2, 1))
+  typist.down(1, switch)
+  typist.down(2, switch)
+  typist.spell("space")
+  for finger in each([1, 2], [2, 1]) {
+    if finger == palm { typist.cancel(palm) } else { typist.up(thumb, switch) }
+  }
+
+  expect typist.layer() == "symbols"
+}
+
+test "a palm's cancel doesn't undo a later tap on a layer key, if the palm was only a tap" {
+  var typist = start(address)
+  typist.spell("123")
+  typist.down(1, typist.key("space"))
+  typist.down(2, typist.key("=/<"))
+  typist.spell("123")
+  typist.cancel(2)
+  expect typist.typed == " " and typist.layer() == "symbols"
 }
 
 type Layer = letters | symbols | more
