@@ -52,6 +52,26 @@ test "only a letter's own accents of one character match, in either case" {
   expect typist.keyboard.matches(9).join(" ") == expected
 }
 
+fn curly_layout() -> Layout {
+  var layout = qwerty.layout()
+  layout.accents["'"] = ["’"]
+  layout
+}
+
+test "an apostrophe matches a curly one that's listed as its accent" {
+  var typist = start(Field { entries: ["L’Isle", "Lausanne"] }, curly_layout())
+  typist.spell("l 123")
+  expect typist.bright_keys() == "'"
+  typist.spell("' ABC i")
+  expect typist.typed == "l'i" and typist.keyboard.matches(5) == ["L’Isle"]
+}
+
+test "a curly apostrophe doesn't match a straight one" {
+  var typist = start(Field { entries: ["L'Isle"] }, curly_layout())
+  typist.keyboard.set_context("L’")
+  expect typist.keyboard.matches(5).is_empty()
+}
+
 test "a bad entry is refused with its position, and the keyboard stays as it was" {
   var typist = start(Field { capitals: :words, entries: stations })
   typist.spell("b a d space r")
