@@ -1,8 +1,10 @@
-import keyboard { Field, Layout }
+import unicode
+
+import keyboard { Field, Key, Layer, Layout }
 
 import ../demo/qwerty
 import ./kiosk { start, stations }
-import ./typist { beside }
+import ./typist { beside, cell, small_layout }
 
 test "a letter matches its accents, but an accent doesn't match its letter" {
   var typist = start(Field { entries: stations })
@@ -71,6 +73,34 @@ test "a curly apostrophe doesn't match a straight one" {
   typist.keyboard.set_context("L’")
   expect typist.keyboard.matches(5).is_empty()
 }
+
+// Letters, digits, marks, punctuation, symbols and spaces, of one to four bytes.
+const characters = "aЖ中1٣\u{301}'’-–€Ⓐⓐ🙂 \u{a0}".char_list()
+
+type Pick = Int where 0 <= it < 16
+
+test "any character matches just itself and the accents that are listed for it" (
+  listed: List<(Pick, Pick)>,
+  typed: Pick,
+) {
+  var accents = Map<Text, List<Text>>(), spellings: List<Char> = [characters[typed]]
+  for (plain, accent) in listed {
+    accents.get_or_insert("{characters[plain]}", []).push_unique("{characters[accent]}")
+    if is_alike(characters[plain], characters[typed]) { spellings.push(characters[accent]) }
+  }
+
+  keys = Key.row("{characters[typed]}", cell(0, 0))
+  layout = Layout { ..small_layout(), layers: [Layer { name: "one", keys }], accents }
+  for character in characters {
+    var typist = start(Field { entries: ["{character}x"] }, layout)
+    is_match = spellings.any(spelling => is_alike(spelling, character))
+    expect typist.sees_dimming() != is_match
+    typist.tap([cell(0, 0).middle()])
+    expect typist.keyboard.matches(1).is_empty() != is_match
+  }
+}
+
+fn is_alike(a: Char, b: Char) -> Bool { unicode.lower_char(a) == unicode.lower_char(b) }
 
 test "a bad entry is refused with its position, and the keyboard stays as it was" {
   var typist = start(Field { capitals: :words, entries: stations })
