@@ -63,5 +63,5 @@
 - A backspace in an empty text doesn't change it, and nor does an empty insert, so neither brings back an automatic capital.
 - A tap on shift turns off an automatic capital as it lands. If the text then changes with the finger still there, as it does under a hold, a capital that's due is on when the finger lifts. A key that's down when a tap lifts still follows the tap.
 - Only entries that are exactly the same are repeats, so Bern and BERN are two. A refused entry's position counts from 0, with repeats.
-- Entries are compared a code point at a time, and a one-character accent is one code point. Accents ignore case too, so those that are listed for U count for u. Those of a key that isn't a letter don't count.
+- Entries are compared a code point at a time, and a one-character accent is one code point. Accents ignore case too, so those that are listed for U count for u. Those that are listed for a text of several characters don't count.
 - Dimming and matches go by the text so far, without a key that's still down.

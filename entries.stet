@@ -3,12 +3,12 @@
 import bitset { BitSet }
 import unicode
 
-import ./layout { Key, Layout, LayoutError, single_letter }
+import ./layout { Key, Layout, LayoutError }
 import ./lines { is_line_break, last_line }
 
 type Entry { text: Text, folded: List<Char> }
 
-// A typed character. If it's a letter with accents, `spellings` has them and the letter itself.
+// A typed character. If it has accents, `spellings` has them and the character itself.
 // A List there made a touch take 13 ms on entries full of accents.
 type Typed { character: Char, spellings: BitSet }
 
@@ -17,7 +17,7 @@ fn Typed.matches(self, listed: Char) -> Bool { @spellings.has(Int(listed)) or @c
 // Every character here is case-folded, as those of pair counts are.
 pub type Entries {
   list: List<Entry>,
-  // What each letter with accents matches: itself, and those of one character.
+  // What each character with accents matches: itself, and those of one character.
   spellings: Map<Char, BitSet>,
   line: List<Typed> = [],
   // The positions of the entries that start with the line, in order.
@@ -79,9 +79,10 @@ pub fn Entries.new(texts: [Text], layout: Layout) -> Entries fails LayoutError {
 fn find_spellings(layout: Layout) -> Map<Char, BitSet> {
   var spellings = Map<Char, BitSet>()
   for text, accents in layout.accents {
-    letter = unicode.fold_char(single_letter(text) else continue)
-    edit matched = spellings.get_or_insert(letter, BitSet())
-    matched.add(Int(letter))
+    [plain] = text.char_list() else continue
+    folded = unicode.fold_char(plain)
+    edit matched = spellings.get_or_insert(folded, BitSet())
+    matched.add(Int(folded))
     for accent in accents {
       if accent.char_list() is [character] { matched.add(Int(unicode.fold_char(character))) }
     }

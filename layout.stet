@@ -75,7 +75,7 @@ spec fn spells(text: Str, letter: Char) -> Bool {
       or unicode.lower_char(typed) == letter)
 }
 
-pub fn single_letter(text: Str) -> Char? {
+fn single_letter(text: Str) -> Char? {
   (first, size) = try text.bytes.decode_char(0)
   if size == text.size and unicode.is_letter(first) { first } else { none }
 }

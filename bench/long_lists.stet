@@ -13,6 +13,7 @@ table Sample | prefix: Str       | letters: Str                 | typed: Str {
   varied     | ""                | "abcdefghijklmnopqrstuvwxyz" | "abcdefghijklmnopqrst"
   alike      | "Hauptbahnhofsud" | "abcdefghijklmnopqrstuvwxyz" | "hauptbahnhofsudgleis"
   accented   | ""                | "aàáâäãåæ"                   | "aaaaaaaaaaaaaaaaaaaa"
+  punctuated | ""                | ".…·•’🙂"                    | "...................."
 }
 
 fn Sample.entries(self) -> List<Text> {
@@ -30,7 +31,9 @@ fn Sample.entries(self) -> List<Text> {
 
 // Types the entry and starts a second line, deletes it all, and returns the time of each touch.
 fn time_touches(sample: Sample) -> List<Duration> {
-  var board = Keyboard(qwerty.layout()), times = List<Duration>()
+  var layout = qwerty.layout()
+  layout.accents["."] = ["…", "·", "•", "’", "🙂"]
+  var board = Keyboard(layout), times = List<Duration>()
   keys = board.view().keys
   board.reset(Field { capitals: :words, entries: sample.entries() })
   for label in "{sample.typed}↵a{"⌫".repeat(22)}".char_list() {

@@ -43,13 +43,13 @@ test "nothing matches while the text is unknown" {
   expect typist.keyboard.matches(9) == ["Bern"]
 }
 
-test "only a letter's own accents of one character match, in either case" {
+test "only a character's own accents of one character match, in either case" {
   accents =
     Map.of_pairs<Text, List<Text>>([("s", ["ß", "ch"]), ("S", ["Š"]), ("ß", ["z"]), ("-", ["–"])])
 
   entries: List<Text> = ["ẞ", "ch", "š", "z", "–", "ss", "ΟΣ"]
   var typist = start(Field { entries }, Layout { ..qwerty.layout(), accents })
-  (text, expected) = each(("s", "ẞ š ss"), ("SS", "ss"), ("ß", "ẞ z"), ("-", ""), ("ος", "ΟΣ"))
+  (text, expected) = each(("s", "ẞ š ss"), ("SS", "ss"), ("ß", "ẞ z"), ("-", "–"), ("ος", "ΟΣ"))
   typist.keyboard.set_context(text)
   expect typist.keyboard.matches(9).join(" ") == expected
 }
