@@ -9,16 +9,19 @@ import ./lines { is_line_break, last_line }
 type Entry { text: Text, folded: List<Char> }
 
 // A typed character. If it has accents, `spellings` has them and the character itself.
-// A List there made a touch take 13 ms on entries full of accents.
-type Typed { character: Char, spellings: BitSet }
+// A List there made a touch take 13 ms on entries full of accents. The set can take 16 KB, so it's
+// shared, or a long line would copy it for each character.
+type Typed { character: Char, spellings: Frozen<BitSet>? }
 
-fn Typed.matches(self, listed: Char) -> Bool { @spellings.has(Int(listed)) or @character == listed }
+fn Typed.matches(self, listed: Char) -> Bool {
+  (@spellings is some(set) and set.has(Int(listed))) or @character == listed
+}
 
 // Every character here is case-folded, as those of pair counts are.
 pub type Entries {
   list: List<Entry>,
   // What each character with accents matches: itself, and those of one character.
-  spellings: Map<Char, BitSet>,
+  spellings: Map<Char, Frozen<BitSet>>,
   line: List<Typed> = [],
   // The positions of the entries that start with the line, in order.
   matching: List<Size>,
@@ -76,7 +79,7 @@ pub fn Entries.new(texts: [Text], layout: Layout) -> Entries fails LayoutError {
   Entries { list, spellings: find_spellings(layout), matching, by_next }
 }
 
-fn find_spellings(layout: Layout) -> Map<Char, BitSet> {
+fn find_spellings(layout: Layout) -> Map<Char, Frozen<BitSet>> {
   var spellings = Map<Char, BitSet>()
   for text, accents in layout.accents {
     [plain] = text.char_list() else continue
@@ -88,13 +91,13 @@ fn find_spellings(layout: Layout) -> Map<Char, BitSet> {
     }
   }
 
-  spellings
+  Map.of(spellings.entry_list(), entry => (entry.key, Frozen.of(entry.value)))
 }
 
 fn Entries.spell(self, typed: Str) -> List<Typed> {
   typed.char_list().map(character => {
     folded = unicode.fold_char(character)
-    Typed { character: folded, spellings: @spellings.get(folded) else BitSet() }
+    Typed { character: folded, spellings: @spellings.get(folded) }
   })
 }
 
