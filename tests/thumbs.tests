@@ -59,6 +59,31 @@ test "a tap that turns shift off and rolls into a letter gives a small one" {
   expect typist.typed == "j" and typist.keyboard.view().shift == :off
 }
 
+test "two fingers that are on shift together don't lock it" {
+  var typist = start()
+  (early, late, expected) =
+    each<(List<Int>, List<Int>, Str)>(([], [1, 2], "Abc"), ([2], [1], "Abc"), ([1, 2], [], "abc"))
+  typist.down(1, key("⇧"))
+  typist.down(2, key("⇧"))
+  for finger in early { typist.up(finger, key("⇧")) }
+  typist.tap_keys("a")
+  for finger in late { typist.up(finger, key("⇧")) }
+  typist.tap_keys("b c")
+  expect typist.typed == expected and typist.keyboard.view().shift == :off
+}
+
+test "a tap that has lifted and then a hold still lock shift, even beside a resting finger" {
+  var typist = start()
+  if each(false, true) { typist.down(1, key("⇧")) }
+  typist.wait(1s)
+  typist.tap_keys("⇧")
+  typist.down(2, key("⇧"))
+  typist.tap_keys("a")
+  for finger in [1, 2] { typist.up(finger, key("⇧")) }
+  typist.tap_keys("b c")
+  expect typist.typed == "ABC" and typist.keyboard.view().shift == :locked
+}
+
 // Finger 2 makes the slide.
 fn Typist.slide(edit self, from: Str, to: Str) {
   @down(2, key(from))
