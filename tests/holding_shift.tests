@@ -1,5 +1,6 @@
 // Generated sessions in which shift is held, whatever state it was in.
 
+import random
 import unicode
 
 import keyboard { Field, Phase, Point, Shift }
@@ -155,6 +156,31 @@ test "shift is never drawn as off during a hold, whatever other fingers do" (
     }
 
     expect typist.keyboard.view().shift != :off
+  }
+}
+
+// `slow` waits before it lands on shift, if the last touch there is still down. It gets no ticks
+// and has no key with accents, so the wait changes nothing else.
+test "touches on shift that are down together act as if they had landed far apart" (
+  start: Shift,
+  seed: u32,
+) {
+  var quick = Typist(), rng = random.new(seed), newest: Int? = none
+  quick.keyboard.reset(Field { shift: start })
+  var slow = copy quick
+  for _ in 0..200 {
+    finger = rng.below(3)
+    if newest == finger { newest = none }
+    point = [shift, shift, shift, t, backspace][rng.below(5)]
+    phase: Phase = if rng.below(2) == 0 { :down } else { :up }
+    if phase is :down and point == shift {
+      if newest is not none { slow.now += 1s }
+      newest = finger
+    }
+
+    quick.touch(finger, phase, point)
+    slow.touch(finger, phase, point)
+    expect quick.typed == slow.typed and quick.keyboard.view() == slow.keyboard.view()
   }
 }
 
