@@ -36,7 +36,7 @@
 - Shift does nothing on a layer that has no shift key, and is still there afterward. But text on such a layer still makes a touch on shift a hold, so that touch neither turns on one-time shift nor unlocks shift.
 - A touch on shift is a hold once text has been typed under it or an accent strip has opened, even if the tick for that strip is late. A key that's down when a hold lifts stays shifted. One that's down when a tap lifts follows the tap, and so do its popup and its accents.
 - A hold on shift that only opened a strip leaves one-time shift, unless shift is locked. The accent uses it up, or the next text does if the accent is canceled.
-- A double tap locks shift even if the second tap is held.
+- A double tap locks shift even if the second tap is held. A touch on shift only pairs with the one that landed just before it, and a third finger that rests on shift doesn't matter.
 - With several fingers on shift, text is shifted until the last one lifts.
 - While a finger is on shift, the view's `shift` is what its tap would leave. Once it's a hold, that's one-time shift, or locked.
 - Two taps on shift don't lock it if another key comes between them, or if the first one unlocked it.

@@ -13,6 +13,7 @@ import ./casing { Casing }
 import ./draft { Draft }
 import ./entries { Entries }
 import ./geometry
+import ./latch { FirstTap }
 import ./layers { Switcher }
 import ./layout { check_layout }
 import ./pairs { Pairs }
@@ -476,10 +477,17 @@ pub fn Keyboard.touch(edit self, touch: Touch) -> List<Edit> {
   claim if before.newest() is none {
     if touch.phase is :down {
       if before.is_shift_released() and @is_holding_shift(touch.finger) {
-        @has_tapped_shift(before, touch.time) and @shift_state() == @chosen_shift()
+        @has_tapped_shift(before, :down(touch.finger, touch.time))
+          and @shift_state() == @chosen_shift()
       }
     } else if touch.phase is not :cancel or not before.is_holding_shift(touch.finger) {
-      @has_shift_of(before) and @first_shift_tap() == before.first_shift_tap()
+      @has_shift_of(before)
+        and @first_shift_tap()
+          == if touch.phase is :up {
+            before.shifter.first_tap_after(touch.finger)
+          } else {
+            before.first_shift_tap()
+          }
     }
   }
 
@@ -763,7 +771,7 @@ fn Keyboard.land(edit self, touch: Touch, edit edits: List<Edit>) {
   claim if before.newest() is none
       and before.is_shift_released()
       and @is_holding_shift(touch.finger) {
-    @has_tapped_shift(before, touch.time) and @shift_state() == @chosen_shift()
+    @has_tapped_shift(before, :down(touch.finger, touch.time)) and @shift_state() == @chosen_shift()
   }
 
   if aim.nearest_key(@keys(), touch.at) is none { return }
@@ -965,7 +973,7 @@ fn Keyboard.lift(edit self, finger: Int, edit edits: List<Edit>) {
   } else {
     edits == old edits
       and @has_shift_of(before)
-      and @first_shift_tap() == before.first_shift_tap()
+      and @first_shift_tap() == before.shifter.first_tap_after(finger)
       and is_same(@slide, before.slide)
       and is_same(@press, before.press)
       and ((identical(@slide, before.slide)

@@ -16,14 +16,21 @@ pub type Step =
 // A finger that's on shift with no text typed under it yet, and the state that it met.
 type Touch { finger: Int, before: Shift }
 
+// When a touch on shift landed. It's only half of a double tap once its finger has lifted.
+pub type FirstTap = down(Int, Duration) | lifted(Duration)
+
+pub fn after_lift(tap: FirstTap?, finger: Int) -> FirstTap? {
+  if tap is some(:down(own, time)) and own == finger { :lifted(time) } else { tap }
+}
+
 pub type Position {
   // What the user or the field's start has made of shift, if every finger lifts now.
   pub readonly chosen: Shift,
   // A capital is due, and no finger has landed on shift since the text changed. It's kept apart
   // from `chosen` so that it can never overrule that.
   pub readonly offers_capital: Bool = false,
-  // When the last tap landed, if it could be the first half of a double tap.
-  pub readonly first_tap: Duration? = none,
+  // The last touch on shift, if it could be the first half of a double tap.
+  pub readonly first_tap: FirstTap? = none,
   touches: List<Touch> = [],
 }
 
@@ -43,13 +50,16 @@ fn Position.apply(edit self, step: Step) {
   match step {
     :landed(finger, time, double_tap) => {
       before = @state()
-      is_double_tap = @first_tap is some(first) and 0s <= time - first <= double_tap
+      is_double_tap = @first_tap is some(:lifted(first)) and 0s <= time - first <= double_tap
       @chosen = after_tap(before, is_double_tap)
       @offers_capital = false
       @touches.push(Touch { finger, before })
-      @first_tap = if before is :locked or is_double_tap { none } else { time }
+      @first_tap = if before is :locked or is_double_tap { none } else { :down(finger, time) }
     }
-    :lifted(finger) => @touches.retain(touch => touch.finger != finger)
+    :lifted(finger) => {
+      @touches.retain(touch => touch.finger != finger)
+      @first_tap = after_lift(@first_tap, finger)
+    }
     :other_key => @first_tap = none
     :held => if not @touches.is_empty() {
       is_locked = @chosen is :locked or @touches.any(touch => touch.before is :locked)

@@ -2,7 +2,7 @@
 
 import ./casing { Casing }
 import ./geometry { Rect }
-import ./latch { Latch }
+import ./latch { FirstTap, Latch }
 
 pub type Shift = latch.Shift
 
@@ -39,8 +39,13 @@ pub spec fn Shifter.is_tapped(self) -> Bool { not @taps.is_empty() }
 pub spec fn Shifter.offers_capital(self) -> Bool { @latch.now.offers_capital }
 pub spec fn Shifter.is_manual(self) -> Bool { @latch.is_manual() }
 
-// When the last tap landed, if a second one could lock shift.
-pub spec fn Shifter.first_tap_time(self) -> Duration? { @latch.now.first_tap }
+// The last touch on shift, if a second one could lock shift.
+pub spec fn Shifter.first_tap(self) -> FirstTap? { @latch.now.first_tap }
+
+// The same, once this finger has lifted.
+pub spec fn Shifter.first_tap_after(self, finger: Int) -> FirstTap? {
+  if @is_held_by(finger) { latch.after_lift(@first_tap(), finger) } else { @first_tap() }
+}
 
 // A finger on shift turns it on, whatever its tap would do.
 pub fn Shifter.is_on(self) -> Bool { @state() is not :off or not @is_released() }
@@ -65,7 +70,7 @@ pub fn Shifter.press(edit self, finger: Int, key: Rect, time: Duration, double_t
 pub fn Shifter.lift(edit self, finger: Int) -> Bool {
   claim @chosen() == (old self).chosen() and @offers_capital() == (old self).offers_capital()
   claim if (old self).is_manual() { @is_manual() }
-  claim @state() == (old self).state() and @first_tap_time() == (old self).first_tap_time()
+  claim @state() == (old self).state() and @first_tap() == (old self).first_tap_after(finger)
   claim if not (old self).is_held_by(finger) { identical(self, old self) and not result }
   claim if not (old self).is_tapped() { not @is_tapped() and not result }
 
@@ -108,7 +113,7 @@ pub spec fn Shifter.keeps_choices(self, before: Shifter) -> Bool {
   identical(@fingers, before.fingers)
     and @taps == before.taps
     and @chosen() == before.chosen()
-    and @first_tap_time() == before.first_tap_time()
+    and @first_tap() == before.first_tap()
 }
 
 // Records that the fingers on shift are holding it. Locked shift stays locked, and otherwise it's

@@ -232,7 +232,7 @@ internal spec fn Keyboard.has_fresh_press(self, before: Keyboard, touch: Touch) 
     and pressed.long_at == @long_at(touch.time)
     and pressed.key.action is not :shift
     and (pressed.casing == @casing() or @has_gone_back(before))
-    and @shifter.first_tap_time() is none
+    and @shifter.first_tap() is none
 }
 
 // This is the keyboard just after a touch has landed on a key.
@@ -440,7 +440,7 @@ internal spec fn Keyboard.shift_state(self) -> Shift { @shifter.state() }
 internal spec fn Keyboard.is_shift_on_by_choice(self) -> Bool { @shifter.is_on_by_choice() }
 internal spec fn Keyboard.chosen_shift(self) -> Shift { @shifter.chosen() }
 internal spec fn Keyboard.is_shift_released(self) -> Bool { @shifter.is_released() }
-internal spec fn Keyboard.first_shift_tap(self) -> Duration? { @shifter.first_tap_time() }
+internal spec fn Keyboard.first_shift_tap(self) -> FirstTap? { @shifter.first_tap() }
 
 internal spec fn Keyboard.has_capitals(self) -> Bool {
   @draft is some(followed) and followed.capitals is not :off
@@ -476,17 +476,22 @@ internal spec fn Keyboard.keeps_shift(self, before: Keyboard, edits: [Edit]) -> 
   }
 }
 
-// The chosen shift is as a tap that landed at this time should leave it.
-internal spec fn Keyboard.has_tapped_shift(self, before: Keyboard, landed: Duration) -> Bool {
+// The chosen shift is as this tap should leave it. Only one that has lifted can come before a lock.
+internal spec fn Keyboard.has_tapped_shift(self, before: Keyboard, tap: FirstTap) -> Bool {
+  landed = match tap {
+    :down(_, time) | :lifted(time) => time
+  }
+
   if before.shift_state() is :locked {
     return @chosen_shift() is :off and @first_shift_tap() is none
   }
 
-  if before.first_shift_tap() is some(first) and 0s <= landed - first <= @settings.double_tap {
+  if before.first_shift_tap() is some(:lifted(first))
+      and 0s <= landed - first <= @settings.double_tap {
     return @chosen_shift() is :locked
   }
 
-  @first_shift_tap() == landed
+  @first_shift_tap() == tap
     and @chosen_shift() == if before.shift_state() is :off { :once } else { :off }
 }
 

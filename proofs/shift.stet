@@ -10,7 +10,7 @@ pub fn tap_shift(edit board: Keyboard, tap: Tap, events: [Event], end: Point) ->
 
   spec before = old board
   claim result.is_empty() and board.is_idle() and board.layer_index() == before.layer_index()
-  claim board.has_tapped_shift(before, tap.landed) and board.keeps_field(before)
+  claim board.has_tapped_shift(before, :lifted(tap.landed)) and board.keeps_field(before)
 
   var edits = board.touch(tap.down())
   for event in events {
@@ -19,7 +19,8 @@ pub fn tap_shift(edit board: Keyboard, tap: Tap, events: [Event], end: Point) ->
       and not board.has_slide()
       and board.is_layer_released()
     invariant board.layer_index() == before.layer_index()
-    invariant board.has_tapped_shift(before, tap.landed) and board.keeps_field(before)
+    invariant board.has_tapped_shift(before, :down(tap.finger, tap.landed))
+      and board.keeps_field(before)
     invariant every holder: Int { board.is_holding_shift(holder) == (holder == tap.finger) }
 
     edits += send(edit board, event)
