@@ -26,6 +26,17 @@ test "the script types a name and a destination, and the picture dims the other 
   expect svg.contains(`fill="white">r<`) and svg.contains(`fill="#79818f">t<`)
 }
 
+test "the pressed o has the ink of any pressed key, though it's dimmed" {
+  layout = qwerty.layout()
+  var kiosk = Kiosk { keyboard: Keyboard(layout) }
+  _ = kiosk.type_destination()
+  _ = kiosk.hold_and_move("o", "ô")
+  view = kiosk.keyboard.view()
+  expect view.keys.any(key => key.label == "o" and key.is_pressed and key.is_dimmed)
+  svg = picture.draw(view, "", layout.screen).text()
+  expect not svg.contains(`fill="#79818f">o<`) and svg.contains(`fill="#79818f">p<`)
+}
+
 test "the script types an address without going back to the letters by hand" {
   var kiosk = Kiosk { keyboard: Keyboard(qwerty.layout()) }
   expect kiosk.type_address() == ["An address, with no ABC 12 Main|"]
