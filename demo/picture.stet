@@ -5,7 +5,7 @@ import markup
 import keyboard { KeyView, Rect, View }
 
 pub fn draw(view: View, text: Str, screen: Rect) -> Html {
-  var shapes = view.keys.map(key => box(key.rect, key.label, fill(key, view), key.is_dimmed))
+  var shapes = view.keys.map(key => box(key.rect, key.label, fill(key, view), looks_dimmed(key)))
   for popup in view.popups {
     shapes.push(box(popup.rect, popup.text, if popup.is_selected { "#2f7de1" } else { "#707a8c" }))
   }
@@ -20,10 +20,13 @@ pub fn draw(view: View, text: Str, screen: Rect) -> Html {
     """
 }
 
+// Gray ink can't be read on a pressed key's blue.
+fn looks_dimmed(key: KeyView) -> Bool { key.is_dimmed and not key.is_pressed }
+
 fn fill(key: KeyView, view: View) -> Str {
   match key.action {
     _ if key.is_pressed => "#2f7de1"
-    _ if key.is_dimmed => "#252930"
+    _ if looks_dimmed(key) => "#252930"
     :shift if view.shift is :locked => "#2f7de1"
     :shift if view.shift is :once => "#707a8c"
     :character(_) | :space => "#434a57"
