@@ -166,6 +166,7 @@ pub fn Switcher.cancel(edit self, finger: Int, home: Size?) {
     if (old self).is_within(layer_count) and (home else 0) < layer_count { @is_within(layer_count) }
   }
 
+  claim if (old self).oldest() != finger { @keeps_oldest(old self) }
   claim @has_dropped(old self, finger) and not @is_held_by(finger)
   claim if (old self).is_temporary() {
     if (old self).oldest() == finger and (old self).has_blocked_space() and home is not none {

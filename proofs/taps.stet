@@ -131,5 +131,14 @@ fn lift(edit board: Keyboard, contact: Contact, touch: Touch) -> List<Edit> {
       and board.keeps_shift(before, result)
   }
 
-  board.touch(touch)
+  edits = board.touch(touch)
+
+  // Without these, the search for the first claim takes several times as long.
+  prove before.is_pending(edits) and edits.size == count + 1
+  prove if before.would_use_up_shift() { is_exactly(edits[count], contact.key, false) }
+  prove if not before.would_use_up_shift() {
+    is_exactly(edits[count], contact.key, before.press_casing().shifts(contact.key))
+  }
+
+  edits
 }
