@@ -114,16 +114,6 @@ fn send(edit board: Keyboard, event: Event) -> List<Edit> {
         }
       }
 
-      prove every contact: Contact {
-        if before.is_in_tap(contact)
-            and event.suits(contact)
-            and (not board.has_press() or event.has_started(board)) {
-          ends_with_tap(edits, contact, before)
-        }
-      } by {
-        tap_is_pending(before, contact, touch.finger, edits)
-      }
-
       edits
     }
     :tick(now) => board.tick(now)
