@@ -1,5 +1,6 @@
 import keyboard { Field, Layout }
 
+import ./kiosk { start }
 import ./typist { Typist, backspace, beside, e, g, h, o, seven, shift, small_layout, t }
 
 test "a long press and a move choose an accent" {
@@ -18,6 +19,18 @@ test "the strip opens at 400 ms, with or without a tick" {
   typist.down(1, e)
   if each(true, false) { typist.wait(wait) } else { typist.now += wait }
   typist.up(1, t)
+  expect typist.typed == expected
+}
+
+test "a quick tap that skids gives an accent only if a later tick comes ahead of its lift" {
+  (is_tick_first, expected) = each((true, "é"), (false, "e"))
+  var typist = Typist { ..start(Field {}), pace: 0s }
+  landed = beside(typist.key("e"), 20)
+  typist.down(1, landed)
+  if is_tick_first { typist.wait(450ms) }
+  typist.now = 40ms
+  typist.up(1, beside(landed, 16))
+  if not is_tick_first { typist.wait(410ms) }
   expect typist.typed == expected
 }
 

@@ -167,3 +167,12 @@ test "pair counts still guess in a field with only capitals, and the next field 
   typist.spell("a . space b")
   expect typist.typed == "Tha. b"
 }
+
+test "after a caret move with no report, pair counts guess again, though no capital is due" {
+  var typist = words()
+  typist.down(1, typist.key("space"))
+  typist.up(1, beside(typist.key("space"), -32))
+  typist.tap([typist.key("t"), beside(typist.key("g"), 25)])
+  typist.spell("space a")
+  expect typist.typed == "<-1>th a"
+}

@@ -233,6 +233,22 @@ test "a palm's cancel doesn't undo a later tap on a layer key, if the palm was o
   expect typist.typed == " " and typist.layer() == "symbols"
 }
 
+test "a later finger on a layer key takes over a canceled palm's way back, unless it's a tap" {
+  (is_slide, typed, layer) = each((true, " 5", "letters"), (false, " ", "symbols"))
+  var typist = start(address)
+  typist.spell("123")
+  switch = typist.key("=/<")
+  typist.down(1, switch)
+  typist.spell("space")
+  typist.down(2, switch)
+  typist.cancel(1)
+  expect typist.layer() == "symbols"
+  end = if is_slide { typist.key("5") } else { switch }
+  if is_slide { typist.move(2, end) }
+  typist.up(2, end)
+  expect typist.typed == typed and typist.layer() == layer
+}
+
 type Layer = letters | symbols | more
 data Palm { is_on_lower_key: Bool, drifts: Bool }
 

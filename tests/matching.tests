@@ -3,7 +3,7 @@ import unicode
 import keyboard { Field, Key, Layer, Layout }
 
 import ../demo/qwerty
-import ./kiosk { start, stations }
+import ./kiosk { layout_with_key, start, stations }
 import ./typist { beside, cell, small_layout }
 
 test "a letter matches its accents, but an accent doesn't match its letter" {
@@ -52,6 +52,14 @@ test "only a character's own accents of one character match, in either case" {
   (text, expected) = each(("s", "ẞ š ss"), ("SS", "ss"), ("ß", "ẞ z"), ("-", "–"), ("ος", "ΟΣ"))
   typist.keyboard.set_context(text)
   expect typist.keyboard.matches(9).join(" ") == expected
+}
+
+test "the accents of a text of several characters don't match" {
+  var layout = layout_with_key(:character("sh"))
+  layout.accents["sh"] = ["š"]
+  var typist = start(Field { entries: ["Šibenik", "Shrewsbury"] }, layout)
+  typist.spell(each("s", "sh"))
+  expect typist.keyboard.matches(5) == ["Shrewsbury"]
 }
 
 fn curly_layout() -> Layout {

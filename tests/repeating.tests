@@ -1,5 +1,6 @@
-import keyboard { Key, Keyboard, Layer, Layout, Settings }
+import keyboard { Field, Key, Keyboard, Layer, Layout, Settings }
 
+import ./kiosk { start }
 import ./typist { Typist, backspace, cell, e, enter, small_layout, t }
 
 test "a held backspace repeats after 400 ms and then every 60, and its lift adds nothing" {
@@ -30,6 +31,14 @@ test "a thumb that's left on backspace doesn't delete the next letter" {
   typist.wait(1s)
   typist.up(1, backspace)
   expect typist.typed == "<backspace>t"
+}
+
+test "a cancel can't take back a repeat" {
+  var typist = start(Field {})
+  typist.down(1, typist.key("⌫"))
+  typist.wait(400ms)
+  typist.cancel(1)
+  expect typist.typed == "<backspace>"
 }
 
 test "arrow keys repeat, and enter and the caller's own commands don't" {

@@ -1,5 +1,6 @@
 import keyboard { Field, Key, Keyboard, Layer, Layout, Point, Settings, Shift }
 
+import ./kiosk { layout_with_key, start }
 import ./typist {
   Typist, backspace, beside, cell, e, g, h, layer_key, seven, shift, small_layout, space, t,
 }
@@ -49,6 +50,13 @@ test "a space uses up one-time shift, and a command doesn't" {
   var typist = Typist()
   typist.tap([shift, backspace, t, shift, space, h])
   expect typist.typed == "<backspace>T h"
+}
+
+test "a command's text is never shifted, and uses up one-time shift" {
+  (taps, expected, left) = each<(Text, Str, Shift)>(("⇧", "wwwa", :off), ("⇧ ⇧", "wwwA", :locked))
+  var typist = start(Field {}, layout_with_key(:command(:insert("www"))))
+  typist.spell("{taps} www a")
+  expect typist.typed == expected and typist.keyboard.view().shift == left
 }
 
 test "only the first of two overlapping letters is a capital" {

@@ -1,5 +1,6 @@
-import keyboard { Point }
+import keyboard { Field, Point }
 
+import ./kiosk { start }
 import ./typist {
   Typist, backspace, beside, e, enter, h, layer_key, nowhere, seven, shift, space, t,
 }
@@ -57,6 +58,14 @@ test "a canceled touch types nothing" {
   typist.cancel(1)
   typist.up(1, t)
   expect typist.typed == ""
+}
+
+test "a cancel can't take back a key that the next landing has typed" {
+  var typist = start(Field {})
+  typist.down(1, typist.key("↵"))
+  typist.spell("a")
+  typist.cancel(1)
+  expect typist.typed == "<enter>a"
 }
 
 test "a touch away from the keyboard leaves a press alone" {

@@ -5,7 +5,7 @@ import random
 import keyboard { Capitals, Field, Key, Layout, Phase, Point }
 
 import ../demo/qwerty
-import ./kiosk { start }
+import ./kiosk { layout_with_key, start }
 import ./typist { Typist, cell, small_layout }
 
 const words = Field { capitals: :words }
@@ -35,6 +35,19 @@ test "an automatic capital shifts i, and neither 5 nor é" {
   expect typist.draws("5") and typist.draws("é") and typist.draws("İ")
   typist.spell("5 space İ space é")
   expect typist.typed == "5 İ é"
+}
+
+test "an automatic capital shifts a digit whose shifted text is a capital" {
+  var typist = start(words, layout_with_key(:character("2"), "É"))
+  typist.spell("É 2")
+  expect typist.typed == "É2"
+}
+
+test "a key of two letters gives two capitals, unless it has its own shifted text" {
+  (shifted, expected) = each<(Text?, Str)>((none, "CHa"), ("Ch", "Cha"))
+  var typist = start(words, layout_with_key(:character("ch"), shifted))
+  typist.spell("ch a")
+  expect typist.typed == expected
 }
 
 test "an entry can start with a digit that shift would change" {
