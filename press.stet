@@ -31,16 +31,19 @@ pub type Press {
   // When it becomes a long press.
   pub readonly long_at: Duration,
 }
-  claim suits(@gesture, @key, @casing.shifts(@key))
+  claim suits(@gesture, @key, @casing)
   claim if @deadline is some(deadline) and @gesture is not :repeating { deadline == @long_at }
 
 // Each gesture belongs to one kind of key, and a strip opens on the key's own character.
-spec fn suits(gesture: Gesture, key: Key, is_shifted: Bool) -> Bool {
+// This has to ask `Casing.text`, and not `Casing.shifts`. Either may build a text, but only an
+// optional result shows the prover that the call returned. With a Bool it has to assume so, and
+// most of the package's proofs would rest on that.
+spec fn suits(gesture: Gesture, key: Key, casing: Casing) -> Bool {
   match gesture {
     :tap => true
     :layer_slide(_) => key.action is :layer(_)
     :strip_opened(strip, _) =>
-      key.action is :character(_) and key.text(is_shifted) == strip.cells[strip.selected].text
+      key.action is :character(_) and casing.text(key) == strip.cells[strip.selected].text
     :choosing(_) => key.action is :character(_)
     :caret_slide(_) => key.action is :space
     :repeating => can_repeat(key)
@@ -266,9 +269,9 @@ pub fn Press.outcome(self) -> Edit? {
   match @gesture {
     :tap => {
       if @key.action is :command(command) { return command }
-      :insert(try @key.text(@casing.shifts(@key)))
+      :insert(try @casing.text(@key))
     }
-    :layer_slide(some(target)) => :insert(try target.text(@casing.shifts(target)))
+    :layer_slide(some(target)) => :insert(try @casing.text(target))
     :strip_opened(strip, _) | :choosing(strip) => :insert(strip.choice())
     :layer_slide(none) | :caret_slide(_) | :repeating => none
   }

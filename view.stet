@@ -70,6 +70,6 @@ pub fn show_popups(pressed: Press, screen: Rect) -> List<Popup> {
 
   key = pressed.current_key() else return []
   if key.action is not :character(_) { return [] }
-  text = key.text(pressed.casing.shifts(key)) else return []
+  text = pressed.casing.text(key) else return []
   [Popup { rect: popups.above(key.rect, screen), text, is_selected: true }]
 }
