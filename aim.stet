@@ -106,14 +106,14 @@ pub spec fn is_likelier(
   casing: Casing,
 ) -> Bool {
   previous is some(last)
-    and guess.letter(casing.shifts(guess)) is some(guessed_letter)
-    and drawn.letter(casing.shifts(drawn)) is some(drawn_letter)
+    and casing.letter(guess) is some(guessed_letter)
+    and casing.letter(drawn) is some(drawn_letter)
     and pairs.count(last, guessed_letter) > pairs.count(last, drawn_letter)
 }
 
 // Returns none for a key that isn't a letter, which neither takes touches nor gives them up.
 fn likelihood(key: Key, pairs: Pairs, before: Char, casing: Casing) -> Int? {
-  pairs.count(before, try key.letter(casing.shifts(key)))
+  pairs.count(before, try casing.letter(key))
 }
 
 // Two letters share the strip between their central areas in proportion to the square roots of
@@ -170,20 +170,20 @@ pub fn listed_key(
 // Both keys are letters, and only the drawn one is dimmed.
 pub spec fn is_brighter(guess: Key, drawn: Key, entries: Entries, casing: Casing) -> Bool {
   opaque
-  guess.letter(casing.shifts(guess)) is not none
-    and drawn.letter(casing.shifts(drawn)) is not none
-    and entries.dims(drawn, casing.shifts(drawn))
-    and not entries.dims(guess, casing.shifts(guess))
+  casing.letter(guess) is not none
+    and casing.letter(drawn) is not none
+    and entries.dims(drawn, casing)
+    and not entries.dims(guess, casing)
 }
 
 // A letter that would follow the waiting text is an entry's next one, though it's still dimmed.
 fn gives_way(key: Key, entries: Entries, waiting: Str, casing: Casing) -> Bool {
-  key.letter(casing.shifts(key)) is not none
-    and entries.dims(key, casing.shifts(key))
-    and key.text(casing.shifts(key)) is some(typed)
+  casing.letter(key) is not none
+    and entries.dims(key, casing)
+    and casing.text(key) is some(typed)
     and not entries.allows(waiting + typed)
 }
 
 fn is_bright_letter(key: Key, entries: Entries, casing: Casing) -> Bool {
-  key.letter(casing.shifts(key)) is not none and not entries.dims(key, casing.shifts(key))
+  casing.letter(key) is not none and not entries.dims(key, casing)
 }

@@ -14,6 +14,9 @@ pub fn Casing.shifts(self, key: Key) -> Bool {
 // Returns what the key types, if it's a character key or the space bar.
 pub fn Casing.text(self, key: Key) -> Text? { key.text(@shifts(key)) }
 
+// Returns the key's letter, if it takes part in guessing.
+pub fn Casing.letter(self, key: Key) -> Char? { key.letter(@shifts(key)) }
+
 // The key's shifted text starts with a capital letter. `unicode.is_upper` would take Ⅴ and Ⓐ too.
 pub fn has_capital(key: Key) -> Bool {
   text = key.text(true) else return false

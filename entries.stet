@@ -3,6 +3,7 @@
 import bitset { BitSet }
 import unicode
 
+import ./casing { Casing }
 import ./layout { Key, Layout, LayoutError }
 import ./lines { is_line_break, last_line }
 
@@ -173,11 +174,11 @@ fn Entries.can_add(self, added: [Typed]) -> Bool {
 }
 
 // Something matches now, and nothing would after this character key or space bar.
-pub fn Entries.dims(self, key: Key, is_shifted: Bool) -> Bool {
+pub fn Entries.dims(self, key: Key, casing: Casing) -> Bool {
   claim if result { key.action is :character(_) | :space }
 
   // A key that types the next character of any match isn't dimmed, in whichever case.
-  claim if key.text(is_shifted) is some(typed)
+  claim if casing.text(key) is some(typed)
       and typed.char_list() is [character]
       and not is_line_break(character) {
     every entry in @list {
@@ -187,5 +188,5 @@ pub fn Entries.dims(self, key: Key, is_shifted: Bool) -> Bool {
     }
   }
 
-  not @matching.is_empty() and key.text(is_shifted) is some(typed) and not @allows(typed)
+  not @matching.is_empty() and casing.text(key) is some(typed) and not @allows(typed)
 }

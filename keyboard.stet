@@ -679,10 +679,8 @@ pub fn Keyboard.view(self) -> View {
   View {
     layer: @layer().name,
     shift: @shifter.shown(),
-    keys: @keys().map(key => {
-      is_shifted = current.shifts(key)
-      view.show_key(key, is_shifted, @is_pressed(key), @is_dimmed(key, is_shifted))
-    }),
+    keys: @keys()
+      .map(key => view.show_key(key, current, @is_pressed(key), @is_dimmed(key, current))),
     popups: @popups(@slide) + @popups(@press),
   }
 }
@@ -702,8 +700,8 @@ fn Keyboard.is_pressed(self, key: Key) -> Bool {
   }
 }
 
-fn Keyboard.is_dimmed(self, key: Key, is_shifted: Bool) -> Bool {
-  @known_entries() is some(list) and list.dims(key, is_shifted)
+fn Keyboard.is_dimmed(self, key: Key, current: Casing) -> Bool {
+  @known_entries() is some(list) and list.dims(key, current)
 }
 
 internal fn Keyboard.layer(self) -> read Layer { @layout.layers[@switcher.current] }
@@ -815,9 +813,7 @@ fn Keyboard.intended_key(self, at: Point) -> Size? {
 
   // With entries, a key that the view doesn't dim gets every touch on it.
   claim every index, key in @keys() {
-    if @has_entries() and key.rect.has(at) and result != index {
-      @is_dimmed(key, @casing().shifts(key))
-    }
+    if @has_entries() and key.rect.has(at) and result != index { @is_dimmed(key, @casing()) }
   }
 
   previous = if @favors_likely_letters and @context is :after(last) { last } else { none }

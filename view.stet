@@ -1,5 +1,6 @@
 // What the caller draws.
 
+import ./casing { Casing }
 import ./geometry { Rect }
 import ./layout { Action, Key }
 import ./popups
@@ -27,8 +28,8 @@ pub data KeyView {
 // finger has chosen. During a slide from a layer key, a second finger can have one too.
 pub data Popup { rect: Rect, text: Text, is_selected: Bool }
 
-pub fn show_key(key: Key, is_shifted: Bool, is_pressed: Bool, is_dimmed: Bool) -> KeyView {
-  label = key.label else key.text(is_shifted) else default_label(key.action)
+pub fn show_key(key: Key, casing: Casing, is_pressed: Bool, is_dimmed: Bool) -> KeyView {
+  label = key.label else casing.text(key) else default_label(key.action)
   KeyView { rect: key.rect, action: key.action, label, is_pressed, is_dimmed }
 }
 
