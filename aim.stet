@@ -1,4 +1,5 @@
-// Decides which key a finger meant.
+// Decides which key a finger meant, in one of three ways: by the keys' drawn edges alone, by pair
+// counts, or by a field's entries. `Keyboard.guide` says which applies.
 
 import ./casing { Casing }
 import ./entries { Entries }
@@ -52,13 +53,13 @@ pub fn nearest_key(keys: [Key], point: Point) -> Size? {
   nearest
 }
 
-// Finds the key that a touch meant, given the character before the caret if that's known. It's the
-// nearest key, unless the touch is at the edge of a letter and a likelier letter is close enough.
-pub fn intended_key(
+// Finds the key that a touch meant, given the character before the caret. It's the nearest key,
+// unless the touch is at the edge of a letter and a likelier letter is close enough.
+pub fn guess_by_pairs(
   keys: [Key],
   point: Point,
   pairs: Pairs,
-  previous: Char?,
+  previous: Char,
   casing: Casing,
 ) -> Size? {
   claim (result is none) == (nearest_key(keys, point) is none)
@@ -80,13 +81,12 @@ pub fn intended_key(
 
   nearest = try nearest_key(keys, point)
   if keys[nearest].rect.has_in_center(point) { return nearest }
-  before = previous else return nearest
-  nearest_count = likelihood(keys[nearest], pairs, before, casing) else return nearest
+  nearest_count = likelihood(keys[nearest], pairs, previous, casing) else return nearest
 
   var best = nearest, lowest = cost(keys[nearest], point, nearest_count)
   for index, key in keys {
     if not is_in_reach(key, point) { continue }
-    count = likelihood(key, pairs, before, casing) else continue
+    count = likelihood(key, pairs, previous, casing) else continue
     key_cost = cost(key, point, count)
     if count > nearest_count and key_cost < lowest {
       best = index
@@ -102,18 +102,17 @@ pub spec fn is_likelier(
   guess: Key,
   drawn: Key,
   pairs: Pairs,
-  previous: Char?,
+  previous: Char,
   casing: Casing,
 ) -> Bool {
-  previous is some(last)
-    and casing.letter(guess) is some(guessed_letter)
+  casing.letter(guess) is some(guessed_letter)
     and casing.letter(drawn) is some(drawn_letter)
-    and pairs.count(last, guessed_letter) > pairs.count(last, drawn_letter)
+    and pairs.count(previous, guessed_letter) > pairs.count(previous, drawn_letter)
 }
 
 // Returns none for a key that isn't a letter, which neither takes touches nor gives them up.
-fn likelihood(key: Key, pairs: Pairs, before: Char, casing: Casing) -> Int? {
-  pairs.count(before, try casing.letter(key))
+fn likelihood(key: Key, pairs: Pairs, previous: Char, casing: Casing) -> Int? {
+  pairs.count(previous, try casing.letter(key))
 }
 
 // Two letters share the strip between their central areas in proportion to the square roots of
@@ -125,7 +124,7 @@ fn cost(key: Key, point: Point, count: Int) -> F64 {
 
 // Finds the key that a touch meant in a field with entries. It's the nearest key, unless the touch
 // is at the edge of a dimmed letter. `waiting` is the text that an earlier finger has yet to type.
-pub fn listed_key(
+pub fn guess_by_entries(
   keys: [Key],
   point: Point,
   entries: Entries,

@@ -29,7 +29,7 @@ expect nearest_key([], Point { x: 0, y: 0 }) is none
 fn boundary(g_count: Size, h_count: Size) -> Int {
   pairs = Pairs(Map.of_pairs([("tg", g_count), ("th", h_count)]))
   var x = 0
-  while intended_key(keys, Point { x, y: 30 }, pairs, 't', :plain) == 0 { x += 1 }
+  while guess_by_pairs(keys, Point { x, y: 30 }, pairs, 't', :plain) == 0 { x += 1 }
   x
 }
 
@@ -47,7 +47,7 @@ test "equally likely letters in staggered rows keep their drawn edges" {
   for x in 0..130 {
     for y in 0..120 {
       point = Point { x, y }
-      expect intended_key(rows, point, pairs, 't', :plain) == nearest_key(rows, point)
+      expect guess_by_pairs(rows, point, pairs, 't', :plain) == nearest_key(rows, point)
     }
   }
 }
@@ -55,9 +55,9 @@ test "equally likely letters in staggered rows keep their drawn edges" {
 test "a likely letter takes touches from the row below, but not from beyond its reach" {
   rows = keys + Key.row("bnm", Rect { x: 0, y: 60, width: 40, height: 60 }, gap: 5)
   pairs = Pairs(Map.of_pairs([("tg", 1 << 56)]))
-  expect intended_key(rows, Point { x: 20, y: 70 }, pairs, 't', :plain) == 0
-  expect intended_key(rows, Point { x: 20, y: 115 }, pairs, 't', :plain) == 3
-  expect intended_key(rows, Point { x: 82, y: 30 }, pairs, 't', :plain) == 1
+  expect guess_by_pairs(rows, Point { x: 20, y: 70 }, pairs, 't', :plain) == 0
+  expect guess_by_pairs(rows, Point { x: 20, y: 115 }, pairs, 't', :plain) == 3
+  expect guess_by_pairs(rows, Point { x: 82, y: 30 }, pairs, 't', :plain) == 1
 }
 
 test "a wide key reaches half of its height" {

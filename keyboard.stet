@@ -776,7 +776,7 @@ fn Keyboard.land(edit self, touch: Touch, edit edits: List<Edit>) {
 
   // The earlier press is typed first, since it decides shift and the likely letters.
   @finish_press(edit edits)
-  index = @intended_key(touch.at) else panic("a key is in reach")
+  index = @choose_key(touch.at) else panic("a key is in reach")
   key = @keys()[index]
 
   // Only a key that types lets a slide go on, since the others would change what it gives.
@@ -797,7 +797,21 @@ fn Keyboard.land(edit self, touch: Touch, edit edits: List<Edit>) {
   if key.action is :layer(_) { @slide = pressed } else { @press = pressed }
 }
 
-fn Keyboard.intended_key(self, at: Point) -> Size? {
+// What decides which key gets a touch outside a central area.
+type Guide = drawn_edges | pairs_after(Char) | entries(read Entries)
+
+fn Keyboard.guide(self) -> Guide {
+  match @context {
+    _ if not @favors_likely_letters => :drawn_edges
+    :unknown | :correcting => :drawn_edges
+    :after(previous) if not @has_entries() => :pairs_after(previous)
+    // With entries, pair counts play no part, even while the text is unknown.
+    :after(_) => if @known_entries() is some(list) { :entries(list) } else { :drawn_edges }
+  }
+}
+
+// Returns the position of the key that a finger gets by landing here, if any is in reach.
+fn Keyboard.choose_key(self, at: Point) -> Size? {
   spec nearest = aim.nearest_key(@keys(), at)
   claim (result is none) == (nearest is none)
   claim if result is some(found) { found < @keys().size and aim.is_in_reach(@keys()[found], at) }
@@ -816,17 +830,16 @@ fn Keyboard.intended_key(self, at: Point) -> Size? {
     if @has_entries() and key.rect.has(at) and result != index { @is_dimmed(key, @casing()) }
   }
 
-  previous = if @favors_likely_letters and @context is :after(last) { last } else { none }
-  if not @has_entries() {
-    return aim.intended_key(@keys(), at, @pairs, previous, @casing())
+  match @guide() {
+    :drawn_edges => aim.nearest_key(@keys(), at)
+    :pairs_after(previous) => aim.guess_by_pairs(@keys(), at, @pairs, previous, @casing())
+    :entries(list) => aim.guess_by_entries(@keys(), at, list, @slide_text(), @casing())
   }
+}
 
-  if previous is not none and @known_entries() is some(list) {
-    waiting = if @slide?.outcome() is some(:insert(symbol)) { symbol } else { "" }
-    return aim.listed_key(@keys(), at, list, waiting, @casing())
-  }
-
-  aim.nearest_key(@keys(), at)
+// Returns the text that a slide has yet to type.
+fn Keyboard.slide_text(self) -> Text {
+  if @slide?.outcome() is some(:insert(symbol)) { symbol } else { "" }
 }
 
 fn Keyboard.open_strip_if_due(edit self, now: Duration, edit edits: List<Edit>) {
