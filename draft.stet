@@ -1,4 +1,5 @@
-// Follows the text before the caret, in a field that has a use for it.
+// Follows all the text before the caret, in a field with capitals or entries. context.stet says
+// why guesses follow it separately.
 
 import unicode
 

@@ -10,6 +10,7 @@ must only panic explicitly
 import ./aim
 import ./capitals
 import ./casing { Casing }
+import ./context { Context, last_character }
 import ./draft { Draft }
 import ./entries { Entries }
 import ./geometry
@@ -67,25 +68,18 @@ pub data Field {
   goes_back_after_space: Bool = false,
 }
 
-// What the next guess goes by.
-type Context =
-  // This character is before the caret. The start of a line counts as a space.
-  | after(Char)
-  | unknown
-  // The last edit was a backspace, which may have deleted a wrong guess.
-  | correcting
-
 pub type Keyboard {
   layout: Layout,
   settings: Settings,
   pairs: Pairs,
   switcher: Switcher = Switcher(0),
   shifter: Shifter = Shifter(:off),
-  context: Context = :after(' '),
   favors_likely_letters: Bool = true,
   // The layer that a space goes back to, in a field that asks for that.
   home: Size? = none,
-  // none in a field that has no use for its text.
+  // The last character, for guesses. context.stet says why `draft` can't stand in for it.
+  context: Context = :after(' '),
+  // All the text before the caret, for capitals and entries. It's none in a field with neither.
   draft: Draft? = none,
   // A finger on a layer key that's sliding, or still can. It landed before any `press`, so it has
   // to be finished before that makes an edit.
@@ -150,7 +144,7 @@ pub fn Keyboard.reset(edit self, field: Field = Field {}) fails LayoutError {
   @draft = if field.capitals is :off and list is none { none } else { Draft(field.capitals, list) }
   @slide = none
   @press = none
-  if @draft is some(started) { @shifter.offer_capital(started.is_capital_due()) }
+  @update_capital()
 }
 
 // Says what's before the caret, which decides the likely letters, capitals and matches. The
@@ -181,16 +175,8 @@ pub fn Keyboard.set_context(edit self, before_caret: Str) {
       }
   }
 
-  if @context is not :correcting { @context = :after(last_character(before_caret)) }
-  if edit @draft is some(followed) and followed.report(before_caret) {
-    @shifter.offer_capital(followed.is_capital_due())
-  }
-}
-
-fn last_character(text: Str) -> Char {
-  // No character takes more than 4 bytes.
-  last = text.last_bytes(4).char_list().last() else return ' '
-  if last.is_space() { ' ' } else { last }
+  @context.report(before_caret)
+  if edit @draft is some(followed) and followed.report(before_caret) { @update_capital() }
 }
 
 // Takes the next touch, and returns the edits that it causes, in order. It ignores the moves and
@@ -1131,17 +1117,14 @@ fn Keyboard.emit(edit self, take change: Edit, edit edits: List<Edit>) {
   // An automatic capital never overrules what the user did with shift.
   claim @shifter.keeps_choices(old @shifter)
 
-  @context = match change {
-    :insert(text) => :after(last_character(text))
-    :enter => :after(' ')
-    :backspace => :correcting
-    :move_caret(_) | :custom(_) => :unknown
-  }
-
-  if edit @draft is some(followed) and followed.apply(change) {
-    @shifter.offer_capital(followed.is_capital_due())
-  }
-
+  @context = Context.left_by(change)
+  if edit @draft is some(followed) and followed.apply(change) { @update_capital() }
   @switcher.make_held()
   edits.push(change)
+}
+
+// Turns an automatic capital on or off. Call it only when the draft is new or has changed, or it
+// would bring back a capital that the user has turned off.
+fn Keyboard.update_capital(edit self) {
+  if @draft is some(followed) { @shifter.offer_capital(followed.is_capital_due()) }
 }
