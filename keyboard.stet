@@ -482,8 +482,6 @@ pub fn Keyboard.touch(edit self, touch: Touch) -> List<Edit> {
     @shift_state() is :locked
   }
 
-  on_space = @finger_tapping_space()
-
   // No accent, hold on shift or end of a slide may depend on whether the caller's tick was on time.
   var edits = List<Edit>()
   if @is_pressing(touch.finger) or @shifter.is_held_by(touch.finger) or @slide is not none {
@@ -493,7 +491,7 @@ pub fn Keyboard.touch(edit self, touch: Touch) -> List<Edit> {
   match touch.phase {
     :down => {
       // If this finger is already down, the driver lost its lift.
-      @lift(touch.finger, edit edits)
+      has_lifted_space = @lift(touch.finger, edit edits)
       prove if not before.is_holding_layer(touch.finger) {
         identical(@layer(), before.layer())
           and @switcher.is_released() == before.switcher.is_released()
@@ -519,7 +517,7 @@ pub fn Keyboard.touch(edit self, touch: Touch) -> List<Edit> {
 
       spec ready = self
       spec earlier = edits
-      @land(touch, edit edits)
+      has_overlapped_space = @land(touch, edit edits)
       prove (edits == owed and (not @has_slide() or @is_slide_of(touch.finger)))
         or (edits == earlier
           and @has_slide()
@@ -534,6 +532,9 @@ pub fn Keyboard.touch(edit self, touch: Touch) -> List<Edit> {
       prove if before.is_shift_released() and not @is_holding_shift(touch.finger) {
         @keeps_shift(before, edits)
       }
+
+      // This follows the landing, so that the finger gets the key that was drawn.
+      if has_lifted_space or has_overlapped_space { @go_back() }
     }
     :move => @move(touch, edit edits)
     :up => {
@@ -542,30 +543,17 @@ pub fn Keyboard.touch(edit self, touch: Touch) -> List<Edit> {
         edits.all(change => change is :move_caret(_)) and @is_moving_caret()
       }
 
-      @lift(touch.finger, edit edits)
+      if @lift(touch.finger, edit edits) { @go_back() }
     }
     :cancel => @cancel(touch.finger)
   }
 
-  prove if touch.phase is not :down or not before.is_holding_layer(touch.finger) {
-    @has_typed_space(on_space, touch, edits) == before.ends_space_tap(touch)
-  }
-
-  // This comes last, so that a finger whose landing types the space gets the key that was drawn.
-  if @home is some(layer) and @has_typed_space(on_space, touch, edits) { @switcher.go_back(layer) }
   edits
 }
 
-fn Keyboard.finger_tapping_space(self) -> Int? {
-  pressed = try @press
-  if pressed.key.action is :space and pressed.gesture is :tap { pressed.finger } else { none }
-}
-
-// Says whether a touch that made these edits has typed the tap that was on the space bar. If
-// another finger's touch has left that tap down, its text is a slide's.
-fn Keyboard.has_typed_space(self, on_space: Int?, touch: Touch, edits: [Edit]) -> Bool {
-  finger = on_space else return false
-  edits.last() is some(:insert(_)) and (finger == touch.finger or not @is_pressing(finger))
+// Ends a touch that has typed a tap on the space bar.
+fn Keyboard.go_back(edit self) {
+  if @home is some(layer) { @switcher.go_back(layer) }
 }
 
 // Lets time pass with no touch, and returns the edits of a key that's repeating, and of a slide
@@ -702,7 +690,8 @@ fn Keyboard.is_pressing(self, finger: Int) -> Bool { @press?.finger == finger }
 
 // The claims from here on sum up each step for `touch`, whose proof is too long without them.
 
-fn Keyboard.land(edit self, touch: Touch, edit edits: List<Edit>) {
+// Puts a finger on its key. Returns whether that typed an earlier tap on the space bar.
+fn Keyboard.land(edit self, touch: Touch, edit edits: List<Edit>) -> Bool {
   proved require not @is_slide_of(touch.finger) and not @is_holding_shift(touch.finger)
   proved require not @is_holding_layer(touch.finger)
 
@@ -758,15 +747,27 @@ fn Keyboard.land(edit self, touch: Touch, edit edits: List<Edit>) {
     @has_tapped_shift(before, :down(touch.finger, touch.time)) and @shift_state() == @chosen_shift()
   }
 
-  if aim.nearest_key(@keys(), touch.at) is none { return }
+  claim result
+    == (before.is_tapping_space() and aim.nearest_key(before.keys(), touch.at) is not none)
+
+  if aim.nearest_key(@keys(), touch.at) is none { return false }
 
   // The earlier press is typed first, since it decides shift and the likely letters.
-  @finish_press(edit edits)
+  has_tapped_space = @finish_press(edit edits)
   index = @choose_key(touch.at) else panic("a key is in reach")
   key = @keys()[index]
 
   // Only a key that types lets a slide go on, since the others would change what it gives.
   if key.action is :shift | :layer(_) { @finish_slide(edit edits) }
+  @press_key(touch, key)
+  has_tapped_space
+}
+
+fn Keyboard.press_key(edit self, touch: Touch, take key: Key) {
+  proved require @press is none and @layout.screen.encloses(key.rect)
+  proved require not @is_slide_of(touch.finger) and not @is_holding_shift(touch.finger)
+  proved require not @is_holding_layer(touch.finger)
+
   if key.action is :shift {
     @shifter.press(touch.finger, key.rect, touch.time, @settings.double_tap)
     return
@@ -943,8 +944,10 @@ fn Keyboard.move(edit self, touch: Touch, edit edits: List<Edit>) {
   }
 }
 
-fn Keyboard.lift(edit self, finger: Int, edit edits: List<Edit>) {
+// Takes a finger off its key. Returns whether that typed a tap on the space bar.
+fn Keyboard.lift(edit self, finger: Int, edit edits: List<Edit>) -> Bool {
   spec before = old self
+  claim result == (before.is_tapping_space() and before.is_pressing(finger))
   claim if before.shift_state() is :locked { @shift_state() is :locked }
   claim @has_added(before, edits, old edits)
 
@@ -1013,12 +1016,13 @@ fn Keyboard.lift(edit self, finger: Int, edit edits: List<Edit>) {
   }
 
   if @slide?.finger == finger { @finish_slide(edit edits) }
-  if @is_pressing(finger) { @finish_press(edit edits) }
+  has_tapped_space = if @is_pressing(finger) { @finish_press(edit edits) } else { false }
   @switcher.lift(finger)
 
   // A key that's still down follows a tap that turned shift off.
   was_tap = @shifter.lift(finger)
   if was_tap and not @shifter.is_on_by_choice() { @unshift() }
+  has_tapped_space
 }
 
 fn Keyboard.unshift(edit self) {
@@ -1071,8 +1075,10 @@ fn Keyboard.finish_slide(edit self, edit edits: List<Edit>) {
   if uses_up_shift { @unshift() }
 }
 
-fn Keyboard.finish_press(edit self, edit edits: List<Edit>) {
+// Types the press, after any slide. Returns whether it was a tap on the space bar.
+fn Keyboard.finish_press(edit self, edit edits: List<Edit>) -> Bool {
   spec before = old self
+  claim result == before.is_tapping_space()
   claim @has_added(before, edits, old edits)
     and @keeps_fingers(before, edits.size > (old edits).size)
   claim if before.has_press() {
@@ -1084,7 +1090,9 @@ fn Keyboard.finish_press(edit self, edit edits: List<Edit>) {
   claim if before.is_shift_released() { @keeps_shift(before, edits[(old edits).size..]) }
 
   if @press is not none { @finish_slide(edit edits) }
-  if @press.take() is some(finished) { @type_outcome(finished, edit edits) }
+  finished = @press.take() else return false
+  @type_outcome(finished, edit edits)
+  finished.key.action is :space and finished.gesture is :tap
 }
 
 fn Keyboard.type_outcome(edit self, finished: Press, edit edits: List<Edit>) {

@@ -386,6 +386,10 @@ internal fn Keyboard.key_under(self, finger: Int) -> Key? {
 
 internal spec fn Keyboard.layer_index(self) -> Size { @switcher.current }
 
+spec fn Keyboard.is_tapping_space(self) -> Bool {
+  @press is some(pressed) and pressed.key.action is :space and pressed.gesture is :tap
+}
+
 // The layer that a tap on the space bar would leave.
 internal spec fn Keyboard.layer_after_space(self) -> Size {
   if @is_layer_released() and @home is some(layer) { layer } else { @layer_index() }
@@ -393,11 +397,7 @@ internal spec fn Keyboard.layer_after_space(self) -> Size {
 
 // A tap on the space bar was waiting, in a field that goes back, and its first layer is showing.
 internal spec fn Keyboard.has_gone_back(self, before: Keyboard) -> Bool {
-  before.press is some(pressed)
-    and pressed.key.action is :space
-    and pressed.gesture is :tap
-    and before.home == @layer_index()
-    and @is_layer_released()
+  before.is_tapping_space() and before.home == @layer_index() and @is_layer_released()
 }
 
 // This touch ends a tap on the space bar, by its lift or by the next landing.
