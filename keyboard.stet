@@ -259,7 +259,7 @@ pub fn Keyboard.touch(edit self, touch: Touch) -> List<Edit> {
           and (@press?.casing == before.press?.casing
             or ((touch.phase is :up or before.is_slide_over(touch.time))
               and not @is_shift_on_by_choice()
-              and @is_unshifted()))
+              and @is_press_plain()))
       } else {
         identical(@press, before.press)
       }
@@ -303,7 +303,7 @@ pub fn Keyboard.touch(edit self, touch: Touch) -> List<Edit> {
       and pressed.finger == touch.finger
       and pressed.key.action is :space
       and pressed.gesture is :tap
-      and 2 * (touch.at.x - pressed.landed.x).abs() >= pressed.key.rect.shorter_side() {
+      and is_far_along_bar(pressed.key, pressed.landed, touch.at) {
     result.size == before.symbol_count() + 1
       and result.last() is some(:move_caret(count))
       and count.sign() == (touch.at.x - pressed.landed.x).sign()

@@ -96,13 +96,18 @@ pub spec fn Press.would_choose(self, to: Point, now: Duration) -> Bool {
     and not @key.rect.has_in_center(to)
 }
 
-// This is the same press as before, apart from its shift, and a strip that has come due by now.
-pub spec fn Press.continues(self, before: Press, now: Duration) -> Bool {
+// This is the same touch as before, and it hasn't moved. Its gesture and its shift may differ.
+pub spec fn Press.has_stayed(self, before: Press) -> Bool {
   @finger == before.finger
     and @key == before.key
     and @landed == before.landed
     and @latest == before.latest
     and @long_at == before.long_at
+}
+
+// It has its gesture too, apart from a strip that has come due by now.
+pub spec fn Press.continues(self, before: Press, now: Duration) -> Bool {
+  @has_stayed(before)
     and (identical(@gesture, before.gesture)
       or (before.gesture is :tap
         and now >= @long_at

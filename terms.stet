@@ -8,11 +8,10 @@ internal data Contact { finger: Int, key: Key, at: Point, long_at: Duration, is_
 // Says whether the touch is still a tap if its finger goes to this point.
 internal fn Contact.may_reach(self, point: Point) -> Bool {
   side = @key.rect.shorter_side()
-  across = (point.x - @at.x).abs()
-  distance = max(across, (point.y - @at.y).abs())
+  distance = max((point.x - @at.x).abs(), (point.y - @at.y).abs())
   match @key.action {
     :character(_) => @is_quick or 8 * distance <= side
-    :space => 2 * across < side
+    :space => not is_far_along_bar(@key, @at, point)
     :layer(_) => @key.rect.has(point) or 4 * distance <= side
     :command(_) | :shift => true
   }
@@ -134,14 +133,10 @@ internal spec fn Keyboard.has_at_most_slid(self, before: Keyboard, edits: [Edit]
 }
 
 // This is the same finger as before, in the same place and gesture, whatever its shift.
-spec fn is_same(now: Press?, before: Press?) -> Bool {
+spec fn differs_only_in_shift(now: Press?, before: Press?) -> Bool {
   earlier = before else return now is none
   now is some(pressed)
-    and pressed.finger == earlier.finger
-    and pressed.key == earlier.key
-    and pressed.landed == earlier.landed
-    and pressed.latest == earlier.latest
-    and pressed.long_at == earlier.long_at
+    and pressed.has_stayed(earlier)
     and identical(pressed.gesture, earlier.gesture)
 }
 
@@ -297,6 +292,11 @@ spec fn Keyboard.knows_of(self, change: Edit) -> Bool {
   }
 }
 
+// A finger that landed on the space bar has gone half of the bar's shorter side along it.
+fn is_far_along_bar(bar: Key, landed: Point, at: Point) -> Bool {
+  2 * (at.x - landed.x).abs() >= bar.rect.shorter_side()
+}
+
 internal spec fn Keyboard.is_moving_caret(self) -> Bool {
   @press is some(pressed)
     and pressed.key.action is :space
@@ -337,8 +337,7 @@ spec fn Keyboard.spares_slide(self, touch: Touch) -> Bool {
     :move => if @press is some(pressed)
         and pressed.finger == touch.finger
         and pressed.key.action is :space {
-      pressed.gesture is :tap
-        and 2 * (touch.at.x - pressed.landed.x).abs() < pressed.key.rect.shorter_side()
+      pressed.gesture is :tap and not is_far_along_bar(pressed.key, pressed.landed, touch.at)
     }
     :up => not @is_slide_of(touch.finger) and not @is_pressing(touch.finger)
     :cancel => not @is_slide_of(touch.finger)
@@ -371,12 +370,10 @@ internal spec fn Keyboard.layer_named(self, name: Str) -> Layer? {
   if @layout.find_layer(name) is some(index) { @layout.layers[index] } else { none }
 }
 
-internal spec fn Keyboard.is_unshifted(self) -> Bool {
-  @press is some(pressed) and not pressed.has_shift()
-}
+internal spec fn Keyboard.is_press_plain(self) -> Bool { @press?.has_shift() == false }
 
 internal spec fn Keyboard.press_casing(self) -> Casing { @press?.casing else :plain }
-internal spec fn Keyboard.is_press_shifted(self) -> Bool { @press_casing() is not :plain }
+internal spec fn Keyboard.is_press_shifted(self) -> Bool { @press?.has_shift() == true }
 internal fn Keyboard.has_press(self) -> Bool { @press is not none }
 
 // Returns the key that this finger has a press on.
@@ -405,7 +402,7 @@ spec fn Keyboard.ends_space_tap(self, touch: Touch) -> Bool {
   pressed = @press else return false
   is_own = touch.finger == pressed.finger
   pressed.key.action is :space and pressed.gesture is :tap and match touch.phase {
-    :up => is_own and 2 * (touch.at.x - pressed.landed.x).abs() < pressed.key.rect.shorter_side()
+    :up => is_own and not is_far_along_bar(pressed.key, pressed.landed, touch.at)
     :down => is_own or aim.nearest_key(@keys(), touch.at) is not none
     :move | :cancel => false
   }
@@ -470,7 +467,7 @@ internal spec fn Keyboard.keeps_shift(self, before: Keyboard, edits: [Edit]) -> 
       and (before.is_press_shifted() or before.is_slide_shifted())
       and edits.first() is some(:insert(_)) {
     @chosen_shift() is :off
-      or (@chosen_shift() is :once and (before.is_unshifted() or before.is_slide_plain()))
+      or (@chosen_shift() is :once and (before.is_press_plain() or before.is_slide_plain()))
   } else {
     @chosen_shift() == before.chosen_shift()
   }

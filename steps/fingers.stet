@@ -179,7 +179,7 @@ fn Keyboard.move(edit self, touch: Touch, edit edits: List<Edit>) {
       } else if pressed.gesture is :caret_slide(_) {
         moved.gesture is :caret_slide(_)
       } else if pressed.key.action is :space
-          and 2 * across.abs() >= pressed.key.rect.shorter_side() {
+          and is_far_along_bar(pressed.key, pressed.landed, touch.at) {
             edits.size > (old edits).size
               and edits.last() is some(:move_caret(count))
               and count.sign() == across.sign()
@@ -233,7 +233,7 @@ fn Keyboard.lift(edit self, finger: Int, edit edits: List<Edit>) -> Bool {
   } else if before.is_slide_of(finger) {
     edits == old edits + listed(before.symbol())
       and not @has_slide()
-      and is_same(@press, before.press)
+      and differs_only_in_shift(@press, before.press)
       and @has_shift_after_slide(before)
       and @follows_slide(before)
       and identical(@next_edit(), before.next_edit())
@@ -241,8 +241,8 @@ fn Keyboard.lift(edit self, finger: Int, edit edits: List<Edit>) -> Bool {
     edits == old edits
       and @has_shift_of(before)
       and @first_shift_tap() == before.shifter.first_tap_after(finger)
-      and is_same(@slide, before.slide)
-      and is_same(@press, before.press)
+      and differs_only_in_shift(@slide, before.slide)
+      and differs_only_in_shift(@press, before.press)
       and ((identical(@slide, before.slide)
           and identical(@press, before.press)
           and (before.is_holding_shift(finger) or identical(@next_edit(), before.next_edit())))

@@ -27,7 +27,7 @@ fn Keyboard.finish_slide(edit self, edit edits: List<Edit>) {
   spec before = old self
   claim edits == old edits + listed(before.symbol()) and not @has_slide()
   claim @has_added(before, edits, old edits) and @keeps_fingers(before, before.symbol() is not none)
-  claim is_same(@press, before.press)
+  claim differs_only_in_shift(@press, before.press)
     and @follows_slide(before)
     and identical(@next_edit(), before.next_edit())
   claim if not before.would_use_up_shift() { identical(@press, before.press) }
@@ -53,7 +53,7 @@ fn Keyboard.unshift(edit self) {
   proved require @press?.has_strip() != true
 
   spec before = old self
-  claim is_same(@slide, before.slide) and is_same(@press, before.press)
+  claim differs_only_in_shift(@slide, before.slide) and differs_only_in_shift(@press, before.press)
   claim not @is_slide_shifted() and not @is_press_shifted()
   claim identical(@symbol(), plain_outcome_of(before.slide))
     and identical(@next_edit(), plain_outcome_of(before.press))
