@@ -185,17 +185,11 @@ fn Tap.up(self) -> Touch {
   Touch { finger: @finger, phase: :up, at: @at, time: @lifted }
 }
 
-// Its finger, which may stay down for any time.
-fn Tap.contact(self, board: Keyboard) -> Contact {
+// Its finger. Unless it's quick, that may stay down for any time.
+fn Tap.contact(self, board: Keyboard, is_quick: Bool = false) -> Contact {
   proved require @is_central(board.layer())
 
-  Contact {
-    finger: @finger,
-    key: board.layer().keys[@key],
-    at: @at,
-    long_at: board.long_at(@landed),
-    is_quick: false,
-  }
+  board.contact(@down(), board.layer().keys[@key], is_quick)
 }
 
 spec fn Tap.is_central(self, layer: Layer) -> Bool {

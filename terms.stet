@@ -5,6 +5,11 @@ part of keyboard
 // A finger that has landed on a key. A quick one lifts before it's a long press.
 internal data Contact { finger: Int, key: Key, at: Point, long_at: Duration, is_quick: Bool }
 
+// Returns the finger that this landing has put on a key.
+internal fn Keyboard.contact(self, landing: Touch, key: Key, is_quick: Bool) -> Contact {
+  Contact { finger: landing.finger, key, at: landing.at, long_at: @long_at(landing.time), is_quick }
+}
+
 // Says whether the touch is still a tap if its finger goes to this point.
 internal fn Contact.may_reach(self, point: Point) -> Bool {
   side = @key.rect.shorter_side()

@@ -11,14 +11,7 @@ pub data Leg { events: List<Event>, palm: Palm? }
 // It's on a key of this layer that types, and is gone before a long press or a caret move.
 spec fn Palm.brushes(self, layer: Layer, board: Keyboard, slider: Int) -> Bool {
   key = layer.keys.get(@tap.key) else return false
-  contact = Contact {
-    finger: @tap.finger,
-    key,
-    at: @tap.at,
-    long_at: board.long_at(@tap.landed),
-    is_quick: true,
-  }
-
+  contact = board.contact(@tap.down(), key, is_quick: true)
   types_something(key)
     and key.rect.has(@tap.at)
     and @tap.finger != slider
@@ -128,14 +121,7 @@ fn brush(edit board: Keyboard, slider: Int, palm: Palm) -> List<Edit> {
 
   // At the edge of a letter, it may have pressed a likelier one.
   spec key = board.key_under(tap.finger) else before.layer().keys[tap.key]
-  spec contact = Contact {
-    finger: tap.finger,
-    key,
-    at: tap.at,
-    long_at: board.long_at(tap.landed),
-    is_quick: true,
-  }
-
+  spec contact = board.contact(tap.down(), key, is_quick: true)
   prove every event in palm.events { event.prolongs(contact) }
   for done, event in palm.events {
     invariant edits.is_empty()

@@ -35,14 +35,7 @@ pub fn taps_in_order(edit board: Keyboard, events: [Event], quick: Set<Size>) ->
     if event is :touch(touch)
         and touch.phase is :down
         and board.key_under(touch.finger) is some(key) {
-      newest = Contact {
-        finger: touch.finger,
-        key,
-        at: touch.at,
-        long_at: board.long_at(touch.time),
-        is_quick: quick.has(position),
-      }
-
+      newest = board.contact(touch, key, quick.has(position))
       run.keys.push(key)
     } else if not board.has_press() {
       newest = none

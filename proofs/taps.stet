@@ -8,14 +8,7 @@ pub data Course { events: List<Event>, end: Point, is_quick: Bool }
 // The finger only wobbles until it lifts, and no other one lands.
 spec fn Tap.is_steady(self, course: Course, board: Keyboard) -> Bool {
   if not @types(board.layer()) or board.is_holding_layer(@finger) { return false }
-  contact = Contact {
-    finger: @finger,
-    key: board.layer().keys[@key],
-    at: @at,
-    long_at: board.long_at(@landed),
-    is_quick: course.is_quick,
-  }
-
+  contact = @contact(board, course.is_quick)
   contact.may_reach(course.end)
     and contact.may_last(@lifted)
     and every event in course.events { event.prolongs(contact) }
@@ -55,14 +48,7 @@ pub fn central_tap(edit board: Keyboard, tap: Tap, course: Course) -> List<Edit>
       }
   }
 
-  contact = Contact {
-    finger: tap.finger,
-    key: board.layer().keys[tap.key],
-    at: tap.at,
-    long_at: board.long_at(tap.landed),
-    is_quick: course.is_quick,
-  }
-
+  contact = tap.contact(board, course.is_quick)
   _ = board.touch(tap.down())
   prove board.has_landed(before, tap.down(), key)
   prove board.is_in_tap(contact) and (before.has_slide() or not board.has_slide())
