@@ -2,11 +2,13 @@
 // edits to make to your text. It reads no clock and draws nothing.
 //
 // This file has the public types and calls, and steps/ has the steps that those calls take.
+// claims/ has the terms that their claims use, in a file for each rule.
 
 pub module
 
 part steps/choosing, steps/fingers, steps/showing, steps/typing
-part terms
+part claims/caret, claims/fields, claims/going_back, claims/guesses, claims/layers
+part claims/order, claims/shift, claims/slides, claims/steps, claims/taps
 
 must only panic explicitly
 

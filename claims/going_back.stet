@@ -1,0 +1,28 @@
+// A tap on the space bar brings back the home layer, in a field that asks for that.
+
+part of keyboard
+
+spec fn Keyboard.is_tapping_space(self) -> Bool {
+  @press is some(pressed) and pressed.key.action is :space and pressed.gesture is :tap
+}
+
+// This touch ends a tap on the space bar, by its lift or by the next landing.
+spec fn Keyboard.ends_space_tap(self, touch: Touch) -> Bool {
+  pressed = @press else return false
+  is_own = touch.finger == pressed.finger
+  pressed.key.action is :space and pressed.gesture is :tap and match touch.phase {
+    :up => is_own and not is_far_along_bar(pressed.key, pressed.landed, touch.at)
+    :down => is_own or aim.nearest_key(@keys(), touch.at) is not none
+    :move | :cancel => false
+  }
+}
+
+// The layer that a tap on the space bar would leave.
+internal spec fn Keyboard.layer_after_space(self) -> Size {
+  if @is_layer_released() and @home is some(layer) { layer } else { @layer_index() }
+}
+
+// A tap on the space bar was waiting, in a field that goes back, and its first layer is showing.
+internal spec fn Keyboard.has_gone_back(self, before: Keyboard) -> Bool {
+  before.is_tapping_space() and before.home == @layer_index() and @is_layer_released()
+}

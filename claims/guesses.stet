@@ -1,0 +1,41 @@
+// A guess only swaps a letter for a likelier one.
+
+part of keyboard
+
+// A touch has landed on a letter in its reach, which is likelier than the closest one.
+spec fn Keyboard.has_guessed(self, before: Keyboard, touch: Touch, closest: Key) -> Bool {
+  pressed = @press else return false
+  @favors_likely_letters
+    and @has_landed(before, touch, pressed.key)
+    and before.keys().has(pressed.key)
+    and aim.is_in_reach(pressed.key, touch.at)
+    and @context is :after(previous)
+    and prefers(pressed.key, closest, @draft, @pairs, previous, pressed.casing)
+}
+
+// In a field with entries, it's those that say which letter is likelier.
+spec fn prefers(
+  guess: Key,
+  drawn: Key,
+  text: Draft?,
+  counts: Pairs,
+  previous: Char,
+  current: Casing,
+) -> Bool {
+  opaque
+  if text is some(followed) and followed.entries is some(list) {
+    followed.text is not none and aim.is_brighter(guess, drawn, list, current)
+  } else {
+    aim.is_likelier(guess, drawn, counts, previous, current)
+  }
+}
+
+// The character before the caret is the one that this edit leaves there, if it tells.
+spec fn Keyboard.knows_of(self, change: Edit) -> Bool {
+  match change {
+    :insert(text) => @context == :after(last_character(text))
+    :enter => @context is :after(' ')
+    :backspace => @context is :correcting
+    :move_caret(_) | :custom(_) => @context is :unknown
+  }
+}

@@ -1,0 +1,95 @@
+// Edits come out once each, and in order: a slide's symbol, and then the press's.
+
+part of keyboard
+
+spec fn listed(change: Edit?) -> [Edit] {
+  if change is some(made) { [made] } else { [] }
+}
+
+// Returns what the slide and the press would each type by themselves. A proof calls it because
+// the prover only knows the results of calls that it has seen return.
+internal fn Keyboard.outcomes(self) -> (Edit?, Edit?) { (@slide?.outcome(), @press?.outcome()) }
+
+// What a finger would type if it lifted now.
+spec fn outcome_of(finger: Press?) -> Edit? {
+  pressed = finger else return none
+  pressed.outcome()
+}
+
+// What it would type if it lost its shift first.
+spec fn plain_outcome_of(finger: Press?) -> Edit? {
+  opaque
+  pressed = finger else return none
+  key = pressed.current_key() else return none
+  match key.action {
+    _ if pressed.gesture is :caret_slide(_) | :repeating => none
+    :character(text) => :insert(text)
+    :space => :insert(" ")
+    :command(command) if pressed.gesture is :tap => command
+    else => none
+  }
+}
+
+// The edit that finishing the slide would make.
+spec fn Keyboard.symbol(self) -> Edit? { outcome_of(@slide) }
+
+internal spec fn Keyboard.symbol_count(self) -> Int {
+  if @symbol() is none { 0 } else { 1 }
+}
+
+// The edit that finishing the press would then make.
+spec fn Keyboard.next_edit(self) -> Edit? {
+  if @would_use_up_shift() { plain_outcome_of(@press) } else { outcome_of(@press) }
+}
+
+// The edits that finishing the slide and then the press would make.
+spec fn Keyboard.pending(self) -> [Edit] { listed(@symbol()) + listed(@next_edit()) }
+
+internal spec fn Keyboard.is_pending(self, edits: [Edit]) -> Bool { edits == @pending() }
+
+// These are the edits that they would make once this finger had left shift off, or left one-time
+// shift for the slide to use up.
+internal spec fn Keyboard.is_pending_after_shift_tap(self, finger: Int, edits: [Edit]) -> Bool {
+  @is_holding_shift(finger)
+    and (edits == listed(plain_outcome_of(@slide)) + listed(plain_outcome_of(@press))
+      or (@symbol() is some(symbol) and edits == [symbol] + listed(plain_outcome_of(@press))))
+}
+
+// This finger's landing has typed all that was waiting, or else only a slide was, which goes on.
+spec fn Keyboard.has_made_way(self, before: Keyboard, finger: Int, edits: [Edit]) -> Bool {
+  if @has_slide() and not @is_slide_of(finger) {
+    before.has_slide() and not before.has_press() and edits.is_empty()
+  } else {
+    before.is_pending(edits) or before.is_pending_after_shift_tap(finger, edits)
+  }
+}
+
+// These edits begin with the slide's symbol, if it's on one.
+internal spec fn Keyboard.has_symbol_first(self, edits: [Edit]) -> Bool {
+  if @symbol() is some(symbol) {
+    edits.size > 0 and edits[0] == symbol and symbol is :insert(_)
+  }
+}
+
+// Nothing has been typed but the symbol that a slide was on, and that only if the slide has ended.
+spec fn Keyboard.has_only_slid(self, before: Keyboard, edits: [Edit]) -> Bool {
+  if @has_slide() {
+    before.has_slide() and edits.is_empty()
+  } else {
+    edits == listed(before.symbol())
+  }
+}
+
+// The same goes, but the slide may have moved first, or been canceled.
+internal spec fn Keyboard.has_at_most_slid(self, before: Keyboard, edits: [Edit]) -> Bool {
+  (before.has_slide() or not @has_slide())
+    and (edits.is_empty()
+      or (before.has_slide() and not @has_slide() and edits.size == 1 and edits[0] is :insert(_)))
+}
+
+spec fn Keyboard.is_repeat_due(self, now: Duration) -> Bool {
+  @press is some(pressed)
+    and can_repeat(pressed.key)
+    and pressed.deadline is some(deadline)
+    and now >= deadline
+}

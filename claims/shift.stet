@@ -1,0 +1,88 @@
+// One tap on shift gives one capital, and held or locked shift stays on.
+
+part of keyboard
+
+internal spec fn Keyboard.shift_state(self) -> Shift { @shifter.state() }
+internal spec fn Keyboard.chosen_shift(self) -> Shift { @shifter.chosen() }
+internal spec fn Keyboard.is_shift_on(self) -> Bool { @shifter.is_on() }
+internal spec fn Keyboard.is_shift_on_by_choice(self) -> Bool { @shifter.is_on_by_choice() }
+internal spec fn Keyboard.is_shift_released(self) -> Bool { @shifter.is_released() }
+internal spec fn Keyboard.first_shift_tap(self) -> FirstTap? { @shifter.first_tap() }
+
+internal spec fn Keyboard.is_holding_shift(self, finger: Int) -> Bool {
+  @shifter.is_held_by(finger)
+}
+
+internal proof fn Keyboard.has_shift_holder(self) {
+  claim @is_shift_released() or any finger: Int { @is_holding_shift(finger) }
+
+  @shifter.has_holder()
+}
+
+// Shift is on, or a key that's waiting to be typed could make a capital due.
+internal spec fn Keyboard.may_shift_next(self) -> Bool {
+  @is_shift_on() or (@has_capitals() and @newest() is not none)
+}
+
+internal spec fn Keyboard.has_shift_of(self, before: Keyboard) -> Bool {
+  @chosen_shift() == before.chosen_shift() and @shift_state() == before.shift_state()
+}
+
+// The chosen shift is as it was, except that shifted text has used up one-time shift.
+internal spec fn Keyboard.keeps_shift(self, before: Keyboard, edits: [Edit]) -> Bool {
+  if before.chosen_shift() is :once
+      and (before.is_press_shifted() or before.is_slide_shifted())
+      and edits.first() is some(:insert(_)) {
+    @chosen_shift() is :off
+      or (@chosen_shift() is :once and (before.is_press_plain() or before.is_slide_plain()))
+  } else {
+    @chosen_shift() == before.chosen_shift()
+  }
+}
+
+// The chosen shift is as this tap should leave it. Only one that has lifted can come before a lock.
+internal spec fn Keyboard.has_tapped_shift(self, before: Keyboard, tap: FirstTap) -> Bool {
+  landed = match tap {
+    :down(_, time) | :lifted(time) => time
+  }
+
+  if before.shift_state() is :locked {
+    return @chosen_shift() is :off and @first_shift_tap() is none
+  }
+
+  if before.first_shift_tap() is some(:lifted(first))
+      and 0s <= landed - first <= @settings.double_tap {
+    return @chosen_shift() is :locked
+  }
+
+  @first_shift_tap() == tap
+    and @chosen_shift() == if before.shift_state() is :off { :once } else { :off }
+}
+
+internal spec fn Keyboard.press_casing(self) -> Casing { @press?.casing else :plain }
+
+// A press or a slide that isn't there is neither shifted nor plain.
+internal spec fn Keyboard.is_press_shifted(self) -> Bool { @press?.has_shift() == true }
+internal spec fn Keyboard.is_press_plain(self) -> Bool { @press?.has_shift() == false }
+spec fn Keyboard.is_slide_shifted(self) -> Bool { @slide?.has_shift() == true }
+internal spec fn Keyboard.is_slide_plain(self) -> Bool { @slide?.has_shift() == false }
+
+// Finishing the slide would use up one-time shift, with no finger on shift to keep it on.
+internal spec fn Keyboard.would_use_up_shift(self) -> Bool {
+  @symbol() is not none and @is_slide_shifted() and @shift_state() is :once and @is_shift_released()
+}
+
+// The press has the shift that it had, unless the slide has ended and used that up.
+spec fn Keyboard.follows_slide(self, before: Keyboard) -> Bool {
+  @press_casing()
+    == if @has_slide() or not before.would_use_up_shift() { before.press_casing() } else { :plain }
+}
+
+// The press has the shift that it had, unless a slide or the last finger on shift has taken it
+// away.
+internal spec fn Keyboard.keeps_press_shift(self, before: Keyboard) -> Bool {
+  @press_casing() == before.press_casing()
+    or ((before.has_slide() or not before.is_shift_released())
+      and @is_shift_released()
+      and not @is_press_shifted())
+}
