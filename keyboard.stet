@@ -2,13 +2,15 @@
 // edits to make to your text. It reads no clock and draws nothing.
 //
 // This file has the public types and calls, and steps/ has the steps that those calls take.
-// claims/ has the terms that their claims use, in a file for each rule.
+// claims/ has a file for each rule, with the claims that the calls name and then the terms that
+// those use. There `self` is the keyboard after a call, and `edits` is what the call returned.
+// proofs/ has the rules about several calls.
 
 pub module
 
 part steps/choosing, steps/fingers, steps/showing, steps/typing
-part claims/caret, claims/fields, claims/going_back, claims/guesses, claims/layers
-part claims/order, claims/shift, claims/slides, claims/steps, claims/taps
+part claims/accents, claims/caret, claims/fields, claims/going_back, claims/guesses
+part claims/layers, claims/order, claims/shift, claims/slides, claims/steps, claims/taps
 
 must only panic explicitly
 
@@ -189,303 +191,52 @@ pub fn Keyboard.set_context(edit self, before_caret: Str) {
 pub fn Keyboard.touch(edit self, touch: Touch) -> List<Edit> {
   spec before = old self
 
-  // Any landing either types the press before it, or misses and leaves that press for later.
-  claim if touch.phase is :down {
-    if @is_pressing(touch.finger) or @press is none {
-      @has_made_way(before, touch.finger, result)
-        and if @has_press() or @is_slide_of(touch.finger) { @has_fresh_press(before, touch) }
-    } else {
-      @has_only_slid(before, result) and @keeps_press(before, touch.time)
-    }
-  }
+  // A tap types its key (claims/taps.stet).
+  claim @starts_central_tap(before, touch, result)
+  claim @types_still_tap(before, touch, result)
+  claim @types_wobbling_tap(before, touch, result)
+  claim @lets_layer_tap_wobble(before, touch, result)
 
-  // A landing in a key's central area types the press before it, and starts a tap on that key.
-  claim if touch.phase is :down and not before.is_holding_layer(touch.finger) {
-    every key in before.keys() {
-      if key.rect.has_in_center(touch.at) {
-        @has_made_way(before, touch.finger, result) and @has_landed(before, touch, key)
-      }
-    }
-  }
+  // Edits come out in order (claims/order.stet).
+  claim @makes_way_for_landing(before, touch, result)
+  claim @spares_newer_press(before, touch, result)
+  claim @types_slide_first(before, touch, result)
 
-  // So does a near miss, on the closest key or a likelier letter. A far one starts nothing.
-  claim if touch.phase is :down and not before.is_holding_layer(touch.finger) {
-    if aim.nearest_key(before.keys(), touch.at) is some(index) {
-      closest = before.keys()[index]
-      @has_made_way(before, touch.finger, result)
-        and (@has_landed(before, touch, closest) or @has_guessed(before, touch, closest))
-    } else {
-      not @is_pressing(touch.finger)
-        and not @is_slide_of(touch.finger)
-        and not @is_holding_shift(touch.finger)
-    }
-  }
+  // A guess gives a likelier letter (claims/guesses.stet).
+  claim @takes_near_miss(before, touch, result)
+  claim @guesses_by_last_edit(before, result)
 
-  // Guesses go by the last edit.
-  claim if result.last() is some(change) { @knows_of(change) } else { @context == before.context }
+  // An accent has to be chosen (claims/accents.stet).
+  claim @needs_move_for_accent(before, touch, result)
+  claim @picks_closest_accent(before, touch, result)
 
-  // A tap that stays still is typed when it lifts, even if its accents have opened.
-  claim if touch.phase is :up
-      and before.press is some(pressed)
-      and pressed.is_still(touch.finger, touch.at) {
-    before.is_pending(result) and @newest() is none
-  }
+  // A slide along the space bar moves the caret (claims/caret.stet).
+  claim @starts_moving_caret(before, touch, result)
+  claim @only_moves_caret(before, touch, result)
 
-  // One that wobbles is still a tap, and types the same.
-  claim every contact: Contact {
-    if before.is_in_tap(contact)
-        and touch.finger == contact.finger
-        and contact.may_reach(touch.at)
-        and contact.may_last(touch.time) {
-      if touch.phase is :move {
-        @has_only_slid(before, result) and @is_in_tap(contact) and @follows_slide(before)
-      } else if touch.phase is :up {
-        before.is_pending(result) and @newest() is none
-      }
-    }
-  }
+  // A slide from a layer key types its symbol (claims/slides.stet).
+  claim @slides_while_down(before, touch)
+  claim @lets_slide_go_on(before, touch, result)
+  claim @slides_past_landing(before, touch, result)
+  claim @types_slid_symbol(before, touch, result)
 
-  // So is one on a layer key, which types nothing.
-  claim if not before.has_slid() and not before.may_start_slide(touch) {
-    not @has_slid()
-      and if touch.phase is not :down and before.is_slide_of(touch.finger) { result.is_empty() }
-  }
+  // A hold on a layer key restores the layer (claims/layers.stet).
+  claim @adds_no_layer_hold(before, touch)
+  claim @keeps_layer_holds(before, touch)
+  claim @keeps_way_back(before, touch, result)
+  claim @restores_after_hold(before, touch)
+  claim @restores_after_slide(before, touch, result)
 
-  // A finger that has no press can only end a slide, and leaves the newer press alone. A slide or a
-  // finger on shift can open that press's strip, or unshift it by leaving shift off.
-  claim if touch.phase is not :down and not before.is_pressing(touch.finger) {
-    @has_at_most_slid(before, result)
-      and if not before.is_slide_of(touch.finger) { @has_only_slid(before, result) }
-      and if before.is_holding_shift(touch.finger) or before.has_slide() {
-        @keeps_press(before, touch.time)
-          and (@press?.casing == before.press?.casing
-            or ((touch.phase is :up or before.is_slide_over(touch.time))
-              and not @is_shift_on_by_choice()
-              and @is_press_plain()))
-      } else {
-        identical(@press, before.press)
-      }
-  }
+  // A space can bring back the home layer (claims/going_back.stet).
+  claim @goes_back_on_space(before, touch)
 
-  // A character key only types an accent if its finger has gone for one since the long press began.
-  claim if before.press is some(pressed) and pressed.key.action is :character(_) {
-    is_moved = touch.finger == pressed.finger and touch.phase is :move | :up
-    if pressed.gesture is not :choosing(_)
-        and not (is_moved and pressed.would_choose(touch.at, touch.time)) {
-      @press?.gesture is not :choosing(_)
-        and if touch.phase is :down or not before.is_slide_of(touch.finger) {
-          every index, change in result {
-            index < before.symbol_count()
-              or (change is :insert(typed)
-                and (pressed.key.text(false) == typed or pressed.key.text(true) == typed))
-          }
-        }
-    }
-  }
-
-  // After such a move, it's the cell that's closest to the finger.
-  claim if touch.phase is :move | :up
-      and before.press is some(pressed)
-      and pressed.finger == touch.finger
-      and pressed.strip() is some(strip)
-      and pressed.would_choose(touch.at, touch.time) {
-    if touch.phase is :up {
-      result.size == 1 and result[0] is :insert(typed) and strip.is_closest(typed, touch.at.x)
-    } else {
-      result.is_empty()
-        and @press?.gesture is :choosing(moved)
-        and identical(moved.cells, strip.cells)
-        and moved.follows(touch.at.x)
-    }
-  }
-
-  // A finger on the space bar starts to move the caret its way after half of the shorter side.
-  claim if touch.phase is :move | :up
-      and before.press is some(pressed)
-      and pressed.finger == touch.finger
-      and pressed.key.action is :space
-      and pressed.gesture is :tap
-      and is_far_along_bar(pressed.key, pressed.landed, touch.at) {
-    result.size == before.symbol_count() + 1
-      and result.last() is some(:move_caret(count))
-      and count.sign() == (touch.at.x - pressed.landed.x).sign()
-      and (@is_moving_caret() or @newest() is none)
-  }
-
-  // Once a finger has started to move the caret, that's all that it does.
-  claim if touch.phase is not :down and before.is_moving_caret() {
-    result.all(change => change is :move_caret(_)) and (@is_moving_caret() or @newest() is none)
-  }
-
-  // The first finger on a layer key keeps its way back whatever the others do, and any edit of
-  // theirs makes it a hold.
-  claim every holder: Int {
-    every layer: Size {
-      if (holder != touch.finger or touch.phase is :move) and before.leads_back(holder, layer) {
-        @leads_back(holder, layer)
-          and if before.is_layer_temporary() or not result.is_empty() { @is_layer_temporary() }
-      }
-    }
-  }
-
-  // If it's a hold, it goes back that way, or hands the way to the next finger on a layer key. A
-  // palm that alone kept a space from going back leads to the field's first layer instead.
-  claim every layer: Size {
-    if touch.phase is :up | :cancel
-        and before.leads_back(touch.finger, layer)
-        and before.is_layer_temporary() {
-      is_blocking_palm = touch.phase is :cancel and before.switcher.has_blocked_space()
-      @switcher.final_layer()
-        == if is_blocking_palm and @home is some(first) { first } else { layer }
-    }
-  }
-
-  // So does a lone finger on a layer key whose own lift types something.
-  claim every layer: Size {
-    if touch.phase is :up
-        and before.switcher.would_restore(touch.finger, layer)
-        and not result.is_empty() {
-      @layer_index() == layer
-    }
-  }
-
-  // A slide from a layer key types nothing and keeps its layer until it ends. A cancel of the newer
-  // finger doesn't end it.
-  claim every finger: Int {
-    if before.is_sliding(finger) and before.spares_slide(touch) {
-      result.is_empty() and @keeps_sliding(before, finger)
-    }
-  }
-
-  // Nor does a second finger's landing, unless that's on shift or a layer key.
-  claim every finger: Int {
-    if before.is_sliding(finger)
-        and touch.phase is :down
-        and touch.finger != finger
-        and not before.has_press() {
-      if aim.nearest_key(before.keys(), touch.at) is some(index)
-          and before.keys()[index].action is :shift | :layer(_) {
-        not @is_slide_of(finger)
-      } else {
-        result.is_empty()
-          and @keeps_sliding(before, finger)
-          and if not before.is_holding_layer(touch.finger) {
-            @switcher.keeps_holds(before.switcher)
-          }
-      }
-    }
-  }
-
-  // Other fingers can't move it, or type before it. If one ends it, its symbol comes first.
-  claim if before.slide is some(earlier) and earlier.finger != touch.finger {
-    if @slide is some(sliding) and sliding.finger == earlier.finger {
-      result.is_empty()
-        and sliding.continues(earlier, touch.time)
-        and if not before.is_holding_shift(touch.finger) { sliding.casing == earlier.casing }
-    } else {
-      before.has_symbol_first(result)
-        or (touch.phase is :down and before.is_pending_after_shift_tap(touch.finger, result))
-    }
-  }
-
-  // Only a landing starts one, and only its finger's moves leave it there.
-  claim if @slide is some(sliding) {
-    if touch.phase is not :down or touch.finger != sliding.finger {
-      before.is_slide_of(sliding.finger)
-        and (touch.phase is :move or touch.finger != sliding.finger)
-    }
-  }
-
-  // If it lifts on a character, away from where it landed, it types that and goes back.
-  claim if touch.phase is :up
-      and before.slide is some(sliding)
-      and before.is_sliding(touch.finger)
-      and not before.is_slide_over(touch.time)
-      and sliding.key.rect.has_in_center(sliding.landed)
-      and not sliding.key.rect.has(touch.at) {
-    every symbol in before.keys() {
-      if symbol.action is :character(_) and symbol.rect.has(touch.at) {
-        result.size == 1
-          and result[0] is :insert(typed)
-          and symbol.text(sliding.casing.shifts(symbol)) == typed
-          and @layer_index() == before.way_back()
-      }
-    }
-  }
-
-  // Only a landing puts a finger on a layer key, and otherwise only one that leaves such a key can
-  // change a way back. Nothing else changes the layer either, but a space that goes back.
-  claim if touch.phase is :move
-      or (touch.phase is not :down and not before.is_holding_layer(touch.finger)) {
-    @switcher.keeps_holds(before.switcher)
-      or (before.ends_space_tap(touch) and before.is_layer_released() and @has_gone_back(before))
-  }
-
-  // Away from the layer keys, the layer changes just when a space is typed in a field that asks.
-  claim if not before.is_holding_layer(touch.finger)
-      and not (touch.phase is :down and before.has_layer_key_at(touch.at)) {
-    not @is_holding_layer(touch.finger)
-      and @layer_index()
-        == if before.ends_space_tap(touch) {
-          before.layer_after_space()
-        } else {
-          before.layer_index()
-        }
-  }
-
-  claim every holder: Int {
-    if (holder != touch.finger or touch.phase is not :down) and @is_holding_layer(holder) {
-      before.is_holding_layer(holder)
-    }
-  }
-
-  // With no finger on shift, what was chosen only changes when text uses it up.
-  claim if before.is_shift_released() and not @is_holding_shift(touch.finger) {
-    @is_shift_released() and @keeps_shift(before, result)
-  }
-
-  // Then no key that's still down has it, so one tap on shift gives one capital.
-  claim if before.is_shift_released() and before.is_shift_on_by_choice() and not @is_shift_on() {
-    not @is_press_shifted() and not @is_slide_shifted()
-  }
-
-  // A finger stays on shift wherever it goes, and whatever the others do.
-  claim every holder: Int {
-    if (holder != touch.finger or touch.phase is :move) and before.is_holding_shift(holder) {
-      @is_holding_shift(holder)
-    }
-  }
-
-  // Only a landing puts a finger on shift, and a lift or a cancel takes it off.
-  claim every holder: Int {
-    if @is_holding_shift(holder) {
-      (before.is_holding_shift(holder) and (holder != touch.finger or touch.phase is :move))
-        or (holder == touch.finger and touch.phase is :down)
-    }
-  }
-
-  // A tap on shift takes effect as it lands, and stays that way if no other key is pressed.
-  claim if before.newest() is none {
-    if touch.phase is :down {
-      if before.is_shift_released() and @is_holding_shift(touch.finger) {
-        @has_tapped_shift(before, :down(touch.finger, touch.time))
-          and @shift_state() == @chosen_shift()
-      }
-    } else if touch.phase is not :cancel or not before.is_holding_shift(touch.finger) {
-      @has_shift_of(before)
-        and @first_shift_tap()
-          == if touch.phase is :up {
-            before.shifter.first_tap_after(touch.finger)
-          } else {
-            before.first_shift_tap()
-          }
-    }
-  }
-
-  // Only a landing or a cancel can unlock shift.
-  claim if touch.phase is :move | :up and before.shift_state() is :locked {
-    @shift_state() is :locked
-  }
+  // Shift is one-time, held or locked (claims/shift.stet).
+  claim @applies_shift_tap(before, touch)
+  claim @keeps_shift_for_text(before, touch, result)
+  claim @gives_one_capital(before)
+  claim @keeps_shift_held(before, touch)
+  claim @adds_no_shift_hold(before, touch)
+  claim @keeps_shift_locked(before, touch)
 
   // No accent, hold on shift or end of a slide may depend on whether the caller's tick was on time.
   var edits = List<Edit>()

@@ -2,6 +2,24 @@
 
 part of keyboard
 
+// What `touch` claims.
+
+// Away from the layer keys, the layer changes just when a space is typed in a field that asks.
+spec fn Keyboard.goes_back_on_space(self, before: Keyboard, touch: Touch) -> Bool {
+  if not before.is_holding_layer(touch.finger)
+      and not (touch.phase is :down and before.has_layer_key_at(touch.at)) {
+    not @is_holding_layer(touch.finger)
+      and @layer_index()
+        == if before.ends_space_tap(touch) {
+          before.layer_after_space()
+        } else {
+          before.layer_index()
+        }
+  }
+}
+
+// Terms.
+
 spec fn Keyboard.is_tapping_space(self) -> Bool {
   @press is some(pressed) and pressed.key.action is :space and pressed.gesture is :tap
 }

@@ -2,6 +2,31 @@
 
 part of keyboard
 
+// What `touch` claims.
+
+// A near miss types the press before it, and starts a tap on the closest key or a likelier letter.
+// A far one starts nothing.
+spec fn Keyboard.takes_near_miss(self, before: Keyboard, touch: Touch, edits: [Edit]) -> Bool {
+  if touch.phase is :down and not before.is_holding_layer(touch.finger) {
+    if aim.nearest_key(before.keys(), touch.at) is some(index) {
+      closest = before.keys()[index]
+      @has_made_way(before, touch.finger, edits)
+        and (@has_landed(before, touch, closest) or @has_guessed(before, touch, closest))
+    } else {
+      not @is_pressing(touch.finger)
+        and not @is_slide_of(touch.finger)
+        and not @is_holding_shift(touch.finger)
+    }
+  }
+}
+
+// Guesses go by the last edit.
+spec fn Keyboard.guesses_by_last_edit(self, before: Keyboard, edits: [Edit]) -> Bool {
+  if edits.last() is some(change) { @knows_of(change) } else { @context == before.context }
+}
+
+// Terms.
+
 // A touch has landed on a letter in its reach, which is likelier than the closest one.
 spec fn Keyboard.has_guessed(self, before: Keyboard, touch: Touch, closest: Key) -> Bool {
   pressed = @press else return false

@@ -2,6 +2,59 @@
 
 part of keyboard
 
+// What `touch` claims.
+
+// Any landing either types the press before it, or misses and leaves that press for later.
+spec fn Keyboard.makes_way_for_landing(
+  self,
+  before: Keyboard,
+  touch: Touch,
+  edits: [Edit],
+) -> Bool {
+  if touch.phase is :down {
+    if @is_pressing(touch.finger) or @press is none {
+      @has_made_way(before, touch.finger, edits)
+        and if @has_press() or @is_slide_of(touch.finger) { @has_fresh_press(before, touch) }
+    } else {
+      @has_only_slid(before, edits) and @keeps_press(before, touch.time)
+    }
+  }
+}
+
+// A finger that has no press can only end a slide, and leaves the newer press alone. A slide or a
+// finger on shift can open that press's strip, or unshift it by leaving shift off.
+spec fn Keyboard.spares_newer_press(self, before: Keyboard, touch: Touch, edits: [Edit]) -> Bool {
+  if touch.phase is not :down and not before.is_pressing(touch.finger) {
+    @has_at_most_slid(before, edits)
+      and if not before.is_slide_of(touch.finger) { @has_only_slid(before, edits) }
+      and if before.is_holding_shift(touch.finger) or before.has_slide() {
+        @keeps_press(before, touch.time)
+          and (@press?.casing == before.press?.casing
+            or ((touch.phase is :up or before.is_slide_over(touch.time))
+              and not @is_shift_on_by_choice()
+              and @is_press_plain()))
+      } else {
+        identical(@press, before.press)
+      }
+  }
+}
+
+// Other fingers can't move a slide, or type before it. If one ends it, its symbol comes first.
+spec fn Keyboard.types_slide_first(self, before: Keyboard, touch: Touch, edits: [Edit]) -> Bool {
+  if before.slide is some(earlier) and earlier.finger != touch.finger {
+    if @slide is some(sliding) and sliding.finger == earlier.finger {
+      edits.is_empty()
+        and sliding.continues(earlier, touch.time)
+        and if not before.is_holding_shift(touch.finger) { sliding.casing == earlier.casing }
+    } else {
+      before.has_symbol_first(edits)
+        or (touch.phase is :down and before.is_pending_after_shift_tap(touch.finger, edits))
+    }
+  }
+}
+
+// Terms.
+
 spec fn listed(change: Edit?) -> [Edit] {
   if change is some(made) { [made] } else { [] }
 }

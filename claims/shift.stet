@@ -2,6 +2,68 @@
 
 part of keyboard
 
+// What `touch` claims.
+
+// A tap on shift takes effect as it lands, and stays that way if no other key is pressed.
+spec fn Keyboard.applies_shift_tap(self, before: Keyboard, touch: Touch) -> Bool {
+  if before.newest() is none {
+    if touch.phase is :down {
+      if before.is_shift_released() and @is_holding_shift(touch.finger) {
+        @has_tapped_shift(before, :down(touch.finger, touch.time))
+          and @shift_state() == @chosen_shift()
+      }
+    } else if touch.phase is not :cancel or not before.is_holding_shift(touch.finger) {
+      @has_shift_of(before)
+        and @first_shift_tap()
+          == if touch.phase is :up {
+            before.shifter.first_tap_after(touch.finger)
+          } else {
+            before.first_shift_tap()
+          }
+    }
+  }
+}
+
+// With no finger on shift, what was chosen only changes when text uses it up.
+spec fn Keyboard.keeps_shift_for_text(self, before: Keyboard, touch: Touch, edits: [Edit]) -> Bool {
+  if before.is_shift_released() and not @is_holding_shift(touch.finger) {
+    @is_shift_released() and @keeps_shift(before, edits)
+  }
+}
+
+// Then no key that's still down has it, so one tap on shift gives one capital.
+spec fn Keyboard.gives_one_capital(self, before: Keyboard) -> Bool {
+  if before.is_shift_released() and before.is_shift_on_by_choice() and not @is_shift_on() {
+    not @is_press_shifted() and not @is_slide_shifted()
+  }
+}
+
+// A finger stays on shift wherever it goes, and whatever the others do.
+spec fn Keyboard.keeps_shift_held(self, before: Keyboard, touch: Touch) -> Bool {
+  every holder: Int {
+    if (holder != touch.finger or touch.phase is :move) and before.is_holding_shift(holder) {
+      @is_holding_shift(holder)
+    }
+  }
+}
+
+// Only a landing puts a finger on shift, and a lift or a cancel takes it off.
+spec fn Keyboard.adds_no_shift_hold(self, before: Keyboard, touch: Touch) -> Bool {
+  every holder: Int {
+    if @is_holding_shift(holder) {
+      (before.is_holding_shift(holder) and (holder != touch.finger or touch.phase is :move))
+        or (holder == touch.finger and touch.phase is :down)
+    }
+  }
+}
+
+// Only a landing or a cancel can unlock shift.
+spec fn Keyboard.keeps_shift_locked(self, before: Keyboard, touch: Touch) -> Bool {
+  if touch.phase is :move | :up and before.shift_state() is :locked { @shift_state() is :locked }
+}
+
+// Terms.
+
 internal spec fn Keyboard.shift_state(self) -> Shift { @shifter.state() }
 internal spec fn Keyboard.chosen_shift(self) -> Shift { @shifter.chosen() }
 internal spec fn Keyboard.is_shift_on(self) -> Bool { @shifter.is_on() }

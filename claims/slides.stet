@@ -2,6 +2,70 @@
 
 part of keyboard
 
+// What `touch` claims.
+
+// Only a landing starts a slide, and it ends when its finger leaves.
+spec fn Keyboard.slides_while_down(self, before: Keyboard, touch: Touch) -> Bool {
+  if @slide is some(sliding) {
+    if touch.phase is not :down or touch.finger != sliding.finger {
+      before.is_slide_of(sliding.finger)
+        and (touch.phase is :move or touch.finger != sliding.finger)
+    }
+  }
+}
+
+// A slide from a layer key types nothing and keeps its layer until it ends. A cancel of the newer
+// finger doesn't end it.
+spec fn Keyboard.lets_slide_go_on(self, before: Keyboard, touch: Touch, edits: [Edit]) -> Bool {
+  every finger: Int {
+    if before.is_sliding(finger) and before.spares_slide(touch) {
+      edits.is_empty() and @keeps_sliding(before, finger)
+    }
+  }
+}
+
+// Nor does a second finger's landing, unless that's on shift or a layer key.
+spec fn Keyboard.slides_past_landing(self, before: Keyboard, touch: Touch, edits: [Edit]) -> Bool {
+  every finger: Int {
+    if before.is_sliding(finger)
+        and touch.phase is :down
+        and touch.finger != finger
+        and not before.has_press() {
+      if aim.nearest_key(before.keys(), touch.at) is some(index)
+          and before.keys()[index].action is :shift | :layer(_) {
+        not @is_slide_of(finger)
+      } else {
+        edits.is_empty()
+          and @keeps_sliding(before, finger)
+          and if not before.is_holding_layer(touch.finger) {
+            @switcher.keeps_holds(before.switcher)
+          }
+      }
+    }
+  }
+}
+
+// A slide that lifts on a character, away from where it landed, types that and restores the layer.
+spec fn Keyboard.types_slid_symbol(self, before: Keyboard, touch: Touch, edits: [Edit]) -> Bool {
+  if touch.phase is :up
+      and before.slide is some(sliding)
+      and before.is_sliding(touch.finger)
+      and not before.is_slide_over(touch.time)
+      and sliding.key.rect.has_in_center(sliding.landed)
+      and not sliding.key.rect.has(touch.at) {
+    every symbol in before.keys() {
+      if symbol.action is :character(_) and symbol.rect.has(touch.at) {
+        edits.size == 1
+          and edits[0] is :insert(typed)
+          and symbol.text(sliding.casing.shifts(symbol)) == typed
+          and @layer_index() == before.way_back()
+      }
+    }
+  }
+}
+
+// Terms.
+
 internal spec fn Keyboard.has_slide(self) -> Bool { @slide is not none }
 internal spec fn Keyboard.is_slide_of(self, finger: Int) -> Bool { @slide?.finger == finger }
 

@@ -2,6 +2,59 @@
 
 part of keyboard
 
+// What `touch` claims.
+
+// A landing in a key's central area types the press before it, and starts a tap on that key.
+spec fn Keyboard.starts_central_tap(self, before: Keyboard, touch: Touch, edits: [Edit]) -> Bool {
+  if touch.phase is :down and not before.is_holding_layer(touch.finger) {
+    every key in before.keys() {
+      if key.rect.has_in_center(touch.at) {
+        @has_made_way(before, touch.finger, edits) and @has_landed(before, touch, key)
+      }
+    }
+  }
+}
+
+// A tap that stays still is typed when it lifts, even if its accents have opened.
+spec fn Keyboard.types_still_tap(self, before: Keyboard, touch: Touch, edits: [Edit]) -> Bool {
+  if touch.phase is :up
+      and before.press is some(pressed)
+      and pressed.is_still(touch.finger, touch.at) {
+    before.is_pending(edits) and @newest() is none
+  }
+}
+
+// One that wobbles is still a tap, and types the same.
+spec fn Keyboard.types_wobbling_tap(self, before: Keyboard, touch: Touch, edits: [Edit]) -> Bool {
+  every contact: Contact {
+    if before.is_in_tap(contact)
+        and touch.finger == contact.finger
+        and contact.may_reach(touch.at)
+        and contact.may_last(touch.time) {
+      if touch.phase is :move {
+        @has_only_slid(before, edits) and @is_in_tap(contact) and @follows_slide(before)
+      } else if touch.phase is :up {
+        before.is_pending(edits) and @newest() is none
+      }
+    }
+  }
+}
+
+// A finger that only wobbles on a layer key is still a tap too, and types nothing.
+spec fn Keyboard.lets_layer_tap_wobble(
+  self,
+  before: Keyboard,
+  touch: Touch,
+  edits: [Edit],
+) -> Bool {
+  if not before.has_slid() and not before.may_start_slide(touch) {
+    not @has_slid()
+      and if touch.phase is not :down and before.is_slide_of(touch.finger) { edits.is_empty() }
+  }
+}
+
+// Terms.
+
 internal fn Keyboard.has_press(self) -> Bool { @press is not none }
 
 // Returns the key that this finger has a press on.
