@@ -312,55 +312,16 @@ pub fn Keyboard.touch(edit self, touch: Touch) -> List<Edit> {
 pub fn Keyboard.tick(edit self, now: Duration) -> List<Edit> {
   spec before = old self
 
-  // A key that's due to repeat does so once, after any slide's symbol. Any other press is kept, and
-  // only a slide that its strip ends can type.
-  claim if before.is_repeat_due(now) {
-    before.press?.key.action is :command(command)
-      and before.has_symbol_first(result)
-      and result.size == before.symbol_count() + 1
-      and result.last() == command
-      and not @has_slide()
-      and @press?.finger == before.press?.finger
-      and @press?.key == before.press?.key
-      and @press?.gesture is :repeating
-  } else {
-    @has_only_slid(before, result)
-      and @keeps_press(before, now)
-      and @follows_slide(before)
-      and if before.is_slide_over(now) { not @has_slide() } else { identical(@slide, before.slide) }
-  }
-
-  claim if result.last() is some(change) {
-    @knows_of(change) and (@is_layer_released() or @is_layer_temporary())
-  } else {
-    identical(@switcher, before.switcher) and @context == before.context
-  }
-
-  // A strip that's due opens, with the key's own character and all of its accents. A key that loses
-  // shift to a slide may be left with none.
-  claim if before.press is some(pressed)
-      and pressed.key.action is :character(_)
-      and pressed.gesture is :tap
-      and now >= pressed.long_at {
-    choices = @layout.choices(pressed.key, @press_casing().shifts(pressed.key))
-    if pressed.deadline is not none and (choices.size > 1 or not before.would_use_up_shift()) {
-      @press?.strip() is some(strip)
-        and strip.cells.size == choices.size
-        and every index, cell in strip.cells { cell.text == choices[index] }
-    }
-  }
+  // It does what's due, and no more (order.stet, guesses.stet and accents.stet in claims/).
+  claim @types_only_when_due(before, now, result)
+  claim @follows_ticked_edits(before, result)
+  claim @opens_due_strip(before, now)
 
   // Time never changes the layer, or the way back.
   claim @switcher.keeps_holds(before.switcher) and @switcher.keeps_oldest(before.switcher)
 
-  // It only changes shift when a slide types, or a strip opens and makes a hold of a finger on it.
-  // A repeat can also turn an automatic capital on or off.
-  claim identical(@shifter, before.shifter)
-    or (before.is_repeat_due(now) and @draft is not none and @shifter.keeps_choices(before.shifter))
-    or (before.symbol_count() > 0 and not @has_slide())
-    or (not before.is_shift_released()
-      and before.press?.gesture is :tap
-      and @press?.has_strip() == true)
+  // Nor does it undo what the user did with shift (claims/shift.stet).
+  claim @leaves_shift_alone(before, now)
   claim if before.is_shift_released() { @is_shift_released() and @keeps_shift(before, result) }
   claim every holder: Int { @is_holding_shift(holder) == before.is_holding_shift(holder) }
   claim if before.shift_state() is :locked { @shift_state() is :locked }

@@ -44,3 +44,21 @@ spec fn Keyboard.picks_closest_accent(self, before: Keyboard, touch: Touch, edit
     }
   }
 }
+
+// What `tick` claims.
+
+// A strip that's due opens, with the key's own character and all of its accents. A key that loses
+// shift to a slide may be left with none.
+spec fn Keyboard.opens_due_strip(self, before: Keyboard, now: Duration) -> Bool {
+  if before.press is some(pressed)
+      and pressed.key.action is :character(_)
+      and pressed.gesture is :tap
+      and now >= pressed.long_at {
+    choices = @layout.choices(pressed.key, @press_casing().shifts(pressed.key))
+    if pressed.deadline is not none and (choices.size > 1 or not before.would_use_up_shift()) {
+      @press?.strip() is some(strip)
+        and strip.cells.size == choices.size
+        and every index, cell in strip.cells { cell.text == choices[index] }
+    }
+  }
+}

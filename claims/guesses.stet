@@ -25,6 +25,17 @@ spec fn Keyboard.guesses_by_last_edit(self, before: Keyboard, edits: [Edit]) -> 
   if edits.last() is some(change) { @knows_of(change) } else { @context == before.context }
 }
 
+// What `tick` claims.
+
+// Guesses go by a tick's last edit, and any edit makes a hold of a finger on a layer key.
+spec fn Keyboard.follows_ticked_edits(self, before: Keyboard, edits: [Edit]) -> Bool {
+  if edits.last() is some(change) {
+    @knows_of(change) and (@is_layer_released() or @is_layer_temporary())
+  } else {
+    identical(@switcher, before.switcher) and @context == before.context
+  }
+}
+
 // Terms.
 
 // A touch has landed on a letter in its reach, which is likelier than the closest one.

@@ -53,6 +53,28 @@ spec fn Keyboard.types_slide_first(self, before: Keyboard, touch: Touch, edits: 
   }
 }
 
+// What `tick` claims.
+
+// A key that's due to repeat does so once, after any slide's symbol. Any other press is kept, and
+// only a slide that its strip ends can type.
+spec fn Keyboard.types_only_when_due(self, before: Keyboard, now: Duration, edits: [Edit]) -> Bool {
+  if before.is_repeat_due(now) {
+    before.press?.key.action is :command(command)
+      and before.has_symbol_first(edits)
+      and edits.size == before.symbol_count() + 1
+      and edits.last() == command
+      and not @has_slide()
+      and @press?.finger == before.press?.finger
+      and @press?.key == before.press?.key
+      and @press?.gesture is :repeating
+  } else {
+    @has_only_slid(before, edits)
+      and @keeps_press(before, now)
+      and @follows_slide(before)
+      and if before.is_slide_over(now) { not @has_slide() } else { identical(@slide, before.slide) }
+  }
+}
+
 // Terms.
 
 spec fn listed(change: Edit?) -> [Edit] {

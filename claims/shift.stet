@@ -62,6 +62,19 @@ spec fn Keyboard.keeps_shift_locked(self, before: Keyboard, touch: Touch) -> Boo
   if touch.phase is :move | :up and before.shift_state() is :locked { @shift_state() is :locked }
 }
 
+// What `tick` claims.
+
+// A tick only changes shift when a slide types, or a strip opens and makes a hold of a finger on
+// shift. A repeat can also turn an automatic capital on or off.
+spec fn Keyboard.leaves_shift_alone(self, before: Keyboard, now: Duration) -> Bool {
+  identical(@shifter, before.shifter)
+    or (before.is_repeat_due(now) and @draft is not none and @shifter.keeps_choices(before.shifter))
+    or (before.symbol_count() > 0 and not @has_slide())
+    or (not before.is_shift_released()
+      and before.press?.gesture is :tap
+      and @press?.has_strip() == true)
+}
+
 // Terms.
 
 internal spec fn Keyboard.shift_state(self) -> Shift { @shifter.state() }
