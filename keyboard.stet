@@ -8,9 +8,9 @@
 
 pub module
 
-part steps/choosing, steps/fingers, steps/showing, steps/typing
+part steps/choosing, steps/fingers, steps/showing, steps/summaries, steps/typing
 part claims/accents, claims/caret, claims/fields, claims/going_back, claims/guesses
-part claims/layers, claims/order, claims/shift, claims/slides, claims/steps, claims/taps
+part claims/layers, claims/order, claims/shift, claims/slides, claims/taps
 
 must only panic explicitly
 

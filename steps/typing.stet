@@ -1,4 +1,5 @@
-// Turns a finger that has finished into edits, a slide first and then a press.
+// Turns a finger that has finished into edits, a slide first and then a press. Like those in
+// fingers.stet, the claims here sum up each step for its callers.
 
 part of keyboard
 
