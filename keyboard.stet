@@ -189,6 +189,8 @@ pub fn Keyboard.set_context(edit self, before_caret: Str) {
 // Takes the next touch, and returns the edits that it causes, in order. It ignores the moves and
 // lifts of a finger that didn't land on the keyboard.
 pub fn Keyboard.touch(edit self, touch: Touch) -> List<Edit> {
+  // The prover reaches its limit if it has to look inside these steps. So each one that's called
+  // below sums itself up in claims (steps/summaries.stet), and a new one needs claims too.
   spec before = old self
 
   // A tap types its key (claims/taps.stet).
@@ -248,46 +250,8 @@ pub fn Keyboard.touch(edit self, touch: Touch) -> List<Edit> {
     :down => {
       // If this finger is already down, the driver lost its lift.
       has_lifted_space = @lift(touch.finger, edit edits)
-      prove if not before.is_holding_layer(touch.finger) {
-        identical(@layer(), before.layer())
-          and @switcher.is_released() == before.switcher.is_released()
-      }
-
-      prove if not before.may_shift_next() { not @may_shift_next() }
-      prove if before.is_shift_released() {
-        @is_shift_released()
-          and @keeps_shift(before, edits)
-          and if edits.is_empty() {
-            (@is_press_shifted() == before.is_press_shifted() or not @has_press())
-              and (@is_slide_shifted() == before.is_slide_shifted() or not @has_slide())
-          }
-      }
-
-      spec owed = edits + @pending()
-      prove before.is_pending(owed) or before.is_pending_after_shift_tap(touch.finger, owed)
-      prove @has_only_slid(before, edits) or @newest() is none
-      prove not @is_pressing(touch.finger) and not @is_slide_of(touch.finger)
-      prove if @has_slide() {
-        before.has_slide() and edits.is_empty() and @has_press() == before.has_press()
-      }
-
-      spec ready = self
-      spec earlier = edits
+      prove @is_ready_to_land(before, touch.finger, edits)
       has_overlapped_space = @land(touch, edit edits)
-      prove (edits == owed and (not @has_slide() or @is_slide_of(touch.finger)))
-        or (edits == earlier
-          and @has_slide()
-          and not @is_slide_of(touch.finger)
-          and ready.has_slide()
-          and not ready.has_press())
-        or (@has_press() and not @is_pressing(touch.finger))
-      prove if @is_pressing(touch.finger) or @press is none {
-        @has_made_way(before, touch.finger, edits)
-      }
-
-      prove if before.is_shift_released() and not @is_holding_shift(touch.finger) {
-        @keeps_shift(before, edits)
-      }
 
       // This follows the landing, so that the finger gets the key that was drawn.
       if has_lifted_space or has_overlapped_space { @go_back() }
@@ -295,11 +259,8 @@ pub fn Keyboard.touch(edit self, touch: Touch) -> List<Edit> {
     :move => @move(touch, edit edits)
     :up => {
       @move(touch, edit edits)
-      prove if before.is_moving_caret() {
-        edits.all(change => change is :move_caret(_)) and @is_moving_caret()
-      }
-
-      if @lift(touch.finger, edit edits) { @go_back() }
+      has_lifted_space = @lift(touch.finger, edit edits)
+      if has_lifted_space { @go_back() }
     }
     :cancel => @cancel(touch.finger)
   }

@@ -131,6 +131,8 @@ spec fn ends_with_tap(edits: [Edit], contact: Contact, before: Keyboard) -> Bool
 }
 
 proof fn tap_is_pending(board: Keyboard, contact: Contact, finger: Int, edits: [Edit]) {
+  require board.outcomes() returns _
+
   claim if board.is_in_tap(contact)
       and (board.is_pending(edits) or board.is_pending_after_shift_tap(finger, edits)) {
     ends_with_tap(edits, contact, board)

@@ -11,16 +11,15 @@ spec fn Keyboard.needs_move_for_accent(
   touch: Touch,
   edits: [Edit],
 ) -> Bool {
-  if before.press is some(pressed) and pressed.key.action is :character(_) {
+  if before.press is some(pressed) and pressed.key.action is :character(own) {
     is_moved = touch.finger == pressed.finger and touch.phase is :move | :up
     if pressed.gesture is not :choosing(_)
         and not (is_moved and pressed.would_choose(touch.at, touch.time)) {
       @press?.gesture is not :choosing(_)
         and if touch.phase is :down or not before.is_slide_of(touch.finger) {
           every index, change in edits {
-            index < before.symbol_count()
-              or (change is :insert(typed)
-                and (pressed.key.text(false) == typed or pressed.key.text(true) == typed))
+            (index == 0 and before.slide is some(sliding) and is_on_symbol(sliding))
+              or (change is :insert(typed) and (typed == own or pressed.key.text(true) == typed))
           }
         }
     }

@@ -85,15 +85,44 @@ spec fn listed(change: Edit?) -> [Edit] {
 // the prover only knows the results of calls that it has seen return.
 internal fn Keyboard.outcomes(self) -> (Edit?, Edit?) { (@slide?.outcome(), @press?.outcome()) }
 
-// What a finger would type if it lifted now.
+// What a finger would type if it lifted now. Most proofs only pass this along, and that of `touch`
+// takes several times as long if it isn't opaque.
 spec fn outcome_of(finger: Press?) -> Edit? {
+  opaque
+
+  claim if result is some(change) { finger is some(pressed) and could_type(pressed, change) }
+
   pressed = finger else return none
   pressed.outcome()
+}
+
+// This edit suits the finger's key and gesture.
+spec fn could_type(pressed: Press, change: Edit) -> Bool {
+  match pressed.gesture {
+    :caret_slide(_) | :repeating => false
+    :layer_slide(_) => change is :insert(_) and is_on_symbol(pressed)
+    :choosing(strip) => change is :insert(typed) and typed == strip.choice()
+    :tap | :strip_opened(_, _) => match pressed.key.action {
+      :character(_) | :space => change is :insert(typed)
+        and (pressed.key.text(false) == typed or pressed.key.text(true) == typed)
+      :command(command) => change == command
+      :shift | :layer(_) => false
+    }
+  }
 }
 
 // What it would type if it lost its shift first.
 spec fn plain_outcome_of(finger: Press?) -> Edit? {
   opaque
+
+  claim if result is some(change) and finger is some(pressed) {
+    match pressed.key.action {
+      :character(own) => change is :insert(typed) and typed == own
+      :layer(_) => change is :insert(_) and is_on_symbol(pressed)
+      :space | :command(_) | :shift => true
+    }
+  }
+
   pressed = finger else return none
   key = pressed.current_key() else return none
   match key.action {

@@ -81,7 +81,11 @@ internal spec fn Keyboard.is_sliding_from(self, key: Key, at: Point) -> Bool {
 // The finger on a layer key is past being a tap.
 internal spec fn Keyboard.has_slid(self) -> Bool { @slide?.gesture is :layer_slide(_) }
 
-// This touch takes that finger further than a tap goes.
+spec fn is_on_symbol(sliding: Press) -> Bool {
+  sliding.gesture is :layer_slide(some(key)) and key.action is :character(_) | :space
+}
+
+// This touch takes the finger on a layer key further than a tap goes.
 internal fn Keyboard.may_start_slide(self, touch: Touch) -> Bool {
   sliding = @slide else return false
   contact = Contact {

@@ -6,7 +6,7 @@ part of keyboard
 // Puts a finger on its key. Returns whether that typed an earlier tap on the space bar.
 fn Keyboard.land(edit self, touch: Touch, edit edits: List<Edit>) -> Bool {
   proved require not @is_slide_of(touch.finger) and not @is_holding_shift(touch.finger)
-  proved require not @is_holding_layer(touch.finger)
+  proved require not @is_pressing(touch.finger) and not @is_holding_layer(touch.finger)
 
   spec before = old self
   claim result
@@ -15,7 +15,9 @@ fn Keyboard.land(edit self, touch: Touch, edit edits: List<Edit>) -> Bool {
   claim @lands_nearby(before, touch)
   claim @lands_centrally(before, touch)
   claim @lands_in_order(before, touch, edits, old edits)
-  claim before.has_layer_key_at(touch.at) or @switcher.keeps_holds(before.switcher)
+  claim @lands_or_misses(before, touch, edits, old edits)
+  claim before.has_layer_key_at(touch.at)
+    or (@switcher.keeps_holds(before.switcher) and not @is_holding_layer(touch.finger))
   claim @lands_under_holds(before, touch, edits, old edits)
   claim @lands_under_shift(before, touch, edits, old edits)
 
@@ -113,12 +115,12 @@ fn Keyboard.move(edit self, touch: Touch, edit edits: List<Edit>) {
 fn Keyboard.lift(edit self, finger: Int, edit edits: List<Edit>) -> Bool {
   spec before = old self
   claim result == (before.is_tapping_space() and before.is_pressing(finger))
+  claim not @is_pressing(finger) and not @is_slide_of(finger) and not @is_holding_layer(finger)
   claim @has_added(before, edits, old edits)
   claim @loses_nothing(before, finger, edits, old edits)
   claim @lifts_in_order(before, finger, edits, old edits)
   claim if before.shift_state() is :locked { @shift_state() is :locked }
   claim @lifts_from_shift(before, finger, edits, old edits)
-  claim not @is_holding_layer(finger)
   claim if not before.is_holding_layer(finger) { @switcher.keeps_holds(before.switcher) }
   claim @lifts_under_newest(before, finger, edits, old edits)
   claim @lifts_under_oldest(before, finger, edits, old edits)
@@ -148,6 +150,15 @@ fn Keyboard.cancel(edit self, finger: Int) {
 
 // Ends a touch that has typed a tap on the space bar.
 fn Keyboard.go_back(edit self) {
+  spec before = old self
+  claim @is_layer_released() == before.is_layer_released()
+  claim @switcher.keeps_oldest(before.switcher)
+  claim if @is_layer_released() and @home is some(layer) {
+    @layer_index() == layer
+  } else {
+    @switcher.keeps_holds(before.switcher) and @casing() == before.casing()
+  }
+
   if @home is some(layer) { @switcher.go_back(layer) }
 }
 

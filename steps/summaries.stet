@@ -44,6 +44,29 @@ spec fn Keyboard.lands_in_order(
   }
 }
 
+// The same, told by what's down afterward, which is how `touch` asks.
+spec fn Keyboard.lands_or_misses(
+  self,
+  before: Keyboard,
+  touch: Touch,
+  edits: [Edit],
+  so_far: [Edit],
+) -> Bool {
+  if @has_press() and not @is_pressing(touch.finger) {
+    return edits == so_far
+      and identical(self, before)
+      and aim.nearest_key(before.keys(), touch.at) is none
+  }
+
+  is_in_order = if @has_slide() and not @is_slide_of(touch.finger) {
+    before.has_slide() and not before.has_press() and edits == so_far
+  } else {
+    edits == so_far + before.pending()
+  }
+
+  is_in_order and if @has_press() or @is_slide_of(touch.finger) { @has_fresh_press(before, touch) }
+}
+
 // The other fingers on layer keys keep their way back, and any edit makes holds of them.
 spec fn Keyboard.lands_under_holds(
   self,
@@ -268,6 +291,18 @@ spec fn Keyboard.lifts_under_oldest(
       }
     }
   }
+}
+
+// The one step in the proof of `touch`.
+
+// A late strip and a lost lift have dropped nothing that was waiting, and kept its order.
+spec fn Keyboard.is_ready_to_land(self, before: Keyboard, finger: Int, edits: [Edit]) -> Bool {
+  owed = edits + @pending()
+  (before.is_pending(owed) or before.is_pending_after_shift_tap(finger, owed))
+    and (@has_only_slid(before, edits) or @newest() is none)
+    and if @has_slide() {
+      before.has_slide() and edits.is_empty() and @has_press() == before.has_press()
+    }
 }
 
 // Terms.
