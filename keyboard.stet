@@ -62,7 +62,7 @@ pub data Touch {
 
 // How the keyboard starts in a text field.
 pub data Field {
-  // none is the layout's first layer.
+  // The field's home layer, which it starts on. none picks the first in the layout.
   layer: Text? = none,
   shift: Shift = :off,
   // Turn this off for passwords and booking codes, whose letters follow no language.
@@ -71,7 +71,7 @@ pub data Field {
   capitals: Capitals = :off,
   // What a line is likely to be, such as the names of stations. Anything else can be typed too.
   entries: List<Text> = [],
-  // A tap on the space bar brings back the layer that the field started on, as an address needs.
+  // A tap on the space bar brings back the home layer, as an address needs.
   goes_back_after_space: Bool = false,
 }
 
@@ -82,7 +82,7 @@ pub type Keyboard {
   switcher: Switcher = Switcher(0),
   shifter: Shifter = Shifter(:off),
   favors_likely_letters: Bool = true,
-  // The layer that a space goes back to, in a field that asks for that.
+  // The layer that the field started on, if it asks to go back there after a space.
   home: Size? = none,
   // The last character, for guesses. context.stet says why `draft` can't stand in for it.
   context: Context = :after(' '),

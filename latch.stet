@@ -14,7 +14,7 @@ pub type Step =
   | capital_due(Bool)
 
 // A finger that's on shift with no text typed under it yet, and the state that it met.
-type Touch { finger: Int, before: Shift }
+type UnsettledFinger { finger: Int, before: Shift }
 
 // When a touch on shift landed. It's only half of a double tap once its finger has lifted.
 pub type FirstTap = down(Int, Duration) | lifted(Duration)
@@ -23,7 +23,8 @@ pub fn after_lift(tap: FirstTap?, finger: Int) -> FirstTap? {
   if tap is some(:down(own, time)) and own == finger { :lifted(time) } else { tap }
 }
 
-pub type Position {
+// All that decides shift at one moment.
+pub type Snapshot {
   // What the user or the field's start has made of shift, if every finger lifts now.
   pub readonly chosen: Shift,
   // A capital is due, and no finger has landed on shift since the text changed. It's kept apart
@@ -31,10 +32,10 @@ pub type Position {
   pub readonly offers_capital: Bool = false,
   // The last touch on shift, if it could be the first half of a double tap.
   pub readonly first_tap: FirstTap? = none,
-  touches: List<Touch> = [],
+  unsettled: List<UnsettledFinger> = [],
 }
 
-pub fn Position.state(self) -> Shift {
+pub fn Snapshot.state(self) -> Shift {
   if @chosen is :off and @offers_capital { :once } else { @chosen }
 }
 
@@ -46,23 +47,23 @@ table after_tap(state: Shift, is_double_tap: Bool) -> Shift {
 }
 
 // The state changes as a finger lands, and again if its touch turns out to be a hold.
-fn Position.apply(edit self, step: Step) {
+fn Snapshot.apply(edit self, step: Step) {
   match step {
     :landed(finger, time, double_tap) => {
       before = @state()
       is_double_tap = @first_tap is some(:lifted(first)) and 0s <= time - first <= double_tap
       @chosen = after_tap(before, is_double_tap)
       @offers_capital = false
-      @touches.push(Touch { finger, before })
+      @unsettled.push(UnsettledFinger { finger, before })
       @first_tap = if before is :locked or is_double_tap { none } else { :down(finger, time) }
     }
     :lifted(finger) => {
-      @touches.retain(touch => touch.finger != finger)
+      @unsettled.retain(other => other.finger != finger)
       @first_tap = after_lift(@first_tap, finger)
     }
     :other_key => @first_tap = none
-    :held => if not @touches.is_empty() {
-      is_locked = @chosen is :locked or @touches.any(touch => touch.before is :locked)
+    :held => if not @unsettled.is_empty() {
+      is_locked = @chosen is :locked or @unsettled.any(other => other.before is :locked)
       @chosen = if is_locked { :locked } else { :once }
     }
     :capital_due(is_due) => @offers_capital = is_due
@@ -70,10 +71,10 @@ fn Position.apply(edit self, step: Step) {
 }
 
 // `now` is where the steps lead from `start`. They're only kept while a touch could be undone.
-pub type Latch { pub readonly now: Position, start: Position, steps: List<Step> = [] }
+pub type Latch { pub readonly now: Snapshot, start: Snapshot, steps: List<Step> = [] }
 
 pub fn Latch.new(chosen: Shift) -> Latch {
-  Latch { now: Position { chosen }, start: Position { chosen } }
+  Latch { now: Snapshot { chosen }, start: Snapshot { chosen } }
 }
 
 // No capital is on offer, and no cancel could bring one back.
@@ -90,12 +91,12 @@ pub fn Latch.apply(edit self, step: Step) {
   claim if (old self).is_manual() and step is not :capital_due(true) { @is_manual() }
 
   @now.apply(step)
-  if @now.touches.is_empty() { @settle(@now.chosen) } else { @steps.push(step) }
+  if @now.unsettled.is_empty() { @settle(@now.chosen) } else { @steps.push(step) }
 }
 
 // Sets the state for good, so that no cancel undoes a touch that's down now.
 pub fn Latch.settle(edit self, chosen: Shift) {
-  @now = Position { chosen, offers_capital: @now.offers_capital, first_tap: @now.first_tap }
+  @now = Snapshot { chosen, offers_capital: @now.offers_capital, first_tap: @now.first_tap }
   @start = @now
   @steps.clear()
 }

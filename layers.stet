@@ -10,7 +10,10 @@ type Hold {
   is_temporary: Bool = false,
   // A later finger has tapped a layer key.
   is_overtaken: Bool = false,
-  // A space would have gone back, but for this finger, the older ones, and any that were canceled.
+  // A space is waiting to go back, and will if this hold and all the older ones are canceled. The
+  // space marks only the newest hold. A cancel passes the mark to the hold before it, or if there's
+  // none, makes the home layer its way back. A lift shows that a real finger was there, so it
+  // clears its own mark and those of the newer holds, whose spaces were waiting for it too.
   has_blocked_space: Bool = false,
 }
 
@@ -116,7 +119,7 @@ pub fn Switcher.press(edit self, finger: Int, key: Rect, layer: Size) {
   @current = layer
 }
 
-// Shows the field's first layer again, unless a finger on a layer key needs its own.
+// Shows the layer that the field started on, unless a finger on a layer key needs its own.
 pub fn Switcher.go_back(edit self, home: Size) {
   claim @is_released() == (old self).is_released() and @keeps_oldest(old self)
   claim if @is_released() { @current == home } else { @keeps_holds(old self) }

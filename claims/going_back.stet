@@ -40,7 +40,7 @@ internal spec fn Keyboard.layer_after_space(self) -> Size {
   if @is_layer_released() and @home is some(layer) { layer } else { @layer_index() }
 }
 
-// A tap on the space bar was waiting, in a field that goes back, and its first layer is showing.
+// A tap on the space bar was waiting, in a field that goes back, and the home layer is showing.
 internal spec fn Keyboard.has_gone_back(self, before: Keyboard) -> Bool {
   before.is_tapping_space() and before.home == @layer_index() and @is_layer_released()
 }

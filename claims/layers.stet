@@ -37,7 +37,7 @@ spec fn Keyboard.keeps_way_back(self, before: Keyboard, touch: Touch, edits: [Ed
 }
 
 // If it's a hold, it goes back that way, or hands the way to the next finger on a layer key. A
-// palm that alone kept a space from going back leads to the field's first layer instead.
+// palm that alone kept a space from going back leads to the home layer instead.
 spec fn Keyboard.restores_after_hold(self, before: Keyboard, touch: Touch) -> Bool {
   every layer: Size {
     if touch.phase is :up | :cancel

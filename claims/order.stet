@@ -77,7 +77,7 @@ spec fn Keyboard.types_only_when_due(self, before: Keyboard, now: Duration, edit
 
 // Terms.
 
-spec fn listed(change: Edit?) -> [Edit] {
+spec fn as_list(change: Edit?) -> [Edit] {
   if change is some(made) { [made] } else { [] }
 }
 
@@ -147,7 +147,7 @@ spec fn Keyboard.next_edit(self) -> Edit? {
 }
 
 // The edits that finishing the slide and then the press would make.
-spec fn Keyboard.pending(self) -> [Edit] { listed(@symbol()) + listed(@next_edit()) }
+spec fn Keyboard.pending(self) -> [Edit] { as_list(@symbol()) + as_list(@next_edit()) }
 
 internal spec fn Keyboard.is_pending(self, edits: [Edit]) -> Bool { edits == @pending() }
 
@@ -155,8 +155,8 @@ internal spec fn Keyboard.is_pending(self, edits: [Edit]) -> Bool { edits == @pe
 // shift for the slide to use up.
 internal spec fn Keyboard.is_pending_after_shift_tap(self, finger: Int, edits: [Edit]) -> Bool {
   @is_holding_shift(finger)
-    and (edits == listed(plain_outcome_of(@slide)) + listed(plain_outcome_of(@press))
-      or (@symbol() is some(symbol) and edits == [symbol] + listed(plain_outcome_of(@press))))
+    and (edits == as_list(plain_outcome_of(@slide)) + as_list(plain_outcome_of(@press))
+      or (@symbol() is some(symbol) and edits == [symbol] + as_list(plain_outcome_of(@press))))
 }
 
 // This finger's landing has typed all that was waiting, or else only a slide was, which goes on.
@@ -180,7 +180,7 @@ spec fn Keyboard.has_only_slid(self, before: Keyboard, edits: [Edit]) -> Bool {
   if @has_slide() {
     before.has_slide() and edits.is_empty()
   } else {
-    edits == listed(before.symbol())
+    edits == as_list(before.symbol())
   }
 }
 

@@ -65,7 +65,7 @@ fn Keyboard.open_strip_if_due(edit self, now: Duration, edit edits: List<Edit>) 
     and @follows_slide(before)
     and identical(@next_edit(), before.next_edit())
   claim if before.is_slide_over(now) {
-    edits == listed(before.symbol()) and not @has_slide() and before.has_symbol_first(edits)
+    edits == as_list(before.symbol()) and not @has_slide() and before.has_symbol_first(edits)
   } else {
     edits.is_empty() and identical(@slide, before.slide) and identical(@switcher, before.switcher)
   }

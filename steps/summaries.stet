@@ -131,7 +131,7 @@ spec fn Keyboard.moves_one_finger(
       and @press_casing() == before.press_casing()
   } else {
     edits.last() is some(:move_caret(count))
-      and edits == so_far + listed(before.symbol()) + [:move_caret(count)]
+      and edits == so_far + as_list(before.symbol()) + [:move_caret(count)]
       and @is_pressing(touch.finger)
       and @is_moving_caret()
       and @follows_slide(before)
@@ -214,9 +214,9 @@ spec fn Keyboard.lifts_in_order(
   so_far: [Edit],
 ) -> Bool {
   if before.is_pressing(finger) {
-    edits == so_far + listed(before.symbol()) + listed(before.next_edit()) and @newest() is none
+    edits == so_far + as_list(before.symbol()) + as_list(before.next_edit()) and @newest() is none
   } else if before.is_slide_of(finger) {
-    edits == so_far + listed(before.symbol())
+    edits == so_far + as_list(before.symbol())
       and not @has_slide()
       and differs_only_in_shift(@press, before.press)
       and @has_shift_after_slide(before)

@@ -10,7 +10,8 @@ fn Keyboard.finish_press(edit self, edit edits: List<Edit>) -> Bool {
   claim @has_added(before, edits, old edits)
     and @keeps_fingers(before, edits.size > (old edits).size)
   claim if before.has_press() {
-    edits == old edits + listed(before.symbol()) + listed(before.next_edit()) and @newest() is none
+    edits == old edits + as_list(before.symbol()) + as_list(before.next_edit())
+      and @newest() is none
   } else {
     edits == old edits and identical(self, before)
   }
@@ -26,7 +27,7 @@ fn Keyboard.finish_press(edit self, edit edits: List<Edit>) -> Bool {
 // Ends any slide from a layer key, and types the symbol that it's on.
 fn Keyboard.finish_slide(edit self, edit edits: List<Edit>) {
   spec before = old self
-  claim edits == old edits + listed(before.symbol()) and not @has_slide()
+  claim edits == old edits + as_list(before.symbol()) and not @has_slide()
   claim @has_added(before, edits, old edits) and @keeps_fingers(before, before.symbol() is not none)
   claim differs_only_in_shift(@press, before.press)
     and @follows_slide(before)
@@ -65,7 +66,7 @@ fn Keyboard.unshift(edit self) {
 
 fn Keyboard.type_outcome(edit self, finished: Press, edit edits: List<Edit>) {
   spec before = old self
-  claim edits == old edits + listed(finished.outcome())
+  claim edits == old edits + as_list(finished.outcome())
   claim @has_added(before, edits, old edits)
     and @keeps_fingers(before, finished.outcome() is not none)
   claim if finished.outcome() is some(:insert(_)) {

@@ -1,4 +1,5 @@
-// Long sessions in fields with capitals and entries, against a plain model of the ticket's rules.
+// Long sessions in fields with capitals and entries, against a plain model of what README.md and
+// NOTES.md say about them.
 
 import random
 import unicode

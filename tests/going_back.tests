@@ -1,4 +1,4 @@
-// Fields that go back to their first layer after a space.
+// Fields that go back after a space to their home layer, which is the one that they started on.
 
 import random
 
@@ -105,7 +105,7 @@ test "a finger whose landing types the space gets the key that was drawn, with t
   expect typist.typed == "1 πA"
 }
 
-test "that key can be where the first layer has none" {
+test "that key can be where the home layer has none" {
   var typist = start(Field { ..address, layer: "more" }, small_layout())
   typist.tap([layer_key])
   typist.down(1, space)

@@ -46,7 +46,7 @@ pub fn small_layout() -> Layout {
   }
 }
 
-// Each point is named for its key on the first layer.
+// Each point is named for its key on the letters.
 pub const e = cell(0, 0).middle()
 pub const t = cell(1, 0).middle()
 pub const g = cell(2, 0).middle()
