@@ -4,7 +4,6 @@ import ./kiosk { start }
 import ./typist { Typist, beside }
 
 fn words(shift: Shift = :off) -> Typist { start(Field { shift, capitals: :words }) }
-fn Typist.shift(self) -> Shift { @keyboard.view().shift }
 
 test "a capital follows a hyphen from a slide, and a space that's overlapped" {
   var typist = words()

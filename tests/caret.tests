@@ -3,15 +3,14 @@ import keyboard { Key, Layer, Layout, Rect }
 import ./typist { Typist, beside, e, shift, space, t }
 
 // Slides through these distances from the middle of the space bar, and lifts at the last.
-fn Typist.slide(edit self, offsets: [Int]) {
-  @down(1, space)
-  for offset in offsets { @move(1, beside(space, offset)) }
-  @up(1, beside(space, offsets[offsets.size - 1]))
+fn Typist.slide_on_bar(edit self, offsets: [Int]) {
+  path = offsets.map(offset => beside(space, offset))
+  @slide(space, path, path[path.size - 1])
 }
 
 fn slid(offsets: [Int]) -> Text {
   var typist = Typist()
-  typist.slide(offsets)
+  typist.slide_on_bar(offsets)
   typist.typed
 }
 
@@ -70,14 +69,14 @@ test "a trembling finger doesn't shake the caret" { expect slid([45, 44, 46, 31,
 test "a slide leaves one-time shift for the next letter" {
   var typist = Typist()
   typist.tap([shift])
-  typist.slide([-30])
+  typist.slide_on_bar([-30])
   typist.tap([t])
   expect typist.typed == "<-1>T"
 }
 
 test "no letter is favored after the caret has moved" {
   var typist = Typist()
-  typist.slide([30])
+  typist.slide_on_bar([30])
   typist.tap([beside(e, 15)])
   expect typist.typed == "<1>e"
 }

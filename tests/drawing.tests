@@ -4,10 +4,6 @@ import ./typist { Typist, beside, cell, e, g, layer_key, shift, small_layout, sp
 
 fn Typist.labels(self) -> Text { @keyboard.view().keys.map(key => key.label).join("|") }
 
-fn Typist.pressed(self) -> List<Text> {
-  @keyboard.view().keys.filter(key => key.is_pressed).map(key => key.label)
-}
-
 fn popup(column: Int, text: Str, is_selected: Bool = true) -> Popup {
   Popup { rect: cell(column, -1), text, is_selected }
 }
@@ -17,10 +13,10 @@ test "the keys follow shift and the layer" {
   expect typist.labels() == "e|t|g|h|o|7|,|⇧|symbols|⌫| |↵"
   typist.tap([shift])
   expect typist.labels() == "E|T|G|H|O|7|,|⇧|symbols|⌫| |↵"
-  expect typist.keyboard.view().shift == :once
+  expect typist.shift() == :once
   typist.tap([shift, layer_key])
   expect typist.labels() == "1|2|3|4|5|π|?|more|letters|⌫| |↵"
-  expect typist.keyboard.view().shift == :locked and typist.keyboard.view().layer == "symbols"
+  expect typist.shift() == :locked and typist.layer() == "symbols"
 }
 
 test "a key can have its own label" {

@@ -9,8 +9,6 @@ import ./typist { Typist, beside, cell, enter, layer_key, nowhere, small_layout,
 
 const address = Field { goes_back_after_space: true }
 
-fn Typist.layer(self) -> Text { @keyboard.view().layer }
-
 test "a space brings back the letters, but not in a later field that doesn't ask" {
   var typist = start(Field { ..address, capitals: :words })
   typist.spell("123 1 2 space m a i n")
@@ -99,7 +97,7 @@ test "a finger whose landing types the space gets the key that was drawn, with t
   // If it's finger 1 again, its lift was lost.
   typist.down(each(1, 2), symbol)
   expect typist.typed == "1 " and typist.layer() == "letters"
-  expect typist.keyboard.view().popups.map(popup => popup.text) == ["π"]
+  expect typist.popups() == "π"
   for finger in each([1, 2], [2, 1]) { typist.up(finger, symbol) }
   typist.spell("a")
   expect typist.typed == "1 πA"

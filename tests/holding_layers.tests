@@ -13,7 +13,7 @@ table Name | point: Point {
 
 const symbol = cell(0, 0).middle()
 
-fn start(first: Name) -> Typist {
+fn on_layer(first: Name) -> Typist {
   switches = Name.all.map(name => Key { rect: cell(Int(name), 1), action: :layer(name.name) })
   layers = Name.all.map(name => Layer {
     name: name.name,
@@ -24,8 +24,6 @@ fn start(first: Name) -> Typist {
   typist.keyboard.reset(Field { layer: first.name })
   typist
 }
-
-fn Typist.layer(self) -> Text { @keyboard.view().layer }
 
 // Steps leave fingers 0 and 4 to the test.
 type Finger = Int where 1 <= it <= 3
@@ -50,7 +48,7 @@ test "a hold or a slide ends on the layer that it left, whatever other fingers d
   has_slid: Bool,
   steps: List<Step>,
 ) {
-  var typist = start(first)
+  var typist = on_layer(first)
   typist.down(0, held.point)
   if has_slid {
     typist.move(0, symbol)
@@ -69,7 +67,7 @@ test "a slide under a held layer key goes back to the layer that it left" (
   steps: List<Step>,
   second: Name,
 ) {
-  var typist = start(first)
+  var typist = on_layer(first)
   typist.down(0, held.point)
   typist.act(steps)
   left = typist.layer()
@@ -90,7 +88,7 @@ test "a second layer key that outlasts the first keeps its layer, and then the f
   second: Name,
   ending: Ending,
 ) {
-  var typist = start(first)
+  var typist = on_layer(first)
   typist.down(0, held.point)
   typist.act(steps)
   var alone = copy typist
@@ -115,7 +113,7 @@ test "taps on layer keys switch for good, however they overlap" (
   first: Name,
   steps: List<(Finger, Name?)>,
 ) {
-  var typist = start(first), latest = first, down = Map<Finger, Point>()
+  var typist = on_layer(first), latest = first, down = Map<Finger, Point>()
   for (finger, landing) in steps {
     if down.swap_remove(finger) is some(point) { typist.up(finger, point) }
     if landing is some(name) {
@@ -136,7 +134,7 @@ test "canceled touches on layer keys leave the layer as it was" (
   landings: List<Name>,
   is_oldest_first: Bool,
 ) {
-  var typist = start(first)
+  var typist = on_layer(first)
   for finger, name in landings { typist.down(finger, name.point) }
   for index in 0..landings.size {
     typist.cancel(if is_oldest_first { index } else { landings.size - 1 - index })

@@ -89,7 +89,7 @@ test "a touch on shift is a hold or a tap, by what's done under it" (
     :once
   }
 
-  expect typist.keyboard.view().shift == state
+  expect typist.shift() == state
   (finger, target) = fingers.pending else return
   expected.add(if is_hold or state is not :off { target.shifted } else { target.small })
   typist.up(finger, target.point)
@@ -155,7 +155,7 @@ test "shift is never drawn as off during a hold, whatever other fingers do" (
       :pause => typist.wait(400ms)
     }
 
-    expect typist.keyboard.view().shift != :off
+    expect typist.shift() != :off
   }
 }
 
@@ -226,7 +226,7 @@ test "touches on shift that are all canceled leave it as it was, in whatever ord
   )
   for finger in 0..order.size { typist.down(finger, shift) }
   for finger in order { typist.cancel(finger) }
-  expect typist.keyboard.view().shift == before
+  expect typist.shift() == before
 }
 
 test "locked shift outlasts a hold that overlapped a canceled touch" {

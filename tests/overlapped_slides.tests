@@ -8,7 +8,7 @@ import ./typist {
   Typist, beside, comma, e, enter, g, h, layer_key, nowhere, o, shift, small_layout, space, t,
 }
 
-fn start(state: Shift = :off, layout: Layout = small_layout()) -> Typist {
+fn on_symbols(state: Shift = :off, layout: Layout = small_layout()) -> Typist {
   var typist = Typist(layout)
   typist.keyboard.reset(Field { layer: "symbols", shift: state })
   typist
@@ -20,22 +20,20 @@ fn Typist.overlap(edit self, slid_to: Point, second: Point) {
   @down(2, second)
 }
 
-fn Typist.popups(self) -> Text { @keyboard.view().popups.map(popup => popup.text).join(" ") }
-
 test "a slide ends just before a caret move, and then only holds its layer" {
-  var typist = start()
+  var typist = on_symbols()
   typist.overlap(g, space)
   typist.move(2, beside(space, 29))
   typist.move(1, h)
   typist.move(2, beside(space, 30))
   typist.move(1, o)
-  expect typist.typed == "h<1>" and typist.keyboard.view().layer == "letters"
+  expect typist.typed == "h<1>" and typist.layer() == "letters"
   typist.up(1, o)
-  expect typist.typed == "h<1>" and typist.keyboard.view().layer == "symbols"
+  expect typist.typed == "h<1>" and typist.layer() == "symbols"
 }
 
 test "a slide ends just before a strip opens, with or without a tick" {
-  var typist = Typist { ..start(), pace: 0s }
+  var typist = Typist { ..on_symbols(), pace: 0s }
   typist.overlap(g, e)
   typist.wait(399ms)
   typist.move(1, h)
@@ -45,22 +43,22 @@ test "a slide ends just before a strip opens, with or without a tick" {
   expect typist.typed == "h" and typist.popups() == "e é è"
   typist.cancel(2)
   typist.up(1, o)
-  expect typist.typed == "h" and typist.keyboard.view().layer == "symbols"
+  expect typist.typed == "h" and typist.layer() == "symbols"
 }
 
 test "a palm can rest for any time on a key that neither repeats nor has accents" {
-  var typist = start()
+  var typist = on_symbols()
   typist.overlap(g, each(t, space, enter))
   typist.wait(24h)
   typist.cancel(2)
   typist.up(1, h)
-  expect typist.typed == "h" and typist.keyboard.view().layer == "symbols"
+  expect typist.typed == "h" and typist.layer() == "symbols"
 }
 
 test "the second finger's popup and accents lose one-time shift, and keep locked shift" {
   (state, shown, expected) =
     each<(Shift, Str, Str)>((:once, "e é è", "Gé"), (:locked, "E É È", "GÉ"))
-  var typist = start(state)
+  var typist = on_symbols(state)
   typist.overlap(g, e)
   expect typist.popups() == "G E"
   if each(true, false) {
@@ -76,18 +74,18 @@ test "the second finger's popup and accents lose one-time shift, and keep locked
 
 test "a key that loses shift opens no strip if only its capital has accents" {
   accents = Map.of_pairs<Text, List<Text>>([("T", ["Ť"])])
-  var typist = start(:once, Layout { ..small_layout(), accents })
+  var typist = on_symbols(:once, Layout { ..small_layout(), accents })
   typist.overlap(g, t)
   typist.wait(400ms)
   expect typist.typed == "G" and typist.popups() == "t" and typist.keyboard.next_deadline() is none
 }
 
 test "a slide that types nothing leaves one-time shift to the second finger" {
-  var typist = start(:once)
+  var typist = on_symbols(:once)
   typist.overlap(g, t)
   typist.touch(1, each(:up, :cancel), nowhere)
   typist.up(2, t)
-  expect typist.typed == "T" and typist.keyboard.view().layer == "symbols"
+  expect typist.typed == "T" and typist.layer() == "symbols"
 }
 
 test "both fingers keep shift while it's held, and follow a tap on it" {
@@ -110,7 +108,7 @@ test "both fingers keep shift while it's held, and follow a tap on it" {
 }
 
 test "the second finger's key is guessed by the text so far, without the slide's" {
-  var typist = start()
+  var typist = on_symbols()
   (before, slid_to, expected) = each<(Str, Point, Str)>(("t", o, "oh"), ("o", t, "tg"))
   typist.keyboard.set_context(before)
   typist.overlap(slid_to, beside(g, 15))
@@ -119,7 +117,7 @@ test "the second finger's key is guessed by the text so far, without the slide's
 }
 
 test "a landing on shift ends a slide at once" {
-  var typist = start()
+  var typist = on_symbols()
   typist.overlap(g, shift)
   expect typist.typed == "g"
   typist.cancel(2)
@@ -128,7 +126,7 @@ test "a landing on shift ends a slide at once" {
 }
 
 test "a third finger's landing types the slide and the second finger's tap, unless it misses" {
-  var typist = start()
+  var typist = on_symbols()
   typist.overlap(g, t)
   typist.down(3, nowhere)
   expect typist.typed == ""
@@ -137,11 +135,11 @@ test "a third finger's landing types the slide and the second finger's tap, unle
   typist.cancel(3)
   typist.up(1, h)
   typist.up(2, t)
-  expect typist.typed == "gt" and typist.keyboard.view().layer == "symbols"
+  expect typist.typed == "gt" and typist.layer() == "symbols"
 }
 
 test "a reset forgets a slide that's waiting" {
-  var typist = start()
+  var typist = on_symbols()
   typist.overlap(g, t)
   typist.keyboard.reset()
   typist.up(1, g)
@@ -153,7 +151,7 @@ test "a reset forgets a slide that's waiting" {
 const points = [e, e, o, t, comma, space, shift, layer_key, layer_key, layer_key, nowhere]
 
 test "what's typed doesn't depend on whether ticks are on time" (state: Shift, seed: u32) {
-  var rng = random.new(seed), ticked = Typist { ..start(state), pace: 0s }
+  var rng = random.new(seed), ticked = Typist { ..on_symbols(state), pace: 0s }
   var late = copy ticked
   for _ in 0..300 {
     pause = 100ms * rng.below(4)
@@ -164,6 +162,6 @@ test "what's typed doesn't depend on whether ticks are on time" (state: Shift, s
     point = points[rng.below(points.size)]
     ticked.touch(finger, phase, point)
     late.touch(finger, phase, point)
-    expect late.typed == ticked.typed and late.keyboard.view().layer == ticked.keyboard.view().layer
+    expect late.typed == ticked.typed and late.layer() == ticked.layer()
   }
 }

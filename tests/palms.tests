@@ -60,9 +60,7 @@ fn compare(start: Shift, steps: [Step]) {
   for step in steps + List.filled_by(4, contact => Step.leave(contact)) {
     session.act(step)
     expect session.brushed.typed == session.clean.typed
-    if session.palms.is_empty() {
-      expect session.brushed.keyboard.view().shift == session.clean.keyboard.view().shift
-    }
+    if session.palms.is_empty() { expect session.brushed.shift() == session.clean.shift() }
   }
 }
 

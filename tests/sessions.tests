@@ -186,11 +186,11 @@ test "nothing sticks once every finger has gone" (steps: List<Step>, is_canceled
 test "after anything, a slide types one symbol and restores the layer" (steps: List<Step>) {
   var typist = after(steps)
   for finger in 0..4 { typist.cancel(finger) }
-  earlier = typist.keyboard.view().layer
+  earlier = typist.layer()
   typist.down(1, layer_key)
   symbol = typist.keyboard.view().keys[1]
   typist.up(1, symbol.rect.middle())
-  expect typist.typed == symbol.label and typist.keyboard.view().layer == earlier
+  expect typist.typed == symbol.label and typist.layer() == earlier
 }
 
 test "without guessing, the context never matters, whenever it's set" (steps: List<(Step, Text)>) {

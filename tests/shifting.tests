@@ -56,7 +56,7 @@ test "a command's text is never shifted, and uses up one-time shift" {
   (taps, expected, left) = each<(Text, Str, Shift)>(("⇧", "wwwa", :off), ("⇧ ⇧", "wwwA", :locked))
   var typist = start(Field {}, layout_with_key(:command(:insert("www"))))
   typist.spell("{taps} www a")
-  expect typist.typed == expected and typist.keyboard.view().shift == left
+  expect typist.typed == expected and typist.shift() == left
 }
 
 test "only the first of two overlapping letters is a capital" {
@@ -117,7 +117,7 @@ test "a hold is drawn as one-time shift, unless shift is locked" {
   typist.keyboard.reset(Field { shift: before })
   typist.down(1, shift)
   typist.tap([t])
-  expect typist.keyboard.view().shift == shown
+  expect typist.shift() == shown
 }
 
 test "a hold that opened a strip is still drawn after another finger's tap on shift" {
@@ -127,7 +127,7 @@ test "a hold that opened a strip is still drawn after another finger's tap on sh
   typist.wait(400ms)
   typist.cancel(2)
   typist.tap([shift])
-  expect typist.keyboard.view().shift == :once
+  expect typist.shift() == :once
 }
 
 test "text on a layer with no shift key isn't shifted, but does make a hold" {
@@ -151,7 +151,7 @@ test "a key that follows a tap on shift offers the accents of its small letter" 
   typist.up(1, shift)
   expect typist.keyboard.next_deadline() == if point == t { none } else { 420ms }
   typist.wait(390ms)
-  expect typist.keyboard.view().popups.map(popup => popup.text).join(" ") == expected
+  expect typist.popups() == expected
 }
 
 test "a key follows a tap on shift whose lift was lost" {
@@ -184,7 +184,7 @@ test "a cancel undoes a hold that only opened a strip" {
   typist.down(2, e)
   typist.wait(400ms)
   typist.cancel(1)
-  expect typist.keyboard.view().shift == before
+  expect typist.shift() == before
 }
 
 test "a hold that opened a strip gives a capital accent after it lifts, and no more" {

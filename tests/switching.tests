@@ -7,12 +7,6 @@ import ./typist {
 
 const more_key = shift
 
-fn Typist.slide(edit self, from: Point, through: [Point], to: Point) {
-  @down(1, from)
-  for point in through { @move(1, point) }
-  @up(1, to)
-}
-
 test "a tap on a layer key switches until the next" {
   var typist = Typist()
   typist.tap([layer_key, e, t, more_key, e, layer_key, e])

@@ -2,7 +2,7 @@
 
 import unicode
 
-import keyboard { Action, Edit, Key, Keyboard, Layer, Layout, Phase, Point, Rect, Touch }
+import keyboard { Action, Edit, Key, Keyboard, Layer, Layout, Phase, Point, Rect, Shift, Touch }
 
 // Every key is 60 pixels high, and a column is 40 wide. There are no gaps.
 pub fn cell(column: Int, row: Int, columns: Int = 1) -> Rect {
@@ -72,6 +72,8 @@ pub data Typist {
   // The time from one touch to the next.
   pace: Duration = 10ms,
   typed: Text = "",
+  // Where each finger last touched.
+  places: Map<Int, Point> = Map(),
 }
 
 pub fn Typist.new(layout: Layout = small_layout()) -> Typist {
@@ -80,6 +82,7 @@ pub fn Typist.new(layout: Layout = small_layout()) -> Typist {
 
 pub fn Typist.touch(edit self, finger: Int, phase: Phase, at: Point) {
   @now += @pace
+  @places[finger] = at
   @record(@keyboard.touch(Touch { finger, phase, at, time: @now }))
 }
 
@@ -87,6 +90,9 @@ pub fn Typist.down(edit self, finger: Int, at: Point) { @touch(finger, :down, at
 pub fn Typist.move(edit self, finger: Int, at: Point) { @touch(finger, :move, at) }
 pub fn Typist.up(edit self, finger: Int, at: Point) { @touch(finger, :up, at) }
 pub fn Typist.cancel(edit self, finger: Int) { @touch(finger, :cancel, nowhere) }
+
+// Lifts a finger where it is.
+pub fn Typist.lift(edit self, finger: Int) { @up(finger, @places[finger]) }
 
 pub fn Typist.wait(edit self, time: Duration) {
   @now += time
@@ -101,6 +107,13 @@ pub fn Typist.tap(edit self, points: [Point]) {
   }
 }
 
+// Makes one whole touch with that same finger.
+pub fn Typist.slide(edit self, from: Point, through: [Point], to: Point) {
+  @down(99, from)
+  for point in through { @move(99, point) }
+  @up(99, to)
+}
+
 // Finds the middle of a key that's showing by its label, in either case.
 pub fn Typist.key(self, label: Str) -> Point {
   view = @keyboard.view()
@@ -113,6 +126,17 @@ pub fn Typist.key(self, label: Str) -> Point {
 pub fn Typist.spell(edit self, take labels: Text) {
   for label in labels.words() { @tap([@key(label)]) }
 }
+
+pub fn Typist.layer(self) -> Text { @keyboard.view().layer }
+pub fn Typist.shift(self) -> Shift { @keyboard.view().shift }
+
+// Lists the labels of the keys that are drawn as pressed.
+pub fn Typist.pressed(self) -> List<Text> {
+  @keyboard.view().keys.filter(key => key.is_pressed).map(key => key.label)
+}
+
+// Lists the popups' texts, with spaces between them.
+pub fn Typist.popups(self) -> Text { @keyboard.view().popups.map(popup => popup.text).join(" ") }
 
 // Lists the character keys and the space bar that aren't dimmed.
 pub fn Typist.bright_keys(self) -> Text {

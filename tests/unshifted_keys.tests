@@ -4,7 +4,6 @@ import random
 
 import keyboard { Capitals, Field, Key, Layout, Phase, Point }
 
-import ../demo/qwerty
 import ./kiosk { layout_with_key, start }
 import ./typist { Typist, cell, small_layout }
 
@@ -12,10 +11,9 @@ const words = Field { capitals: :words }
 
 // The demo's layout, with 5 in the comma's place, é in the full stop's, and a Turkish i.
 fn changed_layout() -> Layout {
-  var layout = qwerty.layout()
+  var layout = layout_with_key(:character("5"), "%")
   for edit key in layout.layers[0].keys {
     match key.action {
-      :character(",") => key = Key { rect: key.rect, action: :character("5"), shifted: "%" }
       :character(".") => key = Key { rect: key.rect, action: :character("é"), shifted: "2" }
       :character("i") => key.shifted = "İ"
       else => {}
@@ -31,7 +29,7 @@ fn Typist.draws(self, label: Str) -> Bool { @keyboard.view().keys.any(key => key
 
 test "an automatic capital shifts i, and neither 5 nor é" {
   var typist = start(words, changed_layout())
-  expect typist.keyboard.view().shift == :once
+  expect typist.shift() == :once
   expect typist.draws("5") and typist.draws("é") and typist.draws("İ")
   typist.spell("5 space İ space é")
   expect typist.typed == "5 İ é"
@@ -63,7 +61,7 @@ test "a slide to a digit isn't shifted, and still takes the capital from the nex
   typist.move(1, five)
   typist.spell("b")
   typist.up(1, five)
-  expect typist.typed == "5b" and typist.keyboard.view().layer == "symbols"
+  expect typist.typed == "5b" and typist.layer() == "symbols"
 }
 
 test "my own shift still shifts a digit, whether it's held, one-time or locked" {
@@ -73,7 +71,7 @@ test "my own shift still shifts a digit, whether it's held, one-time or locked" 
   typist.tap([five])
   typist.up(1, shift)
   typist.spell("a ⇧ % space ⇧ ⇧ %")
-  expect typist.typed == "%a% %" and typist.keyboard.view().shift == :locked
+  expect typist.typed == "%a% %" and typist.shift() == :locked
 }
 
 test "so does the field's, though a capital is due too" {
@@ -157,5 +155,5 @@ test "an automatic capital shifts just the keys whose shifted text starts with a
   var by_hand = start(Field { shift: if sample.is_capital { :once } else { :off } }, layout)
   automatic.tap([cell(0, 0).middle()])
   by_hand.tap([cell(0, 0).middle()])
-  expect automatic.typed == by_hand.typed and automatic.keyboard.view().shift == :off
+  expect automatic.typed == by_hand.typed and automatic.shift() == :off
 }
