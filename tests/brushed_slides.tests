@@ -4,41 +4,29 @@ import random
 
 import keyboard { Field, Point, Shift }
 
-import ./typist { Typist, beside, cell, e, layer_key, shift, t }
-
-type Column = Int where 0 <= it <= 6
-type Across = Int where -20 <= it < 20
-type Down = Int where -30 <= it < 30
-type Pause = Int where 0 <= it <= 500
-
-// A pixel of any key.
-data Spot { column: Column, is_top: Bool, across: Across, down: Down }
-
-fn Spot.point(self) -> Point {
-  beside(cell(@column, if @is_top { 0 } else { 1 }).middle(), @across, @down)
-}
-
-// The other keys are shift and layer keys.
-fn Spot.types(self) -> Bool { @is_top or @column >= 2 }
+import ./inputs { Pause, Spot }
+import ./typist { Typist, e, layer_key, shift, t }
 
 // Finger 0 lands here before the slide starts. Finger 1 slides, and finger 2 is the palm.
 type Earlier = on_shift | on_layer_key | on_letter
 
-type Step = slide(Spot) | brush(Spot) | cancel_palm | lift_earlier | wait(Pause)
+// Each Bool says whether the spot is in the top row.
+type Step = slide(Spot, Bool) | brush(Spot, Bool) | cancel_palm | lift_earlier | wait(Pause)
 
 // `clean` gets the same touches as `brushed`, apart from the palms.
 data Session { brushed: Typist, clean: Typist, at: Point = layer_key, palm_due: Duration? = none }
 
 fn Session.act(edit self, step: Step) {
   match step {
-    :slide(spot) => {
-      @at = spot.point()
+    :slide(spot, is_top) => {
+      @at = spot.point(is_top)
       @brushed.move(1, @at)
       @clean.move(1, @at)
     }
-    :brush(spot) => if spot.types() {
+    // The other keys are shift and layer keys.
+    :brush(spot, is_top) => if is_top or spot.column >= 2 {
       @cancel_palm()
-      @brushed.down(2, spot.point())
+      @brushed.down(2, spot.point(is_top))
       @palm_due = @brushed.now + 400ms
     }
     :cancel_palm => @cancel_palm()
@@ -110,16 +98,11 @@ test "many palms leave no mark on a long slide" (
 ) {
   var rng = random.new(seed), steps = List<Step>()
   for _ in 0..40 {
-    spot = Spot {
-      column: rng.below(7),
-      is_top: rng.below(2) == 0,
-      across: rng.below(40) - 20,
-      down: rng.below(60) - 30,
-    }
-
+    (column, is_top) = (rng.below(7), rng.below(2) == 0)
+    spot = Spot { column, across: rng.below(40) - 20, down: rng.below(60) - 30 }
     steps.push(match rng.below(20) {
-      0..=5 => :slide(spot)
-      6..=11 => :brush(spot)
+      0..=5 => :slide(spot, is_top)
+      6..=11 => :brush(spot, is_top)
       12..=15 => :cancel_palm
       16 => :lift_earlier
       else => :wait(50 * rng.below(11))

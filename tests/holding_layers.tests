@@ -2,6 +2,7 @@
 
 import keyboard { Field, Key, Layer, Layout, Phase, Point }
 
+import ./inputs { OtherFinger }
 import ./typist { Typist, cell, small_layout }
 
 // Every layer has a key for each layer, so that any key can follow any other.
@@ -26,8 +27,10 @@ fn on_layer(first: Name) -> Typist {
 }
 
 // Steps leave fingers 0 and 4 to the test.
-type Finger = Int where 1 <= it <= 3
-type Step = on_layer_key(Finger, Phase, Name) | on_symbol(Finger, Phase) | land(Finger, Name)
+type Step =
+  | on_layer_key(OtherFinger, Phase, Name)
+  | on_symbol(OtherFinger, Phase)
+  | land(OtherFinger, Name)
 
 // Takes the steps, and then takes their fingers away.
 fn Typist.act(edit self, steps: [Step]) {
@@ -111,9 +114,9 @@ test "a second layer key that outlasts the first keeps its layer, and then the f
 
 test "taps on layer keys switch for good, however they overlap" (
   first: Name,
-  steps: List<(Finger, Name?)>,
+  steps: List<(OtherFinger, Name?)>,
 ) {
-  var typist = on_layer(first), latest = first, down = Map<Finger, Point>()
+  var typist = on_layer(first), latest = first, down = Map<OtherFinger, Point>()
   for (finger, landing) in steps {
     if down.swap_remove(finger) is some(point) { typist.up(finger, point) }
     if landing is some(name) {

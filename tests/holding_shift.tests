@@ -5,9 +5,8 @@ import unicode
 
 import keyboard { Field, Phase, Point, Shift }
 
+import ./inputs { OtherFinger }
 import ./typist { Typist, backspace, beside, e, g, h, layer_key, shift, space, t }
-
-type Finger = Int where 1 <= it <= 3
 
 // Of these, only e has accents.
 table Target | point: Point | small: Str    | shifted: Str {
@@ -16,13 +15,13 @@ table Target | point: Point | small: Str    | shifted: Str {
   erase      | backspace    | "<backspace>" | "<backspace>"
 }
 
-type Step = land(Finger, Target) | lift(Finger) | long_pause(Bool)
+type Step = land(OtherFinger, Target) | lift(OtherFinger) | long_pause(Bool)
 
 // Follows the fingers that type, apart from the keyboard.
 data Fingers {
-  down: Map<Finger, Point> = Map(),
+  down: Map<OtherFinger, Point> = Map(),
   // The newest finger and its key, until that's typed.
-  pending: (Finger, Target)? = none,
+  pending: (OtherFinger, Target)? = none,
   typed: List<Target> = [],
   has_opened_strip: Bool = false,
 }
@@ -102,13 +101,13 @@ table Place | point: Point {
   on_h      | h
 }
 
-type AnyStep = land(Finger, Place) | lift(Finger) | cancel(Finger) | pause
+type AnyStep = land(OtherFinger, Place) | lift(OtherFinger) | cancel(OtherFinger) | pause
 
 test "nothing is typed or drawn small while any finger is on shift" (
   start: Shift,
   steps: List<AnyStep>,
 ) {
-  var typist = Typist(), down = Map<Finger, Point>()
+  var typist = Typist(), down = Map<OtherFinger, Point>()
   typist.keyboard.reset(Field { shift: start })
   for step in steps {
     holders = down.keys().filter(finger => down[finger] == shift)

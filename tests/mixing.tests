@@ -4,6 +4,7 @@ import random
 
 import keyboard { Edit, Field, Key, Layer, Layout, Point, Shift }
 
+import ./inputs { Finger, Pause }
 import ./typist { Typist, beside, cell, small_layout }
 
 // The last layer has no shift key, and has a digit in its place.
@@ -41,8 +42,6 @@ fn layout() -> Layout {
   pair_counts = Map.of_pairs<Text, Size>([(" b", 1_000_000), ("ab", 1_000_000)])
   Layout { ..small_layout(), layers, accents, pair_counts }
 }
-
-type Finger = Int where 0 <= it <= 3
 
 // A finger's key, until that's typed. A repeat uses it up.
 data Pending {
@@ -221,7 +220,6 @@ fn Model.lift_from_shift(edit self) {
 
 // No move takes a finger more than 5 pixels from where it means to be.
 type Wobble = Int where -5 <= it <= 5
-type Pause = Int where 0 <= it <= 500
 
 type Step =
   | land(Finger, Place)

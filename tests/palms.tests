@@ -4,23 +4,21 @@ import random
 
 import keyboard { Field, Shift }
 
+import ./inputs { Finger, Pause }
 import ./typist { Typist, backspace, e, shift, t }
 
 // A number can be a finger at one time, and a palm at another.
-type Contact = Int where 0 <= it <= 3
-type Pause = Int where 0 <= it <= 400
-
 type Step =
-  | finger(Contact)
-  | palm(Contact)
-  | leave(Contact)
+  | finger(Finger)
+  | palm(Finger)
+  | leave(Finger)
   | erase
   | open_strip
   | type_text
   | wait(Pause)
 
 // `clean` gets the same touches as `brushed`, apart from the palms.
-data Session { brushed: Typist, clean: Typist, palms: Set<Contact> = Set() }
+data Session { brushed: Typist, clean: Typist, palms: Set<Finger> = Set() }
 
 fn Typist.act(edit self, step: Step) {
   match step {

@@ -4,21 +4,8 @@ import unicode
 
 import keyboard { Field, Phase, Point, Rect, Shift }
 
-import ./typist { Typist, beside, cell, layer_key, shift, small_layout }
-
-type Finger = Int where 0 <= it <= 3
-type Column = Int where 0 <= it <= 6
-type Across = Int where -20 <= it < 20
-type Down = Int where -30 <= it < 30
-
-// A pixel of a key in the top row.
-data Spot { column: Column, across: Across, down: Down }
-
-fn Spot.point(self) -> Point { beside(cell(@column, 0).middle(), @across, @down) }
-
-fn Spot.central_point(self) -> Point {
-  beside(cell(@column, 0).middle(), @across.floor_div(2), @down.floor_div(2))
-}
+import ./inputs { Column, Finger, Spot }
+import ./typist { Typist, beside, layer_key, shift, small_layout }
 
 // A tap on shift lifts at once, since one that stays down is a hold.
 type TapStep = land(Finger, Spot) | lift(Finger) | tap_shift | pause
@@ -98,8 +85,7 @@ type Step =
 fn Typist.act(edit self, step: Step) {
   match step {
     :near(finger, phase, spot, row) => @touch(finger, phase, beside(spot.point(), 0, 60 * row))
-    :land(finger, spot, is_top) =>
-      @down(finger, beside(spot.point(), 0, if is_top { 0 } else { 60 }))
+    :land(finger, spot, is_top) => @down(finger, spot.point(is_top))
     :anywhere(finger, phase, point) => @touch(finger, phase, point)
     :wait(jump) => @wait(jump * 1ms)
   }

@@ -2,9 +2,9 @@
 
 import keyboard { Key, Layer, Layout, Point }
 
+import ./inputs { Column }
 import ./typist { Typist, beside, cell, small_layout }
 
-type Column = Int where 0 <= it <= 6
 type AccentCount = Int where 1 <= it <= 20
 
 // The keyboard's only key types "key", and its accents are numbers.
@@ -27,13 +27,13 @@ fn Board.hold(self, at: Point) -> Typist {
 }
 
 // These reach a quarter of the key each way, which from its middle is the central area.
-type Across = Int where -10 <= it < 10
-type Down = Int where -15 <= it < 15
+type CentralX = Int where -10 <= it < 10
+type CentralY = Int where -15 <= it < 15
 
 test "a finger that never leaves the central area types its key" (
   board: Board,
-  start: (Across, Down),
-  path: List<(Across, Down)>,
+  start: (CentralX, CentralY),
+  path: List<(CentralX, CentralY)>,
 ) {
   var at = beside(board.middle(), start.0, start.1)
   var typist = board.hold(at)
@@ -52,7 +52,7 @@ type Drop = Int where 0 <= it <= 100
 test "a finger that only goes away from the strip types its key" (
   board: Board,
   start: InReach,
-  wobble: Across,
+  wobble: CentralX,
   drop: Drop,
 ) {
   var typist = board.hold(beside(board.middle(), start))
