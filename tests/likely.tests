@@ -214,3 +214,9 @@ test "the character before the caret can take any number of bytes" {
   typist.tap([g_near_h])
   expect typist.typed == "h"
 }
+
+test "a capital favors the same letters as a small one" {
+  var typist = Typist()
+  typist.tap([shift, t, beside(g, 15)])
+  expect typist.typed == "Th"
+}

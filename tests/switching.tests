@@ -138,14 +138,6 @@ test "a cancel undoes a later tap on a layer key only if the canceled finger was
   expect typist.typed == if is_hold { "1t" } else { "-" }
 }
 
-test "shift waits out a layer that has no shift key" {
-  var typist = Typist()
-  typist.tap([shift])
-  typist.slide(layer_key, [], seven)
-  typist.tap([t, t])
-  expect typist.typed == "πTt"
-}
-
 test "a slide can end on the space bar" {
   var typist = Typist()
   typist.slide(layer_key, [], space)

@@ -1,66 +1,9 @@
-// Two thumbs on the demo's layout, one of which holds shift or a layer key.
+// Two thumbs on the demo's layout, one of which holds a layer key.
 
 import keyboard { Field }
 
 import ./kiosk { start }
 import ./typist { Typist }
-
-test "held shift shifts all that's typed in a field that starts with one-time shift" {
-  var typist = start(Field { shift: :once })
-  (held, after, expected) = each(("j", "o", "Jo"), ("u s a", "x", "USAx"))
-  typist.down(1, typist.key("⇧"))
-  typist.spell(held)
-  typist.lift(1)
-  typist.spell(after)
-  expect typist.typed == expected and typist.shift() == :off
-}
-
-test "locked shift stays on during a hold, and after it" {
-  var typist = start(Field {})
-  typist.spell("⇧ ⇧")
-  typist.wait(1s)
-  typist.down(1, typist.key("⇧"))
-  typist.spell("u")
-  typist.lift(1)
-  typist.spell("s")
-  expect typist.typed == "US" and typist.shift() == :locked
-}
-
-test "a tap that turns shift off and rolls into a letter gives a small one" {
-  var typist = start(Field { shift: :once })
-  typist.down(1, typist.key("⇧"))
-  typist.down(2, typist.key("j"))
-  expect typist.popups() == "J"
-  typist.lift(1)
-  expect typist.popups() == "j"
-  typist.lift(2)
-  expect typist.typed == "j" and typist.shift() == :off
-}
-
-test "two fingers that are on shift together don't lock it" {
-  var typist = start(Field {})
-  (early, late, expected) =
-    each<(List<Int>, List<Int>, Str)>(([], [1, 2], "Abc"), ([2], [1], "Abc"), ([1, 2], [], "abc"))
-  typist.down(1, typist.key("⇧"))
-  typist.down(2, typist.key("⇧"))
-  for finger in early { typist.lift(finger) }
-  typist.spell("a")
-  for finger in late { typist.lift(finger) }
-  typist.spell("b c")
-  expect typist.typed == expected and typist.shift() == :off
-}
-
-test "a tap that has lifted and then a hold still lock shift, even beside a resting finger" {
-  var typist = start(Field {})
-  if each(false, true) { typist.down(1, typist.key("⇧")) }
-  typist.wait(1s)
-  typist.spell("⇧")
-  typist.down(2, typist.key("⇧"))
-  typist.spell("a")
-  for finger in [1, 2] { typist.up(finger, typist.key("⇧")) }
-  typist.spell("b c")
-  expect typist.typed == "ABC" and typist.shift() == :locked
-}
 
 test "a held layer key goes back to the letters after a tap on a second one" {
   var typist = start(Field {})

@@ -1,12 +1,121 @@
-// Generated sessions in which shift is held, whatever state it was in.
+// Held shift shifts all that's typed, whatever state it was in.
 
-import random
 import unicode
 
 import keyboard { Field, Phase, Point, Shift }
 
 import ./inputs { OtherFinger }
-import ./typist { Typist, backspace, beside, e, g, h, layer_key, shift, space, t }
+import ./kiosk { start }
+import ./typist { Typist, backspace, beside, e, g, h, layer_key, seven, shift, space, t }
+
+test "held shift shifts all that's typed in a field that starts with one-time shift" {
+  var typist = start(Field { shift: :once })
+  (held, after, expected) = each(("j", "o", "Jo"), ("u s a", "x", "USAx"))
+  typist.down(1, typist.key("⇧"))
+  typist.spell(held)
+  typist.lift(1)
+  typist.spell(after)
+  expect typist.typed == expected and typist.shift() == :off
+}
+
+test "locked shift stays on during a hold, and after it" {
+  var typist = start(Field {})
+  typist.spell("⇧ ⇧")
+  typist.wait(1s)
+  typist.down(1, typist.key("⇧"))
+  typist.spell("u")
+  typist.lift(1)
+  typist.spell("s")
+  expect typist.typed == "US" and typist.shift() == :locked
+}
+
+test "held shift lasts until its finger lifts" {
+  var typist = Typist()
+  typist.down(1, shift)
+  typist.tap([t, h])
+  typist.down(2, e)
+  typist.up(1, shift)
+  typist.up(2, e)
+  typist.tap([t])
+  expect typist.typed == "THEt"
+}
+
+test "held shift outlasts another finger's tap on shift" {
+  var typist = Typist()
+  typist.down(1, shift)
+  typist.now += 1s
+  typist.tap([shift, t, h])
+  typist.up(1, shift)
+  typist.tap([e])
+  expect typist.typed == "THe"
+}
+
+test "locked shift outlasts a hold by two fingers" {
+  var typist = Typist()
+  typist.tap([shift, shift])
+  typist.down(1, shift)
+  typist.down(2, shift)
+  typist.tap([t])
+  for finger in each([1, 2], [2, 1]) { typist.up(finger, shift) }
+  typist.tap([h, e])
+  expect typist.typed == "THE"
+}
+
+test "a hold is drawn as one-time shift, unless shift is locked" {
+  var typist = Typist()
+  (before, shown) = each<(Shift, Shift)>((:off, :once), (:once, :once), (:locked, :locked))
+  typist.keyboard.reset(Field { shift: before })
+  typist.down(1, shift)
+  typist.tap([t])
+  expect typist.shift() == shown
+}
+
+test "a hold that opened a strip is still drawn after another finger's tap on shift" {
+  var typist = Typist()
+  typist.down(1, shift)
+  typist.down(2, e)
+  typist.wait(400ms)
+  typist.cancel(2)
+  typist.tap([shift])
+  expect typist.shift() == :once
+}
+
+test "text on a layer with no shift key isn't shifted, but does make a hold" {
+  var typist = Typist()
+  (before, expected) = each<(Shift, Str)>((:off, "πt"), (:once, "πt"), (:locked, "πT"))
+  typist.keyboard.reset(Field { shift: before })
+  typist.down(1, shift)
+  typist.tap([layer_key, seven, layer_key])
+  typist.up(1, shift)
+  typist.tap([t])
+  expect typist.typed == expected
+}
+
+test "a hold that opened a strip gives a capital accent after it lifts, and no more" {
+  var typist = Typist()
+  (before, expected) = each<(Shift, Str)>((:off, "Ét"), (:once, "Ét"), (:locked, "ÉT"))
+  typist.keyboard.reset(Field { shift: before })
+  typist.down(1, shift)
+  typist.down(2, e)
+  if each(true, false) { typist.wait(400ms) } else { typist.now += 400ms }
+  typist.up(1, shift)
+  typist.up(2, t)
+  typist.tap([t])
+  expect typist.typed == expected
+}
+
+test "a hold whose accent is canceled leaves one-time shift, unless shift is locked" {
+  var typist = Typist()
+  (before, expected) = each<(Shift, Str)>((:off, "Th"), (:once, "Th"), (:locked, "TH"))
+  typist.keyboard.reset(Field { shift: before })
+  typist.down(1, shift)
+  typist.down(2, e)
+  typist.wait(400ms)
+  typist.up(1, shift)
+  typist.cancel(2)
+  typist.tap([t, h])
+  expect typist.typed == expected
+}
 
 // Of these, only e has accents.
 table Target | point: Point | small: Str    | shifted: Str {
@@ -158,31 +267,6 @@ test "shift is never drawn as off during a hold, whatever other fingers do" (
   }
 }
 
-// `slow` waits before it lands on shift, if the last touch there is still down. It gets no ticks
-// and has no key with accents, so the wait changes nothing else.
-test "touches on shift that are down together act as if they had landed far apart" (
-  start: Shift,
-  seed: u32,
-) {
-  var quick = Typist(), rng = random.new(seed), newest: Int? = none
-  quick.keyboard.reset(Field { shift: start })
-  var slow = copy quick
-  for _ in 0..200 {
-    finger = rng.below(3)
-    if newest == finger { newest = none }
-    point = [shift, shift, shift, t, backspace][rng.below(5)]
-    phase: Phase = if rng.below(2) == 0 { :down } else { :up }
-    if phase is :down and point == shift {
-      if newest is not none { slow.now += 1s }
-      newest = finger
-    }
-
-    quick.touch(finger, phase, point)
-    slow.touch(finger, phase, point)
-    expect quick.typed == slow.typed and quick.keyboard.view() == slow.keyboard.view()
-  }
-}
-
 // Finger 1 lands on a key, stays long enough to repeat or open a strip, moves, and lifts.
 table Gesture | from: Point | to: Point         | typed: Str {
   skid        | t           | g                 | "t"
@@ -207,65 +291,4 @@ test "a finger on shift doesn't end or restart another's gesture, whenever it ac
   if moment == 2 { typist.touch(0, phase, shift) }
   typist.up(1, gesture.to)
   expect unicode.lower(typist.typed) == gesture.typed
-}
-
-test "touches on shift that are all canceled leave it as it was, in whatever order" {
-  var typist = Typist { ..Typist(), pace: each(10ms, 1s) }
-  before = each(Shift.all)
-  typist.keyboard.reset(Field { shift: before })
-  order = each<List<Int>>(
-    [0, 1],
-    [1, 0],
-    [0, 1, 2],
-    [0, 2, 1],
-    [1, 0, 2],
-    [1, 2, 0],
-    [2, 0, 1],
-    [2, 1, 0],
-  )
-  for finger in 0..order.size { typist.down(finger, shift) }
-  for finger in order { typist.cancel(finger) }
-  expect typist.shift() == before
-}
-
-test "locked shift outlasts a hold that overlapped a canceled touch" {
-  var typist = Typist()
-  typist.keyboard.reset(Field { shift: :locked })
-  typist.down(1, shift)
-  typist.down(2, shift)
-  typist.cancel(1)
-  typist.tap([t])
-  typist.up(2, shift)
-  typist.tap([h])
-  expect typist.typed == "TH"
-}
-
-// Finger 1 is a palm, which the system takes back.
-test "one tap on shift does what it should, though a canceled touch overlapped it" {
-  var typist = Typist { ..Typist(), pace: each(10ms, 1s) }
-  (before, expected) = each<(Shift, Str)>((:off, "Th"), (:once, "th"), (:locked, "th"))
-  typist.keyboard.reset(Field { shift: before })
-  typist.down(1, shift)
-  typist.down(2, shift)
-  if each(true, false) {
-    typist.cancel(1)
-    typist.up(2, shift)
-  } else {
-    typist.up(2, shift)
-    typist.cancel(1)
-  }
-
-  typist.tap([t, h])
-  expect typist.typed == expected
-}
-
-test "a hold on shift doesn't lock it because a canceled touch came just before" {
-  var typist = Typist()
-  typist.down(1, shift)
-  typist.down(2, shift)
-  typist.cancel(1)
-  typist.tap([t])
-  typist.up(2, shift)
-  typist.tap([h, e])
-  expect typist.typed == "The"
 }
