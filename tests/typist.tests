@@ -61,6 +61,9 @@ pub const space = cell(4, 1).middle()
 pub const enter = cell(6, 1).middle()
 pub const nowhere = Point { x: 140, y: 0 }
 
+// On the symbols, a second layer key has shift's place.
+pub const more_key = shift
+
 pub fn beside(point: Point, across: Int, down: Int = 0) -> Point {
   Point { x: point.x + across, y: point.y + down }
 }
@@ -125,6 +128,12 @@ pub fn Typist.key(self, label: Str) -> Point {
 // Taps the middle of each key in turn. The labels have spaces between them.
 pub fn Typist.spell(edit self, take labels: Text) {
   for label in labels.words() { @tap([@key(label)]) }
+}
+
+// Moves a finger to the middle of a key that's showing, and lifts it.
+pub fn Typist.end_slide(edit self, finger: Int, label: Str) {
+  @move(finger, @key(label))
+  @lift(finger)
 }
 
 pub fn Typist.layer(self) -> Text { @keyboard.view().layer }

@@ -1,11 +1,69 @@
-// Finger 1 slides from the symbols to the letters, while finger 2 is down on another key.
+// A slide from a layer key comes out ahead of another finger that's down with it.
 
 import random
 
 import keyboard { Field, Layout, Phase, Point, Shift }
 
+import ./kiosk { start }
 import ./typist {
   Typist, beside, comma, e, enter, g, h, layer_key, nowhere, o, shift, small_layout, space, t,
+}
+
+test "a finger that lands during a slide comes second, and gets the key that's drawn" {
+  var typist = Typist()
+  typist.down(1, layer_key)
+  typist.move(1, comma)
+  typist.tap([e])
+  typist.up(1, comma)
+  typist.tap([e])
+  expect typist.typed == "?1e"
+}
+
+test "a slide goes on while another finger is down, and comes out first" {
+  var typist = start(Field {})
+  typist.down(1, typist.key("123"))
+  typist.move(1, typist.key("$"))
+  typist.down(2, typist.key(")"))
+  typist.move(1, typist.key("5"))
+  expect typist.typed == "" and typist.pressed() == ["5", ")", "ABC"]
+  expect typist.popups() == "5 )" and typist.keyboard.view().popups.all(it => it.is_selected)
+  typist.lift(1)
+  typist.lift(2)
+  typist.spell("q")
+  expect typist.typed == "5)q"
+}
+
+test "another finger's tap ends a slide where it is" {
+  var typist = start(Field {})
+  typist.down(1, typist.key("123"))
+  typist.move(1, typist.key("?"))
+  typist.spell("space")
+  typist.end_slide(1, "5")
+  typist.spell("q")
+  expect typist.typed == "? q"
+}
+
+test "a tick returns a slide's symbol before another finger's first repeat" {
+  var typist = start(Field {})
+  typist.down(1, typist.key("123"))
+  typist.move(1, typist.key("5"))
+  typist.down(2, typist.key("⌫"))
+  expect typist.typed == ""
+  typist.wait(400ms)
+  expect typist.typed == "5<backspace>"
+  typist.lift(2)
+  typist.lift(1)
+  expect typist.typed == "5<backspace>" and typist.layer() == "letters"
+}
+
+test "a slide takes one-time shift from the finger that landed after it" {
+  var typist = start(Field { layer: "symbols", shift: :once })
+  typist.down(1, typist.key("ABC"))
+  typist.move(1, typist.key("a"))
+  typist.spell("b")
+  typist.lift(1)
+  view = typist.keyboard.view()
+  expect typist.typed == "Ab" and view.layer == "symbols" and view.shift == :off
 }
 
 fn on_symbols(state: Shift = :off, layout: Layout = small_layout()) -> Typist {
@@ -14,6 +72,7 @@ fn on_symbols(state: Shift = :off, layout: Layout = small_layout()) -> Typist {
   typist
 }
 
+// Finger 1 slides from the layer key, and finger 2 lands on another key.
 fn Typist.overlap(edit self, slid_to: Point, second: Point) {
   @down(1, layer_key)
   @move(1, slid_to)

@@ -1,11 +1,48 @@
-// Generated slides from a layer key, during which palms brush other keys and are canceled.
+// A slide from a layer key goes on while palms brush other keys and are canceled.
 
 import random
 
 import keyboard { Field, Point, Shift }
 
 import ./inputs { Pause, Spot }
+import ./kiosk { start }
 import ./typist { Typist, e, layer_key, shift, t }
+
+// A palm lands on this key, and the system cancels it.
+fn Typist.brush(edit self, label: Str) {
+  @down(2, @key(label))
+  @cancel(2)
+}
+
+test "a palm doesn't end a slide on the symbol that it's passing over" {
+  var typist = start(Field {})
+  typist.down(1, typist.key("123"))
+  typist.move(1, typist.key("$"))
+  typist.brush(")")
+  typist.end_slide(1, "5")
+  typist.spell("q")
+  expect typist.typed == "5q"
+}
+
+test "a slide can start after one palm and another" {
+  var typist = start(Field {})
+  typist.down(1, typist.key("123"))
+  typist.brush(")")
+  typist.brush("↵")
+  typist.end_slide(1, "5")
+  typist.spell("q")
+  expect typist.typed == "5q"
+}
+
+test "a palm on a layer key still ends a slide" {
+  var typist = start(Field {})
+  typist.down(1, typist.key("123"))
+  typist.move(1, typist.key("$"))
+  typist.brush("=/<")
+  typist.end_slide(1, "5")
+  typist.spell("q")
+  expect typist.typed == "$q"
+}
 
 // Finger 0 lands here before the slide starts. Finger 1 slides, and finger 2 is the palm.
 type Earlier = on_shift | on_layer_key | on_letter
