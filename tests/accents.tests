@@ -1,3 +1,5 @@
+// A long press opens a strip, and a move chooses an accent from it.
+
 import keyboard { Field, Layout }
 
 import ./kiosk { start }

@@ -1,3 +1,5 @@
+// A slide along the space bar moves the caret, and types nothing.
+
 import keyboard { Key, Layer, Layout, Rect }
 
 import ./typist { Typist, beside, e, shift, space, t }

@@ -1,3 +1,5 @@
+// The keys and popups in the view.
+
 import keyboard { Key, Layer, Layout, Popup }
 
 import ./typist { Typist, beside, cell, e, g, layer_key, shift, small_layout, space, t }

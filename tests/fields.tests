@@ -1,3 +1,5 @@
+// A reset starts a new field.
+
 import keyboard { Field }
 
 import ./typist { Typist, beside, e, g, h, layer_key, shift, t }

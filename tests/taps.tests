@@ -1,3 +1,5 @@
+// Taps type their keys once each, in the order that they landed.
+
 import keyboard { Field, Point }
 
 import ./kiosk { start }

@@ -64,6 +64,10 @@ pub const nowhere = Point { x: 140, y: 0 }
 // On the symbols, a second layer key has shift's place.
 pub const more_key = shift
 
+// These are drawn as part of g and e, but are outside their central areas.
+pub const g_near_h = beside(g, 15)
+pub const e_near_t = beside(e, 15)
+
 pub fn beside(point: Point, across: Int, down: Int = 0) -> Point {
   Point { x: point.x + across, y: point.y + down }
 }

@@ -1,3 +1,5 @@
+// A key is dimmed if it would leave none of the field's entries matching.
+
 import keyboard { Field, Key, Layer, Layout }
 
 import ./kiosk { start, stations }

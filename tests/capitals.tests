@@ -1,3 +1,5 @@
+// When an automatic capital is on, and how it gives way to what I do with shift.
+
 import keyboard { Capitals, Field, Shift }
 
 import ./kiosk { start }

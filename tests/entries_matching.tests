@@ -1,3 +1,5 @@
+// Which of a field's entries match the line that's being typed.
+
 import unicode
 
 import keyboard { Field, Key, Layer, Layout }

@@ -1,4 +1,6 @@
-import keyboard { Field, Point }
+// At its edges, a dimmed letter gives way to one that goes on with an entry.
+
+import keyboard { Capitals, Field, Point }
 
 import ./kiosk { start, stations }
 import ./typist { Typist, beside, comma, g, o, seven, small_layout }
@@ -89,4 +91,17 @@ test "an entry's next letter keeps its edge while a slide has yet to type the on
   typist.move(1, typist.key("b"))
   typist.tap([beside(typist.key(label), 25, 30)])
   expect typist.typed == expected
+}
+
+test "an entry's next letter is never dimmed, and keeps its corners" {
+  entry = each(stations)
+  (across, down) = each((-29, -32), (28, -32), (-29, 31), (28, 31))
+  var typist = start(Field { capitals: each(Capitals.all), entries: stations + ["Vevey", "Sion"] })
+  for character in entry.replace("ü", "u").chars {
+    middle = typist.key(if character == ' ' { "space" } else { "{character}" })
+    expect not typist.keyboard.view().keys.any(key => key.rect.has(middle) and key.is_dimmed)
+    typist.tap([beside(middle, across, down)])
+  }
+
+  expect typist.keyboard.matches(5) == [entry]
 }

@@ -1,3 +1,5 @@
+// A held backspace or caret key repeats.
+
 import keyboard { Field, Key, Keyboard, Layer, Layout, Settings }
 
 import ./kiosk { start }

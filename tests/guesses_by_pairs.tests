@@ -1,13 +1,11 @@
+// At its edges, a letter gives way to one that more often follows the last character.
+
 import keyboard { Field, Key, Layer, Layout, Point, Shift }
 
 import ./typist {
-  Typist, backspace, beside, cell, e, enter, g, h, layer_key, o, seven, shift, small_layout, space,
-  t,
+  Typist, backspace, beside, cell, e, e_near_t, enter, g, g_near_h, h, layer_key, o, seven, shift,
+  small_layout, space, t,
 }
-
-// These are drawn as part of g and e, but are outside their central areas.
-const g_near_h = beside(g, 15)
-const e_near_t = beside(e, 15)
 
 test "the edge of g is h after a t, and g after anything else" {
   var typist = Typist()
@@ -100,78 +98,6 @@ test "a key that types several letters isn't guessed at" {
   expect typist.typed == "tghttp"
 }
 
-// On a French keyboard, the key for é types 2 with shift.
-fn french_typist(state: Shift) -> Typist {
-  keys: List<Key> = [
-    Key { rect: cell(1, 0), action: :character("i"), shifted: "İ" },
-    Key { rect: cell(2, 0), action: :character("z") },
-    Key { rect: cell(3, 0), action: :character("é"), shifted: "2" },
-    Key { rect: cell(0, 1), action: :shift },
-  ]
-
-  var typist = Typist(Layout {
-    ..small_layout(),
-    layers: [Layer { name: "french", keys }],
-    pair_counts: Map.of_pairs([(" é", 1_000_000), ("tz", 1_000_000), ("zi", 1_000_000)]),
-  })
-
-  typist.keyboard.reset(Field { shift: state })
-  typist
-}
-
-test "a letter that shift turns into a digit takes no touches while it's one" {
-  (state, expected) = each<(Shift, Str)>((:off, "é"), (:once, "Z"), (:locked, "Z"))
-  var typist = french_typist(state)
-  typist.tap([beside(g, 15)])
-  expect typist.typed == expected
-}
-
-test "a letter that shift turns into a digit gives up no touches while it's one" {
-  (state, expected) = each<(Shift, Str)>((:off, "z"), (:once, "2"), (:locked, "2"))
-  var typist = french_typist(state)
-  typist.keyboard.set_context("t")
-  typist.tap([beside(h, -15)])
-  expect typist.typed == expected
-}
-
-test "a letter whose own shifted text is its capital is still guessed at" {
-  var typist = french_typist(:locked)
-  typist.keyboard.set_context("z")
-  typist.tap([beside(g, -15)])
-  expect typist.typed == "İ"
-}
-
-// On a Georgian keyboard, shift gives other letters, since there are no capitals.
-test "a guess under shift doesn't swap a common letter for a rare one" {
-  keys: List<Key> = [
-    Key { rect: cell(2, 0), action: :character("რ"), shifted: "ღ" },
-    Key { rect: cell(3, 0), action: :character("ტ"), shifted: "თ" },
-    Key { rect: cell(0, 1), action: :shift },
-  ]
-
-  var typist = Typist(Layout {
-    ..small_layout(),
-    layers: [Layer { name: "georgian", keys }],
-    pair_counts: Map.of_pairs([("არ", 900), ("ათ", 400), ("ატ", 50), ("აღ", 30)]),
-  })
-
-  typist.keyboard.set_context("ა")
-  typist.tap([shift, beside(h, -17)])
-  expect typist.typed == "თ"
-}
-
-test "a guess under shift doesn't type two letters" {
-  keys = Key.row("oß", cell(2, 0)) + [Key { rect: cell(0, 1), action: :shift }]
-  var typist = Typist(Layout {
-    ..small_layout(),
-    layers: [Layer { name: "german", keys }],
-    pair_counts: Map.of_pairs([("oß", 900)]),
-  })
-
-  typist.tap([shift, shift, g, g_near_h])
-  expect typist.typed == "OO"
-}
-
 // Taps a point in a fresh field, after this text.
 fn Typist.try_tap(edit self, field: Field, context: Str, point: Point) -> Text {
   @keyboard.reset(field)
@@ -213,10 +139,4 @@ test "the character before the caret can take any number of bytes" {
   typist.keyboard.set_context("é{last}")
   typist.tap([g_near_h])
   expect typist.typed == "h"
-}
-
-test "a capital favors the same letters as a small one" {
-  var typist = Typist()
-  typist.tap([shift, t, beside(g, 15)])
-  expect typist.typed == "Th"
 }

@@ -6,7 +6,7 @@ import unicode
 
 import keyboard { Capitals, Field, Point, Shift }
 
-import ./kiosk { start, stations }
+import ./kiosk { start }
 import ./typist { Typist, backspace, beside, cell, enter, shift, small_layout, space }
 
 // It knows nothing of lifts, and takes each tap as it lands.
@@ -211,17 +211,4 @@ test "a field types, shifts, dims and matches as a model does, however taps over
       expect key.is_dimmed == (is_text and session.model.dims(key.label))
     }
   }
-}
-
-test "an entry's next letter is never dimmed, and keeps its corners" {
-  entry = each(stations)
-  (across, down) = each((-29, -32), (28, -32), (-29, 31), (28, 31))
-  var typist = start(Field { capitals: each(Capitals.all), entries: stations + ["Vevey", "Sion"] })
-  for character in entry.replace("ü", "u").chars {
-    middle = typist.key(if character == ' ' { "space" } else { "{character}" })
-    expect not typist.keyboard.view().keys.any(key => key.rect.has(middle) and key.is_dimmed)
-    typist.tap([beside(middle, across, down)])
-  }
-
-  expect typist.keyboard.matches(5) == [entry]
 }
