@@ -11,6 +11,12 @@ pub fn Casing.shifts(self, key: Key) -> Bool {
   self is :shifted or (self is :capitalized and has_capital(key))
 }
 
+// Settles an automatic capital for one key. `has_capital` builds a text, so the view asks only
+// once.
+pub fn Casing.for_key(self, key: Key) -> Casing {
+  if @shifts(key) { :shifted } else { :plain }
+}
+
 // Returns what the key types, if it's a character key or the space bar.
 pub fn Casing.text(self, key: Key) -> Text? { key.text(@shifts(key)) }
 

@@ -323,8 +323,10 @@ pub fn Keyboard.view(self) -> View {
   View {
     layer: @layer().name,
     shift: @shifter.shown(),
-    keys: @keys()
-      .map(key => view.show_key(key, current, @is_pressed(key), @is_dimmed(key, current))),
+    keys: @keys().map(key => {
+      own = current.for_key(key)
+      view.show_key(key, own, @is_pressed(key), @is_dimmed(key, own))
+    }),
     popups: @popups(@slide) + @popups(@press),
   }
 }
