@@ -14,6 +14,8 @@ pub fn Casing.shifts(self, key: Key) -> Bool {
 // Settles an automatic capital for one key. `has_capital` builds a text, so the view asks only
 // once.
 pub fn Casing.for_key(self, key: Key) -> Casing {
+  claim result.shifts(key) == @shifts(key)
+
   if @shifts(key) { :shifted } else { :plain }
 }
 

@@ -189,8 +189,8 @@ pub fn Keyboard.set_context(edit self, before_caret: Str) {
 // Takes the next touch, and returns the edits that it causes, in order. It ignores the moves and
 // lifts of a finger that didn't land on the keyboard.
 pub fn Keyboard.touch(edit self, touch: Touch) -> List<Edit> {
-  // The prover reaches its limit if it has to look inside these steps. So each one that's called
-  // below sums itself up in claims (steps/summaries.stet), and a new one needs claims too.
+  // The prover reaches its limit if it has to look inside the steps that this calls. So each sums
+  // itself up in claims (steps/summaries.stet), and a new helper would need such claims too.
   spec before = old self
 
   // A tap types its key (claims/taps.stet).

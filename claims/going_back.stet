@@ -28,7 +28,7 @@ spec fn Keyboard.is_tapping_space(self) -> Bool {
 spec fn Keyboard.ends_space_tap(self, touch: Touch) -> Bool {
   pressed = @press else return false
   is_own = touch.finger == pressed.finger
-  pressed.key.action is :space and pressed.gesture is :tap and match touch.phase {
+  @is_tapping_space() and match touch.phase {
     :up => is_own and not is_far_along_bar(pressed.key, pressed.landed, touch.at)
     :down => is_own or aim.nearest_key(@keys(), touch.at) is not none
     :move | :cancel => false

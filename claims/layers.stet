@@ -44,8 +44,7 @@ spec fn Keyboard.restores_after_hold(self, before: Keyboard, touch: Touch) -> Bo
         and before.leads_back(touch.finger, layer)
         and before.is_layer_temporary() {
       is_blocking_palm = touch.phase is :cancel and before.switcher.has_blocked_space()
-      @switcher.final_layer()
-        == if is_blocking_palm and @home is some(first) { first } else { layer }
+      @switcher.final_layer() == if is_blocking_palm and @home is some(home) { home } else { layer }
     }
   }
 }

@@ -49,7 +49,13 @@ pub fn central_tap(edit board: Keyboard, tap: Tap, course: Course) -> List<Edit>
   }
 
   contact = tap.contact(board, course.is_quick)
-  _ = board.touch(tap.down())
+  _earlier_edits = board.touch(tap.down())
+
+  // Without this, the proof that shift is unchanged needs the longer search.
+  prove if before.is_idle() {
+    _earlier_edits.is_empty() and not board.is_holding_shift(tap.finger)
+  }
+
   prove board.has_landed(before, tap.down(), key)
   prove board.is_in_tap(contact) and (before.has_slide() or not board.has_slide())
 

@@ -56,6 +56,7 @@ fn Keyboard.press_key(edit self, touch: Touch, take key: Key) {
   if key.action is :layer(_) { @slide = pressed } else { @press = pressed }
 }
 
+// Opens the accents of a key that has been down for long enough.
 fn Keyboard.open_strip_if_due(edit self, now: Duration, edit edits: List<Edit>) {
   proved require edits.is_empty()
 
@@ -148,7 +149,7 @@ fn Keyboard.cancel(edit self, finger: Int) {
   @switcher.cancel(finger, @home)
 }
 
-// Ends a touch that has typed a tap on the space bar.
+// Brings back the home layer after a tap on the space bar, in a field that asks for that.
 fn Keyboard.go_back(edit self) {
   spec before = old self
   claim @is_layer_released() == before.is_layer_released()

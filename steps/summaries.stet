@@ -90,18 +90,19 @@ spec fn Keyboard.lands_under_shift(
   edits: [Edit],
   so_far: [Edit],
 ) -> Bool {
-  (if before.is_shift_released() and not @is_holding_shift(touch.finger) {
-    @is_shift_released() and @keeps_shift(before, edits[so_far.size..])
-  })
-    and every holder: Int {
-      if holder != touch.finger { @is_holding_shift(holder) == before.is_holding_shift(holder) }
+  keeps_others = every holder: Int {
+    if holder != touch.finger { @is_holding_shift(holder) == before.is_holding_shift(holder) }
+  }
+
+  keeps_others
+    and if before.is_shift_released() {
+      if not @is_holding_shift(touch.finger) {
+        @is_shift_released() and @keeps_shift(before, edits[so_far.size..])
+      } else if before.newest() is none {
+        @has_tapped_shift(before, :down(touch.finger, touch.time))
+          and @shift_state() == @chosen_shift()
+      }
     }
-    and (if before.newest() is none
-        and before.is_shift_released()
-        and @is_holding_shift(touch.finger) {
-          @has_tapped_shift(before, :down(touch.finger, touch.time))
-            and @shift_state() == @chosen_shift()
-        })
 }
 
 // What `move` claims.
@@ -202,7 +203,7 @@ spec fn Keyboard.loses_nothing(
       or ((before.shifter.is_tapped() or before.has_slide())
         and edits == so_far
         and before.is_pending_after_shift_tap(finger, @pending())))
-    and (if before.is_pressing(finger) { edits == so_far + before.pending() })
+    and if before.is_pressing(finger) { edits == so_far + before.pending() }
 }
 
 // A press types after the slide, and a slide by itself. Another finger can only take shift away.
