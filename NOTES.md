@@ -39,7 +39,7 @@
 - A canceled touch on shift leaves shift as if it had never landed, whatever other fingers did, unless text was typed meanwhile.
 
 ### Layer keys
-- A touch on a layer key is a hold once its finger has slid, or another has typed by a tap or a slide. Otherwise it's a tap, and its switch lasts, even if it overlaps other taps on layer keys or a key that's still down.
+- A touch on a layer key is a hold once its finger has slid, or another has made an edit, even by a slide. Otherwise it's a tap, and its switch lasts, even if it overlaps other taps on layer keys or a key that's still down.
 - A hold goes back to the layer from before it landed, so a slide from a second layer key goes back to the layer that the first finger is holding. If the first finger leaves while the second is still on its layer key or sliding, the second's layer keeps showing. Unless the second ends as a tap, it then brings back the layer that the first would have left.
 - A cancel undoes its finger's change of layer, unless that was only a tap and another finger has tapped a layer key since.
 
