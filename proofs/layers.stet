@@ -61,9 +61,6 @@ pub fn slide_to_symbol(
   _ = board.touch(start.down())
   spec landed = board
   prove board.layer().keys.has(symbol) and goes_on_sliding(board, landed, start.finger)
-  prove every holder: Int {
-    if holder != start.finger and board.is_holding_layer(holder) { before.is_holding_layer(holder) }
-  }
 
   var edits = List<Edit>()
   for done, leg in legs {

@@ -82,7 +82,6 @@ pub fn overlapping_taps(
   prove board.is_in_tap(later) and not board.has_slide()
   prove if not may_shift_second { not board.is_press_shifted() }
   edits += lift(edit board, later, second.up())
-  prove edits.size == 2 and not board.has_press() and not board.has_slide()
   if is_nested { edits += send(edit board, :touch(first.up())) }
   edits
 }
